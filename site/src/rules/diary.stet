@@ -1,0 +1,73 @@
+// What's on record for one room on one day: who booked it, and what its sensor counted.
+import ./hours { Span }
+import ./rooms { People }
+
+pub type SeriesId = Int
+
+pub data Booking { span: Span, host: Text, people: People, series: SeriesId? = none }
+
+// The sensor saw this many people throughout the span. It records nothing for an empty room.
+pub data Headcount { span: Span, people: People }
+
+pub type Diary {
+  pub readonly bookings: List<Booking> = [],
+  pub readonly headcounts: List<Headcount> = [],
+}
+  // No minute is booked twice.
+  claim every later in 0..@bookings.size {
+    every earlier in 0..later { not @bookings[earlier].span.overlaps(@bookings[later].span) }
+  }
+
+pub fn Diary.new() -> Diary { Diary {} }
+
+pub spec fn Diary.is_booked(self, minute: Int) -> Bool {
+  any booking in @bookings { booking.span.from <= minute < booking.span.to }
+}
+
+pub spec fn Diary.is_occupied(self, minute: Int) -> Bool {
+  any count in @headcounts { count.span.from <= minute < count.span.to }
+}
+
+pub fn Diary.is_bookable(self, span: Span) -> Bool {
+  not @bookings.any(booking => booking.span.overlaps(span))
+}
+
+// Returns false, and books nothing, if any of the time is taken.
+pub fn Diary.book(edit self, booking: Booking) -> Bool {
+  claim result == old @is_bookable(booking.span)
+  claim if result { @bookings == old @bookings + [booking] } else { identical(self, old self) }
+
+  if not @is_bookable(booking.span) { return false }
+  @bookings.push(booking)
+  true
+}
+
+pub fn Diary.record(edit self, count: Headcount) { @headcounts.push(count) }
+
+pub fn Diary.booking_at(self, minute: Int) -> read Booking? {
+  @bookings.first_where(booking => booking.span.has(minute))
+}
+
+// The number of people in the room. Should two counts overlap, the one recorded first is believed.
+pub fn Diary.people_at(self, minute: Int) -> People? {
+  @headcounts.first_where(count => count.span.has(minute))?.people
+}
+
+// Whether anyone was in the room at any time from the minute `from` until just before `to`.
+pub fn Diary.saw_anyone(self, from: Int, to: Int) -> Bool {
+  claim result == any minute in from..to { @is_occupied(minute) }
+
+  for count in @headcounts {
+    first_minute = max(from, count.span.from)
+    if first_minute < min(to, count.span.to) {
+      prove @is_occupied(first_minute)
+      return true
+    }
+  }
+
+  false
+}
+
+pub fn Diary.was_attended(self, booking: Booking) -> Bool {
+  @saw_anyone(booking.span.from, booking.span.to)
+}

@@ -1,0 +1,17 @@
+import ./helpers { at, booked, diary_of, seen }
+
+test "a booking may touch another, but not overlap it" {
+  var diary = diary_of([booked(900, 1000)], [])
+  expect not diary.book(booked(959, 1030))
+  expect not diary.book(booked(800, 1100))
+  expect diary.book(booked(1000, 1030))
+  expect diary.book(booked(830, 900))
+  expect diary.bookings.size == 3
+}
+
+test "a count covers its first minute, and not the minute it ends at" {
+  diary = diary_of([], [seen(900, 930, people: 3)])
+  expect [859, 900, 929, 930].map(clock => diary.people_at(at(clock)) else 0) == [0, 3, 3, 0]
+  expect not diary.was_attended(booked(930, 1000))
+  expect diary.was_attended(booked(929, 1000))
+}
