@@ -1,4 +1,5 @@
 // Short ways to write records by hand. A time is written as on a clock, so 930 is 9:30.
+import ./day { Search }
 import ./diary { Booking, Diary, Headcount }
 import ./hours { Span }
 
@@ -20,4 +21,8 @@ pub fn diary_of(bookings: [Booking], headcounts: [Headcount]) -> Diary {
   for booking in bookings { _ = diary.book(booking) }
   for count in headcounts { diary.record(count) }
   diary
+}
+
+pub fn wanted(from: Int, to: Int, people: Int = 2) -> Search {
+  Search { span: span(from, to), member: "Bo", people }
 }

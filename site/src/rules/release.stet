@@ -1,0 +1,73 @@
+// Which minutes a policy would have made free for other members.
+import ./diary { Booking, Diary, SeriesId }
+import ./hours { Minute, Span }
+import ./usage { use_at }
+
+// How many minutes a booking waits for someone to arrive.
+pub type Grace = Int where 1 <= it <= 60
+
+// Without a grace period, a room is held to the end of its booking. A canceled series loses the
+// bookings that nobody came to.
+pub data Policy { grace: Grace? = none, canceled: List<SeriesId> = [] }
+
+// The minute from which the booking no longer holds its room, or none if it keeps it.
+pub fn released_at(diary: Diary, booking: Booking, policy: Policy) -> Int? {
+  if booking.series is some(id) and policy.canceled.has(id) and not diary.was_attended(booking) {
+    return booking.span.from
+  }
+
+  deadline = booking.span.from + try policy.grace
+  if deadline >= booking.span.to or diary.saw_anyone(booking.span.from, deadline) { return none }
+  deadline
+}
+
+// Whether the group did come, but only after its booking had been released.
+pub fn came_too_late(diary: Diary, booking: Booking, policy: Policy) -> Bool {
+  released_at(diary, booking, policy) is not none and diary.was_attended(booking)
+}
+
+spec fn is_canceled(diary: Diary, booking: Booking, policy: Policy) -> Bool {
+  booking.series is some(id)
+    and policy.canceled.has(id)
+    and every minute in booking.span.from..booking.span.to { not diary.is_occupied(minute) }
+}
+
+spec fn is_unclaimed_by(diary: Diary, booking: Booking, minute: Int, policy: Policy) -> Bool {
+  policy.grace is some(grace)
+    and minute >= booking.span.from + grace
+    and every waited in booking.span.from..booking.span.from + grace {
+      not diary.is_occupied(waited)
+    }
+}
+
+pub fn is_free(diary: Diary, minute: Minute, policy: Policy) -> Bool {
+  // A minute is free if the room isn't in use, and no booking holds it any longer.
+  claim result
+    == (use_at(diary, minute) is not (:proper | :unbooked) and every b in diary.bookings {
+      if b.span.has(minute) {
+        is_canceled(diary, b, policy) or is_unclaimed_by(diary, b, minute, policy)
+      }
+    })
+
+  // Nobody is walked in on.
+  claim if result { not diary.is_occupied(minute) }
+
+  // A group that arrives on time keeps the whole of its booking, whatever the policy.
+  claim every b in diary.bookings {
+    if b.span.has(minute) and diary.is_occupied(b.span.from) { not result }
+  }
+
+  if use_at(diary, minute) is :proper | :unbooked { return false }
+  booking = diary.booking_at(minute) else return true
+  released_at(diary, booking, policy) is some(release) and release <= minute
+}
+
+pub fn is_free_throughout(diary: Diary, span: Span, policy: Policy) -> Bool {
+  claim result == every minute in span.from..span.to { is_free(diary, minute, policy) }
+
+  for minute in span.from..span.to {
+    if not is_free(diary, minute, policy) { return false }
+  }
+
+  true
+}

@@ -1,0 +1,43 @@
+import ./helpers { booked, diary_of, seen, span }
+
+const ten_minutes = Policy { grace: 10 }
+
+test "a no-show is free once the grace period is over, and not a minute sooner" {
+  diary = diary_of([booked(900, 1000)], [])
+  expect is_free_throughout(diary, span(910, 1100), ten_minutes)
+  expect not is_free_throughout(diary, span(909, 930), ten_minutes)
+  expect not is_free_throughout(diary, span(959, 1000), Policy {})
+}
+
+test "a group that comes in the last minute of grace keeps its room, even after it leaves" {
+  diary = diary_of([booked(900, 1000)], [seen(909, 920)])
+  expect not is_free_throughout(diary, span(930, 1000), ten_minutes)
+  expect not came_too_late(diary, booked(900, 1000), ten_minutes)
+}
+
+test "a late group loses its booking, but its meeting and its break are never handed out" {
+  diary = diary_of([booked(900, 1100)], [seen(920, 940), seen(1000, 1030)])
+  expect came_too_late(diary, booked(900, 1100), ten_minutes)
+  expect is_free_throughout(diary, span(910, 920), ten_minutes)
+  expect not is_free_throughout(diary, span(910, 921), ten_minutes)
+  expect not is_free_throughout(diary, span(945, 955), ten_minutes)
+  expect is_free_throughout(diary, span(1030, 1100), ten_minutes)
+}
+
+test "a booking that's over within the grace period is never released" {
+  diary = diary_of([booked(900, 910)], [])
+  expect released_at(diary, booked(900, 910), ten_minutes) is none
+}
+
+test "canceling a series frees only its own bookings, and only those that nobody came to" {
+  bookings = [
+    booked(900, 1000, series: 1),
+    booked(1000, 1100, series: 2),
+    booked(1100, 1200, series: 1),
+  ]
+  diary = diary_of(bookings, [seen(1150, 1200)])
+  policy = Policy { canceled: [1] }
+  expect is_free_throughout(diary, span(900, 1000), policy)
+  expect not is_free_throughout(diary, span(1030, 1100), policy)
+  expect not is_free_throughout(diary, span(1100, 1130), policy)
+}

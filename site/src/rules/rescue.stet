@@ -1,0 +1,76 @@
+// Replays a day's failed searches, to see which of them a policy would have rescued.
+import ./day { Day, Search }
+import ./hours { Span }
+import ./release { Policy, is_free, is_free_throughout }
+import ./rooms { Room }
+
+// The room is large enough, and free for every minute that the search asked for.
+spec fn suits(day: Day, room: Room, search: Search, policy: Policy) -> Bool {
+  room.seats >= search.people and every minute in search.span.from..search.span.to {
+    is_free(day.diary(room), minute, policy)
+  }
+}
+
+// One of the searches before this one was given the room for some of the same time.
+spec fn went_to_earlier(day: Day, given: [Room?], room: Room, index: Int) -> Bool {
+  any earlier in 0..index {
+    given[earlier] == room and day.searches[earlier].span.overlaps(day.searches[index].span)
+  }
+}
+
+// Returns the room that each of the day's searches gets, or none if it still fails. The first to
+// ask is the first served, and gets the smallest room that will do.
+pub fn replay(day: Day, policy: Policy) -> List<Room?> {
+  claim result.size == day.searches.size
+
+  // A search is rescued only by one large enough room that's free for its whole length.
+  claim every i in 0..result.size {
+    if result[i] is some(room) { suits(day, room, day.searches[i], policy) }
+  }
+
+  // No minute of any room is given out twice.
+  claim every later in 0..result.size {
+    every earlier in 0..later {
+      if result[later] is not none and result[later] == result[earlier] {
+        every minute: Int {
+          not (day.searches[later].span.has(minute) and day.searches[earlier].span.has(minute))
+        }
+      }
+    }
+  }
+
+  // Unless a room that suits a search has gone to an earlier one, the search is rescued, and by a
+  // room that's no larger.
+  claim every i in 0..result.size {
+    every room: Room {
+      if suits(day, room, day.searches[i], policy) and not went_to_earlier(day, result, room, i) {
+        result[i] is some(chosen) and chosen.seats <= room.seats
+      }
+    }
+  }
+
+  var given = List<Room?>()
+  for search in day.searches { given.push(best_room(day, search, given, policy)) }
+  given
+}
+
+fn best_room(day: Day, search: Search, given: [Room?], policy: Policy) -> Room? {
+  require given.size <= day.searches.size
+
+  for room in Room.all {
+    if room.seats < search.people or is_given_out(day, given, room, search.span) { continue }
+    if is_free_throughout(day.diary(room), search.span, policy) { return room }
+  }
+
+  none
+}
+
+fn is_given_out(day: Day, given: [Room?], room: Room, span: Span) -> Bool {
+  require given.size <= day.searches.size
+
+  for i in 0..given.size {
+    if given[i] == room and day.searches[i].span.overlaps(span) { return true }
+  }
+
+  false
+}
