@@ -1,4 +1,5 @@
 // One day's records for the whole building.
+import ./calendar { Date }
 import ./diary { Diary }
 import ./hours { Span }
 import ./rooms { People, Room }
@@ -7,8 +8,8 @@ import ./rooms { People, Room }
 pub data Search { span: Span, member: Text, people: People }
 
 // The searches are in the order that they were made.
-pub data Day { diaries: [Diary; 6], searches: List<Search> = [] }
+pub data Day { date: Date, diaries: [Diary; 6], searches: List<Search> = [] }
 
-pub fn Day.new() -> Day { Day { diaries: [Diary(); 6] } }
+pub fn Day.new(date: Date) -> Day { Day { date, diaries: [Diary(); 6] } }
 
 pub fn Day.diary(self, room: Room) -> edit Diary { @diaries[Int(room)] }

@@ -1,4 +1,5 @@
 // Short ways to write records by hand. A time is written as on a clock, so 930 is 9:30.
+import ./calendar { Date }
 import ./day { Search }
 import ./diary { Booking, Diary, Headcount }
 import ./hours { Span }
@@ -26,3 +27,5 @@ pub fn diary_of(bookings: [Booking], headcounts: [Headcount]) -> Diary {
 pub fn wanted(from: Int, to: Int, people: Int = 2) -> Search {
   Search { span: span(from, to), member: "Bo", people }
 }
+
+pub fn monday(week: Int) -> Date { Date { week, weekday: :monday } }

@@ -1,9 +1,14 @@
 import ./diary { Diary }
-import ./helpers { booked, diary_of, seen, wanted }
+import ./helpers { booked, diary_of, monday, seen, wanted }
 
 // Every room is booked and used all day, apart from those that are given.
 fn busy_day(others: [(Room, Diary)], searches: List<Search>) -> Day {
-  var day = Day { diaries: [diary_of([booked(800, 1800)], [seen(800, 1800)]); 6], searches }
+  var day = Day {
+    date: monday(1),
+    diaries: [diary_of([booked(800, 1800)], [seen(800, 1800)]); 6],
+    searches,
+  }
+
   for (room, diary) in others { day.diaries[Int(room)] = diary }
   day
 }
@@ -44,7 +49,7 @@ test "a small group takes the small room, and leaves the large one" {
   expect outcomes(day) == ["nook", "loft"]
 }
 
-test "a day without searches has no rescues" { expect outcomes(Day()) == [] }
+test "a day without searches has no rescues" { expect outcomes(Day(monday(1))) == [] }
 
 // The replay takes the first room that will do, and relies on this to make that the smallest.
 expect Room.all.is_sorted_by(room => room.seats)

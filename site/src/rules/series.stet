@@ -1,0 +1,56 @@
+// Repeating reservations, and when one counts as abandoned.
+import ./calendar { Date, Weekday }
+import ./day { Day }
+import ./diary { Booking, SeriesId }
+import ./hours { Span }
+import ./rooms { People, Room }
+
+pub const misses_to_abandon = 3
+
+// A series books the same room at the same time every week.
+pub data Series {
+  key id: SeriesId,
+  title: Text,
+  host: Text,
+  people: People,
+  room: Room,
+  weekday: Weekday,
+  span: Span,
+}
+
+pub fn Series.booking(self) -> Booking {
+  Booking { span: @span, host: @host, people: @people, series: @id }
+}
+
+pub fn Series.schedule(self) -> Text { "{@weekday.short} {@span.text()}" }
+
+pub data Meeting { date: Date, was_attended: Bool }
+
+// The series' meetings, in the order of the days.
+pub fn Series.meetings(self, days: [Day]) -> List<Meeting> {
+  var meetings = List<Meeting>()
+  for day in days {
+    diary = day.diary(@room)
+    for booking in diary.bookings {
+      if booking.series != @id { continue }
+      meetings.push(Meeting { date: day.date, was_attended: diary.was_attended(booking) })
+    }
+  }
+
+  meetings
+}
+
+pub fn is_abandoned(meetings: [Meeting]) -> Bool {
+  // A series is abandoned if nobody came to any of its last three meetings.
+  claim result
+    == (meetings.size >= 3
+      and every i in meetings.size - 3..meetings.size { not meetings[i].was_attended })
+
+  missed_in_a_row(meetings) >= misses_to_abandon
+}
+
+// How many meetings have been missed since the last one that anybody came to.
+pub fn missed_in_a_row(meetings: [Meeting]) -> Int {
+  last_attended = meetings.find_last_where(meeting => meeting.was_attended) else -1
+  meetings.size - 1 - last_attended
+}
