@@ -12,6 +12,8 @@ pub type Minute = Int where opens <= it <= closes
 // A span includes the minute `from`, and stops just before the minute `to`.
 pub data Span { from: Minute, to: Minute } where from < to
 
+pub const whole_day = Span { from: opens, to: closes }
+
 pub fn Span.length(self) -> Int { @to - @from }
 
 pub fn Span.has(self, minute: Int) -> Bool { @from <= minute < @to }
