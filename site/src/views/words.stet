@@ -1,0 +1,24 @@
+// How figures are written.
+
+pub fn hours(minutes: Int) -> Text {
+  match minutes {
+    0 => "0 h"
+    1..=59 => "{minutes} min"
+    60..=596 => "{(minutes + 3) / 60}.{(minutes + 3) % 60 / 6} h"
+    else => "{((minutes + 30) / 60).with_commas()} h"
+  }
+}
+
+expect [0, 59, 60, 63, 117, 596, 597, 64_830].map(hours)
+  == ["0 h", "59 min", "1.0 h", "1.1 h", "2.0 h", "9.9 h", "10 h", "1,081 h"]
+
+// The share to the nearest percent. A share of nothing is 0.
+pub fn percent(part: Int, whole: Int) -> Int {
+  if whole == 0 { 0 } else { (part * 200 + whole) / (whole * 2) }
+}
+
+expect [percent(1, 3), percent(2, 3), percent(1, 200), percent(0, 0)] == [33, 67, 1, 0]
+
+pub fn failed_searches(count: Int) -> Text { count.with_noun("failed search", "failed searches") }
+
+pub fn people(count: Int) -> Text { count.with_noun("person", "people") }
