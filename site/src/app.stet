@@ -1,5 +1,6 @@
 import widgets/tooltips
 import ./views/day_panel { DayPanel }
+import ./views/dock { Dock }
 import ./views/overview { Overview }
 
 view Page() {
@@ -7,6 +8,7 @@ view Page() {
     <h1>"Booked but Empty"</h1>
     <Overview/>
     <DayPanel/>
+    <Dock/>
   </main>
   <tooltips.Tooltips delay={150ms}/>
 }

@@ -1,6 +1,8 @@
 // A slow, plain version of the rules, which paints arrays one minute at a time. The tests compare
 // the page with it, so it must use nothing but the records themselves.
-import ./rules/diary { Diary }
+import ./rules/day { Day }
+import ./rules/diary { Booking, Diary }
+import ./rules/rooms { Room }
 import ./rules/usage { Use }
 
 // Each list here has an item for every minute since midnight.
@@ -31,3 +33,48 @@ pub fn classes(diary: Diary) -> List<Use> {
 }
 
 pub fn clock(minute: Int) -> Text { "{minute / 60}:{minute % 60 / 10}{minute % 10}" }
+
+// What the slider and the canceled series leave free. A `grace` of 0 means that nothing's released.
+pub fn free_minutes(diary: Diary, grace: Int, canceled: [Int]) -> List<Bool> {
+  painted = classes(diary)
+  var free = painted.map(class => class == :vacant)
+  for booking in diary.bookings {
+    (from, to) = (booking.span.from, booking.span.to)
+    waited = painted[from..to].count(class => class == :no_show)
+    is_canceled = waited == to - from and canceled.any(id => booking.series == id)
+    for minute in from..to {
+      is_released = grace > 0 and waited >= grace and minute >= from + grace
+      free[minute] = painted[minute] != :proper and (is_canceled or is_released)
+    }
+  }
+
+  free
+}
+
+// The room that each search gets. Its minutes are crossed off, so that they can't be used again.
+pub fn rescues(day: Day, grace: Int, canceled: [Int] = []) -> List<Room?> {
+  var free = day.diaries.map(diary => free_minutes(diary, grace, canceled))
+  var given = List<Room?>()
+  for search in day.searches {
+    (from, to) = (search.span.from, search.span.to)
+    open = Room.all.filter(r => r.seats >= search.people and not free[Int(r)][from..to].has(false))
+    room = open.min_by(r => r.seats)
+    if room is some(r) { free[Int(r)][from..to].fill(false) }
+    given.push(room)
+  }
+
+  given
+}
+
+pub fn count_rescued(days: [Day], grace: Int, canceled: [Int] = []) -> Int {
+  days.sum(day => rescues(day, grace, canceled).count(room => room is not none))
+}
+
+pub fn is_late(diary: Diary, booking: Booking, grace: Int) -> Bool {
+  arrival = heads(diary)[booking.span.from..booking.span.to].find_where(n => n > 0)
+  grace > 0 and (arrival else 0) >= grace
+}
+
+pub fn count_late(days: [Day], grace: Int) -> Int {
+  days.sum(day => day.diaries.sum(diary => diary.bookings.count(b => is_late(diary, b, grace))))
+}

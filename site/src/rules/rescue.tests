@@ -1,4 +1,6 @@
-import ./diary { Diary }
+import ../model
+import ./diary { Booking, Diary, Headcount }
+import ./release { Grace }
 import ./helpers { booked, diary_of, monday, seen, wanted }
 
 // Every room is booked and used all day, apart from those that are given.
@@ -53,3 +55,17 @@ test "a day without searches has no rescues" { expect outcomes(Day(monday(1))) =
 
 // The replay takes the first room that will do, and relies on this to make that the smallest.
 expect Room.all.is_sorted_by(room => room.seats)
+
+test "any day is replayed as the plain model replays it" (
+  bookings: List<Booking>,
+  headcounts: List<Headcount>,
+  searches: List<Search>,
+  grace: Grace?,
+  canceled: List<Int>,
+) {
+  day = busy_day(
+    [(:cabin, diary_of(bookings, headcounts)), (:loft, diary_of(bookings, []))],
+    searches,
+  )
+  expect replay(day, Policy { grace, canceled }) == model.rescues(day, grace else 0, canceled)
+}

@@ -10,7 +10,9 @@ pub view Overview() {
     <p class="finding">
       "Rooms stood empty for "
       <strong class="waste">"{percent(@tally.booked_but_empty(), @tally.booked())}%"</strong>
-      " of the time they were booked."
+      " of the time they were booked, while "
+      <strong class="searches">{figures.searches.size.with_noun("search", "searches")}</strong>
+      " for a room came up with nothing."
     </p>
     <div class="division">
       <UseBar tally={@tally} full={@tally.total()}/>

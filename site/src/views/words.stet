@@ -22,3 +22,7 @@ expect [percent(1, 3), percent(2, 3), percent(1, 200), percent(0, 0)] == [33, 67
 pub fn failed_searches(count: Int) -> Text { count.with_noun("failed search", "failed searches") }
 
 pub fn people(count: Int) -> Text { count.with_noun("person", "people") }
+
+pub fn grace_text(grace: Int?) -> Text {
+  if grace is some(minutes) { "after {minutes} min" } else { "never" }
+}

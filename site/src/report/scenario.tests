@@ -1,0 +1,45 @@
+import ../rules/building { Building }
+import ../rules/helpers { booked, diary_of, monday, seen, span, wanted }
+import ../rules/series { Series }
+import ./searches { list_searches }
+
+const sync = Series {
+  id: 4,
+  title: "Sync",
+  host: "Ada",
+  people: 2,
+  room: :cabin,
+  weekday: :monday,
+  span: span(900, 1000),
+}
+
+// Nobody comes to the series in the Cabin, and the group in the Loft is 20 minutes late. The other
+// rooms are busy all day.
+fn two_mondays() -> Building {
+  var first = Day {
+    date: monday(1),
+    diaries: [diary_of([booked(800, 1800)], [seen(800, 1800)]); 6],
+  }
+
+  first.diary(:cabin) = diary_of([sync.booking()], [])
+  first.diary(:loft) = diary_of([booked(900, 1000)], [seen(920, 1000)])
+  var second = Day { ..first, date: monday(2) }
+  first.searches = [wanted(900, 930), wanted(915, 945), wanted(930, 1000, people: 9)]
+  second.searches = [wanted(930, 1000)]
+  Building { days: [first, second], series: [sync] }
+}
+
+test "a series turned away only as many searches as its room could have held" {
+  expect list_searches(two_mondays()).map(failed => failed.turned_away_by) == [[4], [], [], [4]]
+}
+
+test "a scenario gives each search its own day's room, and lists who was late" {
+  building = two_mondays()
+  searches = list_searches(building)
+  strict = Scenario(building.days, Policy { grace: 15 })
+  expect searches.map(failed => strict.room_for(failed)) == [none, :cabin, none, :cabin]
+  expect strict.late_groups.map(late => (late.date.week, late.room)) == [(1, :loft), (2, :loft)]
+
+  patient = Scenario(building.days, Policy { grace: 25 })
+  expect patient.count_rescued(searches) == 1 and patient.late_groups.is_empty()
+}

@@ -1,0 +1,35 @@
+.dock {
+  position: sticky;
+  bottom: 0.6rem;
+  z-index: 10;
+  display: grid;
+  gap: 0.5rem;
+  padding: 0.6rem 1.25rem;
+  border: 1px solid rgb(255 255 255 / 0.14);
+  border-radius: 14px;
+  background: #211f26;
+  color: #f4f1ec;
+  box-shadow: 0 6px 24px rgb(0 0 0 / 0.25);
+  color-scheme: dark;
+}
+
+.controls { display: flex; flex-wrap: wrap; align-items: center; gap: 0.3rem 3rem; }
+label { flex: 1 1 22rem; gap: 0.15rem; color: inherit; font-weight: 400; }
+label strong { color: var(--rescued); white-space: nowrap; }
+input { width: 100%; margin: 0; accent-color: var(--rescued); }
+
+.results { display: flex; gap: 1.5rem; }
+.results p { display: flex; align-items: center; gap: 0.5rem; margin: 0; }
+.results span { width: 8.5rem; font-size: 0.82rem; line-height: 1.2; }
+
+/* The widths are fixed so that the slider doesn't move under the pointer as the numbers change. */
+.results strong { min-width: 3ch; font-size: 1.9rem; font-variant-numeric: tabular-nums; line-height: 1; text-align: end; }
+.gain strong { color: var(--rescued); }
+.cost strong { color: var(--waste-text); }
+
+@media (max-width: 640px) {
+  .dock { bottom: 0.3rem; padding: 0.5rem 0.75rem; font-size: 0.82rem; }
+  .results { flex: 1; justify-content: space-between; gap: 0.5rem; }
+  .results strong { min-width: 0; font-size: 1.4rem; }
+  .results span { width: 6.8rem; font-size: 0.75rem; }
+}
