@@ -33,6 +33,8 @@ main {
   padding: 1.25rem clamp(0.6rem, 2.5vw, 2rem) 2rem;
 }
 
+.pair { display: grid; grid-template-columns: repeat(auto-fit, minmax(min(100%, 26rem), 1fr)); gap: 1rem; }
+
 .use-proper { --use: var(--proper); }
 .use-no_show { --use: var(--no-show); }
 .use-left_early { --use: var(--left-early); }

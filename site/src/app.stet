@@ -1,4 +1,5 @@
 import widgets/tooltips
+import ./views/breakdown { ByRoom, BySize }
 import ./views/day_panel { DayPanel }
 import ./views/dock { Dock }
 import ./views/overview { Overview }
@@ -7,6 +8,7 @@ view Page() {
   <main>
     <h1>"Booked but Empty"</h1>
     <Overview/>
+    <div class="pair"><ByRoom/><BySize/></div>
     <DayPanel/>
     <Dock/>
   </main>

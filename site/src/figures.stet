@@ -1,16 +1,23 @@
 // The figures that follow from the records and the person's choices.
+import ./report/filter { Filter, GroupSize }
+import ./report/ledger { Ledger }
 import ./report/scenario { Scenario }
-import ./report/searches { list_searches }
-import ./report/slices { slice_days }
-import ./report/tally { Tally }
 import ./rules/release { Policy }
+import ./rules/rooms { Room }
 import ./state
 
-live slices = slice_days(state.building.days)
-pub live searches = list_searches(state.building)
+live everything = Ledger(state.building)
+pub live selected = @everything.within(state.filter)
 
-// There's one for each notch of the slider, so moving it replays nothing.
+// There's one for each notch of the slider, so moving it replays nothing. A replay always has all
+// the searches competing for all the rooms, and a filter only picks which results are counted.
 pub live scenarios = state.graces.map(grace => Scenario(state.building.days, Policy { grace }))
 pub live scenario = @scenarios[state.notch]
 
-pub live tally = Tally.of(@slices)
+pub fn count_late(scenario_shown: Scenario) -> Int {
+  scenario_shown.late_groups.count(late => state.filter.has_late_group(late))
+}
+
+// Each chart leaves out its own part of the filter, so that the other choices stay in sight.
+pub live by_room = Room.all.map(room => @everything.within(Filter { ..state.filter, room }))
+pub live by_size = GroupSize.all.map(size => @everything.within(Filter { ..state.filter, size }))

@@ -78,3 +78,49 @@ pub fn is_late(diary: Diary, booking: Booking, grace: Int) -> Bool {
 pub fn count_late(days: [Day], grace: Int) -> Int {
   days.sum(day => day.diaries.sum(diary => diary.bookings.count(b => is_late(diary, b, grace))))
 }
+
+// What a test has chosen on the page. The ranges include both of their ends.
+pub data Choice { room: Room? = none, people: (Int, Int)? = none }
+
+fn Choice.has_people(self, people: Int) -> Bool {
+  (fewest, most) = @people else return true
+  fewest <= people <= most
+}
+
+// The chosen minutes of each class, in the order of `Use.all`.
+pub fn minutes(days: [Day], choice: Choice) -> List<Int> {
+  var counted = List.filled(5, 0)
+  for day in days {
+    for room in Room.all {
+      if room != (choice.room else room) { continue }
+      diary = day.diary(room)
+      painted = classes(diary)
+      var people = heads(diary)
+      for b in diary.bookings { people[b.span.from..b.span.to].fill(b.people) }
+      for minute in 480..1080 {
+        if choice.has_people(people[minute]) { counted[Int(painted[minute])] += 1 }
+      }
+    }
+  }
+
+  counted
+}
+
+pub fn empty_minutes(days: [Day], choice: Choice) -> Int {
+  counted = minutes(days, choice)
+  counted[Int(Use.no_show)] + counted[Int(Use.left_early)]
+}
+
+// For each of the chosen searches, whether it's rescued.
+pub fn searches(days: [Day], choice: Choice, grace: Int = 15) -> List<Bool> {
+  var found = List<Bool>()
+  for day in days {
+    given = rescues(day, grace)
+    for i, search in day.searches {
+      is_chosen = choice.has_people(search.people) and search.people <= (choice.room?.seats else 99)
+      if is_chosen { found.push(given[i] is not none) }
+    }
+  }
+
+  found
+}

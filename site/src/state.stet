@@ -1,6 +1,8 @@
 // What the person has chosen, and the records that the choices apply to.
+import ./report/filter { Filter, GroupSize }
 import ./rules/calendar { Date }
 import ./rules/release { Grace }
+import ./rules/rooms { Room }
 import ./sample/made_up
 
 var seed = 1
@@ -21,3 +23,16 @@ pub const graces: List<Grace?> = [5, 10, 15, 20, 25, 30, 35, 40, 45, 50, 55, 60,
 pub var notch = 2
 
 pub fn move_slider(to: Int) { @notch = to.clamp(0, graces.size - 1) }
+
+pub var filter = Filter {}
+
+pub fn toggle_room(room: Room) { @filter.room = toggled(@filter.room, room) }
+
+pub fn toggle_size(size: GroupSize) { @filter.size = toggled(@filter.size, size) }
+
+pub fn clear_filter() { @filter = Filter {} }
+
+// Choosing what's already chosen takes the choice back.
+fn toggled<T: Equal + Copy>(current: T?, chosen: T) -> T? {
+  if current == chosen { none } else { chosen }
+}

@@ -13,6 +13,21 @@
   color-scheme: dark;
 }
 
+.chips { display: flex; align-items: center; gap: 0.4rem; overflow-x: auto; font-size: 0.82rem; white-space: nowrap; }
+.chips button { flex: none; width: auto; color: inherit; outline-offset: -2px; }
+.clear { margin-inline-start: auto; padding: 0.2rem 0.3rem; text-decoration: underline; }
+
+.filter-chip {
+  display: flex;
+  align-items: center;
+  gap: 0.3rem;
+  padding: 0.2rem 0.4rem 0.2rem 0.65rem;
+  border-radius: 1rem;
+  background: rgb(255 255 255 / 0.16);
+}
+
+.filter-chip:hover { background: rgb(255 255 255 / 0.28); }
+
 .controls { display: flex; flex-wrap: wrap; align-items: center; gap: 0.3rem 3rem; }
 label { flex: 1 1 22rem; gap: 0.15rem; color: inherit; font-weight: 400; }
 label strong { color: var(--rescued); white-space: nowrap; }

@@ -1,14 +1,16 @@
 // The slider and its result stay in sight, since every chart answers to them.
+import icons { Icon }
 import ../figures
 import ../state
 import ./words { grace_text }
 
 pub view Dock() {
   live grace = grace_text(figures.scenario.policy.grace)
-  live rescued = figures.scenario.count_rescued(figures.searches)
-  live late = figures.scenario.late_groups.size
+  live rescued = figures.scenario.count_rescued(figures.selected.searches)
+  live late = figures.count_late(figures.scenario)
 
   <aside class="dock" aria-label="What if">
+    if not state.filter.is_empty() { <Chips/> }
     <div class="controls">
       <label>
         <span>"Release a room that nobody has come to: " <strong>{@grace}</strong></span>
@@ -25,7 +27,7 @@ pub view Dock() {
       <div class="results" role="status">
         <p class="gain">
           <strong>"{@rescued}"</strong>
-          <span>" of {words.failed_searches(figures.searches.size)} rescued"</span>
+          <span>" of {words.failed_searches(figures.selected.searches.size)} rescued"</span>
         </p>
         <p class="cost">
           <strong>"{@late}"</strong>
@@ -36,4 +38,24 @@ pub view Dock() {
       </div>
     </div>
   </aside>
+}
+
+view Chips() {
+  <div class="chips">
+    <span>"Showing only"</span>
+    if state.filter.room is some(room) {
+      <Chip label={room.title} on.remove={state.toggle_room(room)}/>
+    }
+    if state.filter.size is some(size) {
+      <Chip label={size.title} on.remove={state.toggle_size(size)}/>
+    }
+    <button class="plain clear" on.click={state.clear_filter()}>"Show everything"</button>
+  </div>
+}
+
+view Chip(label: Str, on.remove) {
+  <button class="plain filter-chip" aria-label="Stop showing only {label}" on.click={on.remove()}>
+    {label}
+    <Icon name={icons.x}/>
+  </button>
 }

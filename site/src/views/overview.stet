@@ -4,14 +4,16 @@ import ./use_bar { UseBar, bar_order }
 import ./words { hours, percent }
 
 pub view Overview() {
-  live tally = figures.tally
+  live tally = figures.selected.tally()
 
   <section class="overview" aria-label="Overview">
     <p class="finding">
       "Rooms stood empty for "
       <strong class="waste">"{percent(@tally.booked_but_empty(), @tally.booked())}%"</strong>
       " of the time they were booked, while "
-      <strong class="searches">{figures.searches.size.with_noun("search", "searches")}</strong>
+      <strong class="searches">
+        {figures.selected.searches.size.with_noun("search", "searches")}
+      </strong>
       " for a room came up with nothing."
     </p>
     <div class="division">

@@ -1,0 +1,43 @@
+// Which part of the records the charts are about.
+import ../rules/rooms { People, Room }
+import ./scenario { LateGroup }
+import ./searches { FailedSearch }
+import ./slices { TimeSlice }
+
+pub table GroupSize | title: Str {
+  pair              | "1–2 people"
+  small             | "3–4 people"
+  medium            | "5–6 people"
+  large             | "7 or more"
+}
+
+pub table size_of(people: People) -> GroupSize {
+  1..=2 => :pair
+  3..=4 => :small
+  5..=6 => :medium
+  else  => :large
+}
+
+// A part that's none lets everything through.
+pub data Filter { room: Room? = none, size: GroupSize? = none }
+
+pub fn Filter.is_empty(self) -> Bool { self == Filter {} }
+
+// Vacant time has no group, so choosing a size leaves it out.
+pub fn Filter.has_slice(self, slice: TimeSlice) -> Bool {
+  @has_room(slice.room) and @has_group(slice.people)
+}
+
+// A search asks for no room in particular, so it belongs to each room that's large enough.
+pub fn Filter.has_search(self, failed: FailedSearch) -> Bool {
+  people = failed.search.people
+  @has_group(people) and (@room is none or @room is some(room) and room.seats >= people)
+}
+
+pub fn Filter.has_late_group(self, late: LateGroup) -> Bool {
+  @has_room(late.room) and @has_group(late.booking.people)
+}
+
+fn Filter.has_room(self, room: Room) -> Bool { @room is none or @room == room }
+
+fn Filter.has_group(self, people: People?) -> Bool { @size is none or @size == people.map(size_of) }

@@ -1,0 +1,79 @@
+// The charts by room and by group size. Each row is a button that filters the rest of the page.
+import ../figures
+import ../report/filter { GroupSize }
+import ../report/ledger { Ledger }
+import ../rules/rooms { Room }
+import ../state
+import ./panel { Panel }
+import ./use_bar { UseBar }
+import ./words { failed_searches, hours }
+
+pub view ByRoom() {
+  live full = longest(figures.by_room)
+
+  <Panel
+    id="rooms"
+    title="By room"
+    hint="A failed search counts for every room large enough for it."
+  >
+    <div class="rows" class.has-choice={state.filter.room is not none}>
+      <Headings/>
+      for i, room in Room.all key room {
+        <Row
+          title={room.title}
+          detail="{room.seats} seats"
+          ledger={figures.by_room[i]}
+          full={@full}
+          is_chosen={state.filter.room == room}
+          on.choose={state.toggle_room(room)}
+        />
+      }
+    </div>
+  </Panel>
+}
+
+pub view BySize() {
+  live full = longest(figures.by_size)
+
+  <Panel id="sizes" title="By group size" hint="Vacant time belongs to no group, so it's left out.">
+    <div class="rows" class.has-choice={state.filter.size is not none}>
+      <Headings/>
+      for i, size in GroupSize.all key size {
+        <Row
+          title={size.title}
+          ledger={figures.by_size[i]}
+          full={@full}
+          is_chosen={state.filter.size == size}
+          on.choose={state.toggle_size(size)}
+        />
+      }
+    </div>
+  </Panel>
+}
+
+fn longest(ledgers: [Ledger]) -> Int { ledgers.map(ledger => ledger.tally().total()).max() else 0 }
+
+view Headings() {
+  <div class="headings" aria-hidden="true">
+    <span>"Booked but empty"</span>
+    <span>"Failed searches"</span>
+  </div>
+}
+
+view Row(title: Str, detail: Str = "", ledger: Ledger, full: Int, is_chosen: Bool, on.choose) {
+  live tally = ledger.tally()
+  live empty = hours(@tally.booked_but_empty())
+
+  <button
+    class="plain bar-row"
+    aria-label={title}
+    aria-description="{@empty} booked but empty, {failed_searches(ledger.searches.size)}"
+    aria-pressed={is_chosen}
+    on.click={on.choose()}
+  >
+    <span class="title">{title} " " <small>{detail}</small></span>
+    <UseBar tally={@tally} full={full}/>
+    <span class="empty-time">{@empty}</span>
+    <span class="failed">"{ledger.searches.size}"</span>
+  </button>
+}

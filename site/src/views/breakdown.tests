@@ -1,0 +1,47 @@
+import test_tabs { css, open_tab }
+import ../model { Choice }
+import ../page { expect_figures, first_weeks }
+
+with test_tabs
+
+test "choosing a room and a group size filters the figures, and choosing again undoes it" {
+  tab = open_tab("/")
+  expect_figures(tab, Choice {})
+  tab.click("Snug")
+  expect_figures(tab, Choice { room: :snug })
+  tab.click("3–4 people")
+  expect_figures(tab, Choice { room: :snug, people: (3, 4) })
+  tab.click("Snug")
+  expect_figures(tab, Choice { people: (3, 4) })
+}
+
+test "the dock names each filter, and can remove one or all" {
+  tab = open_tab("/")
+  tab.click("Snug")
+  tab.click("Loft")
+  tab.click("7 or more")
+  expect tab.texts(css(".filter-chip")) == ["Loft", "7 or more"]
+  tab.click("Stop showing only Loft")
+  expect_figures(tab, Choice { people: (7, 99) })
+  tab.click("Show everything")
+  expect tab.count(css(".filter-chip")) == 0
+  expect_figures(tab, Choice {})
+}
+
+test "a group that can't fit the room has nothing to show" {
+  tab = open_tab("/")
+  tab.click("Nook")
+  tab.click("7 or more")
+  expect tab.texts(css(".dock .results strong")) == ["0", "0"]
+  expect_figures(tab, Choice { room: :nook, people: (7, 99) })
+}
+
+test "a room's bar is drawn to scale, with the waste first" {
+  tab = open_tab("/")
+  minutes = model.minutes(first_weeks().days, Choice { room: :nook })
+  bar = "#rooms [aria-label=Nook] .use-bar"
+  whole = tab.bounding_box(css(bar)).width
+  for i, part in tab.bounding_boxes(css("{bar} span")) {
+    expect (part.width - whole * F64(minutes[[1, 2, 0, 3, 4][i]]) / 18_000.0).abs() < 0.5
+  }
+}
