@@ -30,10 +30,15 @@ main {
   gap: 1rem;
   max-width: 78rem;
   margin: 0 auto;
-  padding: 1.25rem clamp(0.6rem, 2.5vw, 2rem) 2rem;
+  padding: 1.25rem clamp(0.6rem, 2.5vw, 2rem) 0;
 }
 
-.pair { display: grid; grid-template-columns: repeat(auto-fit, minmax(min(100%, 26rem), 1fr)); gap: 1rem; }
+.charts { display: grid; grid-template-columns: minmax(0, 1fr); gap: 1rem; }
+
+@media (min-width: 960px) {
+  .charts { grid-template-columns: minmax(0, 4fr) minmax(0, 3fr); }
+  .charts > :first-child { grid-row: span 2; }
+}
 
 .use-proper { --use: var(--proper); }
 .use-no_show { --use: var(--no-show); }

@@ -2,13 +2,14 @@ import widgets/tooltips
 import ./views/breakdown { ByRoom, BySize }
 import ./views/day_panel { DayPanel }
 import ./views/dock { Dock }
+import ./views/heat_map { HeatMap }
 import ./views/overview { Overview }
 
 view Page() {
   <main>
     <h1>"Booked but Empty"</h1>
     <Overview/>
-    <div class="pair"><ByRoom/><BySize/></div>
+    <div class="charts"><HeatMap/><ByRoom/><BySize/></div>
     <DayPanel/>
     <Dock/>
   </main>

@@ -1,5 +1,6 @@
 // The figures that follow from the records and the person's choices.
 import ./report/filter { Filter, GroupSize }
+import ./report/heat { heat_map }
 import ./report/ledger { Ledger }
 import ./report/scenario { Scenario }
 import ./rules/release { Policy }
@@ -19,5 +20,7 @@ pub fn count_late(scenario_shown: Scenario) -> Int {
 }
 
 // Each chart leaves out its own part of the filter, so that the other choices stay in sight.
+live unbrushed = Filter { ..state.filter, brush: none }
+pub live heat = heat_map(@everything.within(@unbrushed))
 pub live by_room = Room.all.map(room => @everything.within(Filter { ..state.filter, room }))
 pub live by_size = GroupSize.all.map(size => @everything.within(Filter { ..state.filter, size }))

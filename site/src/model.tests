@@ -80,7 +80,17 @@ pub fn count_late(days: [Day], grace: Int) -> Int {
 }
 
 // What a test has chosen on the page. The ranges include both of their ends.
-pub data Choice { room: Room? = none, people: (Int, Int)? = none }
+pub data Choice {
+  weekdays: (Int, Int) = (0, 4),
+  hours: (Int, Int) = (8, 17),
+  room: Room? = none,
+  people: (Int, Int)? = none,
+}
+
+fn Choice.has_time(self, day: Day, minute: Int) -> Bool {
+  @weekdays.0 <= Int(day.date.weekday) <= @weekdays.1
+    and @hours.0 * 60 <= minute < @hours.1 * 60 + 60
+}
 
 fn Choice.has_people(self, people: Int) -> Bool {
   (fewest, most) = @people else return true
@@ -92,13 +102,18 @@ pub fn minutes(days: [Day], choice: Choice) -> List<Int> {
   var counted = List.filled(5, 0)
   for day in days {
     for room in Room.all {
-      if room != (choice.room else room) { continue }
+      if room != (choice.room else room) or not choice.has_time(day, choice.hours.0 * 60) {
+        continue
+      }
+
       diary = day.diary(room)
       painted = classes(diary)
       var people = heads(diary)
       for b in diary.bookings { people[b.span.from..b.span.to].fill(b.people) }
       for minute in 480..1080 {
-        if choice.has_people(people[minute]) { counted[Int(painted[minute])] += 1 }
+        if choice.has_time(day, minute) and choice.has_people(people[minute]) {
+          counted[Int(painted[minute])] += 1
+        }
       }
     }
   }
@@ -117,7 +132,9 @@ pub fn searches(days: [Day], choice: Choice, grace: Int = 15) -> List<Bool> {
   for day in days {
     given = rescues(day, grace)
     for i, search in day.searches {
-      is_chosen = choice.has_people(search.people) and search.people <= (choice.room?.seats else 99)
+      is_chosen = choice.has_time(day, search.span.from)
+        and choice.has_people(search.people)
+        and search.people <= (choice.room?.seats else 99)
       if is_chosen { found.push(given[i] is not none) }
     }
   }

@@ -5,7 +5,7 @@ import ./model { Choice }
 import ./rules/day { Day }
 import ./rules/rooms { Room }
 import ./sample/made_up
-import ./views/words { failed_searches, hours, percent }
+import ./views/words { failed_searches, duration, percent }
 
 // The weeks that the page opens with.
 pub fn first_weeks() -> Building { made_up.building(1) }
@@ -25,7 +25,8 @@ pub fn expect_figures(tab: BrowserTab, choice: Choice) {
   [proper, no_show, left_early, unbooked, vacant] =
     model.minutes(days, choice) else panic("five classes")
   shown = [no_show, left_early, proper, unbooked, vacant]
-  expect tab.texts(css(".division dd")) == shown.map(n => "{hours(n)} {percent(n, shown.sum())}%")
+  expect tab.texts(css(".division dd"))
+    == shown.map(n => "{duration(n)} {percent(n, shown.sum())}%")
 
   searches = model.searches(days, choice)
   rescued = searches.count(is_rescued => is_rescued)
@@ -37,6 +38,6 @@ pub fn expect_figures(tab: BrowserTab, choice: Choice) {
 
 fn expect_rows(tab: BrowserTab, chart: Str, days: [Day], rows: [Choice]) {
   expect tab.texts(css("{chart} .empty-time"))
-    == rows.map(row => hours(model.empty_minutes(days, row)))
+    == rows.map(row => duration(model.empty_minutes(days, row)))
   expect tab.texts(css("{chart} .failed")) == rows.map(row => "{model.searches(days, row).size}")
 }

@@ -1,4 +1,5 @@
 // What the person has chosen, and the records that the choices apply to.
+import ./report/brush { Brush }
 import ./report/filter { Filter, GroupSize }
 import ./rules/calendar { Date }
 import ./rules/release { Grace }
@@ -25,6 +26,13 @@ pub var notch = 2
 pub fn move_slider(to: Int) { @notch = to.clamp(0, graces.size - 1) }
 
 pub var filter = Filter {}
+
+pub fn set_brush(brush: Brush?) {
+  // Most moves of the pointer stay within a cell, and needn't refigure the charts.
+  if brush != @filter.brush { @filter.brush = brush }
+}
+
+pub fn toggle_brush(brush: Brush) { @filter.brush = toggled(@filter.brush, brush) }
 
 pub fn toggle_room(room: Room) { @filter.room = toggled(@filter.room, room) }
 

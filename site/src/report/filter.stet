@@ -1,5 +1,7 @@
 // Which part of the records the charts are about.
+import ../rules/calendar { Weekday }
 import ../rules/rooms { People, Room }
+import ./brush { Brush }
 import ./scenario { LateGroup }
 import ./searches { FailedSearch }
 import ./slices { TimeSlice }
@@ -19,23 +21,34 @@ pub table size_of(people: People) -> GroupSize {
 }
 
 // A part that's none lets everything through.
-pub data Filter { room: Room? = none, size: GroupSize? = none }
+pub data Filter { brush: Brush? = none, room: Room? = none, size: GroupSize? = none }
 
 pub fn Filter.is_empty(self) -> Bool { self == Filter {} }
 
 // Vacant time has no group, so choosing a size leaves it out.
 pub fn Filter.has_slice(self, slice: TimeSlice) -> Bool {
-  @has_room(slice.room) and @has_group(slice.people)
+  @has_time(slice.date.weekday, slice.span.from)
+    and @has_room(slice.room)
+    and @has_group(slice.people)
 }
 
 // A search asks for no room in particular, so it belongs to each room that's large enough.
 pub fn Filter.has_search(self, failed: FailedSearch) -> Bool {
   people = failed.search.people
-  @has_group(people) and (@room is none or @room is some(room) and room.seats >= people)
+  @has_time(failed.date.weekday, failed.search.span.from)
+    and @has_group(people)
+    and (@room is none or @room is some(room) and room.seats >= people)
 }
 
 pub fn Filter.has_late_group(self, late: LateGroup) -> Bool {
-  @has_room(late.room) and @has_group(late.booking.people)
+  @has_time(late.date.weekday, late.booking.span.from)
+    and @has_room(late.room)
+    and @has_group(late.booking.people)
+}
+
+pub fn Filter.has_time(self, weekday: Weekday, minute: Int) -> Bool {
+  brush = @brush else return true
+  brush.has(weekday, minute)
 }
 
 fn Filter.has_room(self, room: Room) -> Bool { @room is none or @room == room }

@@ -6,7 +6,7 @@ import ../rules/rooms { Room }
 import ../state
 import ./panel { Panel }
 import ./use_bar { UseBar }
-import ./words { failed_searches, hours }
+import ./words { failed_searches, duration }
 
 pub view ByRoom() {
   live full = longest(figures.by_room)
@@ -62,7 +62,7 @@ view Headings() {
 
 view Row(title: Str, detail: Str = "", ledger: Ledger, full: Int, is_chosen: Bool, on.choose) {
   live tally = ledger.tally()
-  live empty = hours(@tally.booked_but_empty())
+  live empty = duration(@tally.booked_but_empty())
 
   <button
     class="plain bar-row"

@@ -1,12 +1,13 @@
 .dock {
   position: sticky;
-  bottom: 0.6rem;
+  bottom: 0;
   z-index: 10;
   display: grid;
   gap: 0.5rem;
   padding: 0.6rem 1.25rem;
   border: 1px solid rgb(255 255 255 / 0.14);
-  border-radius: 14px;
+  border-bottom: 0;
+  border-radius: 14px 14px 0 0;
   background: #211f26;
   color: #f4f1ec;
   box-shadow: 0 6px 24px rgb(0 0 0 / 0.25);
@@ -43,7 +44,7 @@ input { width: 100%; margin: 0; accent-color: var(--rescued); }
 .cost strong { color: var(--waste-text); }
 
 @media (max-width: 640px) {
-  .dock { bottom: 0.3rem; padding: 0.5rem 0.75rem; font-size: 0.82rem; }
+  .dock { padding: 0.5rem 0.75rem; font-size: 0.82rem; }
   .results { flex: 1; justify-content: space-between; gap: 0.5rem; }
   .results strong { min-width: 0; font-size: 1.4rem; }
   .results span { width: 6.8rem; font-size: 0.75rem; }

@@ -43,6 +43,9 @@ pub view Dock() {
 view Chips() {
   <div class="chips">
     <span>"Showing only"</span>
+    if state.filter.brush is some(brush) {
+      <Chip label={brush.text()} on.remove={state.set_brush(none)}/>
+    }
     if state.filter.room is some(room) {
       <Chip label={room.title} on.remove={state.toggle_room(room)}/>
     }

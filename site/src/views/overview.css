@@ -6,7 +6,9 @@
   margin-bottom: 0.25rem;
 }
 
+/* The height is reserved, or the heat map would jump under a drag as the sentence rewraps. */
 .finding {
+  min-height: 3lh;
   margin: 0;
   font-family: var(--font-heading);
   font-size: clamp(1.4rem, 2.4vw, 1.9rem);

@@ -1,7 +1,7 @@
 // The finding in a sentence, and where all the open time went.
 import ../figures
 import ./use_bar { UseBar, bar_order }
-import ./words { hours, percent }
+import ./words { duration, percent }
 
 pub view Overview() {
   live tally = figures.selected.tally()
@@ -23,7 +23,7 @@ pub view Overview() {
           <div data-tip={class.meaning} tabindex="0">
             <dt><i class="swatch use-{class.name}"></i>{class.title}</dt>
             <dd>
-              "{hours(@tally.minutes(class))} "
+              "{duration(@tally.minutes(class))} "
               <small>"{percent(@tally.minutes(class), @tally.total())}%"</small>
             </dd>
           </div>

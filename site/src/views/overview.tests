@@ -1,7 +1,7 @@
 import test_tabs { css, open_tab }
 import ../model
 import ../page { first_weeks }
-import ./words { hours, percent }
+import ./words { duration, percent }
 
 with test_tabs
 
@@ -16,7 +16,7 @@ test "the overview divides all 1,800 open hours among the five classes" {
   [proper, no_show, left_early, unbooked, vacant] = minutes
   tab = open_tab("/")
   expect tab.texts(css(".division dd")) == [no_show, left_early, proper, unbooked, vacant].map(
-    n => "{hours(n)} {percent(n, 1800 * 60)}%"
+    n => "{duration(n)} {percent(n, 1800 * 60)}%"
   )
   expect tab.texts(css(".finding .waste"))
     == ["{percent(no_show + left_early, proper + no_show + left_early)}%"]

@@ -1,6 +1,6 @@
 import ../report/tally { Tally }
 import ../rules/usage { Use }
-import ./words { hours }
+import ./words { duration }
 
 // The waste comes first, so that it can be compared from one bar to the next.
 pub const bar_order: List<Use> = [:no_show, :left_early, :proper, :unbooked, :vacant]
@@ -13,7 +13,7 @@ pub view UseBar(tally: Tally, full: Int, ...span) {
       <span
         class="use-{class.name}"
         style.width="{F64(minutes * 100) / F64(max(1, full))}%"
-        data-tip="{class.title}: {hours(minutes)}"
+        data-tip="{class.title}: {duration(minutes)}"
       ></span>
     }
   </span>

@@ -1,6 +1,6 @@
 // How figures are written.
 
-pub fn hours(minutes: Int) -> Text {
+pub fn duration(minutes: Int) -> Text {
   match minutes {
     0 => "0 h"
     1..=59 => "{minutes} min"
@@ -9,7 +9,7 @@ pub fn hours(minutes: Int) -> Text {
   }
 }
 
-expect [0, 59, 60, 63, 117, 596, 597, 64_830].map(hours)
+expect [0, 59, 60, 63, 117, 596, 597, 64_830].map(duration)
   == ["0 h", "59 min", "1.0 h", "1.1 h", "2.0 h", "9.9 h", "10 h", "1,081 h"]
 
 // The share to the nearest percent. A share of nothing is 0.

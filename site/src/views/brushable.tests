@@ -1,0 +1,88 @@
+import test_tabs { BrowserTab, css, open_blank_tab, open_tab }
+import ../model { Choice }
+import ../page { expect_figures }
+
+with test_tabs
+
+const map = "Hours of the week"
+
+fn point(tab: BrowserTab, row: Int, hour: Int) {
+  box = tab.bounding_box(map)
+  tab.point_at(map, (F64(hour - 8) + 0.5) * box.width / 10.0, (F64(row) + 0.5) * box.height / 5.0)
+}
+
+fn press_on(tab: BrowserTab, row: Int, hour: Int) {
+  point(tab, row, hour)
+  tab.pointer_down()
+}
+
+fn chips(tab: BrowserTab) -> List<Text> { tab.texts(css(".filter-chip")) }
+
+test "a drag up and to the left filters the charts, and ends when it's let go" {
+  tab = open_tab("/")
+  press_on(tab, 3, 11)
+  point(tab, 1, 10)
+  tab.pointer_up()
+  point(tab, 4, 17)
+  expect chips(tab) == ["Tue–Thu 10:00–12:00"]
+  expect_figures(tab, Choice { weekdays: (1, 3), hours: (10, 11) })
+
+  (outline, cells) = (tab.bounding_box(css(".outline")), tab.bounding_boxes(css(".cell")))
+  expect (outline.x - cells[12].x).abs() < 1.0 and (outline.y - cells[12].y).abs() < 1.0
+  expect (outline.width - cells[12].width * 2.0).abs() < 1.0
+  expect (outline.height - cells[12].height * 3.0).abs() < 1.0
+
+  tab.click("Studio")
+  expect_figures(tab, Choice { weekdays: (1, 3), hours: (10, 11), room: :studio })
+}
+
+test "a drag that leaves the map stops at its edge" {
+  tab = open_tab("/")
+  press_on(tab, 1, 16)
+  point(tab, -1, 19)
+  tab.pointer_up()
+  expect chips(tab) == ["Mon–Tue 16:00–18:00"]
+}
+
+test "a click brushes one hour, and another click there clears it" {
+  tab = open_tab("/")
+  press_on(tab, 2, 9)
+  tab.pointer_up()
+  expect chips(tab) == ["Wed 9:00–10:00"]
+  press_on(tab, 2, 9)
+  tab.pointer_up()
+  expect chips(tab) == []
+}
+
+test "Escape during a drag puts back the earlier brush" {
+  tab = open_tab("/")
+  tab.click("Every Friday")
+  press_on(tab, 0, 9)
+  point(tab, 2, 12)
+  expect chips(tab) == ["Mon–Wed 9:00–13:00"]
+  tab.press("escape")
+  point(tab, 3, 14)
+  tab.pointer_up()
+  expect chips(tab) == ["Fri 8:00–18:00"]
+}
+
+test "a finger can brush" {
+  tab = open_blank_tab()
+  tab.add_touch_screen()
+  tab.visit("/")
+  box = tab.bounding_box(map)
+  tab.finger_down(map, 5.0, 5.0)
+  tab.finger_move(map, box.width * 0.25, box.height * 0.3)
+  tab.finger_up()
+  expect chips(tab) == ["Mon–Tue 8:00–11:00"]
+}
+
+test "the arrow keys move the brush, Shift extends it, and Escape clears it" {
+  tab = open_tab("/")
+  for key in ["right", "up", "right", "down"] { tab.press_in(map, key) }
+  expect chips(tab) == ["Tue 9:00–10:00"]
+  for key in ["shift+right", "shift+down"] { tab.press_in(map, key) }
+  expect chips(tab) == ["Tue–Wed 9:00–11:00"]
+  tab.press_in(map, "escape")
+  expect chips(tab) == []
+}

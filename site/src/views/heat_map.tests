@@ -1,0 +1,38 @@
+import test_tabs { css, open_tab }
+import ../model { Choice }
+import ../page { attributes, expect_figures, first_weeks }
+
+with test_tabs
+
+test "each cell has its own hour's figures, for the chosen room" {
+  set_time_limit(2m)
+  tab = open_tab("/")
+  tab.click("Library")
+  days = first_weeks().days
+  labels = attributes(tab, ".cells", ".cell", "aria-label")
+  var discs = List<Text>()
+  for row, name in ["Mon", "Tue", "Wed", "Thu", "Fri"] {
+    that_weekday = days.filter(day => day.date.weekday.short == name)
+    for hour in 8..18 {
+      choice = Choice { hours: (hour, hour), room: :library }
+      searches = model.searches(that_weekday, choice)
+      if searches.size > 0 { discs.push("{searches.size}") }
+      expect labels[row * 10 + hour - 8]
+        == "{name} {hour}:00–{hour + 1}:00: {duration(model.empty_minutes(that_weekday, choice))} "
+          + "booked but empty, {failed_searches(searches.size)}, {searches.count(it => it)} rescued"
+    }
+  }
+
+  expect tab.texts(css(".disc")) == discs
+}
+
+test "a heading brushes its row or its column, and a second click clears that" {
+  tab = open_tab("/")
+  tab.click("Every Tuesday")
+  expect_figures(tab, Choice { weekdays: (1, 1) })
+  tab.click("Every day at 14:00")
+  expect_figures(tab, Choice { hours: (14, 14) })
+  expect tab.count(css(".cell.outside")) == 45
+  tab.click("Every day at 14:00")
+  expect tab.count(css(".cell.outside")) == 0
+}
