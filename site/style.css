@@ -68,3 +68,5 @@ main {
   background: var(--use);
   box-shadow: inset 0 0 0 1px rgb(128 128 128 / 0.2);
 }
+
+.footnote { margin: 0; color: var(--muted-foreground); font-size: 0.78rem; }

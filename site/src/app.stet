@@ -4,12 +4,14 @@ import ./views/day_panel { DayPanel }
 import ./views/dock { Dock }
 import ./views/heat_map { HeatMap }
 import ./views/overview { Overview }
+import ./views/series_panel { SeriesPanel }
 
 view Page() {
   <main>
     <h1>"Booked but Empty"</h1>
     <Overview/>
     <div class="charts"><HeatMap/><ByRoom/><BySize/></div>
+    <SeriesPanel/>
     <DayPanel/>
     <Dock/>
   </main>

@@ -3,6 +3,7 @@ import ./report/filter { Filter, GroupSize }
 import ./report/heat { heat_map }
 import ./report/ledger { Ledger }
 import ./report/scenario { Scenario }
+import ./report/standings { list_standings }
 import ./rules/release { Policy }
 import ./rules/rooms { Room }
 import ./state
@@ -12,7 +13,11 @@ pub live selected = @everything.within(state.filter)
 
 // There's one for each notch of the slider, so moving it replays nothing. A replay always has all
 // the searches competing for all the rooms, and a filter only picks which results are counted.
-pub live scenarios = state.graces.map(grace => Scenario(state.building.days, Policy { grace }))
+pub live scenarios = state.graces.map(grace => Scenario(state.building.days, Policy {
+  grace,
+  canceled: state.canceled,
+}))
+
 pub live scenario = @scenarios[state.notch]
 
 pub fn count_late(scenario_shown: Scenario) -> Int {
@@ -24,3 +29,5 @@ live unbrushed = Filter { ..state.filter, brush: none }
 pub live heat = heat_map(@everything.within(@unbrushed))
 pub live by_room = Room.all.map(room => @everything.within(Filter { ..state.filter, room }))
 pub live by_size = GroupSize.all.map(size => @everything.within(Filter { ..state.filter, size }))
+pub live across_series = @everything.within(Filter { ..state.filter, series: none })
+pub live standings = list_standings(state.building, @across_series)

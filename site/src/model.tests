@@ -3,6 +3,7 @@
 import ./rules/day { Day }
 import ./rules/diary { Booking, Diary }
 import ./rules/rooms { Room }
+import ./rules/series { Series }
 import ./rules/usage { Use }
 
 // Each list here has an item for every minute since midnight.
@@ -85,6 +86,7 @@ pub data Choice {
   hours: (Int, Int) = (8, 17),
   room: Room? = none,
   people: (Int, Int)? = none,
+  series: Int? = none,
 }
 
 fn Choice.has_time(self, day: Day, minute: Int) -> Bool {
@@ -110,8 +112,15 @@ pub fn minutes(days: [Day], choice: Choice) -> List<Int> {
       painted = classes(diary)
       var people = heads(diary)
       for b in diary.bookings { people[b.span.from..b.span.to].fill(b.people) }
+      var in_series = List.filled(day_length, choice.series is none)
+      for b in diary.bookings {
+        if b.series == choice.series { in_series[b.span.from..b.span.to].fill(true) }
+      }
+
       for minute in 480..1080 {
-        if choice.has_time(day, minute) and choice.has_people(people[minute]) {
+        if in_series[minute]
+            and choice.has_time(day, minute)
+            and choice.has_people(people[minute]) {
           counted[Int(painted[minute])] += 1
         }
       }
@@ -131,13 +140,26 @@ pub fn searches(days: [Day], choice: Choice, grace: Int = 15) -> List<Bool> {
   var found = List<Bool>()
   for day in days {
     given = rescues(day, grace)
+    without_series = choice.series.map(id => rescues(day, 0, [id]))
     for i, search in day.searches {
       is_chosen = choice.has_time(day, search.span.from)
         and choice.has_people(search.people)
         and search.people <= (choice.room?.seats else 99)
+      if without_series is some(rooms) and rooms[i] is none { continue }
       if is_chosen { found.push(given[i] is not none) }
     }
   }
 
   found
+}
+
+// A mark for each week: "x" if anybody came, and "." if not.
+pub fn attendance(days: [Day], series: Series) -> Text {
+  days
+    .filter(day => day.date.weekday == series.weekday)
+    .map(day => {
+      people = heads(day.diary(series.room))[series.span.from..series.span.to].sum()
+      if people > 0 { "x" } else { "." }
+    })
+    .join("")
 }

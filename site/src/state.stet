@@ -2,6 +2,7 @@
 import ./report/brush { Brush }
 import ./report/filter { Filter, GroupSize }
 import ./rules/calendar { Date }
+import ./rules/diary { SeriesId }
 import ./rules/release { Grace }
 import ./rules/rooms { Room }
 import ./sample/made_up
@@ -25,6 +26,13 @@ pub var notch = 2
 
 pub fn move_slider(to: Int) { @notch = to.clamp(0, graces.size - 1) }
 
+pub var canceled: List<SeriesId> = []
+
+pub fn set_canceled(ids: [SeriesId], is_canceled: Bool) {
+  @canceled.retain(id => not ids.has(id))
+  if is_canceled { @canceled.extend(ids) }
+}
+
 pub var filter = Filter {}
 
 pub fn set_brush(brush: Brush?) {
@@ -37,6 +45,8 @@ pub fn toggle_brush(brush: Brush) { @filter.brush = toggled(@filter.brush, brush
 pub fn toggle_room(room: Room) { @filter.room = toggled(@filter.room, room) }
 
 pub fn toggle_size(size: GroupSize) { @filter.size = toggled(@filter.size, size) }
+
+pub fn toggle_series(id: SeriesId) { @filter.series = toggled(@filter.series, id) }
 
 pub fn clear_filter() { @filter = Filter {} }
 

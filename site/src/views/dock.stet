@@ -13,7 +13,13 @@ pub view Dock() {
     if not state.filter.is_empty() { <Chips/> }
     <div class="controls">
       <label>
-        <span>"Release a room that nobody has come to: " <strong>{@grace}</strong></span>
+        <span>
+          "Release an unclaimed room "
+          <strong>{@grace}</strong>
+          if not state.canceled.is_empty() {
+            ", with " <strong>"{state.canceled.size} series canceled"</strong>
+          }
+        </span>
         <input
           type="range"
           id="grace"
@@ -51,6 +57,9 @@ view Chips() {
     }
     if state.filter.size is some(size) {
       <Chip label={size.title} on.remove={state.toggle_size(size)}/>
+    }
+    for series in state.building.series if state.filter.series == series.id {
+      <Chip label={series.title} on.remove={state.toggle_series(series.id)}/>
     }
     <button class="plain clear" on.click={state.clear_filter()}>"Show everything"</button>
   </div>

@@ -1,0 +1,1 @@
+.summary { margin: 0; font-size: 1.05rem; }

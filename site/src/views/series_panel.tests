@@ -1,0 +1,109 @@
+import test_tabs { css, open_tab }
+import ../model { Choice }
+import ../page { attributes, expect_figures, first_weeks }
+import ../rules/building { Building }
+import ../rules/series { Series }
+
+with test_tabs
+
+// The abandoned series, with the one that turned the most searches away first.
+fn worst_first(weeks: Building) -> List<Series> {
+  abandoned = weeks.series.filter(series => model.attendance(weeks.days, series).ends_with("..."))
+  abandoned.sorted_by(series => -model.count_rescued(weeks.days, 0, [series.id]))
+}
+
+test "the abandoned series are listed worst first, with their figures" {
+  tab = open_tab("/")
+  weeks = first_weeks()
+  listed = worst_first(weeks)
+  empty = listed.map(series => model.empty_minutes(weeks.days, Choice { series: series.id }))
+  expect tab.texts(css("#series .name")) == listed.map(series => series.title)
+  expect tab.texts(css("#series td.empty-time")) == empty.map(duration)
+  expect tab.texts(css("#series td.turned-away"))
+    == listed.map(series => "{model.count_rescued(weeks.days, 0, [series.id])}")
+
+  turned_away = weeks.days.sum(day => {
+    alone = listed.map(series => model.rescues(day, 0, [series.id]))
+    List.filled_by(day.searches.size, i => alone.any(rooms => rooms[i] is not none)).count(it => it)
+  })
+
+  expect tab.texts(css(".summary")) == [
+    "{listed.size} abandoned series held rooms empty for {duration(empty.sum())} "
+      + "and turned away {turned_away} searches.",
+  ]
+}
+
+test "every series shows who came each week, and a week leads to its day" {
+  tab = open_tab("/")
+  weeks = first_weeks()
+  tab.click("All series")
+  tab.click("Holds")
+  in_order = weeks.series.sorted_by(series => (Int(series.weekday), series.span.from))
+  expect tab.texts(css("#series .name")) == in_order.map(series => series.title)
+  expect tab.count(css("#series [role=switch]")) == worst_first(weeks).size
+  for series in in_order {
+    strip = "#series .weeks:has([aria-label^=\"{series.title},\"])"
+    marks = attributes(tab, strip, ".week", "class")
+      .map(c => if c.contains("missed") { "." } else { "x" })
+    expect marks.join("") == model.attendance(weeks.days, series)
+  }
+
+  worst = worst_first(weeks)[0]
+  tab.click("{worst.title}, week 5: nobody came")
+  expect tab.texts(css("#day h2")) == ["{worst.weekday.title}, week 5, minute by minute"]
+}
+
+test "canceling one series rescues just as many searches as it turned away" {
+  tab = open_tab("/")
+  tab.type(css("#grace"), "12")
+  worst = worst_first(first_weeks())[0]
+  tab.click("Cancel {worst.title}")
+  expect tab.texts(css(".gain strong")) == tab.texts(css("#series td.turned-away"))[..1]
+  tab.click("Cancel {worst.title}")
+  expect tab.texts(css(".gain strong")) == ["0"]
+}
+
+test "canceling them all works together with the slider, and can be undone" {
+  tab = open_tab("/")
+  weeks = first_weeks()
+  listed = worst_first(weeks)
+  tab.click("Cancel {listed[1].title}")
+  tab.click("Cancel the abandoned")
+  expect listed.all(series => tab.is_checked("Cancel {series.title}"))
+  expect tab.texts(css(".dock label strong")) == ["after 15 min", "{listed.size} series canceled"]
+  expect tab.texts(css(".gain strong"))
+    == ["{model.count_rescued(weeks.days, 15, listed.map(series => series.id))}"]
+
+  tab.click("Restore the abandoned")
+  expect tab.texts(css(".gain strong")) == ["{model.count_rescued(weeks.days, 15)}"]
+}
+
+test "a series filters the charts, and the other series stay listed" {
+  tab = open_tab("/")
+  listed = worst_first(first_weeks())
+  tab.click(listed[2].title)
+  expect_figures(tab, Choice { series: listed[2].id })
+  expect tab.texts(css(".filter-chip")) == [listed[2].title]
+  expect tab.count(css("#series .name")) == listed.size
+}
+
+test "a brush filters the series, and canceling leaves the hidden ones alone" {
+  tab = open_tab("/")
+  weeks = first_weeks()
+  tab.click("Every day at 15:00")
+  tab.click("Series")
+  listed =
+    worst_first(weeks).filter(s => s.span.from < 960 and s.span.to > 900).sorted_by(s => s.title)
+  choices = listed.map(series => Choice { hours: (15, 15), series: series.id })
+  expect tab.texts(css("#series .name")) == listed.map(series => series.title)
+  expect tab.texts(css("#series td.empty-time"))
+    == choices.map(choice => duration(model.empty_minutes(weeks.days, choice)))
+  expect tab.texts(css("#series td.turned-away"))
+    == choices.map(choice => "{model.searches(weeks.days, choice).size}")
+
+  tab.click("Cancel the abandoned")
+  expect tab.is_visible("{listed.size} series canceled")
+  tab.click("Every Friday")
+  expect tab.is_visible("No abandoned series matches the filters.")
+  expect tab.is_disabled("Cancel the abandoned")
+}
