@@ -15,7 +15,10 @@
   --waste-text: light-dark(#bb3a22, #ff9480);
   --failed: light-dark(#2a2730, #ece8e1);
   --rescued: light-dark(#0b7a55, #4cd9a0);
+  --rescued-mark: #17b87c;
+  --unrescued: light-dark(#d5d1d8, #55515a);
 
+  --hatching: repeating-linear-gradient(135deg, rgb(255 255 255 / 0.72) 0 4px, rgb(255 255 255 / 0.4) 4px 8px);
   --filled: rgb(20 45 85 / 0.38);
   --frame: light-dark(#45404d, #11100f);
   --on-use: #1c1a20;

@@ -31,3 +31,8 @@ pub live by_room = Room.all.map(room => @everything.within(Filter { ..state.filt
 pub live by_size = GroupSize.all.map(size => @everything.within(Filter { ..state.filter, size }))
 pub live across_series = @everything.within(Filter { ..state.filter, series: none })
 pub live standings = list_standings(state.building, @across_series)
+
+// Until a day is chosen, the timeline follows the filter to its worst day.
+live date = state.chosen_date else @selected.worst_date()
+pub live day = state.building.days.first_where(day => @date == day.date) else state.building.days[0]
+pub live day_searches = @everything.searches.filter(failed => failed.date == @day.date)

@@ -10,12 +10,7 @@ import ./sample/made_up
 var seed = 1
 pub live building = made_up.building(@seed)
 
-var chosen_date: Date? = none
-
-// Until a day is chosen, the page shows the one on which the most searches failed.
-pub live day = @building.days.first_where(day => @chosen_date == day.date)
-  else @building.days.max_by(day => day.searches.size)
-  else panic("the made-up weeks have days")
+pub var chosen_date: Date? = none
 
 pub fn show_day(date: Date) { @chosen_date = date }
 

@@ -1,5 +1,6 @@
 // The records in the form that the charts need, which is lists that can be filtered and added up.
 import ../rules/building { Building }
+import ../rules/calendar { Date }
 import ./filter { Filter }
 import ./searches { FailedSearch, list_searches }
 import ./slices { TimeSlice, slice_days }
@@ -19,3 +20,11 @@ pub fn Ledger.within(self, filter: Filter) -> Ledger {
 }
 
 pub fn Ledger.tally(self) -> Tally { Tally.of(@slices) }
+
+// The day on which the most searches failed, or without any, the day of the first booking that
+// stood empty.
+pub fn Ledger.worst_date(self) -> Date? {
+  by_day = @searches.chunks_by(failed => failed.date)
+  if by_day.max_by(searches => searches.size) is some(worst) { return worst[0].date }
+  @slices.first_where(slice => slice.class.is_booked_but_empty())?.date
+}

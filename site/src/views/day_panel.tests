@@ -1,5 +1,5 @@
-import test_tabs { css, open_tab }
-import ../model
+import test_tabs { BrowserTab, css, open_tab }
+import ../model { Choice }
 import ../page { attributes, first_weeks }
 import ../rules/diary { Diary }
 import ../rules/rooms { Room }
@@ -52,4 +52,63 @@ test "bookings and headcounts are drawn at their times, and to scale" {
   bars = tab.bounding_boxes(css("[data-room=library] .count"))
   expect bars.map(bar => (bar.height / track.height * 10.0).round())
     == diary.headcounts.map(count => F64(count.people))
+}
+
+test "the timeline follows the filter until a day is chosen" {
+  tab = open_tab("/")
+  tab.click("Every Monday")
+  worst = first_weeks().days
+    .filter(day => day.date.weekday == :monday)
+    .sorted_by(day => -day.searches.size)[0]
+  expect tab.texts(css("#day h2")) == ["{worst.date.text()}, minute by minute"]
+  tab.click("Friday, week 6")
+  tab.click("Every Tuesday")
+  expect tab.texts(css("#day h2")) == ["Friday, week 6, minute by minute"]
+}
+
+test "the calendar has a square for each filtered search, and a green one for each rescue" {
+  tab = open_tab("/")
+  tab.click("3–4 people")
+  for day in first_weeks().days {
+    searches = model.searches([day], Choice { people: (3, 4) })
+    squares = ".calendar [aria-label='{day.date.text()}'] i"
+    expect tab.count(css(squares)) == searches.size
+    expect tab.count(css("{squares}.rescued")) == searches.count(is_rescued => is_rescued)
+  }
+}
+
+// The times that a room's blocks of one kind are drawn at.
+fn drawn_times(tab: BrowserTab, room: Room, kind: Str) -> List<(Int, Int)> {
+  track = tab.bounding_box(css("[data-room={room.name}] .track"))
+  blocks = css("[data-room={room.name}] {kind}")
+  if tab.count(blocks) == 0 { return [] }
+  tab.bounding_boxes(blocks).map(box => {
+    from = ((box.x - track.x) / track.width * 600.0).round().to_int_clamped(0, 600)
+    (480 + from, 480 + from + (box.width / track.width * 600.0).round().to_int_clamped(0, 600))
+  })
+}
+
+test "each rescue is drawn in its room, and the hatching covers just the released minutes" {
+  tab = open_tab("/")
+  tab.click("Wednesday, week 3")
+  tab.type(css("#grace"), "1")
+  day = first_weeks().days[12]
+  given = model.rescues(day, 10)
+  expect tab.count(css(".search")) == day.searches.size
+  expect tab.count(css(".search.rescued")) == given.count(room => room is not none)
+  for room in Room.all {
+    var expected = List<(Int, Int)>()
+    for i, search in day.searches {
+      if given[i] == room { expected.push((search.span.from, search.span.to)) }
+    }
+
+    expect drawn_times(tab, room, ".rescue") == expected
+
+    (free, classes) = (model.free_minutes(day.diary(room), 10, []), model.classes(day.diary(room)))
+    hatched = drawn_times(tab, room, ".freed")
+    for minute in 480..1080 {
+      expect hatched.any(((from, to)) => from <= minute < to)
+        == (free[minute] and classes[minute] != :vacant)
+    }
+  }
 }

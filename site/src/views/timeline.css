@@ -19,7 +19,7 @@
 .hours span { flex: 1; padding-left: 4px; border-left: 1px solid var(--border); }
 
 .track { position: relative; height: 3.1rem; }
-.track > * { position: absolute; bottom: 0; }
+.track > * { bottom: 0; }
 .stretch { top: 0; background: var(--use); }
 .count { background: var(--filled); pointer-events: none; }
 
@@ -40,3 +40,30 @@
   text-overflow: ellipsis;
   white-space: nowrap;
 }
+
+.booking.chosen { z-index: 1; outline: 3px solid var(--foreground); }
+.freed { top: 0; background: var(--hatching); pointer-events: none; }
+.lane.dimmed .track, .search-row .dimmed { opacity: 0.3; }
+
+.track .rescue, .search {
+  display: flex;
+  align-items: center;
+  gap: 1px;
+  overflow: hidden;
+  height: 1.25rem;
+  padding: 0 0 0 3px;
+  border-radius: 5px;
+  font-size: 0.7rem;
+  font-weight: 600;
+}
+
+.lane :global(svg) { flex: none; width: 0.7rem; height: 0.7rem; }
+
+.track .rescue { bottom: 4px; box-shadow: 0 0 0 1px var(--card); }
+.track .rescue, .search.rescued { background: var(--rescued); color: var(--card); }
+
+.searches { min-height: 2.6rem; padding-top: 6px; border-top: 1px solid var(--border); }
+.searches .name { align-content: start; }
+.searches p { margin: 0.4rem 0; }
+.search-row { position: relative; height: 1.45rem; }
+.search { width: calc(100% - 1px); min-height: 0; background: var(--unrescued); color: var(--foreground); text-align: start; }

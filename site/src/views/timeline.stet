@@ -1,17 +1,22 @@
 // A track for each room, on which the day's bookings lie over its use.
+import icons { Icon }
+import ../figures
+import ../report/layout { freed_spans, stack_in_rows }
+import ../report/searches { FailedSearch }
 import ../rules/diary { Booking }
-import ../rules/hours {
-  Span, clock_text, closing_hour, minutes_open, opening_hour, opens, whole_day,
-}
+import ../rules/hours { clock_text, closing_hour, opening_hour, whole_day }
 import ../rules/rooms { Room }
 import ../rules/usage { divide }
 import ../state
+import ./block { Block }
+import ./words
 
 pub view Timeline() {
   <div class="scroller" tabindex="0" role="group" aria-label="Timeline">
     <div class="timeline">
       <Ruler/>
       for room in Room.all { <RoomTrack room={room}/> }
+      <SearchTrack/>
     </div>
   </div>
 }
@@ -26,10 +31,10 @@ view Ruler() {
 }
 
 view RoomTrack(room: Room) {
-  live diary = state.day.diary(room)
+  live diary = figures.day.diary(room)
   live stretches = divide(@diary, whole_day)
 
-  <div class="lane" data-room={room.name}>
+  <div class="lane" data-room={room.name} class.dimmed={not state.filter.has_room(room)}>
     <div class="name">{room.title} <small>"{room.seats} seats"</small></div>
     <div class="track">
       for i, stretch in @stretches key i {
@@ -45,13 +50,23 @@ view RoomTrack(room: Room) {
       for i, count in @diary.headcounts key i {
         <Block span={count.span} class="count" style.height="{count.people * 60 / room.seats}%"/>
       }
+      for i, span in freed_spans(@diary, figures.scenario.policy) key i {
+        <Block span={span} class="freed"/>
+      }
       for i, booking in @diary.bookings key i { <BookingFrame booking={booking}/> }
+      for failed in figures.day_searches if figures.scenario.room_for(failed) == room {
+        <Rescue failed={failed}/>
+      }
     </div>
   </div>
 }
 
 view BookingFrame(booking: Booking) {
-  <Block span={booking.span} class="booking">
+  <Block
+    span={booking.span}
+    class="booking"
+    class.chosen={booking.series is not none and booking.series == state.filter.series}
+  >
     <span>
       if booking.series is not none { "↻ " }
       {state.building.title_of(booking)}
@@ -59,15 +74,46 @@ view BookingFrame(booking: Booking) {
   </Block>
 }
 
-// A box that's placed along a track by its time.
-view Block(span: Span, children: view() = view() {}, ...div) {
-  <div
-    style.left="{percent_of_day(span.from - opens)}%"
-    style.width="{percent_of_day(span.length())}%"
-    ...
-  >
-    children()
+view Rescue(failed: FailedSearch) {
+  <Block span={failed.search.span} class="rescue" data-tip={describe(failed)}>
+    <Icon name={icons.user}/>
+    "{failed.search.people}"
+  </Block>
+}
+
+view SearchTrack() {
+  <div class="lane searches">
+    <div class="name">"Failed searches"</div>
+    <div>
+      for i, row in stack_in_rows(figures.day_searches) key i {
+        <div class="search-row">
+          for failed in row { <SearchBlock failed={failed}/> }
+        </div>
+      }
+      if figures.day_searches.is_empty() {
+        <p class="muted">"Everyone who looked for a room found one."</p>
+      }
+    </div>
   </div>
 }
 
-fn percent_of_day(minutes: Int) -> F64 { F64(minutes * 100) / F64(minutes_open) }
+view SearchBlock(failed: FailedSearch) {
+  <Block span={failed.search.span} class.dimmed={not state.filter.has_search(failed)}>
+    <button
+      class="plain search"
+      class.rescued={figures.scenario.rescues(failed)}
+      aria-label={describe(failed)}
+      data-tip={describe(failed)}
+    >
+      <Icon name={icons.user}/>
+      "{failed.search.people}"
+    </button>
+  </Block>
+}
+
+fn describe(failed: FailedSearch) -> Text {
+  search = failed.search
+  outcome =
+    figures.scenario.room_for(failed).map(room => "rescued in the {room.title}") else "not rescued"
+  "{search.member}, {words.people(search.people)}, {search.span.text()}: {outcome}"
+}
