@@ -25,6 +25,10 @@
 }
 
 html, body { background: var(--paper); }
+
+/* Whatever is scrolled to, or tabbed to, has to clear the dock. */
+html { scroll-padding-bottom: 8rem; }
+
 h1, h2 { font-family: var(--font-heading); }
 
 main {

@@ -36,3 +36,4 @@ pub live standings = list_standings(state.building, @across_series)
 live date = state.chosen_date else @selected.worst_date()
 pub live day = state.building.days.first_where(day => @date == day.date) else state.building.days[0]
 pub live day_searches = @everything.searches.filter(failed => failed.date == @day.date)
+pub live chosen_search = @day_searches.first_where(failed => state.chosen_search_id == failed.id)

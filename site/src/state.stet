@@ -1,6 +1,7 @@
 // What the person has chosen, and the records that the choices apply to.
 import ./report/brush { Brush }
 import ./report/filter { Filter, GroupSize }
+import ./report/searches { FailedSearch }
 import ./rules/calendar { Date }
 import ./rules/diary { SeriesId }
 import ./rules/release { Grace }
@@ -11,8 +12,15 @@ var seed = 1
 pub live building = made_up.building(@seed)
 
 pub var chosen_date: Date? = none
+pub var chosen_search_id: Int? = none
 
 pub fn show_day(date: Date) { @chosen_date = date }
+
+// The search's day is chosen too, so that a change of filter doesn't take it out of sight.
+pub fn toggle_search(failed: FailedSearch) {
+  @chosen_date = failed.date
+  @chosen_search_id = toggled(@chosen_search_id, failed.id)
+}
 
 // The slider's notches. At the last one, no room is ever released.
 pub const graces: List<Grace?> = [5, 10, 15, 20, 25, 30, 35, 40, 45, 50, 55, 60, none]

@@ -2,6 +2,7 @@
 import ../figures
 import ../rules/usage { Use }
 import ./calendar_strip { CalendarStrip }
+import ./explanation { Explanation }
 import ./panel { Panel }
 import ./timeline { Timeline }
 
@@ -12,7 +13,6 @@ pub view DayPanel() {
     hint="Each square is a failed search, and turns green when it's rescued. Pick a day to see its bookings laid over what the sensors counted."
   >
     <CalendarStrip/>
-    <Timeline/>
     <ul class="key">
       for class in Use.all {
         <li><i class="swatch use-{class.name}"></i>{class.title}</li>
@@ -22,5 +22,7 @@ pub view DayPanel() {
       <li><i class="swatch released"></i>"Released"</li>
       <li><i class="swatch rescue"></i>"Rescued search"</li>
     </ul>
+    <Timeline/>
+    <Explanation/>
   </Panel>
 }

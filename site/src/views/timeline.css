@@ -48,10 +48,11 @@
 .track .rescue, .search {
   display: flex;
   align-items: center;
+  justify-content: center;
   gap: 1px;
   overflow: hidden;
   height: 1.25rem;
-  padding: 0 0 0 3px;
+  padding: 0;
   border-radius: 5px;
   font-size: 0.7rem;
   font-weight: 600;
@@ -66,4 +67,9 @@
 .searches .name { align-content: start; }
 .searches p { margin: 0.4rem 0; }
 .search-row { position: relative; height: 1.45rem; }
-.search { width: calc(100% - 1px); min-height: 0; background: var(--unrescued); color: var(--foreground); text-align: start; }
+.search { width: calc(100% - 1px); min-height: 0; background: var(--unrescued); color: var(--foreground); }
+.search:hover { filter: brightness(0.92); }
+.search[aria-pressed="true"] { box-shadow: inset 0 0 0 2px var(--foreground); }
+
+.overlay { position: absolute; inset: 1.3rem 0 0 var(--name-width); z-index: 2; pointer-events: none; }
+.band { top: 0; bottom: 0; border-inline: 1.5px solid var(--foreground); background: rgb(128 128 128 / 0.1); }

@@ -17,6 +17,9 @@ pub view Timeline() {
       <Ruler/>
       for room in Room.all { <RoomTrack room={room}/> }
       <SearchTrack/>
+      if figures.chosen_search is some(failed) {
+        <div class="overlay"><Block span={failed.search.span} class="band"/></div>
+      }
     </div>
   </div>
 }
@@ -103,7 +106,13 @@ view SearchBlock(failed: FailedSearch) {
       class="plain search"
       class.rescued={figures.scenario.rescues(failed)}
       aria-label={describe(failed)}
+      aria-pressed={state.chosen_search_id == failed.id}
       data-tip={describe(failed)}
+      on.click={
+        state.toggle_search(failed)
+        await next_draw()
+        Window.scroll_into_view("explanation")
+      }
     >
       <Icon name={icons.user}/>
       "{failed.search.people}"

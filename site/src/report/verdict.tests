@@ -1,0 +1,17 @@
+import ../rules/helpers { at, booked, diary_of, monday, seen, wanted }
+import ../rules/rescue { replay }
+
+test "each room gives its own reason" {
+  var day = Day(monday(1))
+  day.diary(:cabin) = diary_of([booked(900, 1100)], [])
+  day.diary(:snug) = diary_of([booked(900, 1100)], [seen(900, 905)])
+  day.diary(:library) = diary_of([booked(900, 945)], [seen(900, 905), seen(950, 955)])
+  day.diary(:studio) = diary_of([booked(900, 1100)], [])
+  day.diary(:loft) = diary_of([booked(900, 1100)], [])
+  day.searches = [wanted(915, 945, people: 3), wanted(930, 1000, people: 3)]
+  policy = Policy { grace: 10 }
+  given = replay(day, policy)
+  expect Room.all.map(room => judge(day, given, 1, room, policy)) == [
+    :too_small, :taken("Bo"), :held(at(930), booked(900, 1100)), :in_use(at(950)), :given, :spare,
+  ]
+}

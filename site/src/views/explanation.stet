@@ -1,0 +1,54 @@
+// Goes through the rooms for the chosen search, and says what stood in its way in each.
+import ../figures
+import ../report/searches { FailedSearch }
+import ../report/verdict { Verdict, judge }
+import ../rules/hours { clock_text }
+import ../rules/rooms { Room }
+import ../state
+import ./words
+
+pub view Explanation() {
+  <div id="explanation" aria-live="polite">
+    if figures.chosen_search is some(failed) {
+      <Reasons failed={failed}/>
+    } else if not figures.day_searches.is_empty() {
+      <p class="muted">"Pick a failed search to see what stood in its way in each room."</p>
+    }
+  </div>
+}
+
+view Reasons(failed: FailedSearch) {
+  live given = figures.day_searches.map(other => figures.scenario.room_for(other))
+  live index = figures.day_searches.count(other => other.id < failed.id)
+  live search = failed.search
+
+  <p class="outcome">
+    "{@search.member} wanted a room for {words.people(@search.people)}, {@search.span.text()}. "
+    if figures.scenario.room_for(failed) is some(room) {
+      <strong class="rescued">"Rescued in the {room.title}."</strong>
+    } else {
+      <strong>"Still no room."</strong>
+    }
+  </p>
+  <dl>
+    for room in Room.all {
+      verdict = judge(figures.day, @given, @index, room, figures.scenario.policy)
+      <div class.given={verdict is :given} class.held={verdict is :held(_, _)}>
+        <dt>{room.title}</dt>
+        <dd>{reason(verdict, room)}</dd>
+      </div>
+    }
+  </dl>
+}
+
+fn reason(verdict: Verdict, room: Room) -> Text {
+  match verdict {
+    :given => "Free for the whole time"
+    :too_small => "Only {room.seats} seats"
+    :in_use(minute) => "In use at {clock_text(minute)}"
+    :held(minute, booking) =>
+      "Empty at {clock_text(minute)}, but held for {state.building.title_of(booking)}"
+    :taken(member) => "Freed, but {member} asked first"
+    :spare => "Also free, but not needed"
+  }
+}

@@ -1,0 +1,58 @@
+// The answers here were worked out by hand, from the records of Tuesday in week 4. Podcast taping
+// has the Snug from 14:30 and doesn't come, and the groups in the Nook and the Loft leave by 15:00.
+import test_tabs { BrowserTab, css, open_tab, wait }
+
+with test_tabs
+
+const tilda = "Tilda, 2 people, 15:00–15:45: not rescued"
+
+fn open_tuesday() -> BrowserTab {
+  tab = open_tab("/")
+  tab.click("Tuesday, week 4")
+  tab
+}
+
+test "a search that still fails is explained room by room, and follows the policy" {
+  tab = open_tuesday()
+  tab.click(tilda)
+  expect tab.texts(css(".outcome"))
+    == ["Tilda wanted a room for 2 people, 15:00–15:45. Still no room."]
+  expect tab.texts(css("#explanation dd")) == [
+    "Empty at 15:00, but held for Wen", "In use at 15:00", "Freed, but Oskar asked first",
+    "In use at 15:00", "In use at 15:00", "Empty at 15:00, but held for Zofia",
+  ]
+
+  tab.type(css("#grace"), "12")
+  expect tab.texts(css("#explanation dd"))[2] == "Empty at 15:00, but held for Podcast taping"
+  tab.click("Cancel Podcast taping")
+  expect tab.texts(css("#explanation dd"))[2] == "Freed, but Yusuf asked first"
+}
+
+test "a rescued search names its room, until a longer wait loses it" {
+  tab = open_tuesday()
+  tab.click("Oskar, 2 people, 14:45–15:15: rescued in the Snug")
+  expect tab.texts(css(".outcome strong")) == ["Rescued in the Snug."]
+  expect tab.texts(css("#explanation .given dt")) == ["Snug"]
+  tab.type(css("#grace"), "3")
+  expect tab.texts(css(".outcome strong")) == ["Still no room."]
+}
+
+test "the explanation goes with a second click, or with its day" {
+  tab = open_tuesday()
+  tab.click(tilda)
+  tab.click(tilda)
+  expect tab.count(css(".outcome, .band")) == 0
+  tab.click(tilda)
+  expect tab.count(css(".outcome, .band")) == 2
+  tab.click("Friday, week 5")
+  expect tab.count(css(".outcome, .band")) == 0
+  expect tab.is_visible("Everyone who looked for a room found one.")
+}
+
+test "the explanation isn't left behind the dock" {
+  tab = open_tuesday()
+  tab.click(tilda)
+  wait(1s)
+  box = tab.bounding_box(css("#explanation"))
+  expect box.y + box.height <= tab.bounding_box(css(".dock")).y
+}
