@@ -5,6 +5,7 @@ import ./views/dock { Dock }
 import ./views/heat_map { HeatMap }
 import ./views/overview { Overview }
 import ./views/series_panel { SeriesPanel }
+import ./views/trade_off { TradeOff }
 
 view Page() {
   <main>
@@ -12,6 +13,7 @@ view Page() {
     <Overview/>
     <div class="charts"><HeatMap/><ByRoom/><BySize/></div>
     <SeriesPanel/>
+    <TradeOff/>
     <DayPanel/>
     <Dock/>
   </main>

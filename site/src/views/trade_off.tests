@@ -1,0 +1,49 @@
+import test_tabs { css, open_tab }
+import ../model
+import ../page { first_weeks }
+
+with test_tabs
+
+const waits = [5, 10, 15, 20, 25, 30, 35, 40, 45, 50, 55, 60, 0]
+
+test "each wait shows its rescues and its late groups, on one scale" {
+  tab = open_tab("/")
+  days = first_weeks().days
+  rescued = waits.map(grace => model.count_rescued(days, grace))
+  late = waits.map(grace => model.count_late(days, grace))
+  expect tab.texts(css(".above")) == rescued.map(n => "{n}")
+  expect tab.texts(css(".below")) == late.map(n => "{n}")
+
+  unit = tab.bounding_box(css(".notches > :first-child .rescued-bar")).height / F64(rescued[0])
+  expect (
+    tab.bounding_box(css(".notches > :nth-child(6) .rescued-bar")).height - unit * F64(rescued[5])
+  ).abs() < 0.5
+  expect (
+    tab.bounding_box(css(".notches > :first-child .late-bar")).height - unit * F64(late[0])
+  ).abs() < 0.5
+}
+
+test "the waits answer to the filters" {
+  tab = open_tab("/")
+  tab.click("Every Tuesday")
+  tuesdays = first_weeks().days.filter(day => day.date.weekday == :tuesday)
+  expect tab.texts(css(".above")) == waits.map(grace => "{model.count_rescued(tuesdays, grace)}")
+  expect tab.texts(css(".below")) == waits.map(grace => "{model.count_late(tuesdays, grace)}")
+
+  tab.click("Cabin")
+  tab.click("3–4 people")
+  late = tuesdays.sum(day => {
+    diary = day.diary(:cabin)
+    diary.bookings.count(booking => booking.people >= 3 and model.is_late(diary, booking, 5))
+  })
+
+  expect tab.texts(css(".below"))[0] == "{late}"
+}
+
+test "a wait and the slider move each other" {
+  tab = open_tab("/")
+  tab.click("Release after 40 min")
+  expect tab.value(css("#grace")) == "7"
+  tab.type(css("#grace"), "12")
+  expect tab.texts(css(".notches [aria-pressed=true] .wait")) == ["Never"]
+}
