@@ -37,7 +37,7 @@ main {
   gap: 1rem;
   max-width: 78rem;
   margin: 0 auto;
-  padding: 1.25rem clamp(0.6rem, 2.5vw, 2rem) 0;
+  padding: 0.8rem clamp(0.6rem, 2.5vw, 2rem) 0;
 }
 
 .charts { display: grid; grid-template-columns: minmax(0, 1fr); gap: 1rem; }

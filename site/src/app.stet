@@ -1,20 +1,23 @@
 import widgets/tooltips
 import ./views/breakdown { ByRoom, BySize }
 import ./views/day_panel { DayPanel }
+import ./views/definitions { Definitions }
 import ./views/dock { Dock }
 import ./views/heat_map { HeatMap }
+import ./views/masthead { Masthead }
 import ./views/overview { Overview }
 import ./views/series_panel { SeriesPanel }
 import ./views/trade_off { TradeOff }
 
 view Page() {
   <main>
-    <h1>"Booked but Empty"</h1>
+    <Masthead/>
     <Overview/>
     <div class="charts"><HeatMap/><ByRoom/><BySize/></div>
     <SeriesPanel/>
     <TradeOff/>
     <DayPanel/>
+    <Definitions/>
     <Dock/>
   </main>
   <tooltips.Tooltips delay={150ms}/>

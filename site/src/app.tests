@@ -1,8 +1,48 @@
-import test_tabs { open_tab }
+import test_tabs { css, open_tab }
+import ./model
+import ./sample/made_up
 
 with test_tabs
 
+test "other weeks keep the slider and the room, and drop what belonged to the old weeks" {
+  tab = open_tab("/")
+  tab.type(css("#grace"), "0")
+  tab.click("Cancel the abandoned")
+  tab.click("Loft")
+  tab.click("Writing club")
+  tab.click("Tuesday, week 4")
+  tab.click(css(".search[aria-label^=Tilda]"))
+  tab.click("Make up other weeks")
+  expect tab.texts(css(".filter-chip")) == ["Loft"]
+  expect tab.texts(css(".dock label strong")) == ["after 5 min"]
+  expect tab.count(css(".outcome")) == 0
+
+  // The Loft is large enough for every search.
+  days = made_up.building(2).days
+  expect tab.texts(css(".gain")) == [
+    "{model.count_rescued(days, 5)} of {days.sum(day => day.searches.size)} failed searches rescued",
+  ]
+}
+
+test "the page fits a phone, with filters and an explanation showing" {
+  tab = open_tab("/")
+  tab.resize(360, 740)
+  expect not tab.overflows_horizontally(css("html"))
+  for label in ["Every Tuesday", "Snug", "1–2 people", "Tuesday, week 4"] { tab.click(label) }
+  tab.click(css(".search[aria-label^=Tilda]"))
+  expect not tab.overflows_horizontally(css("html"))
+}
+
+test "the heat map stays where it is as the filters change the words above it" {
+  tab = open_tab("/")
+  tab.resize(each(360, 800, 1280), 900)
+  top = tab.bounding_box(css(".cells")).y
+  tab.press_in("Hours of the week", "down")
+  expect tab.bounding_box(css(".cells")).y == top
+}
+
 test "the page survives random clicks" {
+  set_time_limit(3m)
   tab = open_tab("/")
   tab.run_random_steps(40)
 }

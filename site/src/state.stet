@@ -57,3 +57,12 @@ pub fn clear_filter() { @filter = Filter {} }
 fn toggled<T: Equal + Copy>(current: T?, chosen: T) -> T? {
   if current == chosen { none } else { chosen }
 }
+
+// The new weeks have other series and searches, so any choice of those is dropped.
+pub fn make_up_other_weeks() {
+  @seed += 1
+  @canceled = []
+  @filter.series = none
+  @chosen_date = none
+  @chosen_search_id = none
+}

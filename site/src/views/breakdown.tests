@@ -32,6 +32,8 @@ test "a group that can't fit the room has nothing to show" {
   tab = open_tab("/")
   tab.click("Nook")
   tab.click("7 or more")
+  expect tab.texts(css(".finding"))
+    == ["No booking matches the filters, and 0 searches for a room found nothing."]
   expect tab.texts(css(".dock .results strong")) == ["0", "0"]
   expect_figures(tab, Choice { room: :nook, people: (7, 99) })
 }

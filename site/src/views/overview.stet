@@ -1,5 +1,6 @@
 // The finding in a sentence, and where all the open time went.
 import ../figures
+import ../state
 import ./use_bar { UseBar, bar_order }
 import ./words { duration, percent }
 
@@ -8,13 +9,21 @@ pub view Overview() {
 
   <section class="overview" aria-label="Overview">
     <p class="finding">
-      "Rooms stood empty for "
-      <strong class="waste">"{percent(@tally.booked_but_empty(), @tally.booked())}%"</strong>
-      " of the time they were booked, while "
+      if @tally.booked() == 0 {
+        "No booking matches the filters, and "
+      } else {
+        "Rooms stood empty for "
+        <strong class="waste">"{percent(@tally.booked_but_empty(), @tally.booked())}%"</strong>
+        if state.filter.is_empty() {
+          " of the time they were booked, while "
+        } else {
+          " of this booked time, while "
+        }
+      }
       <strong class="searches">
         {figures.selected.searches.size.with_noun("search", "searches")}
       </strong>
-      " for a room came up with nothing."
+      " for a room found nothing."
     </p>
     <div class="division">
       <UseBar tally={@tally} full={@tally.total()}/>
