@@ -20,7 +20,7 @@
 
   --hatching: repeating-linear-gradient(135deg, rgb(255 255 255 / 0.72) 0 4px, rgb(255 255 255 / 0.4) 4px 8px);
   --filled: rgb(20 45 85 / 0.38);
-  --frame: light-dark(#45404d, #11100f);
+  --frame: light-dark(#45404d, #f4f1ec);
   --on-use: #1c1a20;
 }
 

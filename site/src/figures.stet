@@ -31,6 +31,7 @@ pub live by_room = Room.all.map(room => @everything.within(Filter { ..state.filt
 pub live by_size = GroupSize.all.map(size => @everything.within(Filter { ..state.filter, size }))
 pub live across_series = @everything.within(Filter { ..state.filter, series: none })
 pub live standings = list_standings(state.building, @across_series)
+pub live abandoned = @standings.filter(standing => standing.is_abandoned)
 
 // Until a day is chosen, the timeline follows the filter to its worst day.
 live date = state.chosen_date else @selected.worst_date()

@@ -14,7 +14,7 @@ pub view ByRoom() {
   <Panel
     id="rooms"
     title="By room"
-    hint="A failed search counts for every room large enough for it."
+    hint="Click a room to filter. A search counts for each room that fits it."
   >
     <div class="rows" class.has-choice={state.filter.room is not none}>
       <Headings/>
@@ -35,7 +35,11 @@ pub view ByRoom() {
 pub view BySize() {
   live full = longest(figures.by_size)
 
-  <Panel id="sizes" title="By group size" hint="Vacant time belongs to no group, so it's left out.">
+  <Panel
+    id="sizes"
+    title="By group size"
+    hint="Click a size to filter. Vacant time belongs to no group."
+  >
     <div class="rows" class.has-choice={state.filter.size is not none}>
       <Headings/>
       for i, size in GroupSize.all key size {

@@ -9,12 +9,12 @@ pub view Dock() {
   live rescued = figures.scenario.count_rescued(figures.selected.searches)
   live late = figures.count_late(figures.scenario)
 
-  <aside class="dock" aria-label="What if">
+  <aside class="dock" aria-label="What if" tabindex="-1">
     if not state.filter.is_empty() { <Chips/> }
     <div class="controls">
       <label>
         <span>
-          "Release an unclaimed room "
+          "Release an unclaimed room: "
           <strong>{@grace}</strong>
           if not state.canceled.is_empty() {
             ", with " <strong>"{state.canceled.size} series canceled"</strong>

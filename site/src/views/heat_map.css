@@ -1,7 +1,7 @@
 .map {
   display: grid;
   flex: 1;
-  grid-template: ". hours" auto "days cells" minmax(13rem, 1fr) / auto minmax(0, 1fr);
+  grid-template: ". hours" auto "days cells" minmax(clamp(13rem, 38vw, 19rem), 1fr) / auto minmax(0, 1fr);
   gap: 2px 4px;
 }
 

@@ -1,7 +1,7 @@
 .overview {
   display: grid;
   grid-template-columns: repeat(auto-fit, minmax(min(100%, 28rem), 1fr));
-  gap: 1rem 3rem;
+  gap: 1rem 2.5rem;
   align-items: center;
   margin-bottom: 0.25rem;
 }
@@ -18,7 +18,13 @@
 .waste { color: var(--waste-text); }
 
 .division { --bar-height: 1.5rem; --vacant: light-dark(#e2ddd3, #3a3733); }
-dl { display: flex; flex-wrap: wrap; justify-content: space-between; gap: 0.5rem 1rem; margin: 0.6rem 0 0; }
-dt { display: flex; align-items: center; gap: 0.35rem; color: var(--muted-foreground); font-size: 0.8rem; }
+dl { display: grid; grid-template-columns: repeat(auto-fit, minmax(6.6rem, 1fr)); gap: 0.5rem 0; margin: 0.5rem 0; white-space: nowrap; }
+dt { display: flex; align-items: center; gap: 0.3rem; color: var(--muted-foreground); font-size: 0.78rem; }
 dd { margin: 0; font-size: 1.1rem; font-weight: 600; font-variant-numeric: tabular-nums; }
 dd small { color: var(--muted-foreground); font-size: 0.8rem; font-weight: 400; }
+
+.lead { display: block; color: var(--waste-text); font-size: 0.88rem; font-weight: 600; }
+
+@media (max-width: 480px) {
+  .lead { min-height: 2lh; }
+}

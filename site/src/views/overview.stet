@@ -1,5 +1,6 @@
 // The finding in a sentence, and where all the open time went.
 import ../figures
+import ../report/standings { count_turned_away }
 import ../state
 import ./use_bar { UseBar, bar_order }
 import ./words { duration, percent }
@@ -38,6 +39,19 @@ pub view Overview() {
           </div>
         }
       </dl>
+      <Lead/>
     </div>
   </section>
+}
+
+view Lead() {
+  live turned_away = count_turned_away(figures.abandoned, figures.selected)
+
+  <a class="lead" href="#series">
+    if @turned_away == 0 {
+      "See the repeat reservations ↓"
+    } else {
+      "See the abandoned repeat reservations that turned away {@turned_away.with_noun("search", "searches")} ↓"
+    }
+  </a>
 }

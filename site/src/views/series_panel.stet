@@ -8,7 +8,6 @@ import ./words { duration }
 
 pub view SeriesPanel() {
   var shows_all = false
-  live abandoned = figures.standings.filter(standing => standing.is_abandoned)
 
   <Panel
     id="series"
@@ -16,15 +15,17 @@ pub view SeriesPanel() {
     hint="A series is abandoned once it has missed its last three meetings. Click a name to filter by it, or a week to see that day."
   >
     <div class="row">
-      <Summary abandoned={@abandoned}/>
-      <div class="segmented end" role="group" aria-label="Series to list">
-        <button aria-pressed={not @shows_all} on.click={@shows_all = false}>"Abandoned"</button>
-        <button aria-pressed={@shows_all} on.click={@shows_all = true}>"All series"</button>
+      <Summary abandoned={figures.abandoned}/>
+      <div class="row end">
+        <div class="segmented" role="group" aria-label="Series to list">
+          <button aria-pressed={not @shows_all} on.click={@shows_all = false}>"Abandoned"</button>
+          <button aria-pressed={@shows_all} on.click={@shows_all = true}>"All series"</button>
+        </div>
+        <CancelAll ids={figures.abandoned.map(standing => standing.series.id)}/>
       </div>
-      <CancelAll ids={@abandoned.map(standing => standing.series.id)}/>
     </div>
     <SeriesTable
-      standings={if @shows_all { figures.standings } else { @abandoned }}
+      standings={if @shows_all { figures.standings } else { figures.abandoned }}
       empty={
         if @shows_all {
           "No series matches the filters."

@@ -31,6 +31,9 @@ test "the abandoned series are listed worst first, with their figures" {
     "{listed.size} abandoned series held rooms empty for {duration(empty.sum())} "
       + "and turned away {turned_away} searches.",
   ]
+
+  expect tab.texts(css(".lead"))
+    == ["See the abandoned repeat reservations that turned away {turned_away} searches ↓"]
 }
 
 test "every series shows who came each week, and a week leads to its day" {

@@ -1,7 +1,8 @@
 .name { color: var(--foreground); font-weight: 600; text-decoration: underline dotted; }
 .name[aria-pressed="true"] { padding-inline: 0.35rem; border-radius: 4px; background: var(--foreground); color: var(--card); text-decoration: none; }
 
-.series-table { --background: var(--card); }
+.series-table :global(tr:not(:hover)) { --row-background: var(--card); }
+.series-table :global(th) { background: var(--card); }
 
 .weeks { display: inline-flex; align-items: center; gap: 3px; vertical-align: middle; }
 .weeks small { width: 6rem; margin-inline-start: 0.5rem; color: var(--muted-foreground); text-align: start; }
@@ -11,8 +12,16 @@
 .week.missed { border: 3px solid var(--no-show); background: none; }
 .week:hover { outline: 1.5px solid var(--foreground); }
 
-.meter { display: inline-flex; width: 6rem; height: 0.55rem; }
+.meter { display: inline-flex; width: 6rem; height: 0.55rem; margin-inline-end: 0.4rem; }
 .meter i { border-radius: 2px; background: var(--failed); }
 b { display: inline-block; min-width: 1.8rem; }
 
 .cancel { display: inline-flex; align-items: center; gap: 0.5rem; font-weight: 400; }
+
+@media (max-width: 1120px) {
+  .host { display: block; font-weight: 400; }
+  .meter { display: none; }
+  .weeks { flex-wrap: wrap; width: 8.2rem; }
+  .weeks small { margin: 0; }
+  .series-table :global(:is(th, td)) { padding-inline: 0.4rem; }
+}

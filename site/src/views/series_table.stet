@@ -25,7 +25,7 @@ pub view SeriesTable(standings: List<Standing>, empty: Str) {
   live columns = [
     column("title", "Series"),
     column("starts", "Holds", cell_class: "holds"),
-    column("attendance", "Attendance by week", has_data: false),
+    column("attendance", "Attendance", has_data: false),
     column("empty_minutes", "Empty", cell_class: "empty-time"),
     column("turned_away", "Turned away", cell_class: "turned-away"),
     column("cancel", "What if", has_data: false),
@@ -69,7 +69,7 @@ view Title(standing: Standing) {
   >
     {series.title}
   </button>
-  <small class="muted">" {series.host}, {words.people(series.people)}"</small>
+  <small class="host muted">" {series.host}, {words.people(series.people)}"</small>
 }
 
 view Attendance(standing: Standing) {

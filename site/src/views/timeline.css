@@ -73,3 +73,7 @@
 
 .overlay { position: absolute; inset: 1.3rem 0 0 var(--name-width); z-index: 2; pointer-events: none; }
 .band { top: 0; bottom: 0; border-inline: 1.5px solid var(--foreground); background: rgb(128 128 128 / 0.1); }
+
+@media (min-width: 1080px) {
+  .sideways { display: none; }
+}

@@ -12,6 +12,7 @@ import ./block { Block }
 import ./words
 
 pub view Timeline() {
+  <p class="footnote sideways">"Scroll sideways for the rest of the day →"</p>
   <div class="scroller" tabindex="0" role="group" aria-label="Timeline">
     <div class="timeline">
       <Ruler/>
