@@ -30,7 +30,7 @@ pub live heat = heat_map(@everything.within(@unbrushed))
 pub live by_room = Room.all.map(room => @everything.within(Filter { ..state.filter, room }))
 pub live by_size = GroupSize.all.map(size => @everything.within(Filter { ..state.filter, size }))
 pub live across_series = @everything.within(Filter { ..state.filter, series: none })
-pub live standings = list_standings(state.building, @across_series)
+pub live standings = list_standings(state.building, @across_series, state.filter)
 pub live abandoned = @standings.filter(standing => standing.is_abandoned)
 
 // Until a day is chosen, the timeline follows the filter to its worst day.

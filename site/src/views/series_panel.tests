@@ -95,8 +95,12 @@ test "a brush filters the series, and canceling leaves the hidden ones alone" {
   weeks = first_weeks()
   tab.click("Every day at 15:00")
   tab.click("Series")
-  listed =
-    worst_first(weeks).filter(s => s.span.from < 960 and s.span.to > 900).sorted_by(s => s.title)
+  in_the_hour = worst_first(weeks).filter(series => {
+    turned_away = model.searches(weeks.days, Choice { hours: (15, 15), series: series.id })
+    (series.span.from < 960 and series.span.to > 900) or not turned_away.is_empty()
+  })
+
+  listed = in_the_hour.sorted_by(series => series.title)
   choices = listed.map(series => Choice { hours: (15, 15), series: series.id })
   expect tab.texts(css("#series .name")) == listed.map(series => series.title)
   expect tab.texts(css("#series td.empty-time"))
