@@ -46,3 +46,9 @@ test "the page survives random clicks" {
   tab = open_tab("/")
   tab.run_random_steps(40)
 }
+
+test "no column of the series is cut off, however wide the window is" {
+  tab = open_tab("/")
+  tab.resize(each(360, 780, 1000, 1140), 900)
+  expect not tab.overflows_horizontally(css(".series-table"))
+}

@@ -23,5 +23,10 @@ b { display: inline-block; min-width: 1.8rem; }
   .meter { display: none; }
   .weeks { flex-wrap: wrap; width: 8.2rem; }
   .weeks small { margin: 0; }
+}
+
+/* Below this range the rows become cards, which keep their labels in the padding. */
+@media (min-width: 769px) and (max-width: 1120px) {
   .series-table :global(:is(th, td)) { padding-inline: 0.4rem; }
+  .series-table :global(td.holds) { white-space: normal; }
 }
