@@ -18,7 +18,13 @@ pub fn Span.length(self) -> Int { @to - @from }
 
 pub fn Span.has(self, minute: Int) -> Bool { @from <= minute < @to }
 
-pub fn Span.overlaps(self, other: Span) -> Bool { @from < other.to and other.from < @to }
+pub fn Span.overlaps(self, other: Span) -> Bool {
+  // Two spans overlap if the later one starts within both.
+  spec later_start = max(@from, other.from)
+  claim result == (@has(later_start) and other.has(later_start))
+
+  @from < other.to and other.from < @to
+}
 
 pub fn Span.text(self) -> Text { "{clock_text(@from)}–{clock_text(@to)}" }
 

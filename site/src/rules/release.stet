@@ -40,14 +40,18 @@ spec fn is_unclaimed_by(diary: Diary, booking: Booking, minute: Int, policy: Pol
     }
 }
 
+spec fn is_held(diary: Diary, minute: Int, policy: Policy) -> Bool {
+  any booking in diary.bookings {
+    booking.span.has(minute)
+      and not is_canceled(diary, booking, policy)
+      and not is_unclaimed_by(diary, booking, minute, policy)
+  }
+}
+
 pub fn is_free(diary: Diary, minute: Minute, policy: Policy) -> Bool {
   // A minute is free if the room isn't in use, and no booking holds it any longer.
-  claim result
-    == (use_at(diary, minute) is not (:proper | :unbooked) and every b in diary.bookings {
-      if b.span.has(minute) {
-        is_canceled(diary, b, policy) or is_unclaimed_by(diary, b, minute, policy)
-      }
-    })
+  spec is_in_use = use_at(diary, minute) is :proper | :unbooked
+  claim result == (not is_in_use and not is_held(diary, minute, policy))
 
   // Nobody is walked in on.
   claim if result { not diary.is_occupied(minute) }

@@ -86,3 +86,24 @@ test "the arrow keys move the brush, Shift extends it, and Escape clears it" {
   tab.press_in(map, "escape")
   expect chips(tab) == []
 }
+
+test "a second finger is ignored, and an interrupted touch puts back the earlier brush" {
+  tab = open_blank_tab()
+  tab.add_touch_screen()
+  tab.visit("/")
+  tab.click("Every Friday")
+  box = tab.bounding_box(map)
+  tab.finger_down(map, 5.0, 5.0)
+  tab.finger_down(map, box.width * 0.55, box.height * 0.5, finger: 2)
+  tab.finger_move(map, box.width * 0.75, box.height * 0.5, finger: 2)
+  tab.finger_up(finger: 2)
+  expect chips(tab) == ["Mon 8:00–9:00"]
+  tab.cancel_touch()
+  expect chips(tab) == ["Fri 8:00–18:00"]
+}
+
+test "a right click brushes nothing" {
+  tab = open_tab("/")
+  tab.right_click(map)
+  expect chips(tab) == []
+}

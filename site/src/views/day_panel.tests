@@ -112,3 +112,13 @@ test "each rescue is drawn in its room, and the hatching covers just the release
     }
   }
 }
+
+test "the timeline dims the rooms and searches that the filters leave out" {
+  tab = open_tab("/")
+  tab.click("Tuesday, week 4")
+  expect tab.count(css(".dimmed")) == 0
+  tab.click("Cabin")
+  expect tab.texts(css("[data-room]:not(.dimmed) .name small")) == ["4 seats"]
+  expect tab.count(css(".dimmed > .search"))
+    == first_weeks().days[16].searches.count(s => s.people > 4)
+}

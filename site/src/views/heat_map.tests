@@ -36,3 +36,19 @@ test "a heading brushes its row or its column, and a second click clears that" {
   tab.click("Every day at 14:00")
   expect tab.count(css(".cell.outside")) == 0
 }
+
+test "the shading follows the empty time, and a ring the share that's rescued" {
+  tab = open_tab("/")
+  days = first_weeks().days
+  choices =
+    List.filled_by(50, i => Choice { weekdays: (i / 10, i / 10), hours: (8 + i % 10, 8 + i % 10) })
+  empty = choices.map(choice => model.empty_minutes(days, choice))
+  most = empty.max() else 0
+  expect attributes(tab, ".cells", ".cell", "style")
+    == empty.map(n => "--heat: {percent(n, most)}%;")
+  expect tab.is_visible("Booked but empty, up to {duration(most)}")
+
+  searches = model.searches(days, choices[13])
+  ring = tab.attribute(css(".cell:nth-child(14) .disc"), "style") else ""
+  expect ring.ends_with("--share: {percent(searches.count(it => it), searches.size)}%;")
+}

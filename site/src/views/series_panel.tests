@@ -18,6 +18,16 @@ test "the abandoned series are listed worst first, with their figures" {
   listed = worst_first(weeks)
   empty = listed.map(series => model.empty_minutes(weeks.days, Choice { series: series.id }))
   expect tab.texts(css("#series .name")) == listed.map(series => series.title)
+  expect tab.texts(css("#series td.holds")) == listed.map(series => {
+    (from, to) = (model.clock(series.span.from), model.clock(series.span.to))
+    "{series.room.title}, {series.weekday.short} {from}–{to}"
+  })
+
+  expect tab.texts(css("#series .weeks small")) == listed.map(series => {
+    last = model.attendance(weeks.days, series).find_last('x') else return "Never came"
+    "Gone {5 - last} weeks"
+  })
+
   expect tab.texts(css("#series td.empty-time")) == empty.map(duration)
   expect tab.texts(css("#series td.turned-away"))
     == listed.map(series => "{model.count_rescued(weeks.days, 0, [series.id])}")
@@ -88,6 +98,7 @@ test "a series filters the charts, and the other series stay listed" {
   expect_figures(tab, Choice { series: listed[2].id })
   expect tab.texts(css(".filter-chip")) == [listed[2].title]
   expect tab.count(css("#series .name")) == listed.size
+  expect tab.texts(css(".booking.chosen")) == ["↻ {listed[2].title}"]
 }
 
 test "a brush filters the series, and canceling leaves the hidden ones alone" {
