@@ -17,7 +17,7 @@ pub fn attributes(tab: BrowserTab, parent: Str, child: Str, name: Str) -> List<T
   })
 }
 
-const size_bands: List<(Int, Int)> = [(1, 2), (3, 4), (5, 6), (7, 99)]
+pub const size_bands: List<(Int, Int)> = [(1, 2), (3, 4), (5, 6), (7, 99)]
 
 // Reads back the figures that answer to a filter, and compares them with the model's.
 pub fn expect_figures(tab: BrowserTab, choice: Choice) {

@@ -1,6 +1,6 @@
 import test_tabs { css, open_tab }
 import ../model { Choice }
-import ../page { expect_figures, first_weeks }
+import ../page { expect_figures, first_weeks, size_bands }
 
 with test_tabs
 
@@ -45,5 +45,17 @@ test "a room's bar is drawn to scale, with the waste first" {
   whole = tab.bounding_box(css(bar)).width
   for i, part in tab.bounding_boxes(css("{bar} span")) {
     expect (part.width - whole * F64(minutes[[1, 2, 0, 3, 4][i]]) / 18_000.0).abs() < 0.5
+  }
+}
+
+test "the group sizes share one scale, on which the longest bar is full" {
+  tab = open_tab("/")
+  days = first_weeks().days
+  totals = size_bands.map(people => model.minutes(days, Choice { people }).sum())
+  for i, size in ["1–2 people", "3–4 people", "5–6 people", "7 or more"] {
+    bar = "#sizes [aria-label='{size}'] .use-bar"
+    drawn = tab.bounding_boxes(css("{bar} span")).sum(part => part.width)
+    share = F64(totals[i]) / F64(totals.max() else 0)
+    expect (drawn - share * tab.bounding_box(css(bar)).width).abs() < 0.5
   }
 }

@@ -79,9 +79,12 @@ test "the calendar has a square for each filtered search, and a green one for ea
 
 // The times that a room's blocks of one kind are drawn at.
 fn drawn_times(tab: BrowserTab, room: Room, kind: Str) -> List<(Int, Int)> {
-  track = tab.bounding_box(css("[data-room={room.name}] .track"))
-  blocks = css("[data-room={room.name}] {kind}")
+  times_within(tab, "[data-room={room.name}] .track", css("[data-room={room.name}] {kind}"))
+}
+
+fn times_within(tab: BrowserTab, lane: Str, blocks: Str) -> List<(Int, Int)> {
   if tab.count(blocks) == 0 { return [] }
+  track = tab.bounding_box(css(lane))
   tab.bounding_boxes(blocks).map(box => {
     from = ((box.x - track.x) / track.width * 600.0).round().to_int_clamped(0, 600)
     (480 + from, 480 + from + (box.width / track.width * 600.0).round().to_int_clamped(0, 600))
@@ -121,4 +124,13 @@ test "the timeline dims the rooms and searches that the filters leave out" {
   expect tab.texts(css("[data-room]:not(.dimmed) .name small")) == ["4 seats"]
   expect tab.count(css(".dimmed > .search"))
     == first_weeks().days[16].searches.count(s => s.people > 4)
+}
+
+test "each failed search is drawn at the time that it asked for" {
+  tab = open_tab("/")
+  tab.click("Tuesday, week 4")
+  expect times_within(tab, ".search-row:first-child", css(".search-row > div")).sorted()
+    == first_weeks().days[16].searches
+      .map(search => (Int(search.span.from), Int(search.span.to)))
+      .sorted()
 }

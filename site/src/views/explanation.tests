@@ -56,3 +56,11 @@ test "the explanation isn't left behind the dock" {
   box = tab.bounding_box(css("#explanation"))
   expect box.y + box.height <= tab.bounding_box(css(".dock")).y
 }
+
+test "a chosen search stays in sight when the filter changes" {
+  tab = open_tab("/")
+  tab.click(css(".search-row:first-child > :first-child .search"))
+  outcome = tab.texts(css(".outcome"))
+  tab.click("Every Monday")
+  expect outcome.size == 1 and tab.texts(css(".outcome")) == outcome
+}

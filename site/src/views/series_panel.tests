@@ -125,3 +125,32 @@ test "a brush filters the series, and canceling leaves the hidden ones alone" {
   expect tab.is_visible("No abandoned series matches the filters.")
   expect tab.is_disabled("Cancel the abandoned")
 }
+
+test "a series counts only its own late groups" {
+  tab = open_tab("/")
+  weeks = first_weeks()
+  tab.type(css("#grace"), "0")
+  tab.click("All series")
+  most_late =
+    weeks.series.max_by(series => count_late(weeks, series)) else panic("there are series")
+  tab.click(most_late.title)
+  expect count_late(weeks, most_late) > 0
+  expect tab.texts(css(".cost strong")) == ["{count_late(weeks, most_late)}"]
+}
+
+fn count_late(weeks: Building, series: Series) -> Int {
+  weeks.days.count(day => {
+    day.date.weekday == series.weekday
+      and model.is_late(day.diary(series.room), series.booking(), 5)
+  })
+}
+
+test "the meters are drawn to the scale of the worst series" {
+  tab = open_tab("/")
+  weeks = first_weeks()
+  counts = worst_first(weeks).map(series => model.count_rescued(weeks.days, 0, [series.id]))
+  full = tab.bounding_boxes(css(".meter"))[0].width
+  for i, bar in tab.bounding_boxes(css(".meter i")) {
+    expect (bar.width - full * F64(counts[i]) / F64(counts[0])).abs() < 1.0
+  }
+}
