@@ -20,8 +20,8 @@ pub live scenarios = state.graces.map(grace => Scenario(state.building.days, Pol
 
 pub live scenario = @scenarios[state.notch]
 
-pub fn count_late(scenario_shown: Scenario) -> Int {
-  scenario_shown.late_groups.count(late => state.filter.has_late_group(late))
+pub fn count_late(outcome: Scenario) -> Int {
+  outcome.late_groups.count(late => state.filter.has_late_group(late))
 }
 
 // Each chart leaves out its own part of the filter, so that the other choices stay in sight.

@@ -8,7 +8,14 @@
   padding: 0.22rem 0.4rem;
 }
 
-.headings { padding-block: 0; color: var(--muted-foreground); font-size: 0.7rem; line-height: 1.1; text-align: end; }
+.headings {
+  padding-block: 0;
+  color: var(--muted-foreground);
+  font-size: 0.7rem;
+  line-height: 1.1;
+  text-align: end;
+}
+
 .headings :first-child { grid-column: 3; }
 
 .bar-row { width: 100%; border-radius: 6px; font-size: 0.88rem; }

@@ -10,12 +10,42 @@
   text-align: center;
 }
 
-button { display: flex; flex-direction: column; justify-content: end; align-items: center; gap: 3px; min-width: 0; padding: 4px 0 2px; border-radius: 6px; }
-button:hover { background: var(--muted); }
-button[aria-pressed="true"] { background: var(--vacant); box-shadow: inset 0 0 0 1.5px var(--foreground); font-weight: 700; }
+button {
+  display: flex;
+  flex-direction: column;
+  justify-content: end;
+  align-items: center;
+  gap: 3px;
+  min-width: 0;
+  padding: 4px 0 2px;
+  border-radius: 6px;
+}
 
-.squares { display: flex; flex-wrap: wrap-reverse; align-content: flex-start; gap: 1px; width: 23px; min-height: 3.5rem; }
-.squares i { width: 7px; height: 7px; border-radius: 1.5px; background: var(--unrescued); transition: background 0.25s; }
+button:hover { background: var(--muted); }
+
+button[aria-pressed="true"] {
+  background: var(--vacant);
+  box-shadow: inset 0 0 0 1.5px var(--foreground);
+  font-weight: 700;
+}
+
+.squares {
+  display: flex;
+  flex-wrap: wrap-reverse;
+  align-content: flex-start;
+  gap: 1px;
+  width: 23px;
+  min-height: 3.5rem;
+}
+
+.squares i {
+  width: 7px;
+  height: 7px;
+  border-radius: 1.5px;
+  background: var(--unrescued);
+  transition: background 0.25s;
+}
+
 .squares .rescued { background: var(--rescued-mark); }
 .weekday { font-size: 0.72rem; }
 

@@ -14,7 +14,15 @@
   color-scheme: dark;
 }
 
-.chips { display: flex; align-items: center; gap: 0.4rem; overflow-x: auto; font-size: 0.82rem; white-space: nowrap; }
+.chips {
+  display: flex;
+  align-items: center;
+  gap: 0.4rem;
+  overflow-x: auto;
+  font-size: 0.82rem;
+  white-space: nowrap;
+}
+
 .chips button { flex: none; width: auto; color: inherit; outline-offset: -2px; }
 .clear { margin-inline-start: auto; padding: 0.2rem 0.3rem; text-decoration: underline; }
 
@@ -39,7 +47,14 @@ input { width: 100%; margin: 0; accent-color: var(--rescued); }
 .results span { width: 8.5rem; font-size: 0.82rem; line-height: 1.2; }
 
 /* The widths are fixed so that the slider doesn't move under the pointer as the numbers change. */
-.results strong { min-width: 3ch; font-size: 1.9rem; font-variant-numeric: tabular-nums; line-height: 1; text-align: end; }
+.results strong {
+  min-width: 3ch;
+  font-size: 1.9rem;
+  font-variant-numeric: tabular-nums;
+  line-height: 1;
+  text-align: end;
+}
+
 .gain strong { color: var(--rescued); }
 .cost strong { color: var(--waste-text); }
 

@@ -1,4 +1,4 @@
-// The slider and its result stay in sight, since every chart answers to them.
+// The slider and its result stay in sight, so that their effect on any chart can be watched.
 import icons { Icon }
 import ../figures
 import ../state

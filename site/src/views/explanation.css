@@ -9,7 +9,14 @@ dl {
   font-size: 0.8rem;
 }
 
-dl div { min-height: 4.3rem; padding: 0.4rem 0.6rem; border-radius: 8px; background: var(--vacant); line-height: 1.3; }
+dl div {
+  min-height: 4.3rem;
+  padding: 0.4rem 0.6rem;
+  border-radius: 8px;
+  background: var(--vacant);
+  line-height: 1.3;
+}
+
 dl .held { background: color-mix(in oklab, var(--no-show) 28%, var(--card)); }
 dl .given { background: var(--rescued); color: var(--card); }
 dt { color: inherit; font-weight: 700; }

@@ -8,7 +8,14 @@
 .hours { display: grid; grid-area: hours; grid-auto-flow: column; grid-auto-columns: 1fr; }
 .days { display: grid; grid-area: days; }
 
-.map button { padding: 0.2rem; border-radius: 5px; color: var(--muted-foreground); font-size: 0.75rem; text-align: start; }
+.map button {
+  padding: 0.2rem;
+  border-radius: 5px;
+  color: var(--muted-foreground);
+  font-size: 0.75rem;
+  text-align: start;
+}
+
 .map button:hover { background: var(--muted); }
 .map button[aria-pressed="true"] { color: var(--foreground); font-weight: 700; }
 
@@ -71,5 +78,12 @@
 }
 
 .ramp { width: 2.4rem; background: linear-gradient(to right, var(--cold), var(--hot)); }
-.sample { border: 3px solid var(--lost); border-radius: 50%; background: #fff; box-shadow: 0 0 0 1px #fff; }
+
+.sample {
+  border: 3px solid var(--lost);
+  border-radius: 50%;
+  background: #fff;
+  box-shadow: 0 0 0 1px #fff;
+}
+
 .sample.rescued { border-color: var(--won); }

@@ -1,5 +1,11 @@
 header, hgroup { display: flex; flex-wrap: wrap; align-items: center; gap: 0.2rem 1rem; }
-header { justify-content: space-between; padding-bottom: 0.6rem; border-bottom: 1px solid var(--border); }
+
+header {
+  justify-content: space-between;
+  padding-bottom: 0.6rem;
+  border-bottom: 1px solid var(--border);
+}
+
 h1 { display: flex; align-items: center; gap: 0.5rem; margin: 0; font-size: 1.35rem; }
 p { margin: 0; color: var(--muted-foreground); font-size: 0.85rem; }
 

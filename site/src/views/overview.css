@@ -18,8 +18,23 @@
 .waste { color: var(--waste-text); }
 
 .division { --bar-height: 1.5rem; --vacant: light-dark(#e2ddd3, #3a3733); }
-dl { display: grid; grid-template-columns: repeat(auto-fit, minmax(6.6rem, 1fr)); gap: 0.5rem 0; margin: 0.5rem 0; white-space: nowrap; }
-dt { display: flex; align-items: center; gap: 0.3rem; color: var(--muted-foreground); font-size: 0.78rem; }
+
+dl {
+  display: grid;
+  grid-template-columns: repeat(auto-fit, minmax(6.6rem, 1fr));
+  gap: 0.5rem 0;
+  margin: 0.5rem 0;
+  white-space: nowrap;
+}
+
+dt {
+  display: flex;
+  align-items: center;
+  gap: 0.3rem;
+  color: var(--muted-foreground);
+  font-size: 0.78rem;
+}
+
 dd { margin: 0; font-size: 1.1rem; font-weight: 600; font-variant-numeric: tabular-nums; }
 dd small { color: var(--muted-foreground); font-size: 0.8rem; font-weight: 400; }
 

@@ -1,14 +1,36 @@
 .name { color: var(--foreground); font-weight: 600; text-decoration: underline dotted; }
-.name[aria-pressed="true"] { padding-inline: 0.35rem; border-radius: 4px; background: var(--foreground); color: var(--card); text-decoration: none; }
+
+.name[aria-pressed="true"] {
+  padding-inline: 0.35rem;
+  border-radius: 4px;
+  background: var(--foreground);
+  color: var(--card);
+  text-decoration: none;
+}
 
 .series-table :global(tr:not(:hover)) { --row-background: var(--card); }
 .series-table :global(th) { background: var(--card); }
 
 .weeks { display: inline-flex; align-items: center; gap: 3px; vertical-align: middle; }
-.weeks small { width: 6rem; margin-inline-start: 0.5rem; color: var(--muted-foreground); text-align: start; }
+
+.weeks small {
+  width: 6rem;
+  margin-inline-start: 0.5rem;
+  color: var(--muted-foreground);
+  text-align: start;
+}
+
 .weeks .abandoned { color: var(--waste-text); font-weight: 600; }
 
-.week { width: 1.15rem; height: 1.15rem; min-height: 0; padding: 0; border-radius: 50%; background: var(--proper); }
+.week {
+  width: 1.15rem;
+  height: 1.15rem;
+  min-height: 0;
+  padding: 0;
+  border-radius: 50%;
+  background: var(--proper);
+}
+
 .week.missed { border: 3px solid var(--no-show); background: none; }
 .week:hover { outline: 1.5px solid var(--foreground); }
 

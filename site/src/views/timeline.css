@@ -67,12 +67,30 @@
 .searches .name { align-content: start; }
 .searches p { margin: 0.4rem 0; }
 .search-row { position: relative; height: 1.45rem; }
-.search { width: calc(100% - 1px); min-height: 0; background: var(--unrescued); color: var(--foreground); }
+
+.search {
+  width: calc(100% - 1px);
+  min-height: 0;
+  background: var(--unrescued);
+  color: var(--foreground);
+}
+
 .search:hover { filter: brightness(0.92); }
 .search[aria-pressed="true"] { box-shadow: inset 0 0 0 2px var(--foreground); }
 
-.overlay { position: absolute; inset: 1.3rem 0 0 var(--name-width); z-index: 2; pointer-events: none; }
-.band { top: 0; bottom: 0; border-inline: 1.5px solid var(--foreground); background: rgb(128 128 128 / 0.1); }
+.overlay {
+  position: absolute;
+  inset: 1.3rem 0 0 var(--name-width);
+  z-index: 2;
+  pointer-events: none;
+}
+
+.band {
+  top: 0;
+  bottom: 0;
+  border-inline: 1.5px solid var(--foreground);
+  background: rgb(128 128 128 / 0.1);
+}
 
 @media (min-width: 1080px) {
   .sideways { display: none; }

@@ -42,13 +42,13 @@ view RoomTrack(room: Room) {
     <div class="name">{room.title} <small>"{room.seats} seats"</small></div>
     <div class="track">
       for i, stretch in @stretches key i {
-        words = "{stretch.span.text()} {stretch.class.title}"
+        label = "{stretch.span.text()} {stretch.class.title}"
         <Block
           span={stretch.span}
           class="stretch use-{stretch.class.name}"
           role="img"
-          aria-label={words}
-          data-tip={words}
+          aria-label={label}
+          data-tip={label}
         />
       }
       for i, count in @diary.headcounts key i {

@@ -1,11 +1,32 @@
 .notches { display: flex; --unit: calc(9rem / var(--range)); }
 
-button { display: grid; flex: 1; grid-template-columns: 100%; gap: 0; padding: 0.3rem 0; border-radius: 8px; font-size: 0.82rem; text-align: center; }
+button {
+  display: grid;
+  flex: 1;
+  grid-template-columns: 100%;
+  gap: 0;
+  padding: 0.3rem 0;
+  border-radius: 8px;
+  font-size: 0.82rem;
+  text-align: center;
+}
+
 button:hover { background: var(--muted); }
 button[aria-pressed="true"] { box-shadow: inset 0 0 0 1.5px var(--foreground); font-weight: 700; }
 
-.above, .below { display: flex; flex-direction: column; align-items: center; font-variant-numeric: tabular-nums; }
-.above { justify-content: end; height: calc(var(--most-rescued) * var(--unit) + 1lh); color: var(--rescued); }
+.above, .below {
+  display: flex;
+  flex-direction: column;
+  align-items: center;
+  font-variant-numeric: tabular-nums;
+}
+
+.above {
+  justify-content: end;
+  height: calc(var(--most-rescued) * var(--unit) + 1lh);
+  color: var(--rescued);
+}
+
 .below { height: calc(var(--most-late) * var(--unit) + 1lh); color: var(--waste-text); }
 .wait { padding: 0.15rem 2px; border-block: 1px solid var(--border); white-space: nowrap; }
 
