@@ -1,5 +1,6 @@
 // A slow, plain version of the rules, which paints arrays one minute at a time. The tests compare
 // the page with it, so it must use nothing but the records themselves.
+import ./rules/building { Building }
 import ./rules/day { Day }
 import ./rules/diary { Booking, Diary }
 import ./rules/rooms { Room }
@@ -80,13 +81,16 @@ pub fn count_late(days: [Day], grace: Int) -> Int {
   days.sum(day => day.diaries.sum(diary => diary.bookings.count(b => is_late(diary, b, grace))))
 }
 
-// What a test has chosen on the page. The ranges include both of their ends.
+// What a test has chosen on the page, which opens with these defaults. The ranges include both of
+// their ends.
 pub data Choice {
   weekdays: (Int, Int) = (0, 4),
   hours: (Int, Int) = (8, 17),
   room: Room? = none,
   people: (Int, Int)? = none,
   series: Int? = none,
+  grace: Int = 15,
+  canceled: List<Int> = [],
 }
 
 fn Choice.has_time(self, day: Day, minute: Int) -> Bool {
@@ -135,22 +139,60 @@ pub fn empty_minutes(days: [Day], choice: Choice) -> Int {
   counted[Int(Use.no_show)] + counted[Int(Use.left_early)]
 }
 
-// For each of the chosen searches, whether it's rescued.
-pub fn searches(days: [Day], choice: Choice, grace: Int = 15) -> List<Bool> {
-  var found = List<Bool>()
-  for day in days {
-    given = rescues(day, grace)
-    without_series = choice.series.map(id => rescues(day, 0, [id]))
-    for i, search in day.searches {
-      is_chosen = choice.has_time(day, search.span.from)
-        and choice.has_people(search.people)
-        and search.people <= (choice.room?.seats else 99)
-      if without_series is some(rooms) and rooms[i] is none { continue }
-      if is_chosen { found.push(given[i] is not none) }
-    }
+// The positions of the day's chosen searches.
+fn chosen_searches(day: Day, choice: Choice) -> List<Int> {
+  if not choice.has_time(day, choice.hours.0 * 60) { return [] }
+  var chosen = List<Int>()
+  without_series = choice.series.map(id => rescues(day, 0, [id]))
+  for i, search in day.searches {
+    is_chosen = choice.has_time(day, search.span.from)
+      and choice.has_people(search.people)
+      and search.people <= (choice.room?.seats else 99)
+    if without_series is some(rooms) and rooms[i] is none { continue }
+    if is_chosen { chosen.push(i) }
   }
 
-  found
+  chosen
+}
+
+// For each of the chosen searches, whether it's rescued.
+pub fn searches(days: [Day], choice: Choice) -> List<Bool> {
+  days.flat_map(day => {
+    chosen = chosen_searches(day, choice)
+    if chosen.is_empty() { return [] }
+    given = rescues(day, choice.grace, choice.canceled)
+    chosen.map(i => given[i] is not none)
+  })
+}
+
+// How many of the chosen searches were turned away by at least one of these series.
+pub fn count_turned_away(days: [Day], choice: Choice, series: [Series]) -> Int {
+  days.sum(day => {
+    alone = series.map(one => rescues(day, 0, [one.id]))
+    chosen_searches(day, choice).count(i => alone.any(rooms => rooms[i] is not none))
+  })
+}
+
+// A late group belongs to the hour that its booking starts in.
+pub fn count_chosen_late(days: [Day], choice: Choice) -> Int {
+  days.sum(day => Room.all.sum(room => {
+    day.diary(room).bookings.count(booking => {
+      room == (choice.room else room)
+        and choice.has_time(day, booking.span.from)
+        and choice.has_people(booking.people)
+        and (choice.series is none or booking.series == choice.series)
+        and is_late(day.diary(room), booking, choice.grace)
+    })
+  }))
+}
+
+// The abandoned series that are in the chosen room, and of the chosen size.
+pub fn abandoned(weeks: Building, choice: Choice) -> List<Series> {
+  weeks.series.filter(series => {
+    series.room == (choice.room else series.room)
+      and choice.has_people(series.people)
+      and attendance(weeks.days, series).ends_with("...")
+  })
 }
 
 // A mark for each week: "x" if anybody came, and "." if not.

@@ -17,6 +17,13 @@ pub fn attributes(tab: BrowserTab, parent: Str, child: Str, name: Str) -> List<T
   })
 }
 
+// Moves the pointer to the middle of a cell of the heat map.
+pub fn point(tab: BrowserTab, row: Int, hour: Int) {
+  map = "Hours of the week"
+  box = tab.bounding_box(map)
+  tab.point_at(map, (F64(hour - 8) + 0.5) * box.width / 10.0, (F64(row) + 0.5) * box.height / 5.0)
+}
+
 pub const size_bands: List<(Int, Int)> = [(1, 2), (3, 4), (5, 6), (7, 99)]
 
 // Reads back the figures that answer to a filter, and compares them with the model's.
@@ -31,6 +38,7 @@ pub fn expect_figures(tab: BrowserTab, choice: Choice) {
   searches = model.searches(days, choice)
   rescued = searches.count(is_rescued => is_rescued)
   expect tab.texts(css(".gain")) == ["{rescued} of {failed_searches(searches.size)} rescued"]
+  expect tab.texts(css(".cost strong")) == ["{model.count_chosen_late(days, choice)}"]
 
   expect_rows(tab, "#rooms", days, Room.all.map(room => Choice { ..choice, room }))
   expect_rows(tab, "#sizes", days, size_bands.map(people => Choice { ..choice, people }))

@@ -1,15 +1,10 @@
 import test_tabs { BrowserTab, css, open_blank_tab, open_tab }
 import ../model { Choice }
-import ../page { expect_figures }
+import ../page { expect_figures, point }
 
 with test_tabs
 
 const map = "Hours of the week"
-
-fn point(tab: BrowserTab, row: Int, hour: Int) {
-  box = tab.bounding_box(map)
-  tab.point_at(map, (F64(hour - 8) + 0.5) * box.width / 10.0, (F64(row) + 0.5) * box.height / 5.0)
-}
 
 fn press_on(tab: BrowserTab, row: Int, hour: Int) {
   point(tab, row, hour)

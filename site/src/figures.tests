@@ -1,0 +1,123 @@
+// A chart can ignore a control and still be right while that control is at its default. So these
+// tests move several controls at once, and read back every chart.
+import test_tabs { BrowserTab, css, open_tab }
+import ./model { Choice }
+import ./page { attributes, expect_figures, first_weeks, size_bands }
+import ./rules/building { Building }
+import ./rules/day { Day }
+import ./views/words { duration, failed_searches, percent }
+
+with test_tabs
+
+// The waits on the slider, where 0 is "never".
+const waits = [5, 10, 15, 20, 25, 30, 35, 40, 45, 50, 55, 60, 0]
+
+// Series 0, 1, 3, 4 and 6 are abandoned. Series 0 is two people in the Snug on Tuesday afternoon,
+// series 3 has been late twice, and series 8 is still in use.
+const choices: List<Choice> = [
+  Choice { grace: 5, canceled: [0, 3, 6] },
+  Choice { grace: 10, canceled: [4], weekdays: (1, 3), hours: (10, 14), people: (1, 2) },
+  Choice { grace: 5, canceled: [1], hours: (9, 15), room: :library, people: (3, 4) },
+  Choice { grace: 0, canceled: [0], series: 0, hours: (14, 15), room: :snug },
+  Choice { grace: 5, canceled: [3], series: 3 },
+  Choice { grace: 30, series: 8 },
+]
+
+test "every chart answers to the slider, the canceled series and all the filters together" {
+  set_time_limit(3m)
+  choice = choices[each(0..choices.size)]
+  weeks = first_weeks()
+  tab = open_tab("/")
+  choose(tab, weeks, choice)
+  expect_figures(tab, choice)
+  expect_waits(tab, weeks.days, choice)
+  expect_heat_map(tab, weeks.days, choice)
+  expect_calendar(tab, weeks.days, choice)
+  expect_blame(tab, weeks, choice)
+}
+
+fn choose(tab: BrowserTab, weeks: Building, choice: Choice) {
+  tab.type(css("#grace"), "{waits.find(choice.grace) else panic("it's on the slider")}")
+  for id in choice.canceled { tab.click("Cancel {weeks.series[id].title}") }
+  if choice.series is some(id) {
+    tab.click("All series")
+    tab.click(weeks.series[id].title)
+    tab.click("Abandoned")
+  }
+
+  if choice.room is some(room) { tab.click(room.title) }
+  for i, band in size_bands {
+    if choice.people == band { tab.click(GroupSize.all[i].title) }
+  }
+
+  if choice.weekdays != (0, 4) or choice.hours != (8, 17) {
+    page.point(tab, choice.weekdays.0, choice.hours.0)
+    tab.pointer_down()
+    page.point(tab, choice.weekdays.1, choice.hours.1)
+    tab.pointer_up()
+  }
+}
+
+fn count_true(flags: [Bool]) -> Int { flags.count(flag => flag) }
+
+fn expect_waits(tab: BrowserTab, days: [Day], choice: Choice) {
+  by_wait = waits.map(grace => Choice { ..choice, grace })
+  expect tab.texts(css(".above")) == by_wait.map(one => "{count_true(model.searches(days, one))}")
+  expect tab.texts(css(".below")) == by_wait.map(one => "{model.count_chosen_late(days, one)}")
+}
+
+// The heat map answers to everything but its own brush.
+fn expect_heat_map(tab: BrowserTab, days: [Day], choice: Choice) {
+  var labels = List<Text>(), discs = List<Text>()
+  for row, name in ["Mon", "Tue", "Wed", "Thu", "Fri"] {
+    for hour in 8..18 {
+      cell = Choice { ..choice, weekdays: (row, row), hours: (hour, hour) }
+      searches = model.searches(days, cell)
+      labels.push(
+        "{name} {hour}:00–{hour + 1}:00: {duration(model.empty_minutes(days, cell))} booked but "
+          + "empty, {failed_searches(searches.size)}, {count_true(searches)} rescued"
+      )
+
+      if searches.is_empty() { continue }
+      discs.push("{searches.size}")
+      ring = tab.attribute(css(".cell:nth-child({labels.size}) .disc"), "style") else ""
+      expect ring.contains("--share: {percent(count_true(searches), searches.size)}%;")
+    }
+  }
+
+  expect attributes(tab, ".cells", ".cell", "aria-label") == labels
+  expect tab.texts(css(".disc")) == discs
+}
+
+fn expect_calendar(tab: BrowserTab, days: [Day], choice: Choice) {
+  for day in days {
+    searches = model.searches([day], choice)
+    squares = ".calendar [aria-label='{day.date.text()}'] i"
+    expect tab.count(css(squares)) == searches.size
+    expect tab.count(css("{squares}.rescued")) == count_true(searches)
+  }
+}
+
+// The link under the headline answers to every filter, and the series' own panel to all but the
+// series. Neither answers to the slider or to what's canceled.
+fn expect_blame(tab: BrowserTab, weeks: Building, choice: Choice) {
+  culprits = model.abandoned(weeks, choice)
+  expect tab.texts(css(".lead")) == match model.count_turned_away(weeks.days, choice, culprits) {
+    0 => ["See the repeat reservations ↓"]
+    1 => ["See the abandoned repeat reservations that turned away 1 search ↓"]
+    count => ["See the abandoned repeat reservations that turned away {count} searches ↓"]
+  }
+
+  rows = culprits
+    .map(series => {
+      own = Choice { ..choice, series: series.id }
+      (series.title, model.minutes(weeks.days, own).sum(), model.searches(weeks.days, own).size)
+    })
+    .filter(((_, held, turned_away)) => held > 0 or turned_away > 0)
+    .sorted_by(((_, _, turned_away)) => -turned_away)
+  expect tab.texts(css("#series .name")) == rows.map(row => row.0)
+  expect tab.texts(css("#series td.turned-away")) == rows.map(row => "{row.2}")
+
+  total = model.count_turned_away(weeks.days, Choice { ..choice, series: none }, culprits)
+  expect tab.texts(css(".summary strong"))[2] == total.with_noun("search", "searches")
+}
