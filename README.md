@@ -46,6 +46,9 @@ The brief leaves the rest open, so these are the page's own choices.
 - A search wants its room at once. Searches are served in order, and each gets the smallest room that
   will do. That isn't always the most rescues possible, and a shorter wait can lose a search its room
   to an earlier one.
+- A search that a vacant room would have served didn't fail for want of a room. It's counted as
+  failed, but is never rescued, takes no room in the replay and is blamed on nobody. The made-up
+  records have none.
 - A series is abandoned if nobody came to its last three meetings. Canceling it frees the bookings
   that nobody came to. It *turned away* the searches that canceling it alone would have rescued.
 - Filters pick which results are counted, and never change the replay. A search belongs to the hour
@@ -63,8 +66,8 @@ These are proved for any records and any policy.
 - A minute is free just when the room isn't in use and no booking still holds it. So nobody is walked
   in on, and a group that's there as its booking starts keeps all of it (`rules/release.stet`).
 - A rescued search has one room, with enough seats, that's free for every minute of it. No minute of a
-  room goes to two searches. A search still fails only if every room that suits it went to an earlier
-  search (`rules/rescue.stet`).
+  room goes to two searches. A search still fails only if it had a vacant room, or every room that
+  suits it went to an earlier search (`rules/rescue.stet`).
 - Given a series' meetings, it's called abandoned just when the last three were missed
   (`rules/series.stet`). Finding those meetings is only tested.
 - A tally counts each slice of time that it's given once, under its class (`report/tally.stet`).

@@ -54,12 +54,16 @@ pub fn free_minutes(diary: Diary, grace: Int, canceled: [Int]) -> List<Bool> {
 }
 
 // The room that each search gets. Its minutes are crossed off, so that they can't be used again.
+// A search that a vacant room would have served gets none.
 pub fn rescues(day: Day, grace: Int, canceled: [Int] = []) -> List<Room?> {
   var free = day.diaries.map(diary => free_minutes(diary, grace, canceled))
+  painted = day.diaries.map(classes)
   var given = List<Room?>()
   for search in day.searches {
     (from, to) = (search.span.from, search.span.to)
-    open = Room.all.filter(r => r.seats >= search.people and not free[Int(r)][from..to].has(false))
+    large = Room.all.filter(r => r.seats >= search.people)
+    had_room = large.any(r => painted[Int(r)][from..to].all(class => class == :vacant))
+    open = large.filter(r => not had_room and not free[Int(r)][from..to].has(false))
     room = open.min_by(r => r.seats)
     if room is some(r) { free[Int(r)][from..to].fill(false) }
     given.push(room)

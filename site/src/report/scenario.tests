@@ -43,3 +43,15 @@ test "a scenario gives each search its own day's room, and lists who was late" {
   patient = Scenario(building.days, Policy { grace: 25 })
   expect patient.count_rescued(searches) == 1 and patient.late_groups.is_empty()
 }
+
+test "a search that a vacant room would have served is neither blamed nor rescued" {
+  var day = Day(monday(1))
+  day.diary(:cabin) = diary_of([sync.booking()], [seen(900, 1000)])
+  day.searches = [wanted(1500, 1530)]
+  building = Building { days: [day], series: [sync] }
+  searches = list_searches(building)
+  expect searches.map(failed => failed.turned_away_by) == [[]]
+  for policy in [Policy {}, Policy { grace: 5, canceled: [sync.id] }] {
+    expect Scenario(building.days, policy).count_rescued(searches) == 0
+  }
+}

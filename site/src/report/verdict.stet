@@ -11,6 +11,7 @@ pub type Verdict =
   | too_small
   | in_use(at: Minute)
   | held(at: Minute, booking: Booking)
+  | vacant
   | taken(by: Text)
   | spare
 
@@ -21,6 +22,7 @@ pub fn judge(day: Day, given: [Room?], index: Int, room: Room, policy: Policy) -
   if given[index] == room { return :given }
   if room.seats < search.people { return :too_small }
   if obstacle(day.diary(room), search.span, policy) is some(verdict) { return verdict }
+  if day.diary(room).is_vacant(search.span) { return :vacant }
   for earlier in 0..index {
     rival = day.searches[earlier]
     if given[earlier] == room and rival.span.overlaps(search.span) { return :taken(rival.member) }

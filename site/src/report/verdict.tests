@@ -15,3 +15,11 @@ test "each room gives its own reason" {
     :too_small, :taken("Bo"), :held(at(930), booked(900, 1100)), :in_use(at(950)), :given, :spare,
   ]
 }
+
+test "a room that stood vacant says so, even if an earlier search was given some of it" {
+  var day = Day(monday(1))
+  day.diary(:loft) = diary_of([booked(900, 1000)], [])
+  day.searches = [wanted(930, 1030, people: 9), wanted(1000, 1030, people: 9)]
+  policy = Policy { grace: 10 }
+  expect judge(day, replay(day, policy), 1, :loft, policy) == :vacant
+}

@@ -29,6 +29,12 @@ pub spec fn Diary.is_occupied(self, minute: Int) -> Bool {
 }
 
 pub fn Diary.is_bookable(self, span: Span) -> Bool {
+  claim result == every minute in span.from..span.to { not @is_booked(minute) }
+
+  prove every b in @bookings {
+    if b.span.overlaps(span) { @is_booked(max(b.span.from, span.from)) }
+  }
+
   not @bookings.any(booking => booking.span.overlaps(span))
 }
 
@@ -66,6 +72,14 @@ pub fn Diary.saw_anyone(self, from: Int, to: Int) -> Bool {
   }
 
   false
+}
+
+// Whether the room was neither booked nor in use at any time in the span.
+pub fn Diary.is_vacant(self, span: Span) -> Bool {
+  claim result
+    == every minute in span.from..span.to { not @is_booked(minute) and not @is_occupied(minute) }
+
+  @is_bookable(span) and not @saw_anyone(span.from, span.to)
 }
 
 pub fn Diary.was_attended(self, booking: Booking) -> Bool {

@@ -19,7 +19,8 @@ spec fn went_to_earlier(day: Day, given: [Room?], room: Room, index: Int) -> Boo
 }
 
 // Returns the room that each of the day's searches gets, or none if it still fails. The first to
-// ask is the first served, and gets the smallest room that will do.
+// ask is the first served, and gets the smallest room that will do. A search that a vacant room
+// would have served didn't fail for want of a room, so it isn't rescued and takes none.
 pub fn replay(day: Day, policy: Policy) -> List<Room?> {
   claim result.size == day.searches.size
 
@@ -39,11 +40,22 @@ pub fn replay(day: Day, policy: Policy) -> List<Room?> {
     }
   }
 
-  // Unless a room that suits a search has gone to an earlier one, the search is rescued, and by a
+  // A search that had a vacant room is never rescued, and without a policy no search is.
+  claim every i in 0..result.size {
+    if day.had_room_for(day.searches[i]) { result[i] is none }
+  }
+
+  claim if policy.grace is none and policy.canceled.is_empty() {
+    every room in result { room is none }
+  }
+
+  // Any other search is rescued if a room suits it that hasn't gone to an earlier one, and by a
   // room that's no larger.
   claim every i in 0..result.size {
     every room: Room {
-      if suits(day, room, day.searches[i], policy) and not went_to_earlier(day, result, room, i) {
+      if not day.had_room_for(day.searches[i])
+          and suits(day, room, day.searches[i], policy)
+          and not went_to_earlier(day, result, room, i) {
         result[i] is some(chosen) and chosen.seats <= room.seats
       }
     }
@@ -56,7 +68,21 @@ pub fn replay(day: Day, policy: Policy) -> List<Room?> {
 
 fn best_room(day: Day, search: Search, given: [Room?], policy: Policy) -> Room? {
   require given.size <= day.searches.size
+  claim if result is some(room) {
+    not day.had_room_for(search)
+      and suits(day, room, search, policy)
+      and not is_given_out(day, given, room, search.span)
+  }
 
+  claim every room: Room {
+    if not day.had_room_for(search)
+        and suits(day, room, search, policy)
+        and not is_given_out(day, given, room, search.span) {
+      result is some(chosen) and chosen.seats <= room.seats
+    }
+  }
+
+  if day.had_room_for(search) { return none }
   for room in Room.all {
     if room.seats < search.people or is_given_out(day, given, room, search.span) { continue }
     if is_free_throughout(day.diary(room), search.span, policy) { return room }

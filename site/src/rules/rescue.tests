@@ -51,6 +51,18 @@ test "a small group takes the small room, and leaves the large one" {
   expect outcomes(day) == ["nook", "loft"]
 }
 
+test "a search that had a vacant room takes no time from one that needs it" {
+  loft = diary_of([booked(900, 1000)], [seen(800, 900), seen(1100, 1800)])
+  day = busy_day([(:loft, loft)], [wanted(1000, 1030), wanted(959, 1030)])
+  expect outcomes(day) == ["failed", "loft"]
+}
+
+test "a vacant room that's too small doesn't stop a rescue" {
+  searches = [wanted(910, 940, people: 2), wanted(910, 940, people: 3)]
+  day = busy_day([(:nook, Diary()), (:loft, no_show(900, 1000))], searches)
+  expect outcomes(day) == ["failed", "loft"]
+}
+
 test "a day without searches has no rescues" { expect outcomes(Day(monday(1))) == [] }
 
 // The replay takes the first room that will do, and relies on this to make that the smallest.

@@ -26,6 +26,8 @@ view Reasons(failed: FailedSearch) {
     "{@search.member} wanted a room for {words.people(@search.people)}, {@search.span.text()}. "
     if figures.scenario.room_for(failed) is some(room) {
       <strong class="rescued">"Rescued in the {room.title}."</strong>
+    } else if figures.day.had_room_for(@search) {
+      <strong>"A room was vacant, so there's nothing to rescue."</strong>
     } else {
       <strong>"Still no room."</strong>
     }
@@ -48,6 +50,7 @@ fn reason(verdict: Verdict, room: Room) -> Text {
     :in_use(minute) => "In use at {clock_text(minute)}"
     :held(minute, booking) =>
       "Empty at {clock_text(minute)}, but held for {state.building.title_of(booking)}"
+    :vacant => "Vacant for the whole time"
     :taken(member) => "Freed, but {member} asked first"
     :spare => "Also free, but not needed"
   }
