@@ -1,7 +1,7 @@
 // What the person has chosen, and the records that the choices apply to.
 import ./report/brush { Brush }
 import ./report/filter { Filter, GroupSize }
-import ./report/searches { FailedSearch }
+import ./report/searches { FailedSearch, SearchId }
 import ./rules/calendar { Date }
 import ./rules/diary { SeriesId }
 import ./rules/release { Grace }
@@ -12,7 +12,7 @@ var seed = 1
 pub live building = made_up.building(@seed)
 
 pub var chosen_date: Date? = none
-pub var chosen_search_id: Int? = none
+pub var chosen_search_id: SearchId? = none
 
 pub fn show_day(date: Date) { @chosen_date = date }
 

@@ -1,4 +1,5 @@
 import ../rules/helpers { booked, diary_of, monday, seen, wanted }
+import ./searches { SearchId }
 
 test "the freed spans leave out the wait, the late group's meeting and unbooked time" {
   diary = diary_of([booked(900, 1000), booked(1100, 1200)], [seen(1125, 1140)])
@@ -9,12 +10,12 @@ test "the freed spans leave out the wait, the late group's meeting and unbooked 
 
 test "searches share a row unless they overlap" {
   searches = [wanted(900, 1000), wanted(930, 1030), wanted(1000, 1100)]
-  listed = List.filled_by(3, id => FailedSearch {
-    id,
+  listed = List.filled_by(3, position => FailedSearch {
+    id: SearchId { day: 0, position },
     date: monday(1),
-    search: searches[id],
+    search: searches[position],
     turned_away_by: [],
   })
 
-  expect stack_in_rows(listed).map(row => row.map(failed => failed.id)) == [[0, 2], [1]]
+  expect stack_in_rows(listed).map(row => row.map(failed => failed.id.position)) == [[0, 2], [1]]
 }

@@ -1,30 +1,42 @@
 // What would have happened over all the weeks under one policy.
+import ../rules/building { Building }
 import ../rules/calendar { Date }
 import ../rules/day { Day }
 import ../rules/diary { Booking }
 import ../rules/release { Policy, came_too_late }
-import ../rules/rescue { replay }
+import ../rules/rescue { replay, suits }
 import ../rules/rooms { Room }
-import ./searches { FailedSearch }
+import ./searches { FailedSearch, list_searches }
 
 pub data LateGroup { date: Date, room: Room, booking: Booking }
 
-// `rooms` has an item for each failed search, in the order that `list_searches` gives them.
-pub type Scenario { pub policy: Policy, rooms: List<Room?>, pub late_groups: List<LateGroup> }
+// `replays` has an item for each day.
+pub type Scenario {
+  pub readonly policy: Policy,
+  replays: List<List<Room?>>,
+  pub readonly late_groups: List<LateGroup>,
+}
 
 pub fn Scenario.new(days: [Day], policy: Policy) -> Scenario {
   Scenario {
     policy,
-    rooms: days.flat_map(day => replay(day, policy)),
+    replays: days.map(day => replay(day, policy)),
     late_groups: days.flat_map(day => find_late_groups(day, policy)),
   }
 }
 
-pub fn Scenario.room_for(self, failed: FailedSearch) -> Room? { @rooms[failed.id] }
+// What each search of this search's day was given.
+pub fn Scenario.replay_with(self, failed: FailedSearch) -> [Room?] { @replays[failed.id.day] }
+
+pub fn Scenario.room_for(self, failed: FailedSearch) -> Room? {
+  @replay_with(failed)[failed.id.position]
+}
 
 pub fn Scenario.rescues(self, failed: FailedSearch) -> Bool { @room_for(failed) is not none }
 
 pub fn Scenario.count_rescued(self, searches: [FailedSearch]) -> Int {
+  claim result == searches.count(failed => @room_for(failed) is not none)
+
   searches.count(failed => @rescues(failed))
 }
 
@@ -34,4 +46,36 @@ fn find_late_groups(day: Day, policy: Policy) -> List<LateGroup> {
     late = diary.bookings.filter(booking => came_too_late(diary, booking, policy))
     late.map(booking => LateGroup { date: day.date, room, booking })
   })
+}
+
+// The rule for rescues, as it holds of the list and the scenario that the page counts from.
+pub proof fn rescues_keep_the_rule(building: Building, policy: Policy) {
+  spec searches = list_searches(building)
+  spec scenario = Scenario(building.days, policy)
+
+  // A search gets just what its own day's replay gave it.
+  claim every failed in searches {
+    scenario.room_for(failed) == replay(building.days[failed.id.day], policy)[failed.id.position]
+  }
+
+  // Its room is large enough, and free for its whole length on its date.
+  claim every failed in searches {
+    every day in building.days {
+      if day.date == failed.date and scenario.room_for(failed) is some(room) {
+        suits(day, room, failed.search, policy)
+      }
+    }
+  }
+
+  // No minute of any room, on any date, is given out twice.
+  claim every later in 0..searches.size {
+    every earlier in 0..later {
+      (a, b) = (searches[earlier], searches[later])
+      if a.date == b.date and scenario.rescues(a) and scenario.room_for(a) == scenario.room_for(b) {
+        every minute: Int {
+          not (a.search.span.has(minute) and b.search.span.has(minute))
+        }
+      }
+    }
+  }
 }

@@ -55,3 +55,12 @@ test "a search that a vacant room would have served is neither blamed nor rescue
     expect Scenario(building.days, policy).count_rescued(searches) == 0
   }
 }
+
+test "days without searches don't shift the rooms of the days after them" {
+  [first, second] = two_mondays().days else panic("two days")
+  days = [Day(monday(0)), first, Day(Date { week: 1, weekday: :friday }), second]
+  scenario = Scenario(days, Policy { grace: 15 })
+  searches = list_searches(Building { days, series: [sync] })
+  expect searches.map(failed => (failed.date.week, scenario.room_for(failed)))
+    == [(1, none), (1, :cabin), (1, none), (2, :cabin)]
+}

@@ -3,8 +3,21 @@ import ./day { Day }
 import ./diary { Booking }
 import ./series { Series }
 
-// The days are in the order of the calendar.
-pub data Building { days: List<Day>, series: List<Series> }
+// The page finds a day by its date, and judges a series by its last meetings, so the days have to
+// be in the order of the calendar, with no date twice.
+pub data Building { days: List<Day>, series: List<Series> } where are_in_order(days)
+
+fn are_in_order(days: [Day]) -> Bool {
+  claim result == every later in 0..days.size {
+    every earlier in 0..later { days[earlier].date.is_before(days[later].date) }
+  }
+
+  for i in 1..days.size {
+    if not days[i - 1].date.is_before(days[i].date) { return false }
+  }
+
+  true
+}
 
 // A booking goes by the name of its series, or else by that of its host.
 pub fn Building.title_of(self, booking: Booking) -> Text {

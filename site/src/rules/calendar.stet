@@ -11,4 +11,8 @@ pub table Weekday | title: Str  | short: Str {
 // The first week is week 1.
 pub data Date { week: Int, weekday: Weekday }
 
+pub fn Date.is_before(self, other: Date) -> Bool {
+  @week < other.week or (@week == other.week and Int(@weekday) < Int(other.weekday))
+}
+
 pub fn Date.text(self) -> Text { "{@weekday.title}, week {@week}" }

@@ -5,7 +5,7 @@ import ./release { Policy, is_free, is_free_throughout }
 import ./rooms { Room }
 
 // The room is large enough, and free for every minute that the search asked for.
-spec fn suits(day: Day, room: Room, search: Search, policy: Policy) -> Bool {
+pub spec fn suits(day: Day, room: Room, search: Search, policy: Policy) -> Bool {
   room.seats >= search.people and every minute in search.span.from..search.span.to {
     is_free(day.diary(room), minute, policy)
   }

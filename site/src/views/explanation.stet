@@ -18,8 +18,7 @@ pub view Explanation() {
 }
 
 view Reasons(failed: FailedSearch) {
-  live given = figures.day_searches.map(other => figures.scenario.room_for(other))
-  live index = figures.day_searches.count(other => other.id < failed.id)
+  live given = figures.scenario.replay_with(failed)
   live search = failed.search
 
   <p class="outcome">
@@ -34,7 +33,7 @@ view Reasons(failed: FailedSearch) {
   </p>
   <dl>
     for room in Room.all {
-      verdict = judge(figures.day, @given, @index, room, figures.scenario.policy)
+      verdict = judge(figures.day, @given, failed.id.position, room, figures.scenario.policy)
       <div class.given={verdict is :given} class.held={verdict is :held(_, _)}>
         <dt>{room.title}</dt>
         <dd>{reason(verdict, room)}</dd>
