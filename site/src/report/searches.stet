@@ -1,16 +1,13 @@
 // Every failed search in one list, with the series that stood in its way.
+import ../rules/blame { blame, stood_in_the_way, turned_away }
 import ../rules/building { Building }
 import ../rules/calendar { Date }
 import ../rules/day { Day, Search }
 import ../rules/diary { SeriesId }
-import ../rules/release { Policy }
-import ../rules/rescue { replay }
 
 // The positions of a day in the records, and of a search in that day.
 pub data SearchId { day: Int, position: Int }
 
-// A search was turned away by a series if canceling that series, and changing nothing else, would
-// have rescued it.
 pub data FailedSearch {
   key id: SearchId,
   date: Date,
@@ -33,20 +30,32 @@ pub fn list_searches(building: Building) -> List<FailedSearch> {
     every earlier in 0..later { result[earlier].id != result[later].id }
   }
 
+  // Each one has its own blame, and no series is blamed that wasn't in its way.
+  claim every failed in result {
+    every series in building.series {
+      failed.turned_away_by.has(series.id)
+        == turned_away(building.days[failed.id.day], series.id, failed.id.position)
+    }
+  }
+
+  claim every failed in result {
+    every id in failed.turned_away_by {
+      stood_in_the_way(building.days[failed.id.day], id, failed.search)
+    }
+  }
+
   var listed = List<FailedSearch>()
   for index, day in building.days {
     invariant every failed in listed { failed.id.day < index }
 
-    meeting = building.series.filter(series => series.weekday == day.date.weekday)
-    replays = meeting.map(series => (series.id, replay(day, Policy { canceled: [series.id] })))
+    blamed = blame(day, building.series)
     for position, search in day.searches {
       invariant every failed in listed {
         failed.id.day < index or (failed.id.day == index and failed.id.position < position)
       }
 
-      turned_away_by = replays.filter_map(((id, rooms)) => rooms[position].map(_ => id))
       id = SearchId { day: index, position }
-      listed.push(FailedSearch { id, date: day.date, search, turned_away_by })
+      listed.push(FailedSearch { id, date: day.date, search, turned_away_by: blamed[position] })
     }
   }
 

@@ -1,0 +1,66 @@
+// Which series turned a failed search away.
+import ./day { Day, Search }
+import ./diary { SeriesId }
+import ./release { Policy }
+import ./rescue { replay }
+import ./rooms { Room }
+import ./series { Series }
+
+// Canceling this series, and changing nothing else, would have rescued the search at this position.
+pub spec fn turned_away(day: Day, id: SeriesId, position: Int) -> Bool {
+  replay(day, Policy { canceled: [id] }).get(position) is some(some(_))
+}
+
+// The series had booked a large enough room for some of the time that the search asked for, and
+// nobody came to that booking.
+pub spec fn stood_in_the_way(day: Day, id: SeriesId, search: Search) -> Bool {
+  any room: Room {
+    room.seats >= search.people and any booking in day.diary(room).bookings {
+      booking.series == id
+        and booking.span.overlaps(search.span)
+        and every minute in booking.span.from..booking.span.to {
+          not day.diary(room).is_occupied(minute)
+        }
+    }
+  }
+}
+
+// For each of the day's searches, the series that turned it away.
+pub fn blame(day: Day, all_series: [Series]) -> List<List<SeriesId>> {
+  claim result.size == day.searches.size
+
+  // A series is blamed just when canceling it alone would have rescued the search.
+  claim every i in 0..result.size {
+    every id: SeriesId {
+      result[i].has(id) == (all_series.any(series => series.id == id) and turned_away(day, id, i))
+    }
+  }
+
+  // Nobody is blamed for a meeting that was held, or for one that wasn't in the search's way.
+  claim every i in 0..result.size {
+    every id in result[i] {
+      stood_in_the_way(day, id, day.searches[i]) and not day.had_room_for(day.searches[i])
+    }
+  }
+
+  replays = all_series.map(series => (series.id, rescued_without(day, series.id)))
+  List.filled_by(day.searches.size, i => {
+    replays.filter(((_, rescued)) => rescued[i]).map(((id, _)) => id)
+  })
+}
+
+// For each of the day's searches, whether canceling this series would have rescued it.
+fn rescued_without(day: Day, id: SeriesId) -> List<Bool> {
+  claim result.size == day.searches.size
+  claim every i in 0..result.size { result[i] == turned_away(day, id, i) }
+  claim every i in 0..result.size {
+    if result[i] {
+      stood_in_the_way(day, id, day.searches[i]) and not day.had_room_for(day.searches[i])
+    }
+  }
+
+  // This goes by the bookings, as canceling does, and not by the series' usual weekday.
+  meets = Room.all.any(room => day.diary(room).bookings.any(booking => booking.series == id))
+  if not meets { return List.filled(day.searches.size, false) }
+  replay(day, Policy { canceled: [id] }).map(room => room is not none)
+}
