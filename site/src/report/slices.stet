@@ -2,7 +2,7 @@
 import ../rules/calendar { Date }
 import ../rules/day { Day }
 import ../rules/diary { Diary, SeriesId }
-import ../rules/hours { Minute, Span, closes, closing_hour, opening_hour, opens }
+import ../rules/hours { Minute, Span, closes, closing_hour, minutes_open, opening_hour, opens }
 import ../rules/rooms { People, Room }
 import ../rules/usage { Use, divide, use_at }
 
@@ -32,8 +32,18 @@ pub spec fn group_at(diary: Diary, minute: Int) -> People? {
   }
 }
 
+pub spec fn total_length(slices: [TimeSlice]) -> Int { slices.sum(slice => slice.span.length()) }
+
 pub fn slice_days(days: [Day]) -> List<TimeSlice> {
-  days.flat_map(day => Room.all.flat_map(room => slice_diary(day.diary(room), day.date, room)))
+  claim total_length(result) == days.size * Room.all.size * minutes_open
+
+  days.flat_map(day => slice_day(day))
+}
+
+pub fn slice_day(day: Day) -> List<TimeSlice> {
+  claim total_length(result) == Room.all.size * minutes_open
+
+  Room.all.flat_map(room => slice_diary(day.diary(room), day.date, room))
 }
 
 // The slices follow each other without a gap or an overlap, from `from` until `to`.
@@ -50,8 +60,9 @@ pub spec fn TimeSlice.is_true_to(self, diary: Diary, date: Date, room: Room) -> 
     and every minute in @span.from..@span.to { @describes(diary, minute) }
 }
 
-fn slice_diary(diary: Diary, date: Date, room: Room) -> List<TimeSlice> {
+pub fn slice_diary(diary: Diary, date: Date, room: Room) -> List<TimeSlice> {
   claim run_through(result, opens, closes)
+  claim total_length(result) == minutes_open
   claim every slice in result { slice.is_true_to(diary, date, room) }
 
   var slices = List<TimeSlice>()
@@ -62,7 +73,17 @@ fn slice_diary(diary: Diary, date: Date, room: Room) -> List<TimeSlice> {
     slices.append(slice_part(diary, date, room, part))
   }
 
+  proof run_has_length(slices, opens, closes)
   slices
+}
+
+proof fn run_has_length(slices: [TimeSlice], from: Int, to: Int) {
+  require run_through(slices, from, to)
+  claim total_length(slices) == to - from
+
+  if slices.last() is some(last) {
+    run_has_length(slices[..slices.size - 1], from, last.span.from)
+  }
 }
 
 fn slice_part(diary: Diary, date: Date, room: Room, part: Span) -> List<TimeSlice> {
