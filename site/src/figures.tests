@@ -1,8 +1,8 @@
 // A chart can ignore a control and still be right while that control is at its default. So these
 // tests move several controls at once, and read back every chart.
 import test_tabs { BrowserTab, css, open_tab }
-import ./model { Choice }
-import ./page { attributes, expect_figures, first_weeks, size_bands }
+import ./model { Choice, size_bands }
+import ./page { attributes, expect_figures, first_weeks }
 import ./rules/building { Building }
 import ./rules/day { Day }
 import ./views/words { duration, failed_searches, percent }

@@ -97,6 +97,8 @@ pub data Choice {
   canceled: List<Int> = [],
 }
 
+pub const size_bands: List<(Int, Int)> = [(1, 2), (3, 4), (5, 6), (7, 99)]
+
 fn Choice.has_time(self, day: Day, minute: Int) -> Bool {
   @weekdays.0 <= Int(day.date.weekday) <= @weekdays.1
     and @hours.0 * 60 <= minute < @hours.1 * 60 + 60

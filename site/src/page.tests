@@ -1,7 +1,7 @@
 // Helpers for the tests that open the page.
 import test_tabs { BrowserTab, css }
 import ./rules/building { Building }
-import ./model { Choice }
+import ./model { Choice, size_bands }
 import ./rules/day { Day }
 import ./rules/rooms { Room }
 import ./sample/made_up
@@ -23,8 +23,6 @@ pub fn point(tab: BrowserTab, row: Int, hour: Int) {
   box = tab.bounding_box(map)
   tab.point_at(map, (F64(hour - 8) + 0.5) * box.width / 10.0, (F64(row) + 0.5) * box.height / 5.0)
 }
-
-pub const size_bands: List<(Int, Int)> = [(1, 2), (3, 4), (5, 6), (7, 99)]
 
 // Reads back the figures that answer to a filter, and compares them with the model's.
 pub fn expect_figures(tab: BrowserTab, choice: Choice) {

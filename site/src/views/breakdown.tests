@@ -1,6 +1,6 @@
 import test_tabs { css, open_tab }
-import ../model { Choice }
-import ../page { expect_figures, first_weeks, size_bands }
+import ../model { Choice, size_bands }
+import ../page { expect_figures, first_weeks }
 
 with test_tabs
 

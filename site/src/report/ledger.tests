@@ -1,0 +1,135 @@
+// The made-up weeks are tidy, and real records wouldn't be. These have searches out of order,
+// searches that had a vacant room, counts that overlap, crowded rooms, and series that meet
+// anywhere.
+import random { Rng }
+import ../model { Choice }
+import ../rules/calendar { Weekday }
+import ../rules/day { Day, Search }
+import ../rules/diary { Booking, Headcount }
+import ../rules/helpers { span }
+import ../rules/hours { Span, closes, opens }
+import ../rules/release { Policy }
+import ../rules/rooms { Room }
+import ../rules/series { Series }
+import ../rules/usage { Use }
+import ./brush { Brush, Cell }
+import ./filter { GroupSize }
+import ./heat { heat_map }
+import ./scenario { Scenario }
+
+// Most times are on the quarter hour, so that they often touch, and the rest are a minute off it.
+fn odd_span(edit rng: Rng, most_quarters: Int) -> Span {
+  from = opens + rng.below(40) * 15
+  to = min(closes, from + rng.between(1, most_quarters) * 15)
+  Span { from: from + Int(rng.chance(0.2)), to: to - Int(rng.chance(0.2)) }
+}
+
+fn odd_day(edit rng: Rng, date: Date) -> Day {
+  var day = Day(date)
+  for room in Room.all {
+    for _ in 0..25 {
+      series = if rng.chance(0.6) { some(rng.below(3)) } else { none }
+      booking = Booking {
+        span: odd_span(edit rng, 10),
+        host: "Ada",
+        people: rng.between(1, 8),
+        series,
+      }
+
+      _ = day.diary(room).book(booking)
+    }
+
+    for _ in 0..rng.below(10) {
+      day.diary(room).record(Headcount { span: odd_span(edit rng, 5), people: rng.between(1, 8) })
+    }
+  }
+
+  for _ in 0..rng.below(25) {
+    day.searches.push(Search {
+      span: odd_span(edit rng, 5),
+      member: "Bo",
+      people: rng.between(1, 15),
+    })
+  }
+
+  day
+}
+
+fn odd_records(edit rng: Rng) -> Building {
+  var days = List<Day>()
+  for (week, weekday) in [(1, Weekday.monday), (1, :wednesday), (1, :friday), (3, :monday)] {
+    days.push(odd_day(edit rng, Date { week, weekday }))
+  }
+
+  series = List.filled_by(3, id => Series {
+    id,
+    title: "Sync",
+    host: "Ada",
+    people: 2,
+    room: :loft,
+    weekday: :monday,
+    span: span(900, 1000),
+  })
+
+  Building { days, series }
+}
+
+// The same choice, for the model and for the page's code.
+fn odd_choice(edit rng: Rng) -> (Choice, Filter, Policy) {
+  grace = [0, 1, 15, 16, 60][rng.below(5)]
+  var choice = Choice { grace, canceled: [0, 1, 2].filter(_ => rng.chance(0.3)) }
+  var filter = Filter {}
+  if rng.chance(0.4) {
+    (anchor, tip) =
+      (Cell.nearest(rng.below(5), rng.below(10)), Cell.nearest(rng.below(5), rng.below(10)))
+    filter.brush = Brush { anchor, tip }
+    (a, b) = (Int(anchor.weekday), Int(tip.weekday))
+    choice.weekdays = (min(a, b), max(a, b))
+    choice.hours = (min(anchor.hour, tip.hour), max(anchor.hour, tip.hour))
+  }
+
+  if rng.chance(0.4) { filter.room = Room.all[rng.below(6)] }
+  if rng.chance(0.4) { filter.series = rng.below(3) }
+  if rng.chance(0.4) {
+    band = rng.below(4)
+    filter.size = GroupSize.all[band]
+    choice.people = model.size_bands[band]
+  }
+
+  policy = Policy { grace: if grace == 0 { none } else { grace }, canceled: choice.canceled }
+  (Choice { ..choice, room: filter.room, series: filter.series }, filter, policy)
+}
+
+test "odd records give the model's figures, under any filter and policy" (seed: Int) {
+  set_time_limit(2m)
+  var rng = random.new(seed)
+  building = odd_records(edit rng)
+  days = building.days
+  everything = Ledger(building)
+  for _ in 0..4 {
+    (choice, filter, policy) = odd_choice(edit rng)
+    (ledger, scenario) = (everything.within(filter), Scenario(days, policy))
+    expect Use.all.map(class => ledger.tally().minutes(class)) == model.minutes(days, choice)
+    expect ledger.searches.map(failed => scenario.rescues(failed)) == model.searches(days, choice)
+    expect scenario.late_groups.count(late => filter.has_late_group(late))
+      == model.count_chosen_late(days, choice)
+    expect everything.searches.map(failed => scenario.room_for(failed))
+      == days.flat_map(day => model.rescues(day, choice.grace, choice.canceled))
+  }
+}
+
+test "the odd records have searches that are blamed, rescued, still failed and never in need" {
+  var rng = random.new(1)
+  building = odd_records(edit rng)
+  searches = Ledger(building).searches
+  rescued = Scenario(building.days, Policy { grace: 15 }).count_rescued(searches)
+  had_room = building.days.sum(day => day.searches.count(search => day.had_room_for(search)))
+  expect searches.any(failed => not failed.turned_away_by.is_empty())
+  expect rescued > 0 and had_room > 0 and rescued + had_room < searches.size
+}
+
+test "records with no days have nothing to count" {
+  ledger = Ledger(Building { days: [], series: [] })
+  expect ledger.tally().total() == 0 and ledger.worst_date() is none
+  expect heat_map(ledger).all(heat => heat.empty_minutes == 0 and heat.searches.is_empty())
+}
