@@ -48,6 +48,11 @@ pub fn Brush.last(self) -> Cell {
 }
 
 pub fn Brush.has(self, weekday: Weekday, minute: Int) -> Bool {
+  // A brush holds just the times between the corners that its outline and its label show.
+  claim result
+    == (@first().row() <= Int(weekday) <= @last().row()
+      and @first().hour * 60 <= minute < (@last().hour + 1) * 60)
+
   is_between(Int(weekday), @anchor.row(), @tip.row())
     and is_between(minute / 60, @anchor.hour, @tip.hour)
 }

@@ -3,7 +3,7 @@ import ../rules/building { Building }
 import ../rules/calendar { Date }
 import ../rules/day { Day }
 import ../rules/diary { Booking }
-import ../rules/release { Policy, came_too_late }
+import ../rules/release { Policy, came_too_late, is_late }
 import ../rules/rescue { replay, suits }
 import ../rules/rooms { Room }
 import ./searches { FailedSearch, list_searches }
@@ -18,6 +18,14 @@ pub type Scenario {
 }
 
 pub fn Scenario.new(days: [Day], policy: Policy) -> Scenario {
+  claim result.policy == policy
+
+  // Every booking whose group was late is listed once, with its own date and room, and no other is.
+  claim result.late_groups.size == days.sum(day => count_late_on(day, policy))
+  claim every late: LateGroup {
+    result.late_groups.has(late) == any day in days { was_late_on(day, late, policy) }
+  }
+
   Scenario {
     policy,
     replays: days.map(day => replay(day, policy)),
@@ -40,12 +48,37 @@ pub fn Scenario.count_rescued(self, searches: [FailedSearch]) -> Int {
   searches.count(failed => @rescues(failed))
 }
 
+pub spec fn was_late_on(day: Day, late: LateGroup, policy: Policy) -> Bool {
+  diary = day.diary(late.room)
+  late.date == day.date
+    and diary.bookings.has(late.booking)
+    and is_late(diary, late.booking, policy.grace)
+}
+
+pub spec fn count_late_on(day: Day, policy: Policy) -> Int {
+  Room.all.sum(
+    room => day.diary(room).bookings
+      .count(booking => is_late(day.diary(room), booking, policy.grace))
+  )
+}
+
 fn find_late_groups(day: Day, policy: Policy) -> List<LateGroup> {
-  Room.all.flat_map(room => {
-    diary = day.diary(room)
-    late = diary.bookings.filter(booking => came_too_late(diary, booking, policy))
-    late.map(booking => LateGroup { date: day.date, room, booking })
-  })
+  claim result.size == count_late_on(day, policy)
+  claim every late: LateGroup { result.has(late) == was_late_on(day, late, policy) }
+
+  Room.all.flat_map(room => find_late_in_room(day, room, policy))
+}
+
+fn find_late_in_room(day: Day, room: Room, policy: Policy) -> List<LateGroup> {
+  claim result.size
+    == day.diary(room).bookings.count(booking => is_late(day.diary(room), booking, policy.grace))
+  claim every late: LateGroup {
+    result.has(late) == (late.room == room and was_late_on(day, late, policy))
+  }
+
+  diary = day.diary(room)
+  bookings = diary.bookings.filter(booking => came_too_late(diary, booking, policy))
+  bookings.map(booking => LateGroup { date: day.date, room, booking })
 }
 
 // The rule for rescues, as it holds of the list and the scenario that the page counts from.

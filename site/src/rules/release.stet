@@ -23,7 +23,17 @@ pub fn released_at(diary: Diary, booking: Booking, policy: Policy) -> Int? {
 
 // Whether the group did come, but only after its booking had been released.
 pub fn came_too_late(diary: Diary, booking: Booking, policy: Policy) -> Bool {
+  claim result == is_late(diary, booking, policy.grace)
+
   released_at(diary, booking, policy) is not none and diary.was_attended(booking)
+}
+
+// Nobody came during the wait, and somebody came after it. What's canceled makes no difference.
+pub spec fn is_late(diary: Diary, booking: Booking, grace: Grace?) -> Bool {
+  wait = grace else return false
+  (from, to) = (booking.span.from, booking.span.to)
+  (every minute in from..from + wait { not diary.is_occupied(minute) })
+    and any minute in from + wait..to { diary.is_occupied(minute) }
 }
 
 spec fn is_canceled(diary: Diary, booking: Booking, policy: Policy) -> Bool {

@@ -24,6 +24,13 @@ test "a late group loses its booking, but its meeting and its break are never ha
   expect is_free_throughout(diary, span(1030, 1100), ten_minutes)
 }
 
+test "a late group is late whichever series is canceled, even its own" {
+  booking = booked(900, 1000, series: 1)
+  policy = Policy { grace: 10, canceled: [each(1, 2)] }
+  expect came_too_late(diary_of([booking], [seen(910, 1000)]), booking, policy)
+  expect not came_too_late(diary_of([booking], []), booking, policy)
+}
+
 test "a booking that's over within the grace period is never released" {
   diary = diary_of([booked(900, 910)], [])
   expect released_at(diary, booked(900, 910), ten_minutes) is none
