@@ -3,6 +3,7 @@ import ../rules/day { Day, Search }
 import ../rules/diary { Booking, Diary }
 import ../rules/hours { Minute, Span }
 import ../rules/release { Policy, is_free }
+import ../rules/rescue { replay, suits, went_to_earlier }
 import ../rules/rooms { Room }
 import ../rules/usage { use_at }
 
@@ -15,9 +16,56 @@ pub type Verdict =
   | taken(by: Text)
   | spare
 
+// What the page says for each verdict has to be so.
+pub spec fn is_true(
+  verdict: Verdict,
+  day: Day,
+  given: [Room?],
+  index: Int,
+  room: Room,
+  policy: Policy,
+) -> Bool {
+  require given.size == day.searches.size and 0 <= index < given.size
+
+  (search, diary) = (day.searches[index], day.diary(room))
+  match verdict {
+    :given => given[index] == room
+    :too_small => room.seats < search.people
+    :in_use(minute) => search.span.has(minute) and use_at(diary, minute) is :proper | :unbooked
+    :held(minute, booking) => search.span.has(minute)
+      and diary.bookings.has(booking)
+      and booking.span.has(minute)
+      and not diary.is_occupied(minute)
+      and not is_free(diary, minute, policy)
+    :vacant => room.seats >= search.people and diary.is_vacant(search.span)
+    :taken(member) => suits(day, room, search, policy) and any earlier in 0..index {
+      given[earlier] == room
+        and day.searches[earlier].member == member
+        and day.searches[earlier].span.overlaps(search.span)
+    }
+    :spare => suits(day, room, search, policy)
+      and given[index] != room
+      and not went_to_earlier(day, given, room, index)
+  }
+}
+
+// A search that still fails is never told that a room was free but not needed.
+pub proof fn a_spare_room_was_not_needed(day: Day, index: Int, room: Room, policy: Policy) {
+  require 0 <= index < day.searches.size
+
+  spec given = replay(day, policy)
+  claim if judge(day, given, index, room, policy) is :spare {
+    given[index] is not none or day.had_room_for(day.searches[index])
+  }
+}
+
 // `given` is the day's replay, and `index` the search's position in the day. Of several reasons,
 // the one that's hardest to change is returned.
 pub fn judge(day: Day, given: [Room?], index: Int, room: Room, policy: Policy) -> Verdict {
+  require given.size == day.searches.size and 0 <= index < given.size
+  claim is_true(result, day, given, index, room, policy)
+  claim (result is :given) == (given[index] == room)
+
   search = day.searches[index]
   if given[index] == room { return :given }
   if room.seats < search.people { return :too_small }

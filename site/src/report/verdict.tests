@@ -1,5 +1,4 @@
 import ../rules/helpers { at, booked, diary_of, monday, seen, wanted }
-import ../rules/rescue { replay }
 
 test "each room gives its own reason" {
   var day = Day(monday(1))
@@ -22,4 +21,26 @@ test "a room that stood vacant says so, even if an earlier search was given some
   day.searches = [wanted(930, 1030, people: 9), wanted(1000, 1030, people: 9)]
   policy = Policy { grace: 10 }
   expect judge(day, replay(day, policy), 1, :loft, policy) == :vacant
+}
+
+test "the member who asked first is one who has the room at the same time" {
+  var day = Day(monday(1))
+  day.diary(:loft) = diary_of([booked(900, 1200)], [])
+  day.searches = [
+    Search { ..wanted(910, 940, people: 9), member: "Cy" },
+    Search { ..wanted(940, 1010, people: 9), member: "Di" },
+    wanted(1000, 1030, people: 9),
+  ]
+
+  policy = Policy { grace: 10 }
+  expect judge(day, replay(day, policy), 2, :loft, policy) == :taken("Di")
+}
+
+test "a room that an earlier search has finished with is spare" {
+  var day = Day(monday(1))
+  day.diary(:studio) = diary_of([booked(900, 1200)], [])
+  day.diary(:loft) = diary_of([booked(900, 1200)], [])
+  day.searches = [wanted(910, 940, people: 9), wanted(940, 1010, people: 8)]
+  policy = Policy { grace: 10 }
+  expect judge(day, replay(day, policy), 1, :loft, policy) == :spare
 }

@@ -12,7 +12,7 @@ pub spec fn suits(day: Day, room: Room, search: Search, policy: Policy) -> Bool 
 }
 
 // One of the searches before this one was given the room for some of the same time.
-spec fn went_to_earlier(day: Day, given: [Room?], room: Room, index: Int) -> Bool {
+pub spec fn went_to_earlier(day: Day, given: [Room?], room: Room, index: Int) -> Bool {
   any earlier in 0..index {
     given[earlier] == room and day.searches[earlier].span.overlaps(day.searches[index].span)
   }
