@@ -3,6 +3,7 @@ import ../rules/building { Building }
 import ../rules/series { Meeting, Series, is_abandoned }
 import ./filter { Filter }
 import ./ledger { Ledger }
+import ./slices { TimeSlice }
 import ./tally { Tally }
 
 // The meetings are the series' whole history. The two figures are for the ledger that was given.
@@ -14,9 +15,41 @@ pub data Standing {
   turned_away: Int,
 }
 
+pub spec fn empty_minutes_of(series: Series, slice: TimeSlice) -> Int {
+  if slice.series == series.id and slice.class is :no_show | :left_early {
+    slice.span.length()
+  } else {
+    0
+  }
+}
+
 // The series in the filter's room and of its size, which hold time in the ledger or turned away one
 // of its searches. A search can start before the series does, so neither implies the other.
 pub fn list_standings(building: Building, ledger: Ledger, filter: Filter) -> List<Standing> {
+  // Each row has its own series' figures.
+  claim every row in result {
+    building.series.has(row.series)
+      and row.meetings == building.days.flat_map(day => row.series.meetings_on(day))
+      and row.is_abandoned == is_abandoned(row.meetings)
+  }
+
+  claim every row in result {
+    row.turned_away == ledger.searches.count(failed => failed.turned_away_by.has(row.series.id))
+  }
+
+  claim every row in result {
+    row.empty_minutes == ledger.slices.sum(slice => empty_minutes_of(row.series, slice))
+  }
+
+  // No series of that room and size that turned one of the searches away is left out.
+  claim every series in building.series {
+    if filter.has_room(series.room)
+        and filter.has_group(series.people)
+        and ledger.searches.any(failed => failed.turned_away_by.has(series.id)) {
+      result.any(row => row.series == series)
+    }
+  }
+
   repeating = ledger.slices.filter(slice => slice.series is not none)
   building.series.filter_map(series => {
     if not filter.has_room(series.room) or not filter.has_group(series.people) { return none }

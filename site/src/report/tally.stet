@@ -12,6 +12,15 @@ pub fn Tally.of(slices: [TimeSlice]) -> Tally {
       == slices.sum(slice => if slice.class == class { slice.span.length() } else { 0 })
   }
 
+  claim result.booked_but_empty() == slices.sum(slice => if slice.class is :no_show | :left_early {
+    slice.span.length()
+  } else {
+    0
+  })
+
+  claim result.booked()
+    == slices.sum(slice => if slice.class is :unbooked | :vacant { 0 } else { slice.span.length() })
+
   var tally = Tally {}
   for slice in slices { tally.by_class[Int(slice.class)] += slice.span.length() }
   tally

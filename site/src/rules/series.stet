@@ -26,8 +26,19 @@ pub fn Series.schedule(self) -> Text { "{@weekday.short} {@span.text()}" }
 
 pub data Meeting { date: Date, was_attended: Bool }
 
+// Each booking of the series in its own room is a meeting, which was attended if anybody was there.
+pub spec fn Series.meetings_on(self, day: Day) -> [Meeting] {
+  diary = day.diary(@room)
+  diary.bookings.filter(booking => booking.series == @id).map(booking => Meeting {
+    date: day.date,
+    was_attended: any minute in booking.span.from..booking.span.to { diary.is_occupied(minute) },
+  })
+}
+
 // The series' meetings, in the order of the days.
 pub fn Series.meetings(self, days: [Day]) -> List<Meeting> {
+  claim result == days.flat_map(day => @meetings_on(day))
+
   var meetings = List<Meeting>()
   for day in days {
     diary = day.diary(@room)
