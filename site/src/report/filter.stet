@@ -67,4 +67,4 @@ pub fn Filter.has_group(self, people: People?) -> Bool {
   @size is none or @size == people.map(size_of)
 }
 
-pub fn Filter.has_series(self, series: SeriesId?) -> Bool { @series is none or @series == series }
+fn Filter.has_series(self, series: SeriesId?) -> Bool { @series is none or @series == series }

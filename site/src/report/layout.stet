@@ -1,14 +1,30 @@
 // Works out the spans that a day's timeline draws.
 import ../rules/diary { Diary }
-import ../rules/hours { Span }
+import ../rules/hours { Span, closes, opens }
 import ../rules/release { Policy, is_free }
 import ./searches { FailedSearch }
 
 // The booked time that the policy gives back.
 pub fn freed_spans(diary: Diary, policy: Policy) -> List<Span> {
+  claim every minute in opens..closes {
+    result.any(span => span.has(minute))
+      == (diary.is_booked(minute) and is_free(diary, minute, policy))
+  }
+
   var spans = List<Span>()
-  for booking in diary.bookings {
+  for i, booking in diary.bookings {
+    invariant every m in opens..closes {
+      spans.any(span => span.has(m))
+        == (diary.bookings[..i].any(b => b.span.has(m)) and is_free(diary, m, policy))
+    }
+
     for minute in booking.span.from..booking.span.to {
+      invariant every m in opens..closes {
+        spans.any(span => span.has(m))
+          == ((diary.bookings[..i].any(b => b.span.has(m)) or booking.span.from <= m < minute)
+            and is_free(diary, m, policy))
+      }
+
       if not is_free(diary, minute, policy) { continue }
       if edit spans.last() is some(last) and last.to == minute {
         last.to = minute + 1

@@ -7,7 +7,7 @@ import ../rules/diary { Diary }
 import ../rules/hours { closes, minutes_open, opens }
 import ../rules/rooms { Room }
 import ../rules/usage { Use, is_in_class }
-import ./filter { Filter }
+import ./filter { Filter, size_of }
 import ./ledger { Ledger }
 import ./slices { TimeSlice, group_at, run_through, slice_day, slice_days, slice_diary }
 
@@ -20,10 +20,14 @@ spec fn is_counted(
   class: Use,
 ) -> Bool {
   is_in_class(diary, minute, class)
-    and filter.has_time(date.weekday, minute)
-    and filter.has_room(room)
-    and filter.has_group(group_at(diary, minute))
-    and filter.has_series(diary.booking_at(minute)?.series)
+    and (if filter.brush is some(brush) { brush.has(date.weekday, minute) })
+    and (if filter.room is some(chosen) { room == chosen })
+    and (if filter.size is some(size) {
+      group_at(diary, minute) is some(people) and size_of(people) == size
+    })
+    and (if filter.series is some(id) {
+      any b in diary.bookings { b.span.has(minute) and b.series == id }
+    })
 }
 
 spec fn minutes_in_room(day: Day, room: Room, filter: Filter, class: Use) -> Int {

@@ -51,11 +51,24 @@ pub fn Diary.book(edit self, booking: Booking) -> Bool {
 pub fn Diary.record(edit self, count: Headcount) { @headcounts.push(count) }
 
 pub fn Diary.booking_at(self, minute: Int) -> read Booking? {
+  claim (result is none) == not @is_booked(minute)
+  claim every booking in @bookings {
+    if booking.span.has(minute) { result == booking }
+  }
+
   @bookings.first_where(booking => booking.span.has(minute))
 }
 
 // The number of people in the room. Should two counts overlap, the one recorded first is believed.
 pub fn Diary.people_at(self, minute: Int) -> People? {
+  claim (result is none) == not @is_occupied(minute)
+  claim every i, count in @headcounts {
+    if count.span.has(minute)
+        and (every earlier in 0..i { not @headcounts[earlier].span.has(minute) }) {
+      result == count.people
+    }
+  }
+
   @headcounts.first_where(count => count.span.has(minute))?.people
 }
 
