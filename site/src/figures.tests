@@ -2,7 +2,7 @@
 // tests move several controls at once, and read back every chart.
 import test_tabs { BrowserTab, css, open_tab }
 import ./model { Choice, size_bands }
-import ./page { attributes, expect_figures, first_weeks }
+import ./page { attributes, expect_figures, expect_replay, first_weeks }
 import ./rules/building { Building }
 import ./rules/day { Day }
 import ./views/words { duration, failed_searches, percent }
@@ -34,6 +34,7 @@ test "every chart answers to the slider, the canceled series and all the filters
   expect_heat_map(tab, weeks.days, choice)
   expect_calendar(tab, weeks.days, choice)
   expect_blame(tab, weeks, choice)
+  expect_timeline(tab, weeks.days, choice)
 }
 
 fn choose(tab: BrowserTab, weeks: Building, choice: Choice) {
@@ -98,6 +99,8 @@ fn expect_calendar(tab: BrowserTab, days: [Day], choice: Choice) {
   }
 }
 
+data SeriesRow { title: Text, held: Int, empty: Int, turned_away: Int }
+
 // The link under the headline answers to every filter, and the series' own panel to all but the
 // series. Neither answers to the slider or to what's canceled.
 fn expect_blame(tab: BrowserTab, weeks: Building, choice: Choice) {
@@ -111,13 +114,32 @@ fn expect_blame(tab: BrowserTab, weeks: Building, choice: Choice) {
   rows = culprits
     .map(series => {
       own = Choice { ..choice, series: series.id }
-      (series.title, model.minutes(weeks.days, own).sum(), model.searches(weeks.days, own).size)
+      SeriesRow {
+        title: series.title,
+        held: model.minutes(weeks.days, own).sum(),
+        empty: model.empty_minutes(weeks.days, own),
+        turned_away: model.searches(weeks.days, own).size,
+      }
     })
-    .filter(((_, held, turned_away)) => held > 0 or turned_away > 0)
-    .sorted_by(((_, _, turned_away)) => -turned_away)
-  expect tab.texts(css("#series .name")) == rows.map(row => row.0)
-  expect tab.texts(css("#series td.turned-away")) == rows.map(row => "{row.2}")
+    .filter(row => row.held > 0 or row.turned_away > 0)
+    .sorted_by(row => -row.turned_away)
+  expect tab.texts(css("#series .name")) == rows.map(row => row.title)
+  expect tab.texts(css("#series td.empty-time")) == rows.map(row => duration(row.empty))
+  expect tab.texts(css("#series td.turned-away")) == rows.map(row => "{row.turned_away}")
 
   total = model.count_turned_away(weeks.days, Choice { ..choice, series: none }, culprits)
-  expect tab.texts(css(".summary strong"))[2] == total.with_noun("search", "searches")
+  expect tab.texts(css(".summary strong")) == [
+    "{rows.size} abandoned series",
+    duration(rows.sum(row => row.empty)),
+    total.with_noun("search", "searches"),
+  ]
+}
+
+// The timeline shows the first of the days on which the most of the chosen searches failed.
+fn expect_timeline(tab: BrowserTab, days: [Day], choice: Choice) {
+  worst = days.sorted_by(one => -model.searches([one], choice).size)[0]
+  expect tab.texts(css("#day h2")) == ["{worst.date.text()}, minute by minute"]
+  expect tab.count(css(".search-row > :not(.dimmed) > .search"))
+    == model.searches([worst], choice).size
+  expect_replay(tab, worst, choice)
 }

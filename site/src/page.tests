@@ -33,7 +33,12 @@ pub fn expect_figures(tab: BrowserTab, choice: Choice) {
   expect tab.texts(css(".division dd"))
     == shown.map(n => "{duration(n)} {percent(n, shown.sum())}%")
 
+  (empty, booked) = (no_show + left_early, proper + no_show + left_early)
+  expect tab.texts(css(".finding .waste"))
+    == if booked == 0 { [] } else { ["{percent(empty, booked)}%"] }
+
   searches = model.searches(days, choice)
+  expect tab.texts(css(".finding .searches")) == [searches.size.with_noun("search", "searches")]
   rescued = searches.count(is_rescued => is_rescued)
   expect tab.texts(css(".gain")) == ["{rescued} of {failed_searches(searches.size)} rescued"]
   expect tab.texts(css(".cost strong")) == ["{model.count_chosen_late(days, choice)}"]
@@ -46,4 +51,41 @@ fn expect_rows(tab: BrowserTab, chart: Str, days: [Day], rows: [Choice]) {
   expect tab.texts(css("{chart} .empty-time"))
     == rows.map(row => duration(model.empty_minutes(days, row)))
   expect tab.texts(css("{chart} .failed")) == rows.map(row => "{model.searches(days, row).size}")
+}
+
+// The times that a room's blocks of one kind are drawn at.
+fn drawn_times(tab: BrowserTab, room: Room, kind: Str) -> List<(Int, Int)> {
+  times_within(tab, "[data-room={room.name}] .track", css("[data-room={room.name}] {kind}"))
+}
+
+pub fn times_within(tab: BrowserTab, lane: Str, blocks: Str) -> List<(Int, Int)> {
+  if tab.count(blocks) == 0 { return [] }
+  track = tab.bounding_box(css(lane))
+  tab.bounding_boxes(blocks).map(box => {
+    from = ((box.x - track.x) / track.width * 600.0).round().to_int_clamped(0, 600)
+    (480 + from, 480 + from + (box.width / track.width * 600.0).round().to_int_clamped(0, 600))
+  })
+}
+
+// Reads back the timeline's rescues and hatching, which no filter changes.
+pub fn expect_replay(tab: BrowserTab, day: Day, choice: Choice) {
+  given = model.rescues(day, choice.grace, choice.canceled)
+  expect tab.count(css(".search")) == day.searches.size
+  expect tab.count(css(".search.rescued")) == given.count(room => room is not none)
+  for room in Room.all {
+    var expected = List<(Int, Int)>()
+    for i, search in day.searches {
+      if given[i] == room { expected.push((search.span.from, search.span.to)) }
+    }
+
+    expect drawn_times(tab, room, ".rescue") == expected
+
+    free = model.free_minutes(day.diary(room), choice.grace, choice.canceled)
+    classes = model.classes(day.diary(room))
+    hatched = drawn_times(tab, room, ".freed")
+    for minute in 480..1080 {
+      expect hatched.any(((from, to)) => from <= minute < to)
+        == (free[minute] and classes[minute] != :vacant)
+    }
+  }
 }

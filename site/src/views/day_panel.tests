@@ -1,6 +1,6 @@
-import test_tabs { BrowserTab, css, open_tab }
+import test_tabs { css, open_tab }
 import ../model { Choice }
-import ../page { attributes, first_weeks }
+import ../page { attributes, expect_replay, first_weeks, times_within }
 import ../rules/diary { Diary }
 import ../rules/rooms { Room }
 
@@ -77,43 +77,11 @@ test "the calendar has a square for each filtered search, and a green one for ea
   }
 }
 
-// The times that a room's blocks of one kind are drawn at.
-fn drawn_times(tab: BrowserTab, room: Room, kind: Str) -> List<(Int, Int)> {
-  times_within(tab, "[data-room={room.name}] .track", css("[data-room={room.name}] {kind}"))
-}
-
-fn times_within(tab: BrowserTab, lane: Str, blocks: Str) -> List<(Int, Int)> {
-  if tab.count(blocks) == 0 { return [] }
-  track = tab.bounding_box(css(lane))
-  tab.bounding_boxes(blocks).map(box => {
-    from = ((box.x - track.x) / track.width * 600.0).round().to_int_clamped(0, 600)
-    (480 + from, 480 + from + (box.width / track.width * 600.0).round().to_int_clamped(0, 600))
-  })
-}
-
 test "each rescue is drawn in its room, and the hatching covers just the released minutes" {
   tab = open_tab("/")
   tab.click("Wednesday, week 3")
   tab.type(css("#grace"), "1")
-  day = first_weeks().days[12]
-  given = model.rescues(day, 10)
-  expect tab.count(css(".search")) == day.searches.size
-  expect tab.count(css(".search.rescued")) == given.count(room => room is not none)
-  for room in Room.all {
-    var expected = List<(Int, Int)>()
-    for i, search in day.searches {
-      if given[i] == room { expected.push((search.span.from, search.span.to)) }
-    }
-
-    expect drawn_times(tab, room, ".rescue") == expected
-
-    (free, classes) = (model.free_minutes(day.diary(room), 10, []), model.classes(day.diary(room)))
-    hatched = drawn_times(tab, room, ".freed")
-    for minute in 480..1080 {
-      expect hatched.any(((from, to)) => from <= minute < to)
-        == (free[minute] and classes[minute] != :vacant)
-    }
-  }
+  expect_replay(tab, first_weeks().days[12], Choice { grace: 10 })
 }
 
 test "the timeline dims the rooms and searches that the filters leave out" {
