@@ -18,3 +18,6 @@ test "a late group and a search belong to the hour that they start in, and no ot
 
   expect hours_with(filter => filter.has_search(failed)) == [9]
 }
+
+expect [1, 2, 3, 4, 5, 6, 7, 500].map(people => size_of(people))
+  == [:pair, :pair, :small, :small, :medium, :medium, :large, :large]

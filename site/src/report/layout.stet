@@ -13,11 +13,6 @@ pub fn freed_spans(diary: Diary, policy: Policy) -> List<Span> {
 
   var spans = List<Span>()
   for i, booking in diary.bookings {
-    invariant every m in opens..closes {
-      spans.any(span => span.has(m))
-        == (diary.bookings[..i].any(b => b.span.has(m)) and is_free(diary, m, policy))
-    }
-
     for minute in booking.span.from..booking.span.to {
       invariant every m in opens..closes {
         spans.any(span => span.has(m))

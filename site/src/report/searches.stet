@@ -46,8 +46,6 @@ pub fn list_searches(building: Building) -> List<FailedSearch> {
 
   var listed = List<FailedSearch>()
   for index, day in building.days {
-    invariant every failed in listed { failed.id.day < index }
-
     blamed = blame(day, building.series)
     for position, search in day.searches {
       invariant every failed in listed {

@@ -16,6 +16,13 @@ pub type Verdict =
   | taken(by: Text)
   | spare
 
+pub spec fn holds_empty(diary: Diary, booking: Booking, minute: Minute, policy: Policy) -> Bool {
+  diary.bookings.has(booking)
+    and booking.span.has(minute)
+    and not diary.is_occupied(minute)
+    and not is_free(diary, minute, policy)
+}
+
 // What the page says for each verdict has to be so.
 pub spec fn is_true(
   verdict: Verdict,
@@ -32,11 +39,8 @@ pub spec fn is_true(
     :given => given[index] == room
     :too_small => room.seats < search.people
     :in_use(minute) => search.span.has(minute) and use_at(diary, minute) is :proper | :unbooked
-    :held(minute, booking) => search.span.has(minute)
-      and diary.bookings.has(booking)
-      and booking.span.has(minute)
-      and not diary.is_occupied(minute)
-      and not is_free(diary, minute, policy)
+    :held(minute, booking) =>
+      search.span.has(minute) and holds_empty(diary, booking, minute, policy)
     :vacant => room.seats >= search.people and diary.is_vacant(search.span)
     :taken(member) => suits(day, room, search, policy) and any earlier in 0..index {
       given[earlier] == room
@@ -71,15 +75,39 @@ pub fn judge(day: Day, given: [Room?], index: Int, room: Room, policy: Policy) -
   if room.seats < search.people { return :too_small }
   if obstacle(day.diary(room), search.span, policy) is some(verdict) { return verdict }
   if day.diary(room).is_vacant(search.span) { return :vacant }
-  for earlier in 0..index {
-    rival = day.searches[earlier]
-    if given[earlier] == room and rival.span.overlaps(search.span) { return :taken(rival.member) }
+  if find_rival(day, given, index, room) is some(rival) {
+    :taken(day.searches[rival].member)
+  } else {
+    :spare
+  }
+}
+
+// The position of the first search that was given the room for some of this one's time.
+fn find_rival(day: Day, given: [Room?], index: Int, room: Room) -> Int? {
+  require given.size == day.searches.size and 0 <= index < given.size
+  claim (result is none) == not went_to_earlier(day, given, room, index)
+  claim if result is some(rival) {
+    0 <= rival < index
+      and given[rival] == room
+      and day.searches[rival].span.overlaps(day.searches[index].span)
   }
 
-  :spare
+  span = day.searches[index].span
+  for earlier in 0..index {
+    if given[earlier] == room and day.searches[earlier].span.overlaps(span) { return earlier }
+  }
+
+  none
 }
 
 fn obstacle(diary: Diary, span: Span, policy: Policy) -> Verdict? {
+  claim match result {
+    none => every minute in span.from..span.to { is_free(diary, minute, policy) }
+    some(:in_use(minute)) => span.has(minute) and use_at(diary, minute) is :proper | :unbooked
+    some(:held(minute, booking)) => span.has(minute) and holds_empty(diary, booking, minute, policy)
+    else => false
+  }
+
   for minute in span.from..span.to {
     if use_at(diary, minute) is :proper | :unbooked { return :in_use(minute) }
   }

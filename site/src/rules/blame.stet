@@ -2,7 +2,7 @@
 import ./day { Day, Search }
 import ./diary { SeriesId }
 import ./release { Policy }
-import ./rescue { replay }
+import ./rescue { replay, suits }
 import ./rooms { Room }
 import ./series { Series }
 
@@ -59,8 +59,24 @@ fn rescued_without(day: Day, id: SeriesId) -> List<Bool> {
     }
   }
 
+  prove every search in day.searches {
+    every room: Room {
+      if suits(day, room, search, Policy { canceled: [id] }) and not day.had_room_for(search) {
+        stood_in_the_way(day, id, search)
+      }
+    }
+  } by {
+    was_held_by(day, id, room, search)
+  }
+
   // This goes by the bookings, as canceling does, and not by the series' usual weekday.
   meets = Room.all.any(room => day.diary(room).bookings.any(booking => booking.series == id))
   if not meets { return List.filled(day.searches.size, false) }
   replay(day, Policy { canceled: [id] }).map(room => room is not none)
+}
+
+// A room that suits a search only once a series is canceled must have been held by that series.
+proof fn was_held_by(day: Day, id: SeriesId, room: Room, search: Search) {
+  require suits(day, room, search, Policy { canceled: [id] }) and not day.had_room_for(search)
+  claim stood_in_the_way(day, id, search)
 }

@@ -31,6 +31,7 @@ pub spec fn Diary.is_occupied(self, minute: Int) -> Bool {
 pub fn Diary.is_bookable(self, span: Span) -> Bool {
   claim result == every minute in span.from..span.to { not @is_booked(minute) }
 
+  // A booking that overlaps the span holds the minute where the later of the two starts.
   prove every b in @bookings {
     if b.span.overlaps(span) { @is_booked(max(b.span.from, span.from)) }
   }

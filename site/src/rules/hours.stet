@@ -14,9 +14,17 @@ pub data Span { from: Minute, to: Minute } where from < to
 
 pub const whole_day = Span { from: opens, to: closes }
 
-pub fn Span.length(self) -> Int { @to - @from }
+pub fn Span.length(self) -> Int {
+  claim result == range_list(@from, @to).size
 
-pub fn Span.has(self, minute: Int) -> Bool { @from <= minute < @to }
+  @to - @from
+}
+
+pub fn Span.has(self, minute: Int) -> Bool {
+  claim result == any held in @from..@to { held == minute }
+
+  @from <= minute < @to
+}
 
 pub fn Span.overlaps(self, other: Span) -> Bool {
   // Two spans overlap if the later one starts within both.
