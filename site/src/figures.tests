@@ -24,7 +24,7 @@ const choices: List<Choice> = [
 ]
 
 test "every chart answers to the slider, the canceled series and all the filters together" {
-  set_time_limit(3m)
+  set_time_limit(5m)
   choice = choices[each(0..choices.size)]
   weeks = first_weeks()
   tab = open_tab("/")
@@ -65,6 +65,8 @@ fn expect_waits(tab: BrowserTab, days: [Day], choice: Choice) {
   by_wait = waits.map(grace => Choice { ..choice, grace })
   expect tab.texts(css(".above")) == by_wait.map(one => "{count_true(model.searches(days, one))}")
   expect tab.texts(css(".below")) == by_wait.map(one => "{model.count_chosen_late(days, one)}")
+  expect tab.attribute(css(".notches [aria-pressed=true]"), "aria-description")
+    == "{count_true(model.searches(days, choice))} rescued, {model.count_chosen_late(days, choice)} late"
 }
 
 // The heat map answers to everything but its own brush.
@@ -79,6 +81,9 @@ fn expect_heat_map(tab: BrowserTab, days: [Day], choice: Choice) {
           + "empty, {failed_searches(searches.size)}, {count_true(searches)} rescued"
       )
 
+      is_brushed =
+        choice.weekdays.0 <= row <= choice.weekdays.1 and choice.hours.0 <= hour <= choice.hours.1
+      expect tab.count(css(".cell.outside:nth-child({labels.size})")) == Int(not is_brushed)
       if searches.is_empty() { continue }
       discs.push("{searches.size}")
       ring = tab.attribute(css(".cell:nth-child({labels.size}) .disc"), "style") else ""
@@ -93,7 +98,10 @@ fn expect_heat_map(tab: BrowserTab, days: [Day], choice: Choice) {
 fn expect_calendar(tab: BrowserTab, days: [Day], choice: Choice) {
   for day in days {
     searches = model.searches([day], choice)
-    squares = ".calendar [aria-label='{day.date.text()}'] i"
+    button = ".calendar [aria-label='{day.date.text()}']"
+    squares = "{button} i"
+    expect tab.attribute(css(button), "data-tip")
+      == "{day.date.text()}: {failed_searches(searches.size)}, {count_true(searches)} rescued"
     expect tab.count(css(squares)) == searches.size
     expect tab.count(css("{squares}.rescued")) == count_true(searches)
   }
@@ -142,4 +150,36 @@ fn expect_timeline(tab: BrowserTab, days: [Day], choice: Choice) {
   expect tab.count(css(".search-row > :not(.dimmed) > .search"))
     == model.searches([worst], choice).size
   expect_replay(tab, worst, choice)
+  expect_explanations(tab, worst, choice)
+}
+
+// Opens each of the day's searches, and reads who got which room.
+fn expect_explanations(tab: BrowserTab, shown: Day, choice: Choice) {
+  given = model.rescues(shown, choice.grace, choice.canceled)
+  for i, search in shown.searches {
+    (from, to) = (search.span.from, search.span.to)
+    wish = "{search.people.with_noun("person", "people")}, {model.clock(from)}–{model.clock(to)}"
+    outcome = given[i].map(room => "rescued in the {room.title}") else "not rescued"
+    tab.click(css(".search[aria-label='{search.member}, {wish}: {outcome}']"))
+    expect page.times_within(tab, ".overlay", css(".band")) == [(from, to)]
+    expect tab.texts(css("#explanation .given dt"))
+      == Room.all.filter(room => given[i] == room).map(room => copy room.title)
+
+    reasons = tab.texts(css("#explanation dd"))
+    for r, room in Room.all {
+      free = model.free_minutes(shown.diary(room), choice.grace, choice.canceled)
+      suits = room.seats >= search.people and not free[from..to].has(false)
+      rivals = List.filled_by(i, earlier => earlier).filter(earlier => {
+        other = shown.searches[earlier].span
+        given[earlier] == room and max(other.from, from) < min(other.to, to)
+      })
+
+      if suits and rivals.first() is some(first) {
+        expect reasons[r] == "Freed, but {shown.searches[first].member} asked first"
+      } else {
+        expect reasons[r].starts_with("Free") == (given[i] == room)
+        expect reasons[r].starts_with("Also free") == (suits and given[i] != room)
+      }
+    }
+  }
 }

@@ -48,9 +48,12 @@ pub fn expect_figures(tab: BrowserTab, choice: Choice) {
 }
 
 fn expect_rows(tab: BrowserTab, chart: Str, days: [Day], rows: [Choice]) {
-  expect tab.texts(css("{chart} .empty-time"))
-    == rows.map(row => duration(model.empty_minutes(days, row)))
-  expect tab.texts(css("{chart} .failed")) == rows.map(row => "{model.searches(days, row).size}")
+  empty = rows.map(row => duration(model.empty_minutes(days, row)))
+  failed = rows.map(row => model.searches(days, row).size)
+  expect tab.texts(css("{chart} .empty-time")) == empty
+  expect tab.texts(css("{chart} .failed")) == failed.map(count => "{count}")
+  expect attributes(tab, "{chart} .rows", ".bar-row", "aria-description")
+    == List.filled_by(rows.size, i => "{empty[i]} booked but empty, {failed_searches(failed[i])}")
 }
 
 // The times that a room's blocks of one kind are drawn at.

@@ -6,7 +6,7 @@ import ../model { Choice }
 import ../rules/calendar { Weekday }
 import ../rules/day { Day, Search }
 import ../rules/diary { Booking, Headcount }
-import ../rules/helpers { span }
+import ../rules/helpers { booked, diary_of, monday, seen, span }
 import ../rules/hours { Span, closes, opens }
 import ../rules/release { Policy }
 import ../rules/rooms { Room }
@@ -132,4 +132,11 @@ test "records with no days have nothing to count" {
   ledger = Ledger(Building { days: [], series: [] })
   expect ledger.tally().total() == 0 and ledger.worst_date() is none
   expect heat_map(ledger).all(heat => heat.empty_minutes == 0 and heat.searches.is_empty())
+}
+
+test "without a failed search, the worst day is the first with an empty booking" {
+  var days = [Day(monday(1)), Day(monday(2)), Day(monday(3))]
+  days[0].diary(:nook) = diary_of([booked(900, 1000)], [seen(900, 1000)])
+  for i in 1..3 { days[i].diary(:nook) = diary_of([booked(900, 1000)], []) }
+  expect Ledger(Building { days, series: [] }).worst_date() == monday(2)
 }

@@ -2,6 +2,7 @@
 import ../figures
 import ../report/searches { FailedSearch }
 import ../report/verdict { Verdict, judge }
+import ../rules/day { Day, Search }
 import ../rules/hours { clock_text }
 import ../rules/rooms { Room }
 import ../state
@@ -25,10 +26,8 @@ view Reasons(failed: FailedSearch) {
     "{@search.member} wanted a room for {words.people(@search.people)}, {@search.span.text()}. "
     if figures.scenario.room_for(failed) is some(room) {
       <strong class="rescued">"Rescued in the {room.title}."</strong>
-    } else if figures.day.had_room_for(@search) {
-      <strong>"A room was vacant, so there's nothing to rescue."</strong>
     } else {
-      <strong>"Still no room."</strong>
+      <strong>{why_not_rescued(figures.day, @search)}</strong>
     }
   </p>
   <dl>
@@ -40,6 +39,14 @@ view Reasons(failed: FailedSearch) {
       </div>
     }
   </dl>
+}
+
+fn why_not_rescued(day: Day, search: Search) -> Str {
+  if day.had_room_for(search) {
+    "A room was vacant, so there's nothing to rescue."
+  } else {
+    "Still no room."
+  }
 }
 
 fn reason(verdict: Verdict, room: Room) -> Text {

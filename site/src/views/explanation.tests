@@ -1,6 +1,7 @@
 // The answers here were worked out by hand, from the records of Tuesday in week 4. Podcast taping
 // has the Snug from 14:30 and doesn't come, and the groups in the Nook and the Loft leave by 15:00.
 import test_tabs { BrowserTab, css, open_tab, wait }
+import ../rules/helpers { monday, wanted }
 
 with test_tabs
 
@@ -63,4 +64,11 @@ test "a chosen search stays in sight when the filter changes" {
   outcome = tab.texts(css(".outcome"))
   tab.click("Every Monday")
   expect outcome.size == 1 and tab.texts(css(".outcome")) == outcome
+}
+
+// The made-up weeks have no such search, so the page can't be led to one.
+test "a search that had a vacant room isn't told that there was none" {
+  expect why_not_rescued(Day(monday(1)), wanted(1500, 1530))
+    == "A room was vacant, so there's nothing to rescue."
+  expect why_not_rescued(Day(monday(1)), wanted(1500, 1530, people: 15)) == "Still no room."
 }

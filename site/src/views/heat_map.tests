@@ -52,3 +52,18 @@ test "the shading follows the empty time, and a ring the share that's rescued" {
   ring = tab.attribute(css(".cell:nth-child(14) .disc"), "style") else ""
   expect ring.ends_with("--share: {percent(searches.count(it => it), searches.size)}%;")
 }
+
+test "a disc's area follows its number of searches" {
+  tab = open_tab("/")
+  counts = tab.texts(css(".disc")).map(text => F64(text.to_int() else panic("it's a count")))
+  sizes = List
+    .filled_by(50, i => ".cell:nth-child({i + 1}) .disc")
+    .filter(disc => tab.count(css(disc)) == 1)
+    .map(disc => {
+      style = tab.attribute(css(disc), "style") else ""
+      (style.cut_text("--size: ").1 else "").cut(';').0.to_float() else panic("it has a size")
+    })
+
+  most = F64(tab.texts(css(".disc")).filter_map(text => text.to_int()).max() else 0)
+  expect sizes.map(size => (size * size * most).round()) == counts
+}

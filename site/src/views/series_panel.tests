@@ -91,6 +91,16 @@ test "canceling them all works together with the slider, and can be undone" {
   expect tab.texts(css(".gain strong")) == ["{model.count_rescued(weeks.days, 15)}"]
 }
 
+test "restoring one series leaves the others canceled" {
+  tab = open_tab("/")
+  weeks = first_weeks()
+  listed = worst_first(weeks)
+  tab.click("Cancel the abandoned")
+  tab.click("Cancel {listed[0].title}")
+  expect tab.texts(css(".gain strong"))
+    == ["{model.count_rescued(weeks.days, 15, listed[1..].map(series => series.id))}"]
+}
+
 test "a series filters the charts, and the other series stay listed" {
   tab = open_tab("/")
   listed = worst_first(first_weeks())
