@@ -51,32 +51,72 @@ The brief leaves the rest open, so these are the page's own choices.
   records have none.
 - A series is abandoned if nobody came to its last three meetings. Canceling it frees the bookings
   that nobody came to. It *turned away* the searches that canceling it alone would have rescued.
+  That goes by its bookings, even one that isn't on its usual weekday.
 - Filters pick which results are counted, and never change the replay. A search belongs to the hour
   that it starts in, to its own group size, to every room large enough for it, and to each series
   that turned it away. Time belongs to the size that was booked for, or else the size that was counted.
+  A late group belongs to the hour that its booking starts in.
 
 ## What's proved, and what's only tested
 
-These are proved for any records and any policy.
+These are proved for any records and any policy, wherever the code returns an answer. That it does,
+without a panic, is only tested.
+
+**Time**
 
 - No minute of a room is booked twice (`rules/diary.stet`).
 - Each minute meets the definition of exactly one class, which is the one that it's given, and a room
   with someone in it is never called empty. The stretches that a day is divided into have no gap or
   overlap, and each holds only minutes of its class (`rules/usage.stet`).
-- A minute is free just when the room isn't in use and no booking still holds it. So nobody is walked
-  in on, and a group that's there as its booking starts keeps all of it (`rules/release.stet`).
-- A rescued search has one room, with enough seats, that's free for every minute of it. No minute of a
-  room goes to two searches. A search still fails only if it had a vacant room, or every room that
-  suits it went to an earlier search (`rules/rescue.stet`).
-- Given a series' meetings, it's called abandoned just when the last three were missed
-  (`rules/series.stet`). Finding those meetings is only tested.
-- A tally counts each slice of time that it's given once, under its class (`report/tally.stet`).
-  Cutting the days into those slices is only tested.
+- Under any filter, each class's total is the number of room-minutes that are in that class and
+  match the filter. With no filter, the five add up to every open minute (`report/totals.stet`).
+  Where one group size ends and the next begins is only tested.
+- A brush holds just the hours between its corners (`report/brush.stet`). A cell of the heat map has
+  just the empty time and the searches that brushing it selects (`report/heat.stet`).
 
-Everything else is only tested: the made-up records, the filters, the heat map, the late groups, who
-turned whom away, the explanations, and all that's drawn. Page tests read the figures and drawings
-back, and compare them with answers worked out by hand or by a separate, minute-by-minute model
-(`model.tests`).
+**Releasing and rescuing**
+
+- A minute is free just when the room isn't in use and no booking still holds it. So nobody is walked
+  in on, and a group that's there as its booking starts keeps all of it (`rules/release.stet`). The
+  spans to hatch on the timeline are just the booked minutes that are free (`report/layout.stet`).
+- A rescued search has one room, with enough seats, that's free for every minute of it. No minute of a
+  room goes to two searches. A search that had a vacant room is never rescued, and nor is any search
+  if nothing is released or canceled. Any other search still fails only if every room that suits it
+  went to an earlier one (`rules/rescue.stet`).
+- The list that the page counts from has each failed search once (`report/searches.stet`). Each gets
+  what its own day's replay gave it, so the rule for rescues holds across all the weeks
+  (`report/scenario.stet`).
+- The late groups are just those that came after the wait and not during it, whatever is canceled
+  (`report/scenario.stet`).
+- The reason that's found for each room in an explanation is true. A member who "asked first" was
+  given that room for some of the same time (`report/verdict.stet`). Which of several true reasons
+  is shown is only tested.
+
+**Blame**
+
+- A series turned a search away just when canceling it alone would have rescued that search. It's
+  never blamed unless it had booked a large enough room for some of that time, and nobody came to
+  that booking (`rules/blame.stet`, `report/searches.stet`).
+- A series' meetings are its bookings in its own room, and it's called abandoned just when the last
+  three were missed (`rules/series.stet`).
+- Each row of the table of series has that series' own meetings, empty time and number of searches
+  turned away. No series of the chosen room and size is left out if it turned away one of the
+  searches that the table is given (`report/standings.stet`). Which other series are listed, and the
+  total that counts a shared search once, are only tested.
+
+**Checked as it runs.** The days are in the order of the calendar, with no date twice
+(`rules/building.stet`). The proof of rescues across the weeks relies on that.
+
+**Only tested.** The proofs stop at the plain functions. They don't cover which searches and late
+groups a filter picks, which filter and policy each chart is given, which day is shown, the made-up
+records, the rounding and wording, or anything that's drawn. For those, tests compare the page with
+answers worked out by hand, or by a separate, minute-by-minute model (`model.tests`).
+
+- `figures.tests` moves the slider, cancels series and sets several filters together, and then reads
+  back every chart. Add a new chart or control there.
+- `report/ledger.tests` generates untidy records, and tries them under random filters and policies.
+- The page only ever has the made-up weeks. So what it says of a search that had a vacant room is
+  tested apart from the page, and the words beside that room aren't tested.
 
 ## The code
 
@@ -84,7 +124,7 @@ It's all in site/src.
 
 | | |
 |-|-|
-| `rules/` | The records, the five classes, releasing and rescuing |
+| `rules/` | The records, the five classes, releasing, rescuing and blame |
 | `report/` | Filters and sums over those, as plain functions |
 | `sample/` | Makes up the weeks from a seed |
 | `state.stet`, `figures.stet` | What the person has chosen, and the figures that follow |
