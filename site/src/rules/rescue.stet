@@ -82,10 +82,12 @@ fn best_room(day: Day, search: Search, given: [Room?], policy: Policy) -> Room? 
     }
   }
 
-  if day.had_room_for(search) { return none }
   for room in Room.all {
     if room.seats < search.people or is_given_out(day, given, room, search.span) { continue }
-    if is_free_throughout(day.diary(room), search.span, policy) { return room }
+    if not is_free_throughout(day.diary(room), search.span, policy) { continue }
+
+    // Most searches find no room, so it's quicker to ask this last.
+    return if day.had_room_for(search) { none } else { room }
   }
 
   none
