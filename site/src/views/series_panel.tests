@@ -164,3 +164,13 @@ test "the meters are drawn to the scale of the worst series" {
     expect (bar.width - full * F64(counts[i]) / F64(counts[0])).abs() < 1.0
   }
 }
+
+// No abandoned series is booked for five or six, but the two in the Loft turned such groups away.
+test "a group size lists the series that turned it away, whatever size they booked for" {
+  tab = open_tab("/")
+  tab.click("5–6 people")
+  expect tab.texts(css(".summary strong"))[2] == "6 searches"
+  expect tab.texts(css("#series .name")).has("Writing club")
+  expect tab.texts(css(".lead"))
+    == ["See the abandoned repeat reservations that turned away 6 searches ↓"]
+}
