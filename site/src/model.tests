@@ -192,11 +192,10 @@ pub fn count_chosen_late(days: [Day], choice: Choice) -> Int {
   }))
 }
 
-// The abandoned series that are in the chosen room, and of the chosen size.
+// The abandoned series that are in the chosen room.
 pub fn abandoned(weeks: Building, choice: Choice) -> List<Series> {
   weeks.series.filter(series => {
     series.room == (choice.room else series.room)
-      and choice.has_people(series.people)
       and attendance(weeks.days, series).ends_with("...")
   })
 }

@@ -41,10 +41,9 @@ pub fn list_standings(building: Building, ledger: Ledger, filter: Filter) -> Lis
     row.empty_minutes == ledger.slices.sum(slice => empty_minutes_of(row.series, slice))
   }
 
-  // No series of that room and size that turned one of the searches away is left out.
+  // No series of that room that turned one of the searches away is left out.
   claim every series in building.series {
     if filter.has_room(series.room)
-        and filter.has_group(series.people)
         and ledger.searches.any(failed => failed.turned_away_by.has(series.id)) {
       result.any(row => row.series == series)
     }
@@ -69,6 +68,12 @@ pub fn list_standings(building: Building, ledger: Ledger, filter: Filter) -> Lis
 
 // A search that several of these series turned away is counted once.
 pub fn count_turned_away(standings: [Standing], ledger: Ledger) -> Int {
+  claim result == ledger.searches.count(failed => {
+    any id in failed.turned_away_by {
+      any row in standings { row.series.id == id }
+    }
+  })
+
   ledger.searches.count(failed => {
     standings.any(standing => failed.turned_away_by.has(standing.series.id))
   })
