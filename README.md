@@ -56,6 +56,8 @@ The brief leaves the rest open, so these are the page's own choices.
   that it starts in, to its own group size, to every room large enough for it, and to each series
   that turned it away. Time belongs to the size that was booked for, or else the size that was counted.
   A late group belongs to the hour that its booking starts in.
+- Choosing a size lists the series that booked for that size, and those that turned it away. Choosing
+  a room lists only that room's series.
 
 ## What's proved, and what's only tested
 
@@ -100,9 +102,9 @@ without a panic, is only tested.
 - A series' meetings are its bookings in its own room, and it's called abandoned just when the last
   three were missed (`rules/series.stet`).
 - Each row of the table of series has that series' own meetings, empty time and number of searches
-  turned away. No series of the chosen room and size is left out if it turned away one of the
-  searches that the table is given (`report/standings.stet`). Which other series are listed, and the
-  total that counts a shared search once, are only tested.
+  turned away. No series of the chosen room is left out if it turned away one of the searches that
+  the table is given, and the total counts a shared search once (`report/standings.stet`). Which
+  other series are listed is only tested.
 
 **Checked as it runs.** The days are in the order of the calendar, with no date twice
 (`rules/building.stet`). The proof of rescues across the weeks relies on that.

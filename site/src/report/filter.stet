@@ -63,7 +63,7 @@ pub fn Filter.has_time(self, weekday: Weekday, minute: Int) -> Bool {
 
 pub fn Filter.has_room(self, room: Room) -> Bool { @room is none or @room == room }
 
-pub fn Filter.has_group(self, people: People?) -> Bool {
+fn Filter.has_group(self, people: People?) -> Bool {
   @size is none or @size == people.map(size_of)
 }
 

@@ -1,9 +1,9 @@
 import ../rules/day { Day }
-import ../rules/helpers { diary_of, monday, span, wanted }
+import ../rules/helpers { booked, diary_of, monday, span, wanted }
 import ./brush { Brush }
 
-// A series has the Loft from 10:00 and doesn't come. Ten people ask for a room from 9:45.
-fn figures_within(filter: Filter) -> List<(Int, Int)> {
+// A series has the Loft from 10:00 and doesn't come. A group asks for a room from 9:45.
+fn figures_within(filter: Filter, people: Int = 10) -> List<(Int, Int)> {
   series = Series {
     id: 0,
     title: "Sync",
@@ -14,9 +14,9 @@ fn figures_within(filter: Filter) -> List<(Int, Int)> {
     span: span(1000, 1130),
   }
 
-  var day = Day(monday(1))
+  var day = Day { date: monday(1), diaries: [diary_of([booked(800, 1800)], []); 6] }
   day.diary(:loft) = diary_of([series.booking()], [])
-  day.searches = [wanted(945, 1015, people: 10)]
+  day.searches = [wanted(945, 1015, people: people)]
   building = Building { days: [day], series: [series] }
   standings = list_standings(building, Ledger(building).within(filter), filter)
   standings.map(standing => (standing.empty_minutes, standing.turned_away))
@@ -29,8 +29,13 @@ test "a series is listed for the hours that it holds, and for the hour of a sear
   expect figures_within(Filter { brush: Brush.all_week(11) }) == [(30, 0)]
 }
 
-test "a series in another room, or of another size, isn't listed" {
+test "a series in another room, or with nothing of the chosen size, isn't listed" {
   expect figures_within(Filter { room: :loft, size: :large }) == [(90, 1)]
   expect figures_within(Filter { room: :studio }) == []
   expect figures_within(Filter { size: :pair }) == []
+}
+
+test "a series' empty time goes by its own size, and a search that it turned away by the search's" {
+  expect figures_within(Filter { size: :large }, people: 2) == [(90, 0)]
+  expect figures_within(Filter { size: :pair }, people: 2) == [(0, 1)]
 }

@@ -38,6 +38,9 @@ pub view SeriesPanel() {
       "A series turned a search away if canceling that series alone would have rescued it. "
       "Two series can share the blame for one search, which the total counts once. "
       "Canceling gives back only the bookings that nobody came to."
+      if state.filter.size is not none {
+        " Empty time goes by the size that a series booked for, and a search by its own size."
+      }
     </p>
   </Panel>
 }

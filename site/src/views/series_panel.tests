@@ -165,7 +165,7 @@ test "the meters are drawn to the scale of the worst series" {
   }
 }
 
-// No abandoned series is booked for five or six, but the two in the Loft turned such groups away.
+// No abandoned series is booked for five or six, but some turned such groups away.
 test "a group size lists the series that turned it away, whatever size they booked for" {
   tab = open_tab("/")
   tab.click("5–6 people")
