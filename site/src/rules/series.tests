@@ -1,28 +1,28 @@
 import ./helpers { booked, diary_of, monday, seen, span }
 
-// Each character is a week, in which "x" is a meeting that was held and "." one that was missed.
-fn history(weeks: Str) -> List<Meeting> {
-  series = Series {
-    id: 7,
-    title: "Sync",
-    host: "Ada",
-    people: 2,
-    room: :snug,
-    weekday: :monday,
-    span: span(900, 1000),
-  }
+const sync = Series {
+  id: 7,
+  title: "Sync",
+  host: "Ada",
+  people: 2,
+  room: :snug,
+  weekday: :monday,
+  span: span(900, 1000),
+}
 
+// Each character is a week, in which "x" is a meeting that was held and "." one that was missed.
+fn history(weeks: Str, room: Room = :snug) -> List<Meeting> {
   var days = List<Day>()
   for i, mark in weeks.bytes {
     var day = Day(monday(i + 1))
 
     // The booking that follows is always used, and mustn't count for the series.
     counts = if mark == 'x' { [seen(955, 1100)] } else { [seen(1000, 1100)] }
-    day.diaries[Int(Room.snug)] = diary_of([series.booking(), booked(1000, 1100)], counts)
+    day.diary(room) = diary_of([sync.booking(), booked(1000, 1100)], counts)
     days.push(day)
   }
 
-  series.meetings(days)
+  sync.meetings(days)
 }
 
 test "three misses in a row at the end make a series abandoned" {
@@ -36,4 +36,15 @@ test "a series that came back, or is too new to tell, isn't abandoned" {
   expect not is_abandoned(history("...x.."))
   expect not is_abandoned(history(".."))
   expect not is_abandoned(history(""))
+}
+
+test "a meeting that was moved to another room counts all the same" {
+  expect history("...x", room: :loft) == history("...x")
+  expect is_abandoned(history("x...", room: :loft))
+}
+
+test "two bookings on one day are one meeting, which was held if anybody came to either" {
+  var day = Day(monday(1))
+  day.diary(:snug) = diary_of([booked(1400, 1500, series: 7), sync.booking()], [seen(1400, 1500)])
+  expect sync.meetings([day]) == [Meeting { date: monday(1), was_attended: true }]
 }
