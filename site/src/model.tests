@@ -192,21 +192,31 @@ pub fn count_chosen_late(days: [Day], choice: Choice) -> Int {
   }))
 }
 
-// The abandoned series that are in the chosen room.
-pub fn abandoned(weeks: Building, choice: Choice) -> List<Series> {
+// The series that belong to the chosen room, or that hold some of the chosen time.
+pub fn series_in_room(weeks: Building, choice: Choice) -> List<Series> {
   weeks.series.filter(series => {
     series.room == (choice.room else series.room)
-      and attendance(weeks.days, series).ends_with("...")
+      or minutes(weeks.days, Choice { ..choice, series: series.id }).sum() > 0
   })
 }
 
-// A mark for each week: "x" if anybody came, and "." if not.
+pub fn abandoned(weeks: Building, choice: Choice) -> List<Series> {
+  series_in_room(weeks, choice).filter(series => attendance(weeks.days, series).ends_with("..."))
+}
+
+// A mark for each day that the series booked: "x" if anybody came, and "." if not.
 pub fn attendance(days: [Day], series: Series) -> Text {
-  days
-    .filter(day => day.date.weekday == series.weekday)
-    .map(day => {
-      people = heads(day.diary(series.room))[series.span.from..series.span.to].sum()
-      if people > 0 { "x" } else { "." }
-    })
-    .join("")
+  var marks = ""
+  for day in days {
+    var counted = List<Int>()
+    for diary in day.diaries {
+      for b in diary.bookings {
+        if b.series == series.id { counted.extend(heads(diary)[b.span.from..b.span.to]) }
+      }
+    }
+
+    if not counted.is_empty() { marks += if counted.sum() > 0 { "x" } else { "." } }
+  }
+
+  marks
 }

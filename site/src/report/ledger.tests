@@ -16,6 +16,7 @@ import ./brush { Brush, Cell }
 import ./filter { GroupSize }
 import ./heat { heat_map }
 import ./scenario { Scenario }
+import ./standings { list_standings }
 
 // Most times are on the quarter hour, so that they often touch, and the rest are a minute off it.
 fn odd_span(edit rng: Rng, most_quarters: Int) -> Span {
@@ -115,6 +116,25 @@ test "odd records give the model's figures, under any filter and policy" (seed: 
       == model.count_chosen_late(days, choice)
     expect everything.searches.map(failed => scenario.room_for(failed))
       == days.flat_map(day => model.rescues(day, choice.grace, choice.canceled))
+  }
+}
+
+test "odd records give the model's table of series, under any filter" (seed: Int) {
+  set_time_limit(2m)
+  var rng = random.new(seed)
+  building = odd_records(edit rng)
+  days = building.days
+  (choice, chosen, _) = odd_choice(edit rng)
+  filter = Filter { ..chosen, series: none }
+  rows = list_standings(building, Ledger(building).within(filter), filter)
+  expect rows.map(row => row.series) == model.series_in_room(building, choice).filter(series => {
+    own = Choice { ..choice, series: series.id }
+    model.minutes(days, own).sum() > 0 or not model.searches(days, own).is_empty()
+  })
+
+  for row in rows {
+    expect row.meetings.map(meeting => if meeting.was_attended { "x" } else { "." }).join("")
+      == model.attendance(days, row.series)
   }
 }
 

@@ -26,13 +26,18 @@ pub fn Series.schedule(self) -> Text { "{@weekday.short} {@span.text()}" }
 
 pub data Meeting { date: Date, was_attended: Bool }
 
-// Each booking of the series in its own room is a meeting, which was attended if anybody was there.
+// A day on which the series booked any room is one meeting, which was attended if anybody was there
+// during one of those bookings.
 pub spec fn Series.meetings_on(self, day: Day) -> [Meeting] {
-  diary = day.diary(@room)
-  diary.bookings.filter(booking => booking.series == @id).map(booking => Meeting {
-    date: day.date,
-    was_attended: any minute in booking.span.from..booking.span.to { diary.is_occupied(minute) },
-  })
+  is_booked = any room: Room { any b in day.diary(room).bookings { b.series == @id } }
+  was_attended = any room: Room {
+    any b in day.diary(room).bookings {
+      b.series == @id
+        and any minute in b.span.from..b.span.to { day.diary(room).is_occupied(minute) }
+    }
+  }
+
+  if is_booked { [Meeting { date: day.date, was_attended }] } else { [] }
 }
 
 // The series' meetings, in the order of the days.
