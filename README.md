@@ -51,13 +51,14 @@ The brief leaves the rest open, so these are the page's own choices.
   records have none.
 - A series is abandoned if nobody came to its last three meetings. Canceling it frees the bookings
   that nobody came to. It *turned away* the searches that canceling it alone would have rescued.
-  That goes by its bookings, even one that isn't on its usual weekday.
+  All of that goes by its bookings, even one that was moved to another day or room, and its bookings
+  on one day are one meeting.
 - Filters pick which results are counted, and never change the replay. A search belongs to the hour
   that it starts in, to its own group size, to every room large enough for it, and to each series
   that turned it away. Time belongs to the size that was booked for, or else the size that was counted.
   A late group belongs to the hour that its booking starts in.
 - Choosing a size lists the series that booked for that size, and those that turned it away. Choosing
-  a room lists only that room's series.
+  a room lists only the series that meet there.
 
 ## What's proved, and what's only tested
 
@@ -99,12 +100,12 @@ without a panic, is only tested.
 - A series turned a search away just when canceling it alone would have rescued that search. It's
   never blamed unless it had booked a large enough room for some of that time, and nobody came to
   that booking (`rules/blame.stet`, `report/searches.stet`).
-- A series' meetings are its bookings in its own room, and it's called abandoned just when the last
-  three were missed (`rules/series.stet`).
+- A series' meetings are the days on which it booked any room, and it's called abandoned just when
+  the last three were missed (`rules/series.stet`).
 - Each row of the table of series has that series' own meetings, empty time and number of searches
-  turned away. No series of the chosen room is left out if it turned away one of the searches that
-  the table is given, and the total counts a shared search once (`report/standings.stet`). Which
-  other series are listed is only tested.
+  turned away. No series whose usual room is chosen, or any series if none is, is left out if it
+  turned away one of the searches that the table is given. The total counts a shared search once
+  (`report/standings.stet`). Which other series are listed is only tested.
 
 **Checked as it runs.** The days are in the order of the calendar, with no date twice
 (`rules/building.stet`). The proof of rescues across the weeks relies on that.

@@ -63,8 +63,6 @@ pub fn Filter.has_time(self, weekday: Weekday, minute: Int) -> Bool {
 
 pub fn Filter.has_room(self, room: Room) -> Bool { @room is none or @room == room }
 
-fn Filter.has_group(self, people: People?) -> Bool {
-  @size is none or @size == people.map(size_of)
-}
+fn Filter.has_group(self, people: People?) -> Bool { @size is none or @size == people.map(size_of) }
 
 fn Filter.has_series(self, series: SeriesId?) -> Bool { @series is none or @series == series }

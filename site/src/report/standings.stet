@@ -23,8 +23,9 @@ pub spec fn empty_minutes_of(series: Series, slice: TimeSlice) -> Int {
   }
 }
 
-// The series in the filter's room which hold time in the ledger or turned away one of its searches.
-// A search can start before the series does, or be for another size, so neither implies the other.
+// The series that hold time in the ledger, and those of the filter's room that turned away one of
+// its searches. A search can start before the series does, or be for another size, so neither
+// implies the other.
 pub fn list_standings(building: Building, ledger: Ledger, filter: Filter) -> List<Standing> {
   // Each row has its own series' figures.
   claim every row in result {
@@ -51,10 +52,10 @@ pub fn list_standings(building: Building, ledger: Ledger, filter: Filter) -> Lis
 
   repeating = ledger.slices.filter(slice => slice.series is not none)
   building.series.filter_map(series => {
-    if not filter.has_room(series.room) { return none }
     tally = Tally.of(repeating.filter(slice => slice.series == series.id))
     turned_away = ledger.searches.count(failed => failed.turned_away_by.has(series.id))
-    if tally.total() == 0 and turned_away == 0 { return none }
+    is_to_blame = turned_away > 0 and filter.has_room(series.room)
+    if tally.total() == 0 and not is_to_blame { return none }
     meetings = series.meetings(building.days)
     Standing {
       series,

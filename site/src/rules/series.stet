@@ -7,7 +7,7 @@ import ./rooms { People, Room }
 
 pub const misses_to_abandon = 3
 
-// A series books the same room at the same time every week.
+// A series books the same room at the same time every week, though a meeting may have been moved.
 pub data Series {
   key id: SeriesId,
   title: Text,
@@ -29,7 +29,10 @@ pub data Meeting { date: Date, was_attended: Bool }
 // A day on which the series booked any room is one meeting, which was attended if anybody was there
 // during one of those bookings.
 pub spec fn Series.meetings_on(self, day: Day) -> [Meeting] {
-  is_booked = any room: Room { any b in day.diary(room).bookings { b.series == @id } }
+  is_booked = any room: Room {
+    any b in day.diary(room).bookings { b.series == @id }
+  }
+
   was_attended = any room: Room {
     any b in day.diary(room).bookings {
       b.series == @id
@@ -44,16 +47,20 @@ pub spec fn Series.meetings_on(self, day: Day) -> [Meeting] {
 pub fn Series.meetings(self, days: [Day]) -> List<Meeting> {
   claim result == days.flat_map(day => @meetings_on(day))
 
-  var meetings = List<Meeting>()
-  for day in days {
-    diary = day.diary(@room)
-    for booking in diary.bookings {
-      if booking.series != @id { continue }
-      meetings.push(Meeting { date: day.date, was_attended: diary.was_attended(booking) })
-    }
-  }
+  days.flat_map(day => @find_meeting(day))
+}
 
-  meetings
+fn Series.find_meeting(self, day: Day) -> List<Meeting> {
+  claim result == @meetings_on(day)
+
+  is_booked = Room.all.any(room => day.diary(room).bookings.any(booking => booking.series == @id))
+  if not is_booked { return [] }
+  was_attended = Room.all.any(room => {
+    diary = day.diary(room)
+    diary.bookings.any(booking => booking.series == @id and diary.was_attended(booking))
+  })
+
+  [Meeting { date: day.date, was_attended }]
 }
 
 pub fn is_abandoned(meetings: [Meeting]) -> Bool {
