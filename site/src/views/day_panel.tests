@@ -102,3 +102,12 @@ test "each failed search is drawn at the time that it asked for" {
       .map(search => (Int(search.span.from), Int(search.span.to)))
       .sorted()
 }
+
+test "the timeline follows a filter under which nothing went wrong" {
+  tab = open_tab("/")
+  tab.click("Nook")
+  page.point(tab, 4, 8)
+  tab.pointer_down()
+  tab.pointer_up()
+  expect tab.texts(css("#day h2")) == ["Friday, week 1, minute by minute"]
+}
