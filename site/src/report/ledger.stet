@@ -24,6 +24,12 @@ pub fn Ledger.tally(self) -> Tally { Tally.of(@slices) }
 // The day on which the most searches failed, or without any, the day of the first booking that
 // stood empty.
 pub fn Ledger.worst_date(self) -> Date? {
+  // There's a day to show unless the ledger is empty, and it's one that the ledger has.
+  claim (result is none) == (@slices.is_empty() and @searches.is_empty())
+  claim if result is some(date) {
+    @slices.any(slice => slice.date == date) or @searches.any(failed => failed.date == date)
+  }
+
   by_day = @searches.chunks_by(failed => failed.date)
   if by_day.max_by(searches => searches.size) is some(worst) { return worst[0].date }
   @slices.first_where(slice => slice.class.is_booked_but_empty())?.date

@@ -3,6 +3,7 @@ import ../model { Choice }
 import ../page { attributes, expect_replay, first_weeks, times_within }
 import ../rules/diary { Diary }
 import ../rules/rooms { Room }
+import ../rules/calendar
 
 with test_tabs
 
@@ -110,4 +111,13 @@ test "the timeline follows a filter under which nothing went wrong" {
   tab.pointer_down()
   tab.pointer_up()
   expect tab.texts(css("#day h2")) == ["Friday, week 1, minute by minute"]
+}
+
+test "the timeline keeps to the brushed weekday, even if nothing matches the filters" {
+  tab = open_tab("/")
+  for label in ["Nook", "7 or more"] { tab.click(label) }
+  for weekday in calendar.Weekday.all {
+    tab.click("Every {weekday.title}")
+    expect tab.texts(css("#day h2")) == ["{weekday.title}, week 1, minute by minute"]
+  }
 }
