@@ -4,6 +4,7 @@ import ./report/heat { heat_map }
 import ./report/ledger { Ledger }
 import ./report/scenario { Scenario }
 import ./report/standings { list_standings }
+import ./rules/calendar { Date }
 import ./rules/release { Policy }
 import ./rules/rooms { Room }
 import ./state
@@ -33,8 +34,10 @@ pub live across_series = @everything.within(Filter { ..state.filter, series: non
 pub live standings = list_standings(state.building, @across_series, state.filter)
 pub live abandoned = @standings.filter(standing => standing.is_abandoned)
 
-// Until a day is chosen, the timeline follows the filter to its worst day.
-live date = state.chosen_date else @selected.worst_date()
+// Until a day is chosen, the timeline follows the filter to its worst day. If nothing matches, it
+// still keeps to the brush.
+live first_brushed = state.filter.brush.map(brush => Date { week: 1, weekday: brush.first().weekday })
+live date = state.chosen_date else @selected.worst_date() else @first_brushed
 pub live day = state.building.days.first_where(day => @date == day.date) else state.building.days[0]
 pub live day_searches = @everything.searches.filter(failed => failed.date == @day.date)
 pub live chosen_search = @day_searches.first_where(failed => state.chosen_search_id == failed.id)

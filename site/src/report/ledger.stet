@@ -21,8 +21,8 @@ pub fn Ledger.within(self, filter: Filter) -> Ledger {
 
 pub fn Ledger.tally(self) -> Tally { Tally.of(@slices) }
 
-// The day on which the most searches failed, or without any, the day of the first booking that
-// stood empty.
+// The day on which the most searches failed. Without any, it's the day of the first booking that
+// stood empty, or else the first day.
 pub fn Ledger.worst_date(self) -> Date? {
   // There's a day to show unless the ledger is empty, and it's one that the ledger has.
   claim (result is none) == (@slices.is_empty() and @searches.is_empty())
@@ -32,5 +32,5 @@ pub fn Ledger.worst_date(self) -> Date? {
 
   by_day = @searches.chunks_by(failed => failed.date)
   if by_day.max_by(searches => searches.size) is some(worst) { return worst[0].date }
-  @slices.first_where(slice => slice.class.is_booked_but_empty())?.date
+  @slices.first_where(slice => slice.class.is_booked_but_empty())?.date else @slices.first()?.date
 }
