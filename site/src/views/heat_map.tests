@@ -67,3 +67,14 @@ test "a disc's area follows its number of searches" {
   most = F64(tab.texts(css(".disc")).filter_map(text => text.to_int()).max() else 0)
   expect sizes.map(size => (size * size * most).round()) == counts
 }
+
+test "a heading is pressed for its column, and clears it, if that was brushed from the bottom" {
+  tab = open_tab("/")
+  page.point(tab, 4, 10)
+  tab.pointer_down()
+  page.point(tab, 0, 10)
+  tab.pointer_up()
+  expect tab.texts(css(".map [aria-pressed=true]")) == ["10:00"]
+  tab.click("Every day at 10:00")
+  expect tab.count(css(".filter-chip")) == 0
+}
