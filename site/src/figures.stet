@@ -36,7 +36,9 @@ pub live abandoned = @standings.filter(standing => standing.is_abandoned)
 
 // Until a day is chosen, the timeline follows the filter to its worst day. If nothing matches, it
 // still keeps to the brush.
-live first_brushed = state.filter.brush.map(brush => Date { week: 1, weekday: brush.first().weekday })
+live first_brushed =
+  state.filter.brush.map(brush => Date { week: 1, weekday: brush.first().weekday })
+
 live date = state.chosen_date else @selected.worst_date() else @first_brushed
 pub live day = state.building.days.first_where(day => @date == day.date) else state.building.days[0]
 pub live day_searches = @everything.searches.filter(failed => failed.date == @day.date)

@@ -215,7 +215,9 @@ pub fn attendance(days: [Day], series: Series) -> Text {
       }
     }
 
-    if not counted.is_empty() { marks += if counted.sum() > 0 { "x" } else { "." } }
+    if not counted.is_empty() {
+      marks += if counted.sum() > 0 { "x" } else { "." }
+    }
   }
 
   marks
