@@ -43,7 +43,9 @@ pub fn set_brush(brush: Brush?) {
   if brush != @filter.brush { @filter.brush = brush }
 }
 
-pub fn toggle_brush(brush: Brush) { @filter.brush = toggled(@filter.brush, brush) }
+pub fn toggle_brush(brush: Brush) {
+  @filter.brush = if @filter.is_brushing(brush) { none } else { brush }
+}
 
 pub fn toggle_room(room: Room) { @filter.room = toggled(@filter.room, room) }
 

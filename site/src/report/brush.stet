@@ -57,6 +57,16 @@ pub fn Brush.has(self, weekday: Weekday, minute: Int) -> Bool {
     and is_between(minute / 60, @anchor.hour, @tip.hour)
 }
 
+pub fn Brush.holds_the_same_as(self, other: Brush) -> Bool {
+  claim result == every weekday: Weekday {
+    every hour in opening_hour..closing_hour {
+      @has(weekday, hour * 60) == other.has(weekday, hour * 60)
+    }
+  }
+
+  self == other
+}
+
 fn is_between(n: Int, a: Int, b: Int) -> Bool { a <= n <= b or b <= n <= a }
 
 pub fn Brush.text(self) -> Text {

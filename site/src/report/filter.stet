@@ -31,6 +31,10 @@ pub data Filter {
 
 pub fn Filter.is_empty(self) -> Bool { self == Filter {} }
 
+pub fn Filter.is_brushing(self, hours: Brush) -> Bool {
+  @brush is some(brush) and brush.holds_the_same_as(hours)
+}
+
 // Vacant time has no group, so choosing a size leaves it out.
 pub fn Filter.has_slice(self, slice: TimeSlice) -> Bool {
   @has_time(slice.date.weekday, slice.span.from)

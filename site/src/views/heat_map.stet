@@ -58,7 +58,7 @@ view Heading(label: Str, brush: Brush, children: view()) {
   <button
     class="plain"
     aria-label={label}
-    aria-pressed={state.filter.brush == brush}
+    aria-pressed={state.filter.is_brushing(brush)}
     on.click={state.toggle_brush(brush)}
   >
     children()
