@@ -64,7 +64,7 @@ pub fn Brush.holds_the_same_as(self, other: Brush) -> Bool {
     }
   }
 
-  self == other
+  @first() == other.first() and @last() == other.last()
 }
 
 fn is_between(n: Int, a: Int, b: Int) -> Bool { a <= n <= b or b <= n <= a }
