@@ -37,7 +37,7 @@ test "the page fits a phone, with filters and an explanation showing" {
 
 test "the heat map stays where it is as the filters change the words above it" {
   tab = open_tab("/")
-  tab.resize(each(360, 800, 1280), 900)
+  tab.resize(each(360, 800, 1024, 1280), 900)
   top = tab.bounding_box(css(".cells")).y
   tab.press_in("Hours of the week", "down")
   expect tab.bounding_box(css(".cells")).y == top
