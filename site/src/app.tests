@@ -1,4 +1,4 @@
-import test_tabs { css, open_tab }
+import test_tabs { BrowserTab, css, open_tab }
 import ./model
 import ./sample/made_up
 
@@ -35,12 +35,24 @@ test "the page fits a phone, with filters and an explanation showing" {
   expect not tab.overflows_horizontally(css("html"))
 }
 
+// How far down the page the heat map is, at each width of the window.
+fn map_tops(tab: BrowserTab, widths: [Int]) -> List<(Int, F64)> {
+  widths.map(width => {
+    tab.resize(width, 900)
+    (width, tab.bounding_box(css(".cells")).y - tab.bounding_box(css("main")).y)
+  })
+}
+
+// The brushes give the shortest and the longest words: no search failed on Monday at 8:00.
 test "the heat map stays where it is as the filters change the words above it" {
+  set_time_limit(3m)
   tab = open_tab("/")
-  tab.resize(each(360, 800, 1024, 1280), 900)
-  top = tab.bounding_box(css(".cells")).y
+  widths = List.filled_by(28, i => 320 + i * 40) + [490, 1024]
+  tops = map_tops(tab, widths)
   tab.press_in("Hours of the week", "down")
-  expect tab.bounding_box(css(".cells")).y == top
+  expect map_tops(tab, widths) == tops
+  tab.click("Every Wednesday")
+  expect map_tops(tab, widths) == tops
 }
 
 test "the page survives random clicks" {
