@@ -12,7 +12,7 @@
   margin: 0;
   font-family: var(--font-heading);
   font-size: clamp(1.4rem, 2.4vw, 1.9rem);
-  line-height: 1.2;
+  line-height: round(1.2em, 1px);
 }
 
 .waste { color: var(--waste-text); }
@@ -38,8 +38,11 @@ dt {
 dd { margin: 0; font-size: 1.1rem; font-weight: 600; font-variant-numeric: tabular-nums; }
 dd small { color: var(--muted-foreground); font-size: 0.8rem; font-weight: 400; }
 
-.lead { display: block; color: var(--waste-text); font-size: 0.88rem; font-weight: 600; }
-
-@media (max-width: 480px) {
-  .lead { min-height: 2lh; }
+/* This height is reserved too, since the link may take one line or two. */
+.lead {
+  display: block;
+  min-height: 2lh;
+  color: var(--waste-text);
+  font-size: 0.88rem;
+  font-weight: 600;
 }
