@@ -52,6 +52,8 @@ test "the explanation goes with a second click, or with its day" {
 
 test "the explanation isn't left behind the dock" {
   tab = open_tuesday()
+  tab.resize(each(360, 1280), 640)
+  for label in ["Cancel Writing club", "Snug"] { tab.click(label) }
   tab.click(tilda)
   wait(1s)
   box = tab.bounding_box(css("#explanation"))
