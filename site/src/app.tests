@@ -1,4 +1,4 @@
-import test_tabs { BrowserTab, css, open_tab }
+import test_tabs { BrowserTab, css, open_tab, wait }
 import ./model
 import ./sample/made_up
 
@@ -53,6 +53,44 @@ test "the heat map stays where it is as the filters change the words above it" {
   expect map_tops(tab, widths) == tops
   tab.click("Every Wednesday")
   expect map_tops(tab, widths) == tops
+}
+
+test "what's tabbed to is brought clear of the dock, even at its tallest" {
+  set_time_limit(3m)
+  tab = open_tab("/")
+  for label in ["Cancel the abandoned", "Writing club", "Every Wednesday", "Loft", "3–4 people"] {
+    tab.click(label)
+  }
+
+  for width in [320, 360, 650, 700, 900, 1280] {
+    tab.resize(width, 600)
+    tab.focus("5–6 people")
+
+    // This leaves the next row two pixels behind the dock.
+    tab.scroll_by(css(".dock label"), 0.0, hidden_height(tab, "7 or more") - 2.0)
+    wait(1s)
+    expect hidden_height(tab, "7 or more") > 0.0
+    tab.press("tab")
+    expect tab.is_focused("7 or more") and hidden_height(tab, "7 or more") <= 0.0
+  }
+}
+
+fn hidden_height(tab: BrowserTab, target: Str) -> F64 {
+  box = tab.bounding_box(target)
+  box.y + box.height - tab.bounding_box(css(".dock")).y
+}
+
+// The browser doesn't scroll sideways to something that's partly in sight.
+test "a search that's tabbed back to isn't wholly behind the timeline's names" {
+  set_time_limit(3m)
+  tab = open_tab("/")
+  tab.resize(each(360, 700), 800)
+  tab.focus(css(".search-row:last-child > :last-child .search"))
+  for _ in 1..tab.count(css(".search")) {
+    tab.press("shift+tab")
+    (box, names) = (tab.bounding_box(css(":focus")), tab.bounding_box(css(".searches .name")))
+    expect box.x + box.width > names.x + names.width
+  }
 }
 
 test "the page survives random clicks" {
