@@ -26,8 +26,8 @@
 
 html, body { background: var(--paper); }
 
-/* Whatever is scrolled to, or tabbed to, has to clear the dock. */
-html { scroll-padding-bottom: 8rem; }
+/* Whatever is scrolled to, or tabbed to, has to clear the dock at its tallest. */
+html { scroll-padding-bottom: 11rem; }
 
 h1, h2 { font-family: var(--font-heading); }
 

@@ -1,5 +1,6 @@
-.scroller { overflow-x: auto; }
-.timeline { position: relative; display: grid; gap: 6px; min-width: 62rem; --name-width: 5rem; }
+/* Whatever is tabbed to has to clear the names, which stay in sight. */
+.scroller { overflow-x: auto; scroll-padding-left: var(--name-width); --name-width: 5rem; }
+.timeline { position: relative; display: grid; gap: 6px; min-width: 62rem; }
 .lane { display: grid; grid-template-columns: var(--name-width) 1fr; }
 
 .name {
