@@ -174,3 +174,10 @@ test "a group size lists the series that turned it away, whatever size they book
   expect tab.texts(css(".lead"))
     == ["See the abandoned repeat reservations that turned away 6 searches ↓"]
 }
+
+test "a week takes the keyboard along to its day" {
+  tab = open_tab("/")
+  tab.press_in("Podcast taping, week 4: nobody came", "enter")
+  tab.press("tab")
+  expect tab.is_focused("Monday, week 1")
+}
