@@ -9,6 +9,7 @@ import ./timeline { Timeline }
 pub view DayPanel() {
   <Panel
     id="day"
+    tabindex="-1"
     title="{figures.day.date.text()}, minute by minute"
     hint="Each square is a failed search, and turns green when it's rescued. Pick a day to see its bookings laid over what the sensors counted."
   >

@@ -178,6 +178,7 @@ test "a group size lists the series that turned it away, whatever size they book
 test "a week takes the keyboard along to its day" {
   tab = open_tab("/")
   tab.press_in("Podcast taping, week 4: nobody came", "enter")
+  expect 0.0 <= tab.bounding_box(css("#day")).y < 50.0
   tab.press("tab")
   expect tab.is_focused("Monday, week 1")
 }

@@ -98,6 +98,7 @@ view Week(series: Series, meeting: Meeting) {
     data-tip={@label}
     on.click={
       state.show_day(meeting.date)
+      Window.focus("day")
       Window.scroll_to("day")
     }
   ></button>
