@@ -1,4 +1,4 @@
-import test_tabs { css, open_tab }
+import test_tabs { css, open_tab, role, wait }
 import ../model { Choice }
 import ../page { attributes, expect_replay, first_weeks, times_within }
 import ../rules/diary { Diary }
@@ -119,5 +119,17 @@ test "the timeline keeps to the brushed weekday, even if nothing matches the fil
   for weekday in calendar.Weekday.all {
     tab.click("Every {weekday.title}")
     expect tab.texts(css("#day h2")) == ["{weekday.title}, week 1, minute by minute"]
+  }
+}
+
+test "the keyboard can read each stretch's times, as the pointer can" {
+  tab = open_tab("/")
+  tab.click("Thursday, week 2")
+  expected = expected_stretches(first_weeks().days[8].diary(:nook))
+  tab.press_in("Timeline", "tab")
+  for label in expected {
+    wait(1s)
+    expect tab.texts(role(:tooltip)) == [label]
+    tab.press("right")
   }
 }
