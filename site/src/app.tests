@@ -93,6 +93,13 @@ test "a search that's tabbed back to isn't wholly behind the timeline's names" {
   }
 }
 
+// Brushing a cell or choosing a row shows its figures, and a rescue has its search's tip.
+test "every tip can take the focus, unless the keyboard has another way to it" {
+  tab = open_tab("/")
+  expect tab.count(css("[data-tip]")) > 0
+  expect tab.count(css("[data-tip]:not(button, [tabindex], .cell, .use-bar span, .rescue)")) == 0
+}
+
 test "the page survives random clicks" {
   set_time_limit(3m)
   tab = open_tab("/")
