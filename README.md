@@ -19,7 +19,7 @@ It's written in Stet, whose pages are experimental. It has been tried only in Ch
   that would have rescued, and how many late groups would have lost their booking.
 - **Cancel an abandoned series** to see what that gives back, with or without the slider.
 - **Pick a day** to see it minute by minute, and **a failed search** to see what stood in its way in
-  each room.
+  each room. Point at a room's day, or Tab to it and use the arrow keys, to read its times.
 
 ## The rules
 
@@ -133,8 +133,8 @@ It's all in site/src.
 | `state.stet`, `figures.stet` | What the person has chosen, and the figures that follow |
 | `views/` | The charts, each beside its styles and its tests |
 
-The page uses Stet's look, data table, tooltips and icons. Stet has no part for charts, so those are
-drawn here. Four parts that might have fitted were left out. extra/gestures pans and zooms, where the
-brush selects cells. widgets/list_keys moves along one axis, where the brush has two.
+The page uses Stet's look, data table, tooltips, list keys and icons. Stet has no part for charts, so
+those are drawn here. Four parts that might have fitted were left out. extra/gestures pans and zooms, where the
+brush selects cells. widgets/list_keys serves the timeline, but not the brush, which has two axes.
 widgets/range_slider has two thumbs, where the slider needs one. widgets/tabs switches between
 panels, where "Abandoned" and "All series" filter one table.

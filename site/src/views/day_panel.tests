@@ -133,3 +133,18 @@ test "the keyboard can read each stretch's times, as the pointer can" {
     tab.press("right")
   }
 }
+
+test "each room is one stop for Tab, even after a day with fewer stretches is chosen" {
+  tab = open_tab("/")
+  tab.click("Friday, week 5")
+  tab.press_in("Timeline", "tab")
+  tab.press("end")
+  before = tab.count(css("[data-room=nook] .stretch"))
+  tab.click("Wednesday, week 3")
+  expect tab.count(css("[data-room=nook] .stretch")) < before
+  tab.focus("Timeline")
+  for room in Room.all {
+    tab.press("tab")
+    expect tab.count(css("[data-room={room.name}] .stretch:focus")) == 1
+  }
+}

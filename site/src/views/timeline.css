@@ -22,6 +22,18 @@
 .track { position: relative; height: 3.1rem; }
 .track > * { bottom: 0; }
 .stretch { top: 0; background: var(--use); }
+
+/* The ring is drawn apart from its stretch, so that it shows above the bookings. */
+.stretch:focus-visible { outline: none; }
+
+.stretch:focus-visible::after {
+  content: "";
+  position: absolute;
+  inset: 0;
+  z-index: 2;
+  outline: 3px solid var(--foreground);
+}
+
 .count { background: var(--filled); pointer-events: none; }
 
 .booking {

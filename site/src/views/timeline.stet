@@ -1,12 +1,13 @@
 // A track for each room, on which the day's bookings lie over its use.
 import icons { Icon }
+import widgets/list_keys
 import ../figures
 import ../report/layout { freed_spans, stack_in_rows }
 import ../report/searches { FailedSearch }
 import ../rules/diary { Booking }
 import ../rules/hours { clock_text, closing_hour, opening_hour, whole_day }
 import ../rules/rooms { Room }
-import ../rules/usage { divide }
+import ../rules/usage { Stretch, divide }
 import ../state
 import ./block { Block }
 import ./words
@@ -36,21 +37,11 @@ view Ruler() {
 
 view RoomTrack(room: Room) {
   live diary = figures.day.diary(room)
-  live stretches = divide(@diary, whole_day)
 
   <div class="lane" data-room={room.name} class.dimmed={not state.filter.has_room(room)}>
     <div class="name">{room.title} <small>"{room.seats} seats"</small></div>
     <div class="track">
-      for i, stretch in @stretches key i {
-        label = "{stretch.span.text()} {stretch.class.title}"
-        <Block
-          span={stretch.span}
-          class="stretch use-{stretch.class.name}"
-          role="img"
-          aria-label={label}
-          data-tip={label}
-        />
-      }
+      <Stretches room={room} stretches={divide(@diary, whole_day)}/>
       for i, count in @diary.headcounts key i {
         <Block span={count.span} class="count" style.height="{count.people * 60 / room.seats}%"/>
       }
@@ -63,6 +54,37 @@ view RoomTrack(room: Room) {
       }
     </div>
   </div>
+}
+
+// Tab stops at one stretch of each room, and the arrow keys go on to the others, to show their tips.
+view Stretches(room: Room, stretches: List<Stretch>) {
+  var last_focused = 0
+
+  // Another day may have fewer stretches.
+  live tab_stop = min(@last_focused, stretches.size - 1)
+
+  fn step(event: KeyEvent, from: Size) {
+    if event.alt or event.ctrl or event.meta { return }
+    move = list_keys.move_for(event.key, :row) else return
+    to = list_keys.item_after(move, from, stretches.size, :stop, _ => true) else return
+    event.prevent_default()
+    Window.focus("stretch-{room.name}-{to}")
+  }
+
+  for i, stretch in stretches key i {
+    label = "{stretch.span.text()} {stretch.class.title}"
+    <Block
+      span={stretch.span}
+      id="stretch-{room.name}-{i}"
+      class="stretch use-{stretch.class.name}"
+      role="img"
+      aria-label={label}
+      data-tip={label}
+      tabindex={if i == @tab_stop { 0 } else { -1 }}
+      on.focus={@last_focused = i}
+      on.keydown={step(event, i)}
+    />
+  }
 }
 
 view BookingFrame(booking: Booking) {
