@@ -119,7 +119,7 @@ answers worked out by hand, or by a separate, minute-by-minute model (`model.tes
   back every chart. Add a new chart or control there.
 - `report/ledger.tests` generates untidy records, and tries them under random filters and policies.
 - The page only ever has the made-up weeks. So what it says of a search that had a vacant room is
-  tested apart from the page, and the words beside that room aren't tested.
+  tested apart from the page.
 
 ## The code
 

@@ -74,3 +74,7 @@ test "a search that had a vacant room isn't told that there was none" {
     == "A room was vacant, so there's nothing to rescue."
   expect why_not_rescued(Day(monday(1)), wanted(1500, 1530, people: 15)) == "Still no room."
 }
+
+test "a room that stood vacant says so" {
+  expect reason(:vacant, :nook) == "Vacant for the whole time"
+}
