@@ -11,6 +11,23 @@ It's written in Stet, whose pages are experimental. It has been tried only in Ch
     stet test --thorough --scripts
     stet release                      # writes the site to site/dist
 
+## Questions for the owner
+
+The brief doesn't settle these. The figures are for the weeks that the page opens with.
+
+1. **Should a chosen room count only its own rescues?** It counts every search that would fit the
+   room, wherever that's rescued, but only its own late groups. So the Nook shows 44 rescues, of
+   which 9 are in the Nook, and releasing it looks like a better bargain than it is.
+2. **Should the slider show the most rescues possible?** It serves searches in order, so freeing more
+   time can rescue fewer. For 5–6 people, a wait of 40 minutes rescues 6, and one of 45 rescues 7.
+3. **Should a late group's time be handed out once it has lost its booking?** It isn't, so the page
+   counts the cost and not all of the gain. Rescues at 15 minutes would go from 112 to 119.
+4. **Is the time before a late arrival a no-show?** It is here, and makes up 24 of the 307 hours.
+5. **Should a search be blamed on series that blocked it only together?** It isn't, so the abandoned
+   series turned away 52 searches, though canceling them all rescues 56.
+6. **Should a search that had a vacant room count as failed?** It does, and is never rescued. The
+   made-up weeks have none.
+
 ## Using it
 
 - **Drag across the heat map** to filter the other charts, or use its headings or the arrow keys,
@@ -74,8 +91,11 @@ without a panic, is only tested.
 - Under any filter, each class's total is the number of room-minutes that are in that class and
   match the filter. With no filter, the five add up to every open minute (`report/totals.stet`).
   Where one group size ends and the next begins is only tested.
-- A brush holds just the hours between its corners (`report/brush.stet`). A cell of the heat map has
-  just the empty time and the searches that brushing it selects (`report/heat.stet`).
+- A brush holds just the hours between its corners, and two are the same just when their hours are
+  (`report/brush.stet`). A cell of the heat map has just the empty time and the searches that
+  brushing it selects (`report/heat.stet`).
+- If a filter picks anything, its worst day is one with something that it picks
+  (`report/ledger.stet`). That it's the worst of those is only tested.
 
 **Releasing and rescuing**
 
@@ -103,8 +123,8 @@ without a panic, is only tested.
 - A series' meetings are the days on which it booked any room, and it's called abandoned just when
   the last three were missed (`rules/series.stet`).
 - Each row of the table of series has that series' own meetings, empty time and number of searches
-  turned away. No series whose usual room is chosen, or any series if none is, is left out if it
-  turned away one of the searches that the table is given. The total counts a shared search once
+  turned away. A series is listed if it turned away one of the searches that the table is given,
+  unless a room other than its usual one is chosen. The total counts a shared search once
   (`report/standings.stet`). Which other series are listed is only tested.
 
 **Checked as it runs.** The days are in the order of the calendar, with no date twice
@@ -112,8 +132,9 @@ without a panic, is only tested.
 
 **Only tested.** The proofs stop at the plain functions. They don't cover which searches and late
 groups a filter picks, which filter and policy each chart is given, which day is shown, the made-up
-records, the rounding and wording, or anything that's drawn. For those, tests compare the page with
-answers worked out by hand, or by a separate, minute-by-minute model (`model.tests`).
+records, the rounding and wording, or anything that's drawn. They also take on trust that a day hands
+over the right room's diary. For those, tests compare the page with answers worked out by hand, or by
+a separate, minute-by-minute model (`model.tests`).
 
 - `figures.tests` moves the slider, cancels series and sets several filters together, and then reads
   back every chart. Add a new chart or control there.
