@@ -155,7 +155,7 @@ It's all in site/src.
 | `views/` | The charts, each beside its styles and its tests |
 
 The page uses Stet's look, data table, tooltips, list keys and icons. Stet has no part for charts, so
-those are drawn here. Four parts that might have fitted were left out. extra/gestures pans and zooms, where the
-brush selects cells. widgets/list_keys serves the timeline, but not the brush, which has two axes.
-widgets/range_slider has two thumbs, where the slider needs one. widgets/tabs switches between
-panels, where "Abandoned" and "All series" filter one table.
+those are drawn here. Three parts that might have fitted were left out. extra/gestures pans and zooms,
+where the brush selects cells. widgets/range_slider has two thumbs, where the slider needs one.
+widgets/tabs switches between panels, where "Abandoned" and "All series" filter one table. The brush
+has its own keys, since widgets/list_keys moves along just one axis.

@@ -56,7 +56,8 @@ view RoomTrack(room: Room) {
   </div>
 }
 
-// Tab stops at one stretch of each room, and the arrow keys go on to the others, to show their tips.
+// Tab stops at one stretch of each room, and the arrow keys go on to the others, to show their
+// tips.
 view Stretches(room: Room, stretches: List<Stretch>) {
   var last_focused = 0
 
