@@ -183,3 +183,20 @@ fn expect_explanations(tab: BrowserTab, shown: Day, choice: Choice) {
     }
   }
 }
+
+test "a chosen room counts only the searches that were given that room" {
+  tab = open_tab("/")
+  tab.click("Nook")
+  expect tab.texts(css(".dock .results strong")) == ["9", "0"]
+  expect tab.texts(css(".above")) == [13, 11, 9, 9, 7, 5, 5, 5, 4, 2, 2, 2, 0].map(n => "{n}")
+  expect tab.count(
+    css(".cell[aria-label^='Wed 14:00'][aria-label$=' 7 failed searches, 0 rescued']")
+  ) == 1
+  squares = ".calendar [aria-label='Tuesday, week 4'] i"
+  expect tab.count(css(squares)) == 8 and tab.count(css("{squares}.rescued")) == 1
+
+  // Each search still has its own outcome.
+  tab.click("Tuesday, week 4")
+  tab.click(css(".search.rescued[aria-label^='Oskar, 2 people, 14:45'][aria-label$='in the Snug']"))
+  expect tab.texts(css(".outcome strong")) == ["Rescued in the Snug."]
+}
