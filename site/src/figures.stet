@@ -3,6 +3,7 @@ import ./report/filter { Filter, GroupSize }
 import ./report/heat { heat_map }
 import ./report/ledger { Ledger }
 import ./report/scenario { Scenario }
+import ./report/searches { FailedSearch }
 import ./report/standings { list_standings }
 import ./rules/calendar { Date }
 import ./rules/release { Policy }
@@ -20,6 +21,10 @@ pub live scenarios = state.graces.map(grace => Scenario(state.building.days, Pol
 }))
 
 pub live scenario = @scenarios[state.notch]
+
+pub fn count_rescued(outcome: Scenario, searches: [FailedSearch]) -> Int {
+  outcome.count_rescued(searches, state.filter.room)
+}
 
 pub fn count_late(outcome: Scenario) -> Int {
   outcome.late_groups.count(late => state.filter.has_late_group(late))

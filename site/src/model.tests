@@ -161,14 +161,19 @@ fn chosen_searches(day: Day, choice: Choice) -> List<Int> {
   chosen
 }
 
-// For each of the chosen searches, whether it's rescued.
-pub fn searches(days: [Day], choice: Choice) -> List<Bool> {
+// The room that each of the chosen searches gets.
+pub fn rooms_given(days: [Day], choice: Choice) -> List<Room?> {
   days.flat_map(day => {
     chosen = chosen_searches(day, choice)
     if chosen.is_empty() { return [] }
     given = rescues(day, choice.grace, choice.canceled)
-    chosen.map(i => given[i] is not none)
+    chosen.map(i => given[i])
   })
+}
+
+// For each of the chosen searches, whether it counts as rescued. A chosen room has only its own.
+pub fn searches(days: [Day], choice: Choice) -> List<Bool> {
+  rooms_given(days, choice).map(given => given is some(room) and room == (choice.room else room))
 }
 
 // How many of the chosen searches were turned away by at least one of these series.

@@ -111,7 +111,10 @@ test "odd records give the model's figures, under any filter and policy" (seed: 
     (choice, filter, policy) = odd_choice(edit rng)
     (ledger, scenario) = (everything.within(filter), Scenario(days, policy))
     expect Use.all.map(class => ledger.tally().minutes(class)) == model.minutes(days, choice)
-    expect ledger.searches.map(failed => scenario.rescues(failed)) == model.searches(days, choice)
+    expect ledger.searches.map(failed => scenario.room_for(failed))
+      == model.rooms_given(days, choice)
+    expect scenario.count_rescued(ledger.searches, filter.room)
+      == model.searches(days, choice).count(it => it)
     expect scenario.late_groups.count(late => filter.has_late_group(late))
       == model.count_chosen_late(days, choice)
     expect everything.searches.map(failed => scenario.room_for(failed))
@@ -142,7 +145,7 @@ test "the odd records have searches that are blamed, rescued, still failed and n
   var rng = random.new(1)
   building = odd_records(edit rng)
   searches = Ledger(building).searches
-  rescued = Scenario(building.days, Policy { grace: 15 }).count_rescued(searches)
+  rescued = Scenario(building.days, Policy { grace: 15 }).count_rescued(searches, none)
   had_room = building.days.sum(day => day.searches.count(search => day.had_room_for(search)))
   expect searches.any(failed => not failed.turned_away_by.is_empty())
   expect rescued > 0 and had_room > 0 and rescued + had_room < searches.size

@@ -42,8 +42,17 @@ pub fn Scenario.room_for(self, failed: FailedSearch) -> Room? {
 
 pub fn Scenario.rescues(self, failed: FailedSearch) -> Bool { @room_for(failed) is not none }
 
-pub fn Scenario.count_rescued(self, searches: [FailedSearch]) -> Int {
-  claim result == searches.count(failed => @room_for(failed) is not none)
+pub spec fn was_given(scenario: Scenario, failed: FailedSearch, room: Room?) -> Bool {
+  if room is none {
+    scenario.room_for(failed) is not none
+  } else {
+    scenario.room_for(failed) == room
+  }
+}
+
+// How many of the searches were given this room, or any room if it's none.
+pub fn Scenario.count_rescued(self, searches: [FailedSearch], room: Room?) -> Int {
+  claim result == searches.count(failed => was_given(self, failed, room))
 
   searches.count(failed => @rescues(failed))
 }

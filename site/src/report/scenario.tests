@@ -41,7 +41,7 @@ test "a scenario gives each search its own day's room, and lists who was late" {
   expect strict.late_groups.map(late => (late.date.week, late.room)) == [(1, :loft), (2, :loft)]
 
   patient = Scenario(building.days, Policy { grace: 25 })
-  expect patient.count_rescued(searches) == 1 and patient.late_groups.is_empty()
+  expect patient.count_rescued(searches, none) == 1 and patient.late_groups.is_empty()
 }
 
 test "a search that a vacant room would have served is neither blamed nor rescued" {
@@ -52,7 +52,7 @@ test "a search that a vacant room would have served is neither blamed nor rescue
   searches = list_searches(building)
   expect searches.map(failed => failed.turned_away_by) == [[]]
   for policy in [Policy {}, Policy { grace: 5, canceled: [sync.id] }] {
-    expect Scenario(building.days, policy).count_rescued(searches) == 0
+    expect Scenario(building.days, policy).count_rescued(searches, none) == 0
   }
 }
 

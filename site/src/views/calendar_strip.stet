@@ -17,7 +17,7 @@ pub view CalendarStrip() {
 
 view DayButton(date: Date) {
   live searches = figures.selected.searches.filter(failed => failed.date == date)
-  live rescued = figures.scenario.count_rescued(@searches)
+  live rescued = figures.count_rescued(figures.scenario, @searches)
 
   <button
     class="plain"

@@ -6,7 +6,7 @@ import ./words { grace_text }
 
 pub view Dock() {
   live grace = grace_text(figures.scenario.policy.grace)
-  live rescued = figures.scenario.count_rescued(figures.selected.searches)
+  live rescued = figures.count_rescued(figures.scenario, figures.selected.searches)
   live late = figures.count_late(figures.scenario)
 
   <aside class="dock" aria-label="What if" tabindex="-1">

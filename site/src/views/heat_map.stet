@@ -67,7 +67,7 @@ view Heading(label: Str, brush: Brush, children: view()) {
 
 view HeatCell(heat: Heat, most_empty: Int, most_searches: Int) {
   live count = heat.searches.size
-  live rescued = figures.scenario.count_rescued(heat.searches)
+  live rescued = figures.count_rescued(figures.scenario, heat.searches)
   live summary = "{Brush.on(heat.cell).text()}: {duration(heat.empty_minutes)} booked but empty, "
     + "{failed_searches(@count)}, {@rescued} rescued"
 

@@ -8,7 +8,7 @@ data Outcome { rescued: Int, late: Int }
 
 pub view TradeOff() {
   live outcomes = figures.scenarios.map(scenario => Outcome {
-    rescued: scenario.count_rescued(figures.selected.searches),
+    rescued: figures.count_rescued(scenario, figures.selected.searches),
     late: figures.count_late(scenario),
   })
 
