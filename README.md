@@ -15,9 +15,6 @@ It's written in Stet, whose pages are experimental. It has been tried only in Ch
 
 The brief doesn't settle these. The figures are for the weeks that the page opens with.
 
-1. **Should a chosen room count only its own rescues?** It counts every search that would fit the
-   room, wherever that's rescued, but only its own late groups. So the Nook shows 44 rescues, of
-   which 9 are in the Nook, and releasing it looks like a better bargain than it is.
 2. **Should the slider show the most rescues possible?** It serves searches in order, so freeing more
    time can rescue fewer. For 5–6 people, a wait of 40 minutes rescues 6, and one of 45 rescues 7.
 3. **Should a late group's time be handed out once it has lost its booking?** It isn't, so the page
@@ -74,6 +71,8 @@ The brief leaves the rest open, so these are the page's own choices.
   that it starts in, to its own group size, to every room large enough for it, and to each series
   that turned it away. Time belongs to the size that was booked for, or else the size that was counted.
   A late group belongs to the hour that its booking starts in.
+- A chosen room counts only the rescues that were given that room, and only its own late groups. The
+  timeline and the explanation still show each search's own outcome, in whichever room.
 - Choosing a size lists the series that booked for that size, and those that turned it away. Choosing
   a room lists only the series that meet there.
 
@@ -109,6 +108,9 @@ without a panic, is only tested.
 - The list that the page counts from has each failed search once (`report/searches.stet`). Each gets
   what its own day's replay gave it, so the rule for rescues holds across all the weeks
   (`report/scenario.stet`).
+- A room's rescues are just the searches that were given that room (`report/scenario.stet`). Under
+  any other filters, the six rooms' rescues add up to those with no room chosen
+  (`report/rescues.stet`).
 - The late groups are just those that came after the wait and not during it, whatever is canceled
   (`report/scenario.stet`).
 - The reason that's found for each room in an explanation is true. A member who "asked first" was

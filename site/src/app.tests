@@ -21,9 +21,9 @@ test "other weeks keep the slider and the room, and drop what belonged to the ol
   days = made_up.building(2).days
   worst = days.sorted_by(day => -day.searches.size)[0]
   expect tab.texts(css("#day h2")) == ["{worst.date.text()}, minute by minute"]
-  expect tab.texts(css(".gain")) == [
-    "{model.count_rescued(days, 5)} of {days.sum(day => day.searches.size)} failed searches rescued",
-  ]
+  rescued = days.sum(day => model.rescues(day, 5).count(room => room == :loft))
+  expect tab.texts(css(".gain"))
+    == ["{rescued} of {days.sum(day => day.searches.size)} failed searches rescued"]
 }
 
 test "the page fits a phone, with filters and an explanation showing" {

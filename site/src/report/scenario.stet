@@ -54,7 +54,7 @@ pub spec fn was_given(scenario: Scenario, failed: FailedSearch, room: Room?) -> 
 pub fn Scenario.count_rescued(self, searches: [FailedSearch], room: Room?) -> Int {
   claim result == searches.count(failed => was_given(self, failed, room))
 
-  searches.count(failed => @rescues(failed))
+  searches.count(failed => @rescues(failed) and (room is none or @room_for(failed) == room))
 }
 
 pub spec fn was_late_on(day: Day, late: LateGroup, policy: Policy) -> Bool {
