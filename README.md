@@ -71,8 +71,9 @@ The brief leaves the rest open, so these are the page's own choices.
   that it starts in, to its own group size, to every room large enough for it, and to each series
   that turned it away. Time belongs to the size that was booked for, or else the size that was counted.
   A late group belongs to the hour that its booking starts in.
-- A chosen room counts only the rescues that were given that room, and only its own late groups. The
-  timeline and the explanation still show each search's own outcome, in whichever room.
+- A chosen room counts only the rescues that were given that room, and only its own late groups.
+  Beside the slider, the page adds how many more of its searches were rescued in other rooms, if any.
+  The timeline and the explanation still show each search's own outcome, in whichever room.
 - Choosing a size lists the series that booked for that size, and those that turned it away. Choosing
   a room lists only the series that meet there.
 

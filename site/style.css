@@ -27,7 +27,7 @@
 html, body { background: var(--paper); }
 
 /* Whatever is scrolled to, or tabbed to, has to clear the dock at its tallest. */
-html { scroll-padding-bottom: 11rem; }
+html { scroll-padding-bottom: 12rem; }
 
 h1, h2 { font-family: var(--font-heading); }
 

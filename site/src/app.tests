@@ -23,7 +23,7 @@ test "other weeks keep the slider and the room, and drop what belonged to the ol
   expect tab.texts(css("#day h2")) == ["{worst.date.text()}, minute by minute"]
   rescued = days.sum(day => model.rescues(day, 5).count(room => room == :loft))
   expect tab.texts(css(".gain"))
-    == ["{rescued} of {days.sum(day => day.searches.size)} failed searches rescued"]
+    == ["{rescued} of {days.sum(day => day.searches.size)} failed searches rescued in the Loft"]
 }
 
 test "the page fits a phone, with filters and an explanation showing" {
@@ -58,9 +58,11 @@ test "the heat map stays where it is as the filters change the words above it" {
 test "what's tabbed to is brought clear of the dock, even at its tallest" {
   set_time_limit(3m)
   tab = open_tab("/")
-  for label in ["Cancel the abandoned", "Writing club", "Every Wednesday", "Loft", "3–4 people"] {
-    tab.click(label)
-  }
+  tab.click("Cancel the abandoned")
+
+  // The first has the most chips, and the second the most words.
+  filters = each("Writing club,Every Wednesday,Loft,3–4 people", "Library")
+  for label in filters.split(',') { tab.click(label) }
 
   for width in [320, 360, 650, 700, 900, 1280] {
     tab.resize(width, 600)

@@ -40,7 +40,12 @@ pub fn expect_figures(tab: BrowserTab, choice: Choice) {
   searches = model.searches(days, choice)
   expect tab.texts(css(".finding .searches")) == [searches.size.with_noun("search", "searches")]
   rescued = searches.count(is_rescued => is_rescued)
-  expect tab.texts(css(".gain")) == ["{rescued} of {failed_searches(searches.size)} rescued"]
+  place = choice.room.map(room => " in the {room.title}") else ""
+  expect tab.texts(css(".gain")) == ["{rescued} of {failed_searches(searches.size)} rescued{place}"]
+  elsewhere = model.rooms_given(days, choice)
+    .count(given => given is some(room) and room != (choice.room else room))
+  expect tab.texts(css(".elsewhere")).join("")
+    == if elsewhere == 0 { "" } else { "{elsewhere} more in other rooms" }
   expect tab.texts(css(".cost strong")) == ["{model.count_chosen_late(days, choice)}"]
 
   expect_rows(tab, "#rooms", days, Room.all.map(room => Choice { ..choice, room }))

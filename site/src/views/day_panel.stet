@@ -1,17 +1,19 @@
 // One day, minute by minute, with a calendar to choose it from.
 import ../figures
 import ../rules/usage { Use }
+import ../state
 import ./calendar_strip { CalendarStrip }
 import ./explanation { Explanation }
 import ./panel { Panel }
 import ./timeline { Timeline }
+import ./words { rescued_in }
 
 pub view DayPanel() {
   <Panel
     id="day"
     tabindex="-1"
     title="{figures.day.date.text()}, minute by minute"
-    hint="Each square is a failed search, and turns green when it's rescued. Pick a day to see its bookings laid over what the sensors counted."
+    hint="Each square is a failed search, and turns green when it's {rescued_in(state.filter.room)}. Pick a day to see its bookings laid over what the sensors counted."
   >
     <CalendarStrip/>
     <ul class="key">

@@ -42,8 +42,10 @@ label { flex: 1 1 22rem; gap: 0.15rem; color: inherit; font-weight: 400; }
 label strong { color: var(--rescued); white-space: nowrap; }
 input { width: 100%; margin: 0; accent-color: var(--rescued); }
 
-.results { display: flex; gap: 1.5rem; }
-.results p { display: flex; align-items: center; gap: 0.5rem; margin: 0; }
+.results { display: grid; grid-template-columns: auto 1fr auto; column-gap: 0.5rem; }
+.results p { align-items: center; gap: 0.5rem; margin: 0; }
+.gain { display: grid; grid-column: span 2; grid-template-columns: subgrid; }
+.cost { display: flex; padding-inline-start: 1rem; }
 .results span { width: 8.5rem; font-size: 0.82rem; line-height: 1.2; }
 
 /* The widths are fixed so that the slider doesn't move under the pointer as the numbers change. */
@@ -55,12 +57,17 @@ input { width: 100%; margin: 0; accent-color: var(--rescued); }
   text-align: end;
 }
 
+/* This line keeps its height when it's empty, for the same reason. */
+.elsewhere { grid-area: 2 / 2 / auto / -1; height: 1lh; font-size: 0.82rem; line-height: 1.2; }
+
 .gain strong { color: var(--rescued); }
 .cost strong { color: var(--waste-text); }
 
 @media (max-width: 640px) {
   .dock { padding: 0.5rem 0.75rem; font-size: 0.82rem; }
-  .results { flex: 1; justify-content: space-between; gap: 0.5rem; }
+  .results { flex: 1; }
+  .cost { padding: 0; }
   .results strong { min-width: 0; font-size: 1.4rem; }
-  .results span { width: 6.8rem; font-size: 0.75rem; }
+  .results span { width: 6.8rem; }
+  .results span, .elsewhere { font-size: 0.75rem; }
 }

@@ -7,6 +7,7 @@ import ./words { grace_text }
 pub view Dock() {
   live grace = grace_text(figures.scenario.policy.grace)
   live rescued = figures.count_rescued(figures.scenario, figures.selected.searches)
+  live elsewhere = figures.scenario.count_rescued(figures.selected.searches, none) - @rescued
   live late = figures.count_late(figures.scenario)
 
   <aside class="dock" aria-label="What if" tabindex="-1">
@@ -33,8 +34,16 @@ pub view Dock() {
       <div class="results" role="status">
         <p class="gain">
           <strong>"{@rescued}"</strong>
-          <span>" of {words.failed_searches(figures.selected.searches.size)} rescued"</span>
+          <span>
+            " of {words.failed_searches(figures.selected.searches.size)} "
+            {words.rescued_in(state.filter.room)}
+          </span>
         </p>
+        if state.filter.room is not none {
+          <p class="elsewhere">
+            if @elsewhere > 0 { "{@elsewhere} more in other rooms" }
+          </p>
+        }
         <p class="cost">
           <strong>"{@late}"</strong>
           <span>

@@ -24,3 +24,38 @@ test "if no room is ever released, nothing is won or lost" {
   tab.type(css("#grace"), "12")
   expect tab.texts(css(".dock strong")) == ["never", "0", "0"]
 }
+
+test "a chosen room is named, with the rescues that other rooms had" {
+  tab = open_tab("/")
+  tab.click("Nook")
+  expect tab.texts(css(".results p")) == [
+    "9 of 99 failed searches rescued in the Nook",
+    "35 more in other rooms",
+    "0 late groups lose their booking",
+  ]
+  for key in ["The share that's rescued in the Nook", "Failed searches rescued in the Nook"] {
+    expect tab.is_visible(key)
+  }
+
+  expect tab.has_text(css("#day header"), "turns green when it's rescued in the Nook.")
+  tab.click("Release never")
+  expect not tab.has_text(css(".dock"), "other rooms")
+}
+
+test "a room that rescues nobody still tells of the others" {
+  tab = open_tab("/")
+  for label in ["Cancel the abandoned", "Release never"] { tab.click(label) }
+  expect tab.texts(css(".gain")) == ["56 of 395 failed searches rescued"]
+  tab.click("Studio")
+  expect tab.texts(css(".gain, .elsewhere"))
+    == ["0 of 374 failed searches rescued in the Studio", "56 more in other rooms"]
+}
+
+test "the slider stays where it is as the other rooms' rescues come and go" {
+  tab = open_tab("/")
+  tab.resize(each(320, 390, 700, 1280), 800)
+  tab.click("Library")
+  before = tab.bounding_box(css("#grace"))
+  tab.type(css("#grace"), "12")
+  expect tab.bounding_box(css("#grace")) == before
+}

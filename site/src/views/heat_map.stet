@@ -31,7 +31,10 @@ pub view HeatMap() {
     <ul class="key">
       <li><i class="swatch ramp"></i>"Booked but empty, up to {duration(@most_empty)}"</li>
       <li><i class="swatch sample"></i>"Failed searches"</li>
-      <li><i class="swatch sample rescued"></i>"The share that's rescued"</li>
+      <li>
+        <i class="swatch sample rescued"></i>
+        "The share that's {words.rescued_in(state.filter.room)}"
+      </li>
     </ul>
   </Panel>
 }

@@ -21,7 +21,9 @@ pub view TradeOff() {
     hint="A short wait frees more time, but takes the booking from groups that were only running late. Pick a wait here, or with the slider."
   >
     <ul class="key">
-      <li><i class="swatch rescued-bar"></i>"Failed searches rescued"</li>
+      <li>
+        <i class="swatch rescued-bar"></i>"Failed searches {words.rescued_in(state.filter.room)}"
+      </li>
       <li><i class="swatch late-bar"></i>"Late groups that lose their booking"</li>
     </ul>
     // Both kinds of bar have the same scale, and the tallest of each together fill the chart.

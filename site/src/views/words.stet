@@ -1,4 +1,5 @@
 // How figures are written.
+import ../rules/rooms { Room }
 
 pub fn duration(minutes: Int) -> Text {
   match minutes {
@@ -20,6 +21,10 @@ pub fn percent(part: Int, whole: Int) -> Int {
 expect [percent(1, 3), percent(2, 3), percent(1, 200), percent(0, 0)] == [33, 67, 1, 0]
 
 pub fn failed_searches(count: Int) -> Text { count.with_noun("failed search", "failed searches") }
+
+pub fn rescued_in(room: Room?) -> Text {
+  if room is some(chosen) { "rescued in the {chosen.title}" } else { "rescued" }
+}
 
 pub fn people(count: Int) -> Text { count.with_noun("person", "people") }
 
