@@ -31,6 +31,7 @@ The brief doesn't settle these. The figures are for the weeks that the page open
   with Shift to extend. Click a room, a group size or a series to filter by that too.
 - **Move the slider** to release rooms that nobody has come to. It shows how many failed searches
   that would have rescued, and how many late groups would have lost their booking.
+  "By room" shows which rooms the rescues were given.
 - **Cancel an abandoned series** to see what that gives back, with or without the slider.
 - **Pick a day** to see it minute by minute, and **a failed search** to see what stood in its way in
   each room. Point at a room's day, or Tab to it and use the arrow keys, to read its times.

@@ -48,17 +48,23 @@ pub fn expect_figures(tab: BrowserTab, choice: Choice) {
     == if elsewhere == 0 { "" } else { "{elsewhere} more in other rooms" }
   expect tab.texts(css(".cost strong")) == ["{model.count_chosen_late(days, choice)}"]
 
-  expect_rows(tab, "#rooms", days, Room.all.map(room => Choice { ..choice, room }))
+  rooms = Room.all.map(room => Choice { ..choice, room })
+  by_room = rooms.map(one => model.searches(days, one).count(is_rescued => is_rescued))
+  expect_rows(tab, "#rooms", days, rooms, rescued: by_room)
   expect_rows(tab, "#sizes", days, size_bands.map(people => Choice { ..choice, people }))
 }
 
-fn expect_rows(tab: BrowserTab, chart: Str, days: [Day], rows: [Choice]) {
+fn expect_rows(tab: BrowserTab, chart: Str, days: [Day], rows: [Choice], rescued: [Int] = []) {
   empty = rows.map(row => duration(model.empty_minutes(days, row)))
   failed = rows.map(row => model.searches(days, row).size)
   expect tab.texts(css("{chart} .empty-time")) == empty
   expect tab.texts(css("{chart} .failed")) == failed.map(count => "{count}")
+  expect tab.texts(css("{chart} .rescued")) == rescued.map(count => "{count}")
   expect attributes(tab, "{chart} .rows", ".bar-row", "aria-description")
-    == List.filled_by(rows.size, i => "{empty[i]} booked but empty, {failed_searches(failed[i])}")
+    == List.filled_by(rows.size, i => {
+      rescues = rescued.get(i).map(count => ", {count} rescued here") else ""
+      "{empty[i]} booked but empty, {failed_searches(failed[i])}{rescues}"
+    })
 }
 
 // The times that a room's blocks of one kind are drawn at.

@@ -25,5 +25,16 @@
 
 .title { font-weight: 600; text-align: start; white-space: nowrap; }
 .title small { color: var(--muted-foreground); font-size: 0.75rem; font-weight: 400; }
-.empty-time, .failed { font-variant-numeric: tabular-nums; text-align: end; }
+.empty-time, .failed, .rescued { font-variant-numeric: tabular-nums; text-align: end; }
 .empty-time { color: var(--waste-text); font-weight: 600; }
+.rescued { color: var(--rescued); font-weight: 600; }
+
+.with-rescues { container-type: inline-size; }
+.with-rescues > * { grid-template-columns: 6.6rem minmax(0, 1fr) 3.8rem 3.4rem 3rem; }
+
+/* Three figures leave no room for a bar beside them, so it goes below. */
+@container (max-width: 24rem) {
+  .with-rescues > * { grid-template-columns: minmax(0, 1fr) 3.8rem 3.4rem 3rem; row-gap: 0; }
+  .headings :first-child { grid-column: 2; }
+  .bar-row > :global(.use-bar) { grid-area: 2 / 1 / auto / -1; --bar-height: 0.6rem; }
+}

@@ -16,13 +16,14 @@ pub view ByRoom() {
     title="By room"
     hint="Click a room to filter. A search counts for each room that fits it."
   >
-    <div class="rows" class.has-choice={state.filter.room is not none}>
-      <Headings/>
+    <div class="rows with-rescues" class.has-choice={state.filter.room is not none}>
+      <Headings><span>"Rescued here"</span></Headings>
       for i, room in Room.all key room {
         <Row
           title={room.title}
           detail="{room.seats} seats"
           ledger={figures.by_room[i]}
+          rescued={figures.scenario.count_rescued(figures.by_room[i].searches, room)}
           full={@full}
           is_chosen={state.filter.room == room}
           on.choose={state.toggle_room(room)}
@@ -57,21 +58,31 @@ pub view BySize() {
 
 fn longest(ledgers: [Ledger]) -> Int { ledgers.map(ledger => ledger.tally().total()).max() else 0 }
 
-view Headings() {
+view Headings(children: view() = view() {}) {
   <div class="headings" aria-hidden="true">
     <span>"Booked but empty"</span>
     <span>"Failed searches"</span>
+    children()
   </div>
 }
 
-view Row(title: Str, detail: Str = "", ledger: Ledger, full: Int, is_chosen: Bool, on.choose) {
+view Row(
+  title: Str,
+  detail: Str = "",
+  ledger: Ledger,
+  rescued: Int? = none,
+  full: Int,
+  is_chosen: Bool,
+  on.choose,
+) {
   live tally = ledger.tally()
   live empty = duration(@tally.booked_but_empty())
+  live rescues = rescued.map(count => ", {count} rescued here") else ""
 
   <button
     class="plain bar-row"
     aria-label={title}
-    aria-description="{@empty} booked but empty, {failed_searches(ledger.searches.size)}"
+    aria-description="{@empty} booked but empty, {failed_searches(ledger.searches.size)}{@rescues}"
     aria-pressed={is_chosen}
     on.click={on.choose()}
   >
@@ -79,5 +90,6 @@ view Row(title: Str, detail: Str = "", ledger: Ledger, full: Int, is_chosen: Boo
     <UseBar tally={@tally} full={full}/>
     <span class="empty-time">{@empty}</span>
     <span class="failed">"{ledger.searches.size}"</span>
+    if rescued is some(count) { <span class="rescued">"{count}"</span> }
   </button>
 }

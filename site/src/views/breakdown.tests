@@ -59,3 +59,24 @@ test "the group sizes share one scale, on which the longest bar is full" {
     expect (drawn - share * tab.bounding_box(css(bar)).width).abs() < 0.5
   }
 }
+
+test "each room has its own rescues, which follow the filters, the slider and what's canceled" {
+  tab = open_tab("/")
+  (column, total) = (css("#rooms .rescued"), css(".gain"))
+  expect tab.texts(column) == ["9", "23", "29", "14", "16", "21"]
+  expect tab.texts(total) == ["112 of 395 failed searches rescued"]
+  tab.click("5–6 people")
+  expect tab.texts(column) == ["0", "0", "0", "9", "7", "1"]
+  expect tab.texts(total) == ["17 of 73 failed searches rescued"]
+  for label in ["5–6 people", "Cancel the abandoned", "Release never"] { tab.click(label) }
+  expect tab.texts(column) == ["0", "10", "19", "9", "0", "18"]
+  tab.click("Studio")
+  expect tab.texts(column) == ["0", "10", "19", "9", "0", "18"]
+}
+
+test "a room's bar has room beside its figures, or below them" {
+  tab = open_tab("/")
+  tab.resize(each(320, 390, 440, 960, 1040), 800)
+  expect not tab.overflows_horizontally(css("#rooms"))
+  expect tab.bounding_box(css("#rooms [aria-label=Nook] .use-bar")).width > 60.0
+}
