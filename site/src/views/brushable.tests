@@ -1,4 +1,4 @@
-import test_tabs { BrowserTab, css, open_blank_tab, open_tab }
+import test_tabs { BrowserTab, css, open_blank_tab, open_tab, wait }
 import ../model { Choice }
 import ../page { expect_figures, point }
 
@@ -101,4 +101,45 @@ test "a right click brushes nothing" {
   tab = open_tab("/")
   tab.right_click(map)
   expect chips(tab) == []
+}
+
+// Drags through these places, which are where the cells were before the press, as a hand would. A
+// place is a row and an hour, so (4.5, 15.5) is the middle of Friday 15:00.
+fn drag_still_map(tab: BrowserTab, places: [(F64, F64)]) {
+  box = tab.bounding_box(map)
+  for i, (row, hour) in places {
+    tab.point_at(map, (hour - 8.0) * box.width / 10.0, row * box.height / 5.0)
+    if i == 0 { tab.pointer_down() }
+    expect tab.bounding_box(map) == box
+  }
+
+  tab.pointer_up()
+  expect tab.bounding_box(map) == box
+}
+
+fn scroll_page_to(tab: BrowserTab, top: F64) {
+  tab.scroll_by(css(".dock label"), 0.0, top + tab.bounding_box(css("main")).y)
+  wait(1s)
+}
+
+fn open_scrolled() -> BrowserTab {
+  tab = open_tab("/")
+  tab.resize(1280, 900)
+  for label in ["Cabin", "1–2 people"] { tab.click(label) }
+  scroll_page_to(tab, 95.0)
+  expect tab.bounding_box(css("main")).y == -95.0
+  tab
+}
+
+test "a drag along Friday stays on Friday when the page is scrolled" {
+  tab = open_scrolled()
+  drag_still_map(tab, [(4.5, 15.5), (4.5, 17.5)])
+  expect chips(tab)[0] == "Fri 15:00–18:00"
+}
+
+test "a drag from above the middle of Wednesday stays on Wednesday when the page is scrolled" {
+  tab = open_scrolled()
+  row = 2.5 - 10.0 / (tab.bounding_box(map).height / 5.0)
+  drag_still_map(tab, [(row, 13.5), (row, 14.5)])
+  expect chips(tab)[0] == "Wed 13:00–15:00"
 }
