@@ -1,3 +1,4 @@
+import random
 import test_tabs { BrowserTab, css, open_blank_tab, open_tab, wait }
 import ../model { Choice }
 import ../page { expect_figures, point }
@@ -107,8 +108,12 @@ test "a right click brushes nothing" {
 // place is a row and an hour, so (4.5, 15.5) is the middle of Friday 15:00.
 fn drag_still_map(tab: BrowserTab, places: [(F64, F64)]) {
   box = tab.bounding_box(map)
+
+  // `point_at` scrolls its target into view, so aim from the first cell, and not from the map.
+  (top, left) = (places[0].0.floor(), places[0].1.floor())
+  first = css(".cell:nth-child({(top * 10.0 + left - 7.0).to_fixed(0)})")
   for i, (row, hour) in places {
-    tab.point_at(map, (hour - 8.0) * box.width / 10.0, row * box.height / 5.0)
+    tab.point_at(first, (hour - left) * box.width / 10.0, (row - top) * box.height / 5.0)
     if i == 0 { tab.pointer_down() }
     expect tab.bounding_box(map) == box
   }
@@ -118,7 +123,10 @@ fn drag_still_map(tab: BrowserTab, places: [(F64, F64)]) {
 }
 
 fn scroll_page_to(tab: BrowserTab, top: F64) {
-  tab.scroll_by(css(".dock label"), 0.0, top + tab.bounding_box(css("main")).y)
+  // The pointer waits on the dock, since a step can hang if a row's edge is scrolled under it.
+  dock = css(".dock label")
+  tab.hover(dock)
+  tab.scroll_by(dock, 0.0, top + tab.bounding_box(css("main")).y)
   wait(1s)
 }
 
@@ -142,4 +150,43 @@ test "a drag from above the middle of Wednesday stays on Wednesday when the page
   row = 2.5 - 10.0 / (tab.bounding_box(map).height / 5.0)
   drag_still_map(tab, [(row, 13.5), (row, 14.5)])
   expect chips(tab)[0] == "Wed 13:00–15:00"
+}
+
+// Each window is tall enough to show the map from the top of the page. The tallest also show the
+// end of the page, which a brush can bring nearer.
+const windows = [
+  (280, 1400), (320, 1400), (390, 1200), (700, 2400), (1024, 1000), (1280, 900), (1200, 1920),
+]
+
+// Labels to click, with commas between them.
+const filters: List<Text> = ["", "Cabin,1–2 people", "Client call block", "Nook,7 or more", "Loft"]
+
+test "the map never moves during a drag, in any window, scrolled anywhere, under any filter" {
+  set_time_limit(10m)
+  (width, height) = windows[each(0..windows.size)]
+  var rng = random.new(width)
+  tab = open_tab("/")
+  tab.resize(width, height)
+  tab.click("All series")
+  for step in 0..=10 {
+    for label in filters[rng.below(filters.size)].split(',') {
+      if label != "" { tab.click(label) }
+    }
+
+    // From the top of the page, in even steps, until little but Friday is left in sight.
+    (page_top, box) = (tab.bounding_box(css("main")).y, tab.bounding_box(map))
+    scroll_page_to(tab, (box.y - page_top + box.height * 0.75) * F64(step) / 10.0)
+
+    // One hour, a row, a column and all that's in sight change the most around the map.
+    top = max(0.5, 0.1 - tab.bounding_box(map).y / box.height * 5.0)
+    anywhere = (top + rng.float() * (5.0 - top), 8.0 + rng.float() * 10.0)
+    drag_still_map(tab, [(4.5, 8.5), (4.5, 17.5), (top, 8.5), (top, 17.5), anywhere])
+    tab.click("Show everything")
+  }
+}
+
+test "the map doesn't move when a drag along a whole row presses its heading" {
+  tab = open_tab("/")
+  tab.resize(1280, 900)
+  for row in [0.5, 1.5, 2.5, 3.5, 4.5] { drag_still_map(tab, [(row, 8.5), (row, 17.5)]) }
 }
