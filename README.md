@@ -29,6 +29,7 @@ The brief doesn't settle these. The figures are for the weeks that the page open
 
 - **Drag across the heat map** to filter the other charts, or use its headings or the arrow keys,
   with Shift to extend. Click a room, a group size or a series to filter by that too.
+  The map never moves under the pointer during a drag, at any width or scroll position.
 - **Move the slider** to release rooms that nobody has come to. It shows how many failed searches
   that would have rescued, and how many late groups would have lost their booking.
   "By room" shows which rooms the rescues were given.

@@ -40,7 +40,10 @@ main {
   padding: 0.8rem clamp(0.6rem, 2.5vw, 2rem) 0;
 }
 
-.charts { display: grid; grid-template-columns: minmax(0, 1fr); gap: 1rem; }
+.charts, .details { display: grid; grid-template-columns: minmax(0, 1fr); gap: 1rem; }
+
+/* A brush can shorten the page. With a window's height below the heat map, that never scrolls it. */
+.details { align-content: start; min-height: 100vh; }
 
 @media (min-width: 960px) {
   .charts { grid-template-columns: minmax(0, 4fr) minmax(0, 3fr); }

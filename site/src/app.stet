@@ -14,10 +14,7 @@ view Page() {
     <Masthead/>
     <Overview/>
     <div class="charts"><HeatMap/><ByRoom/><BySize/></div>
-    <SeriesPanel/>
-    <TradeOff/>
-    <DayPanel/>
-    <Definitions/>
+    <div class="details"><SeriesPanel/><TradeOff/><DayPanel/><Definitions/></div>
     <Dock/>
   </main>
   <tooltips.Tooltips delay={150ms}/>

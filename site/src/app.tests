@@ -53,6 +53,8 @@ test "the heat map stays where it is as the filters change the words above it" {
   expect map_tops(tab, widths) == tops
   tab.click("Every Wednesday")
   expect map_tops(tab, widths) == tops
+  for label in ["Nook", "7 or more"] { tab.click(label) }
+  expect map_tops(tab, widths) == tops
 }
 
 test "what's tabbed to is brought clear of the dock, even at its tallest" {

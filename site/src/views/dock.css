@@ -68,6 +68,7 @@ input { width: 100%; margin: 0; accent-color: var(--rescued); }
   .results { flex: 1; }
   .cost { padding: 0; }
   .results strong { min-width: 0; font-size: 1.4rem; }
-  .results span { width: 6.8rem; }
+  .gain span { width: auto; max-width: 6.8rem; }
+  .cost span { width: 5.6rem; }
   .results span, .elsewhere { font-size: 0.75rem; }
 }

@@ -1,7 +1,8 @@
+/* The days' column has a fixed width, since a drag can turn one of them bold. */
 .map {
   display: grid;
   flex: 1;
-  grid-template: ". hours" auto "days cells" minmax(clamp(13rem, 38vw, 19rem), 1fr) / auto minmax(0, 1fr);
+  grid-template: ". hours" auto "days cells" minmax(clamp(13rem, 38vw, 19rem), 1fr) / 2.1rem minmax(0, 1fr);
   gap: 2px 4px;
 }
 

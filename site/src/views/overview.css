@@ -4,12 +4,16 @@
   gap: 1rem 2.5rem;
   align-items: center;
   margin-bottom: 0.25rem;
+
+  /* The browser would scroll the page, heat map and all, to follow a word that rewraps. */
+  overflow-anchor: none;
 }
 
-/* The height is reserved, or the heat map would jump under a drag as the sentence rewraps. */
-.finding {
-  min-height: 3lh;
-  margin: 0;
+.reserved { display: grid; }
+.reserved > * { grid-area: 1 / 1; margin: 0; }
+.longest { visibility: hidden; }
+
+.headline {
   font-family: var(--font-heading);
   font-size: clamp(1.4rem, 2.4vw, 1.9rem);
   line-height: round(1.2em, 1px);
@@ -38,11 +42,5 @@ dt {
 dd { margin: 0; font-size: 1.1rem; font-weight: 600; font-variant-numeric: tabular-nums; }
 dd small { color: var(--muted-foreground); font-size: 0.8rem; font-weight: 400; }
 
-/* This height is reserved too, since the link may take one line or two. */
-.lead {
-  display: block;
-  min-height: 2lh;
-  color: var(--waste-text);
-  font-size: 0.88rem;
-  font-weight: 600;
-}
+.onward { font-size: 0.88rem; font-weight: 600; }
+.lead { color: var(--waste-text); }

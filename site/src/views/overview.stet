@@ -5,27 +5,29 @@ import ../state
 import ./use_bar { UseBar, bar_order }
 import ./words { duration, percent }
 
+// A hidden copy of each sentence, at its longest, reserves its height. Otherwise the heat map would
+// jump under a drag as the words rewrap.
+const widest_count = 888
+
 pub view Overview() {
   live tally = figures.selected.tally()
+  live share = if @tally.booked() == 0 {
+    none
+  } else {
+    some(percent(@tally.booked_but_empty(), @tally.booked()))
+  }
 
   <section class="overview" aria-label="Overview">
-    <p class="finding">
-      if @tally.booked() == 0 {
-        "No booking matches the filters, and "
-      } else {
-        "Rooms stood empty for "
-        <strong class="waste">"{percent(@tally.booked_but_empty(), @tally.booked())}%"</strong>
-        if state.filter.is_empty() {
-          " of the time they were booked, while "
-        } else {
-          " of this booked time, while "
-        }
-      }
-      <strong class="searches">
-        {figures.selected.searches.size.with_noun("search", "searches")}
-      </strong>
-      " for a room found nothing."
-    </p>
+    <div class="headline reserved">
+      <p class="finding">
+        <Finding
+          share={@share}
+          is_filtered={not state.filter.is_empty()}
+          searches={figures.selected.searches.size}
+        />
+      </p>
+      <p class="longest"><Finding share={100} is_filtered={false} searches={widest_count}/></p>
+    </div>
     <div class="division">
       <UseBar tally={@tally} full={@tally.total()}/>
       <dl>
@@ -44,14 +46,33 @@ pub view Overview() {
   </section>
 }
 
+// `share` is the percentage of the booked time that was empty, or none if nothing was booked.
+view Finding(share: Int?, is_filtered: Bool, searches: Int) {
+  if share is some(empty) {
+    "Rooms stood empty for "
+    <strong class="waste">"{empty}%"</strong>
+    if is_filtered {
+      " of this booked time, while "
+    } else {
+      " of the time they were booked, while "
+    }
+  } else {
+    "No booking matches the filters, and "
+  }
+  <strong class="searches">{searches.with_noun("search", "searches")}</strong>
+  " for a room found nothing."
+}
+
 view Lead() {
   live turned_away = count_turned_away(figures.abandoned, figures.selected)
 
-  <a class="lead" href="#series">
-    if @turned_away == 0 {
-      "See the repeat reservations ↓"
-    } else {
-      "See the abandoned repeat reservations that turned away {@turned_away.with_noun("search", "searches")} ↓"
-    }
-  </a>
+  <div class="onward reserved">
+    <a class="lead" href="#series">{lead_to_abandoned(@turned_away)}</a>
+    <span class="longest">{lead_to_abandoned(widest_count)}</span>
+  </div>
+}
+
+fn lead_to_abandoned(turned_away: Int) -> Text {
+  if turned_away == 0 { return "See the repeat reservations ↓" }
+  "See the abandoned repeat reservations that turned away {turned_away.with_noun("search", "searches")} ↓"
 }
