@@ -21,3 +21,12 @@ test "the overview divides all 1,800 open hours among the five classes" {
   expect tab.texts(css(".finding .waste"))
     == ["{percent(no_show + left_early, proper + no_show + left_early)}%"]
 }
+
+test "the link names the chosen series, with the searches that it turned away" {
+  tab = open_tab("/")
+  tab.click("Writing club")
+  expect tab.texts(css(".lead")) == ["See Writing club, which turned away 12 searches ↓"]
+  expect tab.texts(css(".summary strong")) == ["7 abandoned series", "65 h", "52 searches"]
+  for label in ["All series", "Founders' hour"] { tab.click(label) }
+  expect tab.texts(css(".lead")) == ["See Founders' hour, which turned away 3 searches ↓"]
+}
