@@ -113,11 +113,18 @@ data SeriesRow { title: Text, held: Int, empty: Int, turned_away: Int }
 // series. Neither answers to the slider or to what's canceled.
 fn expect_blame(tab: BrowserTab, weeks: Building, choice: Choice) {
   culprits = model.abandoned(weeks, choice)
-  expect tab.texts(css(".lead")) == match model.count_turned_away(weeks.days, choice, culprits) {
-    0 => ["See the repeat reservations ↓"]
-    1 => ["See the abandoned repeat reservations that turned away 1 search ↓"]
-    count => ["See the abandoned repeat reservations that turned away {count} searches ↓"]
+  lead = if choice.series is some(id) {
+    searches = model.searches(weeks.days, choice).size.with_noun("search", "searches")
+    "See {weeks.series[id].title}, which turned away {searches} ↓"
+  } else {
+    match model.count_turned_away(weeks.days, choice, culprits) {
+      0 => "See the repeat reservations ↓"
+      1 => "See the abandoned repeat reservations that turned away 1 search ↓"
+      count => "See the abandoned repeat reservations that turned away {count} searches ↓"
+    }
   }
+
+  expect tab.texts(css(".lead")) == [lead]
 
   rows = culprits
     .map(series => {

@@ -30,3 +30,19 @@ test "the link names the chosen series, with the searches that it turned away" {
   for label in ["All series", "Founders' hour"] { tab.click(label) }
   expect tab.texts(css(".lead")) == ["See Founders' hour, which turned away 3 searches ↓"]
 }
+
+test "the link agrees with each series' own row, abandoned or not, under the other filters" {
+  set_time_limit(3m)
+  tab = open_tab("/")
+  for label in ["All series", each("Release never", "1–2 people", "Every Wednesday", "Loft")] {
+    tab.click(label)
+  }
+
+  (titles, counts) = (tab.texts(css("#series .name")), tab.texts(css("#series td.turned-away")))
+  expect titles.size > 1
+  for i, title in titles {
+    tab.click(css("#series .name", text: title))
+    noun = if counts[i] == "1" { "search" } else { "searches" }
+    expect tab.texts(css(".lead")) == ["See {title}, which turned away {counts[i]} {noun} ↓"]
+  }
+}
