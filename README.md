@@ -78,6 +78,8 @@ The brief leaves the rest open, so these are the page's own choices.
   The timeline and the explanation still show each search's own outcome, in whichever room.
 - Choosing a size lists the series that booked for that size, and those that turned it away. Choosing
   a room lists only the series that meet there.
+- The link under the headline counts the searches that the abandoned series turned away. With a series
+  chosen, abandoned or not, it names that series, and counts its searches under the other filters.
 
 ## What's proved, and what's only tested
 

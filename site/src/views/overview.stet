@@ -64,10 +64,17 @@ view Finding(share: Int?, is_filtered: Bool, searches: Int) {
 }
 
 view Lead() {
-  live turned_away = count_turned_away(figures.abandoned, figures.selected)
+  live chosen = state.building.series.first_where(series => state.filter.series == series.id)
+
+  // A chosen series' searches are just those that it turned away.
+  live label = if @chosen is some(series) {
+    "See {series.title}, which turned away {figures.selected.searches.size.with_noun("search", "searches")} ↓"
+  } else {
+    lead_to_abandoned(count_turned_away(figures.abandoned, figures.selected))
+  }
 
   <div class="onward reserved">
-    <a class="lead" href="#series">{lead_to_abandoned(@turned_away)}</a>
+    <a class="lead" href="#series">{@label}</a>
     <span class="longest">{lead_to_abandoned(widest_count)}</span>
   </div>
 }
