@@ -109,32 +109,36 @@ fn Choice.has_people(self, people: Int) -> Bool {
   fewest <= people <= most
 }
 
+// The day's chosen minutes, room by room, each with its class.
+fn chosen_minutes(day: Day, choice: Choice) -> List<(Int, Use)> {
+  var chosen = List<(Int, Use)>()
+  for room in Room.all {
+    if room != (choice.room else room) or not choice.has_time(day, choice.hours.0 * 60) { continue }
+
+    diary = day.diary(room)
+    painted = classes(diary)
+    var people = heads(diary)
+    for b in diary.bookings { people[b.span.from..b.span.to].fill(b.people) }
+    var in_series = List.filled(day_length, choice.series is none)
+    for b in diary.bookings {
+      if b.series == choice.series { in_series[b.span.from..b.span.to].fill(true) }
+    }
+
+    for minute in 480..1080 {
+      if in_series[minute] and choice.has_time(day, minute) and choice.has_people(people[minute]) {
+        chosen.push((minute, painted[minute]))
+      }
+    }
+  }
+
+  chosen
+}
+
 // The chosen minutes of each class, in the order of `Use.all`.
 pub fn minutes(days: [Day], choice: Choice) -> List<Int> {
   var counted = List.filled(5, 0)
   for day in days {
-    for room in Room.all {
-      if room != (choice.room else room) or not choice.has_time(day, choice.hours.0 * 60) {
-        continue
-      }
-
-      diary = day.diary(room)
-      painted = classes(diary)
-      var people = heads(diary)
-      for b in diary.bookings { people[b.span.from..b.span.to].fill(b.people) }
-      var in_series = List.filled(day_length, choice.series is none)
-      for b in diary.bookings {
-        if b.series == choice.series { in_series[b.span.from..b.span.to].fill(true) }
-      }
-
-      for minute in 480..1080 {
-        if in_series[minute]
-            and choice.has_time(day, minute)
-            and choice.has_people(people[minute]) {
-          counted[Int(painted[minute])] += 1
-        }
-      }
-    }
+    for (_, class) in chosen_minutes(day, choice) { counted[Int(class)] += 1 }
   }
 
   counted
@@ -159,6 +163,12 @@ fn chosen_searches(day: Day, choice: Choice) -> List<Int> {
   }
 
   chosen
+}
+
+// When the earliest of the day's chosen searches starts, or else its chosen time, or else 8:00.
+pub fn first_minute(day: Day, choice: Choice) -> Int {
+  starts = chosen_searches(day, choice).map(i => Int(day.searches[i].span.from))
+  starts.min() else chosen_minutes(day, choice).map(chosen => chosen.0).min() else 480
 }
 
 // The room that each of the chosen searches gets.

@@ -1,4 +1,8 @@
 import test_tabs { BrowserTab, css, open_blank_tab, wait }
+import ../model { Choice }
+import ../page { first_weeks }
+import ../rules/building { Building }
+import ../sample/made_up
 
 with test_tabs
 
@@ -34,4 +38,69 @@ test "on a phone, the timeline goes to the chosen series' first search, and can 
   tab.scroll_by("Timeline", -2000.0, 0.0)
   tab.type(css("#grace"), "5")
   expect in_sight(tab).0 == 480
+}
+
+// The timeline has come to rest with this choice's first minute near the names, or else at its end.
+fn expect_first_minute(tab: BrowserTab, weeks: Building, choice: Choice) {
+  title = tab.texts(css("#day h2"))[0]
+  day = weeks.days.first_where(one => title.starts_with(one.date.text())) else panic("it's a day")
+  (minute, (from, to)) = (model.first_minute(day, choice), in_sight(tab))
+  expect from <= minute < to and (minute - from <= 30 or to == 1080)
+}
+
+test "a narrow timeline goes to the first thing that's picked, at each change of day or filter" {
+  set_time_limit(3m)
+  weeks = first_weeks()
+  tab = open_narrow(each(320, 390, 700))
+  expect_first_minute(tab, weeks, Choice {})
+
+  // No search failed on Friday of week 5, and series 0 meets on Tuesdays.
+  steps: List<(Text, Choice)> = [
+    ("Every day at 15:00", Choice { hours: (15, 15) }),
+    ("7 or more", Choice { hours: (15, 15), people: (7, 99) }),
+    ("Stop showing only Mon–Fri 15:00–16:00", Choice { people: (7, 99) }),
+    ("Friday, week 5", Choice { people: (7, 99) }),
+    ("Nook", Choice { people: (7, 99), room: :nook }),
+    ("Show everything", Choice {}),
+    ("Every day at 17:00", Choice { hours: (17, 17) }),
+    ("Every Monday", Choice { weekdays: (0, 0) }),
+    ("Show everything", Choice {}),
+    (weeks.series[0].title, Choice { series: 0 }),
+    ("Tuesday, week 4", Choice { series: 0 }),
+    ("Tuesday, week 1", Choice { series: 0 }),
+    ("Show everything", Choice {}),
+  ]
+
+  for i, (label, choice) in steps {
+    tab.scroll_by("Timeline", if i % 2 == 0 { -2000.0 } else { 2000.0 }, 0.0)
+    tab.click(label)
+    expect_first_minute(tab, weeks, choice)
+  }
+
+  tab.scroll_by("Timeline", 2000.0, 0.0)
+  tab.click("Make up other weeks")
+  expect_first_minute(tab, made_up.building(2), Choice {})
+}
+
+test "the slider, canceling and choosing a search leave the timeline where it was put" {
+  tab = open_narrow(390)
+  tab.click("Writing club")
+  tab.scroll_by("Timeline", -60.0, 0.0)
+  before = in_sight(tab)
+  kavya = css(".search[aria-label^=Kavya][aria-label*=' 13:45–']")
+  for target in [
+    "Release after 40 min",
+    "Cancel Writing club",
+    "Cancel the abandoned",
+    kavya,
+    kavya,
+  ] {
+    tab.click(target)
+    expect in_sight(tab) == before
+  }
+}
+
+test "the timeline scrolls only itself, and not the page" {
+  tab = open_narrow(390)
+  expect in_sight(tab).0 > 480 and tab.bounding_box(css("main")).y == 0.0
 }
