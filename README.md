@@ -80,6 +80,10 @@ The brief leaves the rest open, so these are the page's own choices.
   a room lists only the series that meet there.
 - The link under the headline counts the searches that the abandoned series turned away. With a series
   chosen, abandoned or not, it names that series, and counts its searches under the other filters.
+- Where the timeline scrolls sideways, it goes to the start of the day's earliest failed search that
+  the filters pick, or else to the earliest time that they pick that day, or else to 8:00. It does so
+  when the page opens, and when the day or the filters change. The slider, canceling a series and
+  choosing a search leave it where it was put.
 
 ## What's proved, and what's only tested
 
@@ -99,7 +103,9 @@ without a panic, is only tested.
   (`report/brush.stet`). A cell of the heat map has just the empty time and the searches that
   brushing it selects (`report/heat.stet`).
 - If a filter picks anything, its worst day is one with something that it picks
-  (`report/ledger.stet`). That it's the worst of those is only tested.
+  (`report/ledger.stet`). That it's the worst of those is only tested. The minute that's found for
+  the timeline is the start of the day's earliest picked search, or else of its earliest picked time.
+  Scrolling there is only tested.
 
 **Releasing and rescuing**
 

@@ -1,6 +1,7 @@
 // The records in the form that the charts need, which is lists that can be filtered and added up.
 import ../rules/building { Building }
 import ../rules/calendar { Date }
+import ../rules/hours { Minute }
 import ./filter { Filter }
 import ./searches { FailedSearch, list_searches }
 import ./slices { TimeSlice, slice_days }
@@ -33,4 +34,22 @@ pub fn Ledger.worst_date(self) -> Date? {
   by_day = @searches.chunks_by(failed => failed.date)
   if by_day.max_by(searches => searches.size) is some(worst) { return worst[0].date }
   @slices.first_where(slice => slice.class.is_booked_but_empty())?.date else @slices.first()?.date
+}
+
+// When that day's earliest search starts. Without any, it's when that day's earliest time starts.
+pub fn Ledger.first_minute_on(self, date: Date) -> Minute? {
+  spec has_search = @searches.any(failed => failed.date == date)
+  claim (result is none) == (not has_search and not @slices.any(slice => slice.date == date))
+  claim if result is some(minute) and has_search {
+    @searches.any(failed => failed.date == date and failed.search.span.from == minute)
+      and @searches.all(failed => failed.date != date or failed.search.span.from >= minute)
+  }
+
+  claim if result is some(minute) and not has_search {
+    @slices.any(slice => slice.date == date and slice.span.from == minute)
+      and @slices.all(slice => slice.date != date or slice.span.from >= minute)
+  }
+
+  @searches.filter(failed => failed.date == date).map(failed => failed.search.span.from).min()
+    else @slices.filter(slice => slice.date == date).map(slice => slice.span.from).min()
 }

@@ -117,6 +117,8 @@ test "odd records give the model's figures, under any filter and policy" (seed: 
       == model.searches(days, choice).count(it => it)
     expect scenario.late_groups.count(late => filter.has_late_group(late))
       == model.count_chosen_late(days, choice)
+    expect days.map(day => Int(ledger.first_minute_on(day.date) else opens))
+      == days.map(day => model.first_minute(day, choice))
     expect everything.searches.map(failed => scenario.room_for(failed))
       == days.flat_map(day => model.rescues(day, choice.grace, choice.canceled))
   }

@@ -1,20 +1,34 @@
 // A track for each room, on which the day's bookings lie over its use.
 import icons { Icon }
+import page
 import widgets/list_keys
 import ../figures
 import ../report/layout { freed_spans, stack_in_rows }
 import ../report/searches { FailedSearch }
 import ../rules/diary { Booking }
-import ../rules/hours { clock_text, closing_hour, opening_hour, whole_day }
+import ../rules/hours { clock_text, closing_hour, minutes_open, opening_hour, opens, whole_day }
 import ../rules/rooms { Room }
 import ../rules/usage { Stretch, divide }
 import ../state
 import ./block { Block }
 import ./words
 
+// This many minutes show before the one that's scrolled to, to keep it clear of the rooms' names.
+const lead_in = 15
+
 pub view Timeline() {
+  task scroll_to_what_is_picked {
+    restart on figures.day, state.filter
+
+    minute = figures.selected.first_minute_on(figures.day.date) else opens
+    await next_draw()
+    track = page.rect("#timeline .track") else return
+    left = track.width * F64(minute - lead_in - opens) / F64(minutes_open)
+    Window.scroll("timeline", left.to_int_clamped(0, Int.max_value()), 0)
+  }
+
   <p class="footnote sideways">"Scroll sideways for the rest of the day →"</p>
-  <div class="scroller" tabindex="0" role="group" aria-label="Timeline">
+  <div id="timeline" class="scroller" tabindex="0" role="group" aria-label="Timeline">
     <div class="timeline">
       <Ruler/>
       for room in Room.all { <RoomTrack room={room}/> }

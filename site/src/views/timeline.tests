@@ -1,6 +1,5 @@
 import test_tabs { BrowserTab, css, open_blank_tab, wait }
 import ../model { Choice }
-import ../page { first_weeks }
 import ../rules/building { Building }
 import ../sample/made_up
 
@@ -50,7 +49,7 @@ fn expect_first_minute(tab: BrowserTab, weeks: Building, choice: Choice) {
 
 test "a narrow timeline goes to the first thing that's picked, at each change of day or filter" {
   set_time_limit(3m)
-  weeks = first_weeks()
+  weeks = made_up.building(1)
   tab = open_narrow(each(320, 390, 700))
   expect_first_minute(tab, weeks, Choice {})
 
