@@ -182,3 +182,12 @@ test "a week takes the keyboard along to its day" {
   tab.press("tab")
   expect tab.is_focused("Monday, week 1")
 }
+
+test "a series is gone only since the last meeting that anybody came to" {
+  tab = open_tab("/")
+  tab.click("Make up other weeks")
+  strip = "#series .weeks:has([aria-label^='Grant writing,'])"
+  expect attributes(tab, strip, ".week", "class").map(class => class.contains("missed"))
+    == [true, false, true, true, true, true]
+  expect tab.texts(css("{strip} small")) == ["Gone 4 weeks"]
+}

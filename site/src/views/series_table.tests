@@ -1,0 +1,27 @@
+import ../page { first_weeks }
+import ../rules/helpers { monday }
+import ../rules/series { is_abandoned }
+
+test "every history of six weeks gets its own verdict" {
+  series = first_weeks().series[0]
+  for bits in 0..64 {
+    meetings = List.filled_by(6, i => Meeting {
+      date: monday(i + 1),
+      was_attended: (bits >> (5 - i)) & 1 == 1,
+    })
+
+    standing = Standing {
+      series,
+      meetings,
+      is_abandoned: is_abandoned(meetings),
+      empty_minutes: 0,
+      turned_away: 0,
+    }
+
+    marks = meetings.map(meeting => if meeting.was_attended { "x" } else { "." }).join("")
+    expect verdict(standing) == match marks.cut_last('x').1 {
+      none => "Never came"
+      some(since) => if since.size < 3 { "In use" } else { "Gone {since.size} weeks" }
+    }
+  }
+}
