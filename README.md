@@ -11,20 +11,6 @@ It's written in Stet, whose pages are experimental. It has been tried only in Ch
     stet test --thorough --scripts
     stet release                      # writes the site to site/dist
 
-## Questions for the owner
-
-The brief doesn't settle these. The figures are for the weeks that the page opens with.
-
-2. **Should the slider show the most rescues possible?** It serves searches in order, so freeing more
-   time can rescue fewer. For 5–6 people, a wait of 40 minutes rescues 6, and one of 45 rescues 7.
-3. **Should a late group's time be handed out once it has lost its booking?** It isn't, so the page
-   counts the cost and not all of the gain. Rescues at 15 minutes would go from 112 to 119.
-4. **Is the time before a late arrival a no-show?** It is here, and makes up 24 of the 307 hours.
-5. **Should a search be blamed on series that blocked it only together?** It isn't, so the abandoned
-   series turned away 52 searches, though canceling them all rescues 56.
-6. **Should a search that had a vacant room count as failed?** It does, and is never rescued. The
-   made-up weeks have none.
-
 ## Using it
 
 - **Drag across the heat map** to filter the other charts, or use its headings or the arrow keys,
@@ -60,15 +46,18 @@ The brief leaves the rest open, so these are the page's own choices.
   isn't released. A late group loses its booking, but the time that it really used is never handed
   out, so the replay has some hindsight.
 - A search wants its room at once. Searches are served in order, and each gets the smallest room that
-  will do. That isn't always the most rescues possible, and a shorter wait can lose a search its room
-  to an earlier one.
+  will do. That isn't always the most rescues possible. A shorter wait can lose a search its room to
+  an earlier one, and so rescue fewer.
 - A search that a vacant room would have served didn't fail for want of a room. It's counted as
   failed, but is never rescued, takes no room in the replay and is blamed on nobody. The made-up
   records have none.
 - A series is abandoned if nobody came to its last three meetings. Canceling it frees the bookings
   that nobody came to. It *turned away* the searches that canceling it alone would have rescued.
   All of that goes by its bookings, even one that was moved to another day or room, and its bookings
-  on one day are one meeting.
+  on one day are one meeting. "Gone N weeks" counts the meetings missed since the last that anybody
+  came to.
+- A search that several series blocked only together is blamed on none of them. So canceling several
+  series together can rescue more searches than they turned away one by one.
 - Filters pick which results are counted, and never change the replay. A search belongs to the hour
   that it starts in, to its own group size, to every room large enough for it, and to each series
   that turned it away. Time belongs to the size that was booked for, or else the size that was counted.
@@ -144,13 +133,15 @@ without a panic, is only tested.
 (`rules/building.stet`). The proof of rescues across the weeks relies on that.
 
 **Only tested.** The proofs stop at the plain functions. They don't cover which searches and late
-groups a filter picks, which filter and policy each chart is given, which day is shown, the made-up
+groups a filter picks, which filter, room and policy each chart is given, which day is shown, the made-up
 records, the rounding and wording, or anything that's drawn. They also take on trust that a day hands
 over the right room's diary. For those, tests compare the page with answers worked out by hand, or by
 a separate, minute-by-minute model (`model.tests`).
 
 - `figures.tests` moves the slider, cancels series and sets several filters together, and then reads
   back every chart. Add a new chart or control there.
+- `views/brushable.tests` drags across the heat map in several windows, at many scroll positions, to
+  see that it stays still. Words above the map have to reserve their height, as the headline does.
 - `report/ledger.tests` generates untidy records, and tries them under random filters and policies.
 - The page only ever has the made-up weeks. So what it says of a search that had a vacant room is
   tested apart from the page.

@@ -37,6 +37,7 @@ pub view SeriesPanel() {
     <p class="footnote">
       "A series turned a search away if canceling that series alone would have rescued it. "
       "Two series can share the blame for one search, which the total counts once. "
+      "Canceling several series together can rescue more searches than they turned away one by one. "
       "Canceling gives back only the bookings that nobody came to."
       if state.filter.size is not none {
         " Empty time goes by the size that a series booked for, and a search by its own size."

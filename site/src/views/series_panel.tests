@@ -191,3 +191,14 @@ test "a series is gone only since the last meeting that anybody came to" {
     == [true, false, true, true, true, true]
   expect tab.texts(css("{strip} small")) == ["Gone 4 weeks"]
 }
+
+test "the footnote explains why canceling them all rescues more than they turned away" {
+  tab = open_tab("/")
+  for label in ["Release never", "Cancel the abandoned"] { tab.click(label) }
+  expect tab.texts(css(".summary strong"))[2] == "52 searches"
+    and tab.texts(css(".gain strong")) == ["56"]
+  expect tab.has_text(
+    css("#series .footnote"),
+    "Canceling several series together can rescue more searches than they turned away one by one.",
+  )
+}

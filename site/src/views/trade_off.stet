@@ -37,7 +37,8 @@ pub view TradeOff() {
     </div>
     <p class="footnote">
       "Searches are replayed in the order they were made, and each gets the smallest room that's "
-      "free for its whole length. Time that a late group really spent in its room is never handed out."
+      "free for its whole length. Time that a late group really spent in its room is never handed out. "
+      "Searches are served in order, so a shorter wait can rescue fewer."
     </p>
   </Panel>
 }

@@ -47,3 +47,13 @@ test "a wait and the slider move each other" {
   tab.type(css("#grace"), "12")
   expect tab.texts(css(".notches [aria-pressed=true] .wait")) == ["Never"]
 }
+
+test "the footnote explains a shorter wait that rescues fewer" {
+  tab = open_tab("/")
+  tab.click("5–6 people")
+  expect tab.texts(css(".above"))[7..9] == ["6", "7"]
+  expect tab.has_text(
+    css("#trade-off .footnote"),
+    "Searches are served in order, so a shorter wait can rescue fewer.",
+  )
+}
