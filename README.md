@@ -133,10 +133,10 @@ without a panic, is only tested.
 (`rules/building.stet`). The proof of rescues across the weeks relies on that.
 
 **Only tested.** The proofs stop at the plain functions. They don't cover which searches and late
-groups a filter picks, which filter, room and policy each chart is given, which day is shown, the made-up
-records, the rounding and wording, or anything that's drawn. They also take on trust that a day hands
-over the right room's diary. For those, tests compare the page with answers worked out by hand, or by
-a separate, minute-by-minute model (`model.tests`).
+groups a filter picks, which filter, room and policy each chart is given, which day is shown, the
+made-up records, the rounding and wording, or anything that's drawn. They also take on trust that a
+day hands over the right room's diary. For those, tests compare the page with answers worked out by
+hand, or by a separate, minute-by-minute model (`model.tests`).
 
 - `figures.tests` moves the slider, cancels series and sets several filters together, and then reads
   back every chart. Add a new chart or control there.
