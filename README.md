@@ -1,8 +1,9 @@
 # Booked but Empty
 
 Members of a coworking space say that the meeting rooms are never free, yet many look empty. This
-page lays six made-up weeks of bookings over what the rooms' sensors counted, and finds the abandoned
-repeat reservations that turned other members away. It has no server, and saves nothing.
+page lays bookings over what the rooms' sensors counted, and finds the abandoned repeat reservations
+that turned other members away. It starts with six made-up weeks, and can open a file of your own
+records. It has no server, and nothing is uploaded or stored.
 
 It's written in Stet, whose pages are experimental. It has been tried only in Chromium.
 
@@ -22,6 +23,56 @@ It's written in Stet, whose pages are experimental. It has been tried only in Ch
 - **Cancel an abandoned series** to see what that gives back, with or without the slider.
 - **Pick a day** to see it minute by minute, and **a failed search** to see what stood in its way in
   each room. Point at a room's day, or Tab to it and use the arrow keys, to read its times.
+- **Open records** reads a file of your own, and **Save records** writes the records in use as one.
+
+## The file
+
+It's a CSV file in UTF-8, as a spreadsheet saves it, with this header.
+
+    kind,date,from,to,room,people,who,series
+    room,,,,Attic,4,,
+    booking,2027-03-01,10:00,11:00,Attic,3,Ana,Book club
+    count,2027-03-01,10:05,10:40,Attic,3,,
+    search,2027-03-01,10:20,10:50,,2,"Bo, Jr.",
+
+| Kind | It's | It needs |
+|-|-|-|
+| room | a meeting room | room, people (its seats) |
+| booking | a reservation | date, from, to, room, people, who, and perhaps series |
+| count | what a sensor saw | date, from, to, room, people |
+| search | a failed search | date, from, to, people, who |
+
+Rows come in any order. Blank rows, spaces around a value and cells that a kind doesn't need are
+ignored. Dates are like 2027-03-01, and times run from 0:00 to 24:00. People run from 1 to 999, and a
+count of 0 means empty.
+
+**A file is refused,** with its first bad line and why, for a wrong header, an unknown kind, a missing
+or impossible value, an end that isn't after its start, or a room that's listed twice or never. A
+refused file changes nothing but the message.
+
+**Untidy records** go through these steps, in order. Every row is either used or listed as left out,
+never both.
+
+1. Weekend rows are left out, and so are those wholly outside 8:00–18:00, and a search that's partly
+   outside. Such a booking or count is cut to those hours, and judged by what remains.
+2. A date with no remaining count in any room, not even of 0, is unknown. So is a room with none on
+   any date. It's left out with its rows, and has no open minutes.
+3. A booking is left out if it overlaps a kept one, higher in the file, in the same room.
+4. Where counts overlap, the highest is believed.
+
+The file is then refused if nothing remains, or over 12 rooms do, or the dates stretch over more than
+13 calendar weeks.
+
+**Once it's open:**
+
+- Rooms go by seats, then file order, which also settles which of two equal rooms a search gets.
+  Searches are served by start time, then file order.
+- Bookings with the same series name are one series. Its row gives the host, size, room and time of
+  its latest booking.
+- The filters, the canceled series and the chosen day and search are cleared, and the slider stays.
+  "Make up other weeks" does the same when it leaves a file.
+- Saving and then opening gives the same figures, with no row cut or left out. The made-up weeks are
+  saved as starting on 2027-01-04.
 
 ## The rules
 
@@ -54,8 +105,8 @@ The brief leaves the rest open, so these are the page's own choices.
 - A series is abandoned if nobody came to its last three meetings. Canceling it frees the bookings
   that nobody came to. It *turned away* the searches that canceling it alone would have rescued.
   All of that goes by its bookings, even one that was moved to another day or room, and its bookings
-  on one day are one meeting. "Gone N weeks" counts the meetings missed since the last that anybody
-  came to.
+  on one day are one meeting. "Missed the last N" counts the meetings missed since the last that
+  anybody came to.
 - A search that several series blocked only together is blamed on none of them. So canceling several
   series together can rescue more searches than they turned away one by one.
 - Filters pick which results are counted, and never change the replay. A search belongs to the hour
