@@ -25,7 +25,7 @@ test "the abandoned series are listed worst first, with their figures" {
 
   expect tab.texts(css("#series .weeks small")) == listed.map(series => {
     last = model.attendance(weeks.days, series).find_last('x') else return "Never came"
-    "Gone {5 - last} weeks"
+    "Missed the last {5 - last}"
   })
 
   expect tab.texts(css("#series td.empty-time")) == empty.map(duration)
@@ -183,13 +183,13 @@ test "a week takes the keyboard along to its day" {
   expect tab.is_focused("Monday, week 1")
 }
 
-test "a series is gone only since the last meeting that anybody came to" {
+test "a series has missed only the meetings since the last that anybody came to" {
   tab = open_tab("/")
   tab.click("Make up other weeks")
   strip = "#series .weeks:has([aria-label^='Grant writing,'])"
   expect attributes(tab, strip, ".week", "class").map(class => class.contains("missed"))
     == [true, false, true, true, true, true]
-  expect tab.texts(css("{strip} small")) == ["Gone 4 weeks"]
+  expect tab.texts(css("{strip} small")) == ["Missed the last 4"]
 }
 
 test "the footnote explains why canceling them all rescues more than they turned away" {

@@ -14,7 +14,7 @@
 .weeks { display: inline-flex; align-items: center; gap: 3px; vertical-align: middle; }
 
 .weeks small {
-  width: 6rem;
+  width: 7.5rem;
   margin-inline-start: 0.5rem;
   color: var(--muted-foreground);
   text-align: start;

@@ -84,7 +84,7 @@ view Attendance(standing: Standing) {
 fn verdict(standing: Standing) -> Text {
   if not standing.is_abandoned { return "In use" }
   missed = missed_in_a_row(standing.meetings)
-  if missed == standing.meetings.size { "Never came" } else { "Gone {missed} weeks" }
+  if missed == standing.meetings.size { "Never came" } else { "Missed the last {missed}" }
 }
 
 view Week(series: Series, meeting: Meeting) {

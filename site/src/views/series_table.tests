@@ -21,7 +21,7 @@ test "every history of six weeks gets its own verdict" {
     marks = meetings.map(meeting => if meeting.was_attended { "x" } else { "." }).join("")
     expect verdict(standing) == match marks.cut_last('x').1 {
       none => "Never came"
-      some(since) => if since.size < 3 { "In use" } else { "Gone {since.size} weeks" }
+      some(since) => if since.size < 3 { "In use" } else { "Missed the last {since.size}" }
     }
   }
 }
