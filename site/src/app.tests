@@ -1,5 +1,6 @@
 import test_tabs { BrowserTab, css, open_tab, wait }
 import ./model
+import ./sample/floor
 import ./sample/made_up
 
 with test_tabs
@@ -21,7 +22,7 @@ test "other weeks keep the slider and the room, and drop what belonged to the ol
   days = made_up.building(2).days
   worst = days.sorted_by(day => -day.searches.size)[0]
   expect tab.texts(css("#day h2")) == ["{worst.date.text()}, minute by minute"]
-  rescued = days.sum(day => model.rescues(day, 5).count(room => room == :loft))
+  rescued = days.sum(day => model.rescues(day, 5).count(room => room == floor.loft))
   expect tab.texts(css(".gain"))
     == ["{rescued} of {days.sum(day => day.searches.size)} failed searches rescued in the Loft"]
 }

@@ -7,7 +7,6 @@ import ./report/searches { FailedSearch }
 import ./report/standings { list_standings }
 import ./rules/calendar { Date }
 import ./rules/release { Policy }
-import ./rules/rooms { Room }
 import ./state
 
 live everything = Ledger(state.building)
@@ -33,7 +32,10 @@ pub fn count_late(outcome: Scenario) -> Int {
 // Each chart leaves out its own part of the filter, so that the other choices stay in sight.
 live unbrushed = Filter { ..state.filter, brush: none }
 pub live heat = heat_map(@everything.within(@unbrushed))
-pub live by_room = Room.all.map(room => @everything.within(Filter { ..state.filter, room }))
+
+pub live by_room =
+  state.building.rooms.map(room => @everything.within(Filter { ..state.filter, room }))
+
 pub live by_size = GroupSize.all.map(size => @everything.within(Filter { ..state.filter, size }))
 pub live across_series = @everything.within(Filter { ..state.filter, series: none })
 pub live standings = list_standings(state.building, @across_series, state.filter)

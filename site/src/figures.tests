@@ -5,6 +5,7 @@ import ./model { Choice, size_bands }
 import ./page { attributes, expect_figures, expect_replay, first_weeks }
 import ./rules/building { Building }
 import ./rules/day { Day }
+import ./sample/floor
 import ./views/words { duration, failed_searches, percent }
 
 with test_tabs
@@ -17,8 +18,8 @@ const waits = [5, 10, 15, 20, 25, 30, 35, 40, 45, 50, 55, 60, 0]
 const choices: List<Choice> = [
   Choice { grace: 5, canceled: [0, 3, 6] },
   Choice { grace: 10, canceled: [4], weekdays: (1, 3), hours: (10, 14), people: (1, 2) },
-  Choice { grace: 5, canceled: [1], hours: (9, 15), room: :library, people: (3, 4) },
-  Choice { grace: 0, canceled: [0], series: 0, hours: (14, 15), room: :snug },
+  Choice { grace: 5, canceled: [1], hours: (9, 15), room: floor.library, people: (3, 4) },
+  Choice { grace: 0, canceled: [0], series: 0, hours: (14, 15), room: floor.snug },
   Choice { grace: 5, canceled: [3], series: 3 },
   Choice { grace: 30, series: 8 },
 ]
@@ -170,10 +171,10 @@ fn expect_explanations(tab: BrowserTab, shown: Day, choice: Choice) {
     tab.click(css(".search[aria-label='{search.member}, {wish}: {outcome}']"))
     expect page.times_within(tab, ".overlay", css(".band")) == [(from, to)]
     expect tab.texts(css("#explanation .given dt"))
-      == Room.all.filter(room => given[i] == room).map(room => copy room.title)
+      == shown.rooms.filter(room => given[i] == room).map(room => copy room.title)
 
     reasons = tab.texts(css("#explanation dd"))
-    for r, room in Room.all {
+    for r, room in shown.rooms {
       free = model.free_minutes(shown.diary(room), choice.grace, choice.canceled)
       suits = room.seats >= search.people and not free[from..to].has(false)
       rivals = List.filled_by(i, earlier => earlier).filter(earlier => {

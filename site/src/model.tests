@@ -61,11 +61,11 @@ pub fn rescues(day: Day, grace: Int, canceled: [Int] = []) -> List<Room?> {
   var given = List<Room?>()
   for search in day.searches {
     (from, to) = (search.span.from, search.span.to)
-    large = Room.all.filter(r => r.seats >= search.people)
-    had_room = large.any(r => painted[Int(r)][from..to].all(class => class == :vacant))
-    open = large.filter(r => not had_room and not free[Int(r)][from..to].has(false))
+    large = day.rooms.filter(r => r.seats >= search.people)
+    had_room = large.any(r => painted[r.id][from..to].all(class => class == :vacant))
+    open = large.filter(r => not had_room and not free[r.id][from..to].has(false))
     room = open.min_by(r => r.seats)
-    if room is some(r) { free[Int(r)][from..to].fill(false) }
+    if room is some(r) { free[r.id][from..to].fill(false) }
     given.push(room)
   }
 
@@ -97,7 +97,7 @@ pub data Choice {
   canceled: List<Int> = [],
 }
 
-pub const size_bands: List<(Int, Int)> = [(1, 2), (3, 4), (5, 6), (7, 99)]
+pub const size_bands: List<(Int, Int)> = [(1, 2), (3, 4), (5, 6), (7, 999)]
 
 fn Choice.has_time(self, day: Day, minute: Int) -> Bool {
   @weekdays.0 <= Int(day.date.weekday) <= @weekdays.1
@@ -112,7 +112,7 @@ fn Choice.has_people(self, people: Int) -> Bool {
 // The day's chosen minutes, room by room, each with its class.
 fn chosen_minutes(day: Day, choice: Choice) -> List<(Int, Use)> {
   var chosen = List<(Int, Use)>()
-  for room in Room.all {
+  for room in day.rooms {
     if room != (choice.room else room) or not choice.has_time(day, choice.hours.0 * 60) { continue }
 
     diary = day.diary(room)
@@ -157,7 +157,7 @@ fn chosen_searches(day: Day, choice: Choice) -> List<Int> {
   for i, search in day.searches {
     is_chosen = choice.has_time(day, search.span.from)
       and choice.has_people(search.people)
-      and search.people <= (choice.room?.seats else 99)
+      and search.people <= (choice.room?.seats else 999)
     if without_series is some(rooms) and rooms[i] is none { continue }
     if is_chosen { chosen.push(i) }
   }
@@ -196,7 +196,7 @@ pub fn count_turned_away(days: [Day], choice: Choice, series: [Series]) -> Int {
 
 // A late group belongs to the hour that its booking starts in.
 pub fn count_chosen_late(days: [Day], choice: Choice) -> Int {
-  days.sum(day => Room.all.sum(room => {
+  days.sum(day => day.rooms.sum(room => {
     day.diary(room).bookings.count(booking => {
       room == (choice.room else room)
         and choice.has_time(day, booking.span.from)

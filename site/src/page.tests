@@ -4,6 +4,7 @@ import ./rules/building { Building }
 import ./model { Choice, size_bands }
 import ./rules/day { Day }
 import ./rules/rooms { Room }
+import ./sample/floor
 import ./sample/made_up
 import ./views/words { failed_searches, duration, percent }
 
@@ -48,7 +49,7 @@ pub fn expect_figures(tab: BrowserTab, choice: Choice) {
     == if elsewhere == 0 { "" } else { "{elsewhere} more in other rooms" }
   expect tab.texts(css(".cost strong")) == ["{model.count_chosen_late(days, choice)}"]
 
-  rooms = Room.all.map(room => Choice { ..choice, room })
+  rooms = floor.all_rooms.map(room => Choice { ..choice, room })
   by_room = rooms.map(one => model.searches(days, one).count(is_rescued => is_rescued))
   expect_rows(tab, "#rooms", days, rooms, rescued: by_room)
   expect_rows(tab, "#sizes", days, size_bands.map(people => Choice { ..choice, people }))
@@ -69,7 +70,7 @@ fn expect_rows(tab: BrowserTab, chart: Str, days: [Day], rows: [Choice], rescued
 
 // The times that a room's blocks of one kind are drawn at.
 fn drawn_times(tab: BrowserTab, room: Room, kind: Str) -> List<(Int, Int)> {
-  times_within(tab, "[data-room={room.name}] .track", css("[data-room={room.name}] {kind}"))
+  times_within(tab, "[data-room={room.title}] .track", css("[data-room={room.title}] {kind}"))
 }
 
 pub fn times_within(tab: BrowserTab, lane: Str, blocks: Str) -> List<(Int, Int)> {
@@ -86,7 +87,7 @@ pub fn expect_replay(tab: BrowserTab, day: Day, choice: Choice) {
   given = model.rescues(day, choice.grace, choice.canceled)
   expect tab.count(css(".search")) == day.searches.size
   expect tab.count(css(".search.rescued")) == given.count(room => room is not none)
-  for room in Room.all {
+  for room in floor.all_rooms {
     var expected = List<(Int, Int)>()
     for i, search in day.searches {
       if given[i] == room { expected.push((search.span.from, search.span.to)) }

@@ -1,4 +1,5 @@
 import ../rules/helpers { booked, monday, wanted }
+import ../sample/floor
 import ./searches { SearchId }
 
 fn hours_with(has: fn(Filter) -> Bool) -> List<Int> {
@@ -6,7 +7,7 @@ fn hours_with(has: fn(Filter) -> Bool) -> List<Int> {
 }
 
 test "a late group and a search belong to the hour that they start in, and no other" {
-  late = LateGroup { date: monday(1), room: :cabin, booking: booked(959, 1130) }
+  late = LateGroup { date: monday(1), room: floor.cabin, booking: booked(959, 1130) }
   expect hours_with(filter => filter.has_late_group(late)) == [9]
 
   failed = FailedSearch {

@@ -9,9 +9,9 @@ import ../rules/diary { Booking, Headcount }
 import ../rules/helpers { booked, diary_of, monday, seen, span }
 import ../rules/hours { Span, closes, opens }
 import ../rules/release { Policy }
-import ../rules/rooms { Room }
 import ../rules/series { Series }
 import ../rules/usage { Use }
+import ../sample/floor
 import ./brush { Brush, Cell }
 import ./filter { GroupSize }
 import ./heat { heat_map }
@@ -26,8 +26,8 @@ fn odd_span(edit rng: Rng, most_quarters: Int) -> Span {
 }
 
 fn odd_day(edit rng: Rng, date: Date) -> Day {
-  var day = Day(date)
-  for room in Room.all {
+  var day = Day(date, floor.all_rooms)
+  for room in floor.all_rooms {
     for _ in 0..25 {
       series = if rng.chance(0.6) { some(rng.below(3)) } else { none }
       booking = Booking {
@@ -67,12 +67,12 @@ fn odd_records(edit rng: Rng) -> Building {
     title: "Sync",
     host: "Ada",
     people: 2,
-    room: :loft,
+    room: floor.loft,
     weekday: :monday,
     span: span(900, 1000),
   })
 
-  Building { days, series }
+  Building { rooms: floor.all_rooms, days, series }
 }
 
 // The same choice, for the model and for the page's code.
@@ -89,7 +89,7 @@ fn odd_choice(edit rng: Rng) -> (Choice, Filter, Policy) {
     choice.hours = (min(anchor.hour, tip.hour), max(anchor.hour, tip.hour))
   }
 
-  if rng.chance(0.4) { filter.room = Room.all[rng.below(6)] }
+  if rng.chance(0.4) { filter.room = floor.all_rooms[rng.below(6)] }
   if rng.chance(0.4) { filter.series = rng.below(3) }
   if rng.chance(0.4) {
     band = rng.below(4)
@@ -154,14 +154,21 @@ test "the odd records have searches that are blamed, rescued, still failed and n
 }
 
 test "records with no days have nothing to count" {
-  ledger = Ledger(Building { days: [], series: [] })
+  ledger = Ledger(Building { rooms: floor.all_rooms, days: [], series: [] })
   expect ledger.tally().total() == 0 and ledger.worst_date() is none
   expect heat_map(ledger).all(heat => heat.empty_minutes == 0 and heat.searches.is_empty())
 }
 
 test "without a failed search, the worst day is the first with an empty booking" {
-  var days = [Day(monday(1)), Day(monday(2)), Day(monday(3))]
-  days[0].diary(:nook) = diary_of([booked(900, 1000)], [seen(900, 1000)])
-  for i in 1..3 { days[i].diary(:nook) = diary_of([booked(900, 1000)], []) }
-  expect Ledger(Building { days, series: [] }).worst_date() == monday(2)
+  var days = [
+    Day(monday(1), floor.all_rooms),
+    Day(monday(2), floor.all_rooms),
+    Day(monday(3), floor.all_rooms),
+  ]
+  days[0].diary(floor.nook) = diary_of([booked(900, 1000)], [seen(900, 1000)])
+  for i in 1..3 {
+    days[i].diary(floor.nook) = diary_of([booked(900, 1000)], [])
+  }
+
+  expect Ledger(Building { rooms: floor.all_rooms, days, series: [] }).worst_date() == monday(2)
 }

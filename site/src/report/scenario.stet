@@ -58,14 +58,14 @@ pub fn Scenario.count_rescued(self, searches: [FailedSearch], room: Room?) -> In
 }
 
 pub spec fn was_late_on(day: Day, late: LateGroup, policy: Policy) -> Bool {
-  diary = day.diary(late.room)
   late.date == day.date
-    and diary.bookings.has(late.booking)
-    and is_late(diary, late.booking, policy.grace)
+    and day.rooms.has(late.room)
+    and day.diary(late.room).bookings.has(late.booking)
+    and is_late(day.diary(late.room), late.booking, policy.grace)
 }
 
 pub spec fn count_late_on(day: Day, policy: Policy) -> Int {
-  Room.all.sum(
+  day.rooms.sum(
     room => day.diary(room).bookings
       .count(booking => is_late(day.diary(room), booking, policy.grace))
   )
@@ -75,10 +75,11 @@ fn find_late_groups(day: Day, policy: Policy) -> List<LateGroup> {
   claim result.size == count_late_on(day, policy)
   claim every late: LateGroup { result.has(late) == was_late_on(day, late, policy) }
 
-  Room.all.flat_map(room => find_late_in_room(day, room, policy))
+  day.rooms.flat_map(room => find_late_in_room(day, room, policy))
 }
 
 fn find_late_in_room(day: Day, room: Room, policy: Policy) -> List<LateGroup> {
+  proved require day.rooms.has(room)
   claim result.size
     == day.diary(room).bookings.count(booking => is_late(day.diary(room), booking, policy.grace))
   claim every late: LateGroup {

@@ -1,6 +1,7 @@
 import ../rules/building { Building }
 import ../rules/helpers { booked, diary_of, monday, seen, span, wanted }
 import ../rules/series { Series }
+import ../sample/floor
 import ./searches { list_searches }
 
 const sync = Series {
@@ -8,7 +9,7 @@ const sync = Series {
   title: "Sync",
   host: "Ada",
   people: 2,
-  room: :cabin,
+  room: floor.cabin,
   weekday: :monday,
   span: span(900, 1000),
 }
@@ -18,15 +19,16 @@ const sync = Series {
 fn two_mondays() -> Building {
   var first = Day {
     date: monday(1),
-    diaries: [diary_of([booked(800, 1800)], [seen(800, 1800)]); 6],
+    rooms: floor.all_rooms,
+    diaries: List.filled(6, diary_of([booked(800, 1800)], [seen(800, 1800)])),
   }
 
-  first.diary(:cabin) = diary_of([sync.booking()], [])
-  first.diary(:loft) = diary_of([booked(900, 1000)], [seen(920, 1000)])
+  first.diary(floor.cabin) = diary_of([sync.booking()], [])
+  first.diary(floor.loft) = diary_of([booked(900, 1000)], [seen(920, 1000)])
   var second = Day { ..first, date: monday(2) }
   first.searches = [wanted(900, 930), wanted(915, 945), wanted(930, 1000, people: 9)]
   second.searches = [wanted(930, 1000)]
-  Building { days: [first, second], series: [sync] }
+  Building { rooms: floor.all_rooms, days: [first, second], series: [sync] }
 }
 
 test "a series turned away only as many searches as its room could have held" {
@@ -37,18 +39,19 @@ test "a scenario gives each search its own day's room, and lists who was late" {
   building = two_mondays()
   searches = list_searches(building)
   strict = Scenario(building.days, Policy { grace: 15 })
-  expect searches.map(failed => strict.room_for(failed)) == [none, :cabin, none, :cabin]
-  expect strict.late_groups.map(late => (late.date.week, late.room)) == [(1, :loft), (2, :loft)]
+  expect searches.map(failed => strict.room_for(failed)) == [none, floor.cabin, none, floor.cabin]
+  expect strict.late_groups.map(late => (late.date.week, late.room))
+    == [(1, floor.loft), (2, floor.loft)]
 
   patient = Scenario(building.days, Policy { grace: 25 })
   expect patient.count_rescued(searches, none) == 1 and patient.late_groups.is_empty()
 }
 
 test "a search that a vacant room would have served is neither blamed nor rescued" {
-  var day = Day(monday(1))
-  day.diary(:cabin) = diary_of([sync.booking()], [seen(900, 1000)])
+  var day = Day(monday(1), floor.all_rooms)
+  day.diary(floor.cabin) = diary_of([sync.booking()], [seen(900, 1000)])
   day.searches = [wanted(1500, 1530)]
-  building = Building { days: [day], series: [sync] }
+  building = Building { rooms: floor.all_rooms, days: [day], series: [sync] }
   searches = list_searches(building)
   expect searches.map(failed => failed.turned_away_by) == [[]]
   for policy in [Policy {}, Policy { grace: 5, canceled: [sync.id] }] {
@@ -58,9 +61,14 @@ test "a search that a vacant room would have served is neither blamed nor rescue
 
 test "days without searches don't shift the rooms of the days after them" {
   [first, second] = two_mondays().days else panic("two days")
-  days = [Day(monday(0)), first, Day(Date { week: 1, weekday: :friday }), second]
+  days = [
+    Day(monday(0), floor.all_rooms),
+    first,
+    Day(Date { week: 1, weekday: :friday }, floor.all_rooms),
+    second,
+  ]
   scenario = Scenario(days, Policy { grace: 15 })
-  searches = list_searches(Building { days, series: [sync] })
+  searches = list_searches(Building { rooms: floor.all_rooms, days, series: [sync] })
   expect searches.map(failed => (failed.date.week, scenario.room_for(failed)))
-    == [(1, none), (1, :cabin), (1, none), (2, :cabin)]
+    == [(1, none), (1, floor.cabin), (1, none), (2, floor.cabin)]
 }

@@ -35,15 +35,15 @@ pub spec fn group_at(diary: Diary, minute: Int) -> People? {
 pub spec fn total_length(slices: [TimeSlice]) -> Int { slices.sum(slice => slice.span.length()) }
 
 pub fn slice_days(days: [Day]) -> List<TimeSlice> {
-  claim total_length(result) == days.size * Room.all.size * minutes_open
+  claim total_length(result) == days.sum(day => day.rooms.size) * minutes_open
 
   days.flat_map(day => slice_day(day))
 }
 
 pub fn slice_day(day: Day) -> List<TimeSlice> {
-  claim total_length(result) == Room.all.size * minutes_open
+  claim total_length(result) == day.rooms.size * minutes_open
 
-  Room.all.flat_map(room => slice_diary(day.diary(room), day.date, room))
+  day.rooms.flat_map(room => slice_diary(day.diary(room), day.date, room))
 }
 
 // The slices follow each other without a gap or an overlap, from `from` until `to`.

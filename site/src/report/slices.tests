@@ -1,12 +1,13 @@
 import ../model
 import ../rules/diary { Booking, Headcount }
 import ../rules/helpers { booked, diary_of, monday, seen }
+import ../sample/floor
 import ./tally { Tally }
 
 test "a day is tallied as it is by hand" {
   bookings = [booked(900, 1030, people: 4, series: 3), booked(1400, 1445)]
   diary = diary_of(bookings, [seen(905, 1000), seen(1200, 1220, people: 1)])
-  slices = slice_diary(diary, monday(1), :cabin)
+  slices = slice_diary(diary, monday(1), floor.cabin)
   tally = Tally.of(slices)
   expect Use.all.map(class => tally.minutes(class)) == [55, 50, 30, 20, 445]
   expect (tally.booked_but_empty(), tally.booked(), tally.total()) == (80, 135, 600)
@@ -22,7 +23,7 @@ test "any diary's slices cover each minute once, and agree with the plain model"
   diary = diary_of(bookings, headcounts)
   (classes, heads) = (model.classes(diary), model.heads(diary))
   var next = 480
-  for slice in slice_diary(diary, monday(1), :cabin) {
+  for slice in slice_diary(diary, monday(1), floor.cabin) {
     expect slice.span.from == next and slice.span.from / 60 == (slice.span.to - 1) / 60
     for minute in slice.span.from..slice.span.to {
       booking = diary.bookings.first_where(b => b.span.from <= minute < b.span.to)

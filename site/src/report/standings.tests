@@ -1,5 +1,6 @@
 import ../rules/day { Day }
 import ../rules/helpers { booked, diary_of, monday, span, wanted }
+import ../sample/floor
 import ./brush { Brush }
 
 // A series has the Loft from 10:00 and doesn't come. A group asks for a room from 9:45.
@@ -9,15 +10,20 @@ fn figures_within(filter: Filter, people: Int = 10) -> List<(Int, Int)> {
     title: "Sync",
     host: "Ada",
     people: 8,
-    room: :loft,
+    room: floor.loft,
     weekday: :monday,
     span: span(1000, 1130),
   }
 
-  var day = Day { date: monday(1), diaries: [diary_of([booked(800, 1800)], []); 6] }
-  day.diary(:loft) = diary_of([series.booking()], [])
+  var day = Day {
+    date: monday(1),
+    rooms: floor.all_rooms,
+    diaries: List.filled(6, diary_of([booked(800, 1800)], [])),
+  }
+
+  day.diary(floor.loft) = diary_of([series.booking()], [])
   day.searches = [wanted(945, 1015, people: people)]
-  building = Building { days: [day], series: [series] }
+  building = Building { rooms: floor.all_rooms, days: [day], series: [series] }
   standings = list_standings(building, Ledger(building).within(filter), filter)
   standings.map(standing => (standing.empty_minutes, standing.turned_away))
 }
@@ -30,8 +36,8 @@ test "a series is listed for the hours that it holds, and for the hour of a sear
 }
 
 test "a series in another room, or with nothing of the chosen size, isn't listed" {
-  expect figures_within(Filter { room: :loft, size: :large }) == [(90, 1)]
-  expect figures_within(Filter { room: :studio }) == []
+  expect figures_within(Filter { room: floor.loft, size: :large }) == [(90, 1)]
+  expect figures_within(Filter { room: floor.studio }) == []
   expect figures_within(Filter { size: :pair }) == []
 }
 

@@ -31,12 +31,14 @@ spec fn is_counted(
 }
 
 spec fn minutes_in_room(day: Day, room: Room, filter: Filter, class: Use) -> Int {
+  require day.rooms.has(room)
+
   range_list(opens, closes)
     .count(minute => is_counted(day.diary(room), day.date, room, minute, filter, class))
 }
 
 spec fn minutes_on_record(days: [Day], filter: Filter, class: Use) -> Int {
-  days.sum(day => Room.all.sum(room => minutes_in_room(day, room, filter, class)))
+  days.sum(day => day.rooms.sum(room => minutes_in_room(day, room, filter, class)))
 }
 
 spec fn minutes_in(slices: [TimeSlice], filter: Filter, class: Use) -> Int {
@@ -72,6 +74,7 @@ proof fn run_adds_up(
 }
 
 proof fn rooms_add_up(day: Day, rooms: [Room], filter: Filter, class: Use) {
+  require every room in rooms { day.rooms.has(room) }
   require every room in rooms { slice_diary(day.diary(room), day.date, room) returns _ }
   claim minutes_in(
     rooms.flat_map(room => slice_diary(day.diary(room), day.date, room)),
@@ -93,7 +96,7 @@ proof fn days_add_up(days: [Day], filter: Filter, class: Use) {
 
   if days.last() is some(last) {
     days_add_up(days[..days.size - 1], filter, class)
-    rooms_add_up(last, Room.all, filter, class)
+    rooms_add_up(last, last.rooms, filter, class)
   }
 }
 
@@ -111,5 +114,5 @@ pub proof fn totals_match_the_records(building: Building, filter: Filter, class:
 }
 
 pub proof fn every_minute_is_counted_once(building: Building) {
-  claim Ledger(building).tally().total() == building.days.size * Room.all.size * minutes_open
+  claim Ledger(building).tally().total() == building.days.size * building.rooms.size * minutes_open
 }

@@ -32,7 +32,7 @@ pub spec fn is_true(
   room: Room,
   policy: Policy,
 ) -> Bool {
-  require given.size == day.searches.size and 0 <= index < given.size
+  require given.size == day.searches.size and 0 <= index < given.size and day.rooms.has(room)
 
   (search, diary) = (day.searches[index], day.diary(room))
   match verdict {
@@ -55,7 +55,7 @@ pub spec fn is_true(
 
 // A search that still fails is never told that a room was free but not needed.
 pub proof fn a_spare_room_was_not_needed(day: Day, index: Int, room: Room, policy: Policy) {
-  require 0 <= index < day.searches.size
+  require 0 <= index < day.searches.size and day.rooms.has(room)
 
   spec given = replay(day, policy)
   claim if judge(day, given, index, room, policy) is :spare {
@@ -66,7 +66,7 @@ pub proof fn a_spare_room_was_not_needed(day: Day, index: Int, room: Room, polic
 // `given` is the day's replay, and `index` the search's position in the day. Of several reasons,
 // the one that's hardest to change is returned.
 pub fn judge(day: Day, given: [Room?], index: Int, room: Room, policy: Policy) -> Verdict {
-  require given.size == day.searches.size and 0 <= index < given.size
+  require given.size == day.searches.size and 0 <= index < given.size and day.rooms.has(room)
   claim is_true(result, day, given, index, room, policy)
   claim (result is :given) == (given[index] == room)
 

@@ -14,7 +14,7 @@ pub spec fn turned_away(day: Day, id: SeriesId, position: Int) -> Bool {
 // The series had booked a large enough room for some of the time that the search asked for, and
 // nobody came to that booking.
 pub spec fn stood_in_the_way(day: Day, id: SeriesId, search: Search) -> Bool {
-  any room: Room {
+  any room in day.rooms {
     room.seats >= search.people and any booking in day.diary(room).bookings {
       booking.series == id
         and booking.span.overlaps(search.span)
@@ -60,7 +60,7 @@ fn rescued_without(day: Day, id: SeriesId) -> List<Bool> {
   }
 
   prove every search in day.searches {
-    every room: Room {
+    every room in day.rooms {
       if suits(day, room, search, Policy { canceled: [id] }) and not day.had_room_for(search) {
         stood_in_the_way(day, id, search)
       }
@@ -70,7 +70,7 @@ fn rescued_without(day: Day, id: SeriesId) -> List<Bool> {
   }
 
   // This goes by the bookings, as canceling does, and not by the series' usual weekday.
-  meets = Room.all.any(room => day.diary(room).bookings.any(booking => booking.series == id))
+  meets = day.rooms.any(room => day.diary(room).bookings.any(booking => booking.series == id))
   if not meets { return List.filled(day.searches.size, false) }
   replay(day, Policy { canceled: [id] }).map(room => room is not none)
 }

@@ -1,3 +1,4 @@
+import ../sample/floor
 import ./calendar { Date }
 import ./diary { Diary }
 import ./helpers { booked, diary_of, monday, seen, span, wanted }
@@ -8,7 +9,7 @@ fn series(id: SeriesId) -> Series {
     title: "Sync",
     host: "Ada",
     people: 2,
-    room: :loft,
+    room: floor.loft,
     weekday: :monday,
     span: span(900, 1000),
   }
@@ -18,12 +19,13 @@ fn series(id: SeriesId) -> Series {
 fn blamed(studio: Diary, loft: Diary, search: Search) -> List<SeriesId> {
   var day = Day {
     date: monday(1),
-    diaries: [diary_of([booked(800, 1800)], []); 6],
+    rooms: floor.all_rooms,
+    diaries: List.filled(6, diary_of([booked(800, 1800)], [])),
     searches: [search],
   }
 
-  day.diary(:studio) = studio
-  day.diary(:loft) = loft
+  day.diary(floor.studio) = studio
+  day.diary(floor.loft) = loft
   blame(day, [series(1), series(2)])[0]
 }
 
@@ -44,8 +46,8 @@ test "nobody is blamed if a room was vacant, or if it would take two cancellatio
 }
 
 test "a meeting that was moved to another weekday is blamed all the same" {
-  var day = Day(Date { week: 1, weekday: :friday })
-  day.diary(:loft) = missed(1)
+  var day = Day(Date { week: 1, weekday: :friday }, floor.all_rooms)
+  day.diary(floor.loft) = missed(1)
   day.searches = [wanted(900, 1000, people: 9)]
   expect blame(day, [series(1)]) == [[1]]
 }

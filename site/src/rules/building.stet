@@ -1,11 +1,13 @@
 // All that's on record.
 import ./day { Day }
 import ./diary { Booking }
+import ./rooms { Rooms }
 import ./series { Series }
 
 // The page finds a day by its date, and judges a series by its last meetings, so the days have to
-// be in the order of the calendar, with no date twice.
-pub data Building { days: List<Day>, series: List<Series> } where are_in_order(days)
+// be in the order of the calendar, with no date twice. They all have the same rooms.
+pub data Building { rooms: Rooms, days: List<Day>, series: List<Series> }
+  where are_in_order(days) and days.all(day => day.rooms == rooms)
 
 fn are_in_order(days: [Day]) -> Bool {
   claim result == every later in 0..days.size {

@@ -2,25 +2,28 @@
 import ./calendar { Date }
 import ./diary { Diary }
 import ./hours { Span }
-import ./rooms { People, Room }
+import ./rooms { People, Room, Rooms }
 
 // A member looked for a room for this time, and didn't get one.
 pub data Search { span: Span, member: Text, people: People }
 
-// The searches are in the order that they were made.
-pub data Day { date: Date, diaries: [Diary; 6], searches: List<Search> = [] }
+// Each room has a diary, and the searches are in the order that they were made.
+pub data Day { date: Date, rooms: Rooms, diaries: List<Diary>, searches: List<Search> = [] }
+  where diaries.size == rooms.size
 
-pub fn Day.new(date: Date) -> Day { Day { date, diaries: [Diary(); 6] } }
+pub fn Day.new(date: Date, rooms: Rooms) -> Day {
+  Day { date, rooms, diaries: List.filled(rooms.size, Diary()) }
+}
 
-pub fn Day.diary(self, room: Room) -> edit Diary { @diaries[Int(room)] }
+pub fn Day.diary(self, room: Room) -> edit Diary { @diaries[room.id] }
 
 // Whether a large enough room stood vacant for the whole search. If so, no booking was in its way.
 pub fn Day.had_room_for(self, search: Search) -> Bool {
-  claim result == any room: Room {
+  claim result == any room in @rooms {
     room.seats >= search.people and every minute in search.span.from..search.span.to {
       not @diary(room).is_booked(minute) and not @diary(room).is_occupied(minute)
     }
   }
 
-  Room.all.any(room => room.seats >= search.people and @diary(room).is_vacant(search.span))
+  @rooms.any(room => room.seats >= search.people and @diary(room).is_vacant(search.span))
 }

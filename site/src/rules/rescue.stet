@@ -4,11 +4,13 @@ import ./hours { Span }
 import ./release { Policy, is_free, is_free_throughout }
 import ./rooms { Room }
 
-// The room is large enough, and free for every minute that the search asked for.
+// The room is one of the day's, is large enough, and is free for every minute of the search.
 pub spec fn suits(day: Day, room: Room, search: Search, policy: Policy) -> Bool {
-  room.seats >= search.people and every minute in search.span.from..search.span.to {
-    is_free(day.diary(room), minute, policy)
-  }
+  day.rooms.has(room)
+    and room.seats >= search.people
+    and every minute in search.span.from..search.span.to {
+      is_free(day.diary(room), minute, policy)
+    }
 }
 
 // One of the searches before this one was given the room for some of the same time.
@@ -50,13 +52,13 @@ pub fn replay(day: Day, policy: Policy) -> List<Room?> {
   }
 
   // Any other search is rescued if a room suits it that hasn't gone to an earlier one, and by a
-  // room that's no larger.
+  // room that's no larger, and no later in the list.
   claim every i in 0..result.size {
-    every room: Room {
+    every room in day.rooms {
       if not day.had_room_for(day.searches[i])
           and suits(day, room, day.searches[i], policy)
           and not went_to_earlier(day, result, room, i) {
-        result[i] is some(chosen) and chosen.seats <= room.seats
+        result[i] is some(chosen) and chosen.seats <= room.seats and chosen.id <= room.id
       }
     }
   }
@@ -74,15 +76,15 @@ fn best_room(day: Day, search: Search, given: [Room?], policy: Policy) -> Room? 
       and not is_given_out(day, given, room, search.span)
   }
 
-  claim every room: Room {
+  claim every room in day.rooms {
     if not day.had_room_for(search)
         and suits(day, room, search, policy)
         and not is_given_out(day, given, room, search.span) {
-      result is some(chosen) and chosen.seats <= room.seats
+      result is some(chosen) and chosen.seats <= room.seats and chosen.id <= room.id
     }
   }
 
-  for room in Room.all {
+  for room in day.rooms {
     if room.seats < search.people or is_given_out(day, given, room, search.span) { continue }
     if not is_free_throughout(day.diary(room), search.span, policy) { continue }
 

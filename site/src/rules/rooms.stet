@@ -1,11 +1,30 @@
-// The meeting rooms, from the smallest to the largest.
-pub table Room | title: Str | seats: Int {
-  nook         | "Nook"     | 2
-  cabin        | "Cabin"    | 4
-  snug         | "Snug"     | 4
-  library      | "Library"  | 6
-  studio       | "Studio"   | 8
-  loft         | "Loft"     | 14
-}
+// The meeting rooms.
 
 pub type People = Int where it >= 1
+
+// A room's id is its position among the building's rooms.
+pub data Room { key id: Int, title: Text, seats: People }
+
+// From the smallest to the largest, so the first room that will do is the smallest.
+pub type Rooms = List<Room> where are_in_order(it)
+
+fn are_in_order(rooms: [Room]) -> Bool {
+  claim result == every later in 0..rooms.size {
+    rooms[later].id == later
+      and every earlier in 0..later { rooms[earlier].seats <= rooms[later].seats }
+  }
+
+  for i, room in rooms {
+    if room.id != i or (i > 0 and rooms[i - 1].seats > room.seats) { return false }
+  }
+
+  true
+}
+
+test "rooms that are out of order, or misnumbered, are refused" {
+  (attic, hall) =
+    (Room { id: 0, title: "Attic", seats: 4 }, Room { id: 1, title: "Hall", seats: 4 })
+  expect are_in_order([attic, hall])
+  expect not are_in_order([hall])
+  expect not are_in_order([attic, Room { ..hall, seats: 3 }])
+}

@@ -29,11 +29,11 @@ pub data Meeting { date: Date, was_attended: Bool }
 // A day on which the series booked any room is one meeting, which was attended if anybody was there
 // during one of those bookings.
 pub spec fn Series.meetings_on(self, day: Day) -> [Meeting] {
-  is_booked = any room: Room {
+  is_booked = any room in day.rooms {
     any b in day.diary(room).bookings { b.series == @id }
   }
 
-  was_attended = any room: Room {
+  was_attended = any room in day.rooms {
     any b in day.diary(room).bookings {
       b.series == @id
         and any minute in b.span.from..b.span.to { day.diary(room).is_occupied(minute) }
@@ -53,9 +53,9 @@ pub fn Series.meetings(self, days: [Day]) -> List<Meeting> {
 fn Series.find_meeting(self, day: Day) -> List<Meeting> {
   claim result == @meetings_on(day)
 
-  is_booked = Room.all.any(room => day.diary(room).bookings.any(booking => booking.series == @id))
+  is_booked = day.rooms.any(room => day.diary(room).bookings.any(booking => booking.series == @id))
   if not is_booked { return [] }
-  was_attended = Room.all.any(room => {
+  was_attended = day.rooms.any(room => {
     diary = day.diary(room)
     diary.bookings.any(booking => booking.series == @id and diary.was_attended(booking))
   })

@@ -1,3 +1,4 @@
+import ../sample/floor
 import ./helpers { booked, diary_of, monday, seen, span }
 
 const sync = Series {
@@ -5,16 +6,16 @@ const sync = Series {
   title: "Sync",
   host: "Ada",
   people: 2,
-  room: :snug,
+  room: floor.snug,
   weekday: :monday,
   span: span(900, 1000),
 }
 
 // Each character is a week, in which "x" is a meeting that was held and "." one that was missed.
-fn history(weeks: Str, room: Room = :snug) -> List<Meeting> {
+fn history(weeks: Str, room: Room = floor.snug) -> List<Meeting> {
   var days = List<Day>()
   for i, mark in weeks.bytes {
-    var day = Day(monday(i + 1))
+    var day = Day(monday(i + 1), floor.all_rooms)
 
     // The booking that follows is always used, and mustn't count for the series.
     counts = if mark == 'x' { [seen(955, 1100)] } else { [seen(1000, 1100)] }
@@ -39,12 +40,13 @@ test "a series that came back, or is too new to tell, isn't abandoned" {
 }
 
 test "a meeting that was moved to another room counts all the same" {
-  expect history("...x", room: :loft) == history("...x")
-  expect is_abandoned(history("x...", room: :loft))
+  expect history("...x", room: floor.loft) == history("...x")
+  expect is_abandoned(history("x...", room: floor.loft))
 }
 
 test "two bookings on one day are one meeting, which was held if anybody came to either" {
-  var day = Day(monday(1))
-  day.diary(:snug) = diary_of([booked(1400, 1500, series: 7), sync.booking()], [seen(1400, 1500)])
+  var day = Day(monday(1), floor.all_rooms)
+  day.diary(floor.snug) =
+    diary_of([booked(1400, 1500, series: 7), sync.booking()], [seen(1400, 1500)])
   expect sync.meetings([day]) == [Meeting { date: monday(1), was_attended: true }]
 }

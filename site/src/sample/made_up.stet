@@ -8,6 +8,7 @@ import ../rules/hours { Span, closes, opens }
 import ../rules/rooms { People, Room }
 import ../rules/series { Series }
 import ./attendance
+import ./floor
 import ./names
 
 const week_count = 6
@@ -30,7 +31,7 @@ pub fn building(seed: Int) -> Building {
     }
   }
 
-  Building { days, series: habits.map(habit => habit.series) }
+  Building { rooms: floor.all_rooms, days, series: habits.map(habit => habit.series) }
 }
 
 fn make_habits(edit rng: Rng) -> List<Habit> {
@@ -51,7 +52,7 @@ fn make_habits(edit rng: Rng) -> List<Habit> {
 }
 
 fn make_series(edit rng: Rng, id: Int, title: Str) -> Series {
-  room = pick(edit rng, Room.all)
+  room = pick(edit rng, floor.all_rooms)
   Series {
     id,
     title,
@@ -68,7 +69,7 @@ fn clash(a: Series, b: Series) -> Bool {
 }
 
 fn make_day(edit rng: Rng, date: Date, habits: [Habit]) -> Day {
-  var day = Day(date)
+  var day = Day(date, floor.all_rooms)
   for habit in habits {
     if habit.series.weekday != date.weekday { continue }
     _ = day.diary(habit.series.room).book(habit.series.booking())
@@ -78,7 +79,7 @@ fn make_day(edit rng: Rng, date: Date, habits: [Habit]) -> Day {
   for _ in 0..(demand * 46.0).to_int_clamped(0, 100) { book_ahead(edit rng, edit day) }
   for _ in 0..(demand * 24.0).to_int_clamped(0, 100) { walk_up(edit rng, edit day) }
   day.searches.sort_by(search => search.span.from)
-  for room in Room.all { use_room(edit rng, edit day, room, habits) }
+  for room in floor.all_rooms { use_room(edit rng, edit day, room, habits) }
   day
 }
 
@@ -96,7 +97,7 @@ fn walk_up(edit rng: Rng, edit day: Day) {
 
 fn book_any_room(edit day: Day, request: Search) -> Bool {
   booking = Booking { span: request.span, host: request.member, people: request.people }
-  for room in Room.all {
+  for room in floor.all_rooms {
     if room.seats >= request.people and day.diary(room).book(booking) { return true }
   }
 

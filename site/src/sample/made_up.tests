@@ -12,7 +12,7 @@ test "the made-up records are believable" {
   expect made.days.size == 30
   for day in made.days {
     expect day.searches.is_sorted_by(search => search.span.from)
-    for room in Room.all {
+    for room in floor.all_rooms {
       diary = day.diary(room)
       expect diary.bookings.all(booking => booking.people <= room.seats)
       for i, count in diary.headcounts {
@@ -26,7 +26,7 @@ test "the made-up records are believable" {
 test "every failed search really had nowhere to go" {
   for day in building(each(1..9)).days {
     for search in day.searches {
-      expect Room.all.all(room => {
+      expect floor.all_rooms.all(room => {
         room.seats < search.people or not day.diary(room).is_bookable(search.span)
       })
     }

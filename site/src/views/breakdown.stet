@@ -2,7 +2,6 @@
 import ../figures
 import ../report/filter { GroupSize }
 import ../report/ledger { Ledger }
-import ../rules/rooms { Room }
 import ../state
 import ./panel { Panel }
 import ./use_bar { UseBar }
@@ -18,10 +17,10 @@ pub view ByRoom() {
   >
     <div class="rows with-rescues" class.has-choice={state.filter.room is not none}>
       <Headings><span>"Rescued here"</span></Headings>
-      for i, room in Room.all key room {
+      for i, room in state.building.rooms {
         <Row
           title={room.title}
-          detail="{room.seats} seats"
+          detail={words.seats(room)}
           ledger={figures.by_room[i]}
           rescued={figures.scenario.count_rescued(figures.by_room[i].searches, room)}
           full={@full}

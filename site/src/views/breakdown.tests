@@ -1,6 +1,7 @@
 import test_tabs { css, open_tab }
 import ../model { Choice, size_bands }
 import ../page { expect_figures, first_weeks }
+import ../sample/floor
 
 with test_tabs
 
@@ -8,9 +9,9 @@ test "choosing a room and a group size filters the figures, and choosing again u
   tab = open_tab("/")
   expect_figures(tab, Choice {})
   tab.click("Snug")
-  expect_figures(tab, Choice { room: :snug })
+  expect_figures(tab, Choice { room: floor.snug })
   tab.click("3–4 people")
-  expect_figures(tab, Choice { room: :snug, people: (3, 4) })
+  expect_figures(tab, Choice { room: floor.snug, people: (3, 4) })
   tab.click("Snug")
   expect_figures(tab, Choice { people: (3, 4) })
 }
@@ -22,7 +23,7 @@ test "the dock names each filter, and can remove one or all" {
   tab.click("7 or more")
   expect tab.texts(css(".filter-chip")) == ["Loft", "7 or more"]
   tab.click("Stop showing only Loft")
-  expect_figures(tab, Choice { people: (7, 99) })
+  expect_figures(tab, Choice { people: (7, 999) })
   tab.click("Show everything")
   expect tab.count(css(".filter-chip")) == 0
   expect_figures(tab, Choice {})
@@ -35,12 +36,12 @@ test "a group that can't fit the room has nothing to show" {
   expect tab.texts(css(".finding"))
     == ["No booking matches the filters, and 0 searches for a room found nothing."]
   expect tab.texts(css(".dock .results strong")) == ["0", "0"]
-  expect_figures(tab, Choice { room: :nook, people: (7, 99) })
+  expect_figures(tab, Choice { room: floor.nook, people: (7, 999) })
 }
 
 test "a room's bar is drawn to scale, with the waste first" {
   tab = open_tab("/")
-  minutes = model.minutes(first_weeks().days, Choice { room: :nook })
+  minutes = model.minutes(first_weeks().days, Choice { room: floor.nook })
   bar = "#rooms [aria-label=Nook] .use-bar"
   whole = tab.bounding_box(css(bar)).width
   for i, part in tab.bounding_boxes(css("{bar} span")) {

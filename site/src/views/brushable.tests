@@ -2,6 +2,7 @@ import random
 import test_tabs { BrowserTab, css, open_blank_tab, open_tab, wait }
 import ../model { Choice }
 import ../page { expect_figures, point }
+import ../sample/floor
 
 with test_tabs
 
@@ -29,7 +30,7 @@ test "a drag up and to the left filters the charts, and ends when it's let go" {
   expect (outline.height - cells[12].height * 3.0).abs() < 1.0
 
   tab.click("Studio")
-  expect_figures(tab, Choice { weekdays: (1, 3), hours: (10, 11), room: :studio })
+  expect_figures(tab, Choice { weekdays: (1, 3), hours: (10, 11), room: floor.studio })
 }
 
 test "a drag that leaves the map stops at its edge" {

@@ -2,8 +2,8 @@ import test_tabs { css, open_tab, role, wait }
 import ../model { Choice }
 import ../page { attributes, expect_replay, first_weeks, times_within }
 import ../rules/diary { Diary }
-import ../rules/rooms { Room }
 import ../rules/calendar
+import ../sample/floor
 
 with test_tabs
 
@@ -27,9 +27,9 @@ test "a chosen day shows each room's stretches and bookings" {
   tab = open_tab("/")
   tab.click("Thursday, week 2")
   weeks = first_weeks()
-  for room in Room.all {
+  for room in floor.all_rooms {
     diary = weeks.days[8].diary(room)
-    track = "[data-room={room.name}] .track"
+    track = "[data-room={room.title}] .track"
     expect attributes(tab, track, ".stretch", "aria-label") == expected_stretches(diary)
     expect tab.texts(css("{track} .booking")) == diary.bookings.map(booking => {
       if booking.series is some(id) { "↻ {weeks.series[id].title}" } else { booking.host }
@@ -41,16 +41,16 @@ test "bookings and headcounts are drawn at their times, and to scale" {
   tab = open_tab("/")
   tab.click("Thursday, week 2")
   weeks = first_weeks()
-  diary = weeks.days[8].diary(:library)
-  track = tab.bounding_box(css("[data-room=library] .track"))
-  frames = tab.bounding_boxes(css("[data-room=library] .booking"))
+  diary = weeks.days[8].diary(floor.library)
+  track = tab.bounding_box(css("[data-room=Library] .track"))
+  frames = tab.bounding_boxes(css("[data-room=Library] .booking"))
   for i, booking in diary.bookings {
     expect (480.0 + (frames[i].x - track.x) / track.width * 600.0).round() == F64(booking.span.from)
     expect (frames[i].width / track.width * 600.0).round() == F64(booking.span.length())
   }
 
   // A full room, which is six people here, fills three fifths of the track.
-  bars = tab.bounding_boxes(css("[data-room=library] .count"))
+  bars = tab.bounding_boxes(css("[data-room=Library] .count"))
   expect bars.map(bar => (bar.height / track.height * 10.0).round())
     == diary.headcounts.map(count => F64(count.people))
 }
@@ -125,7 +125,7 @@ test "the timeline keeps to the brushed weekday, even if nothing matches the fil
 test "the keyboard can read each stretch's times, as the pointer can" {
   tab = open_tab("/")
   tab.click("Thursday, week 2")
-  expected = expected_stretches(first_weeks().days[8].diary(:nook))
+  expected = expected_stretches(first_weeks().days[8].diary(floor.nook))
   tab.press_in("Timeline", "tab")
   for label in expected {
     wait(1s)
@@ -139,12 +139,12 @@ test "each room is one stop for Tab, even after a day with fewer stretches is ch
   tab.click("Friday, week 5")
   tab.press_in("Timeline", "tab")
   tab.press("end")
-  before = tab.count(css("[data-room=nook] .stretch"))
+  before = tab.count(css("[data-room=Nook] .stretch"))
   tab.click("Wednesday, week 3")
-  expect tab.count(css("[data-room=nook] .stretch")) < before
+  expect tab.count(css("[data-room=Nook] .stretch")) < before
   tab.focus("Timeline")
-  for room in Room.all {
+  for room in floor.all_rooms {
     tab.press("tab")
-    expect tab.count(css("[data-room={room.name}] .stretch:focus")) == 1
+    expect tab.count(css("[data-room={room.title}] .stretch:focus")) == 1
   }
 }

@@ -2,6 +2,7 @@
 // has the Snug from 14:30 and doesn't come, and the groups in the Nook and the Loft leave by 15:00.
 import test_tabs { BrowserTab, css, open_tab, wait }
 import ../rules/helpers { monday, wanted }
+import ../sample/floor
 
 with test_tabs
 
@@ -70,11 +71,12 @@ test "a chosen search stays in sight when the filter changes" {
 
 // The made-up weeks have no such search, so the page can't be led to one.
 test "a search that had a vacant room isn't told that there was none" {
-  expect why_not_rescued(Day(monday(1)), wanted(1500, 1530))
+  expect why_not_rescued(Day(monday(1), floor.all_rooms), wanted(1500, 1530))
     == "A room was vacant, so there's nothing to rescue."
-  expect why_not_rescued(Day(monday(1)), wanted(1500, 1530, people: 15)) == "Still no room."
+  expect why_not_rescued(Day(monday(1), floor.all_rooms), wanted(1500, 1530, people: 15))
+    == "Still no room."
 }
 
 test "a room that stood vacant says so" {
-  expect reason(:vacant, :nook) == "Vacant for the whole time"
+  expect reason(:vacant, floor.nook) == "Vacant for the whole time"
 }

@@ -1,6 +1,7 @@
 import test_tabs { css, open_tab }
 import ../model { Choice }
 import ../page { attributes, expect_figures, first_weeks }
+import ../sample/floor
 
 with test_tabs
 
@@ -14,7 +15,7 @@ test "each cell has its own hour's figures, for the chosen room" {
   for row, name in ["Mon", "Tue", "Wed", "Thu", "Fri"] {
     that_weekday = days.filter(day => day.date.weekday.short == name)
     for hour in 8..18 {
-      choice = Choice { hours: (hour, hour), room: :library }
+      choice = Choice { hours: (hour, hour), room: floor.library }
       searches = model.searches(that_weekday, choice)
       if searches.size > 0 { discs.push("{searches.size}") }
       expect labels[row * 10 + hour - 8]

@@ -31,7 +31,7 @@ pub view Timeline() {
   <div id="timeline" class="scroller" tabindex="0" role="group" aria-label="Timeline">
     <div class="timeline">
       <Ruler/>
-      for room in Room.all { <RoomTrack room={room}/> }
+      for room in figures.day.rooms { <RoomTrack room={room}/> }
       <SearchTrack/>
       if figures.chosen_search is some(failed) {
         <div class="overlay"><Block span={failed.search.span} class="band"/></div>
@@ -52,8 +52,8 @@ view Ruler() {
 view RoomTrack(room: Room) {
   live diary = figures.day.diary(room)
 
-  <div class="lane" data-room={room.name} class.dimmed={not state.filter.has_room(room)}>
-    <div class="name">{room.title} <small>"{room.seats} seats"</small></div>
+  <div class="lane" data-room={room.title} class.dimmed={not state.filter.has_room(room)}>
+    <div class="name">{room.title} <small>{words.seats(room)}</small></div>
     <div class="track">
       <Stretches room={room} stretches={divide(@diary, whole_day)}/>
       for i, count in @diary.headcounts key i {
@@ -83,14 +83,14 @@ view Stretches(room: Room, stretches: List<Stretch>) {
     move = list_keys.move_for(event.key, :row) else return
     to = list_keys.item_after(move, from, stretches.size, :stop, _ => true) else return
     event.prevent_default()
-    Window.focus("stretch-{room.name}-{to}")
+    Window.focus("stretch-{room.id}-{to}")
   }
 
   for i, stretch in stretches key i {
     label = "{stretch.span.text()} {stretch.class.title}"
     <Block
       span={stretch.span}
-      id="stretch-{room.name}-{i}"
+      id="stretch-{room.id}-{i}"
       class="stretch use-{stretch.class.name}"
       role="img"
       aria-label={label}

@@ -2,6 +2,7 @@ import test_tabs { BrowserTab, css, open_blank_tab, wait }
 import ../model { Choice }
 import ../rules/building { Building }
 import ../sample/made_up
+import ../sample/floor
 
 with test_tabs
 
@@ -16,7 +17,7 @@ fn open_narrow(width: Int) -> BrowserTab {
 fn in_sight(tab: BrowserTab) -> (Int, Int) {
   wait(1s)
   (names, frame) = (tab.bounding_box(css(".searches .name")), tab.bounding_box("Timeline"))
-  track = tab.bounding_box(css("[data-room=nook] .track"))
+  track = tab.bounding_box(css("[data-room=Nook] .track"))
   edges = [names.x + names.width, frame.x + frame.width].map(x => {
     480 + ((x - track.x) / track.width * 600.0).round().to_int_clamped(0, 600)
   })
@@ -56,10 +57,10 @@ test "a narrow timeline goes to the first thing that's picked, at each change of
   // No search failed on Friday of week 5, and series 0 meets on Tuesdays.
   steps: List<(Text, Choice)> = [
     ("Every day at 15:00", Choice { hours: (15, 15) }),
-    ("7 or more", Choice { hours: (15, 15), people: (7, 99) }),
-    ("Stop showing only Mon–Fri 15:00–16:00", Choice { people: (7, 99) }),
-    ("Friday, week 5", Choice { people: (7, 99) }),
-    ("Nook", Choice { people: (7, 99), room: :nook }),
+    ("7 or more", Choice { hours: (15, 15), people: (7, 999) }),
+    ("Stop showing only Mon–Fri 15:00–16:00", Choice { people: (7, 999) }),
+    ("Friday, week 5", Choice { people: (7, 999) }),
+    ("Nook", Choice { people: (7, 999), room: floor.nook }),
     ("Show everything", Choice {}),
     ("Every day at 17:00", Choice { hours: (17, 17) }),
     ("Every Monday", Choice { weekdays: (0, 0) }),

@@ -1,6 +1,7 @@
 import test_tabs { css, open_tab }
 import ../model
 import ../page { first_weeks }
+import ../sample/floor
 
 with test_tabs
 
@@ -33,7 +34,7 @@ test "the waits answer to the filters" {
   tab.click("Cabin")
   tab.click("3–4 people")
   late = tuesdays.sum(day => {
-    diary = day.diary(:cabin)
+    diary = day.diary(floor.cabin)
     diary.bookings.count(booking => booking.people >= 3 and model.is_late(diary, booking, 5))
   })
 

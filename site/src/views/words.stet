@@ -28,6 +28,8 @@ pub fn rescued_in(room: Room?) -> Text {
 
 pub fn people(count: Int) -> Text { count.with_noun("person", "people") }
 
+pub fn seats(room: Room) -> Text { room.seats.with_noun("seat", "seats") }
+
 pub fn grace_text(grace: Int?) -> Text {
   if grace is some(minutes) { "after {minutes} min" } else { "never" }
 }
