@@ -12,7 +12,9 @@ const day_length = 24 * 60
 
 pub fn heads(diary: Diary) -> List<Int> {
   var people = List.filled(day_length, 0)
-  for count in reverse diary.headcounts {
+
+  // The highest count is painted last.
+  for count in diary.headcounts.sorted_by(count => count.people) {
     people[count.span.from..count.span.to].fill(count.people)
   }
 

@@ -1,5 +1,5 @@
 // Works out the spans that a day's timeline draws.
-import ../rules/diary { Diary }
+import ../rules/diary { Diary, Headcount }
 import ../rules/hours { Span, closes, opens }
 import ../rules/release { Policy, is_free }
 import ./searches { FailedSearch }
@@ -30,6 +30,21 @@ pub fn freed_spans(diary: Diary, policy: Policy) -> List<Span> {
   }
 
   spans
+}
+
+// The counts that are believed, in the order of the day. No two of them overlap.
+pub fn believed_counts(diary: Diary) -> List<Headcount> {
+  var counts = List<Headcount>()
+  for minute in opens..closes {
+    people = diary.people_at(minute) else continue
+    if edit counts.last() is some(last) and last.span.to == minute and last.people == people {
+      last.span.to = minute + 1
+    } else {
+      counts.push(Headcount { span: Span { from: minute, to: minute + 1 }, people })
+    }
+  }
+
+  counts
 }
 
 // Puts each search in the first row where it overlaps no other.

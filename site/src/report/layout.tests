@@ -8,6 +8,12 @@ test "the freed spans leave out the wait, the late group's meeting and unbooked 
   expect freed_spans(diary, Policy {}).is_empty()
 }
 
+test "only the highest count is drawn for each minute" {
+  counts = [seen(1100, 1300, people: 8), seen(900, 1200, people: 6), seen(1400, 1800, people: 8)]
+  expect believed_counts(diary_of([], counts))
+    == [seen(900, 1100, people: 6), seen(1100, 1300, people: 8), seen(1400, 1800, people: 8)]
+}
+
 test "searches share a row unless they overlap" {
   searches = [wanted(900, 1000), wanted(930, 1030), wanted(1000, 1100)]
   listed = List.filled_by(3, position => FailedSearch {

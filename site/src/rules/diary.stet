@@ -60,17 +60,22 @@ pub fn Diary.booking_at(self, minute: Int) -> read Booking? {
   @bookings.first_where(booking => booking.span.has(minute))
 }
 
-// The number of people in the room. Should two counts overlap, the one recorded first is believed.
+// The number of people in the room. Where counts overlap, the highest is believed.
 pub fn Diary.people_at(self, minute: Int) -> People? {
   claim (result is none) == not @is_occupied(minute)
-  claim every i, count in @headcounts {
-    if count.span.has(minute)
-        and (every earlier in 0..i { not @headcounts[earlier].span.has(minute) }) {
-      result == count.people
-    }
+  claim if result is some(people) {
+    (any count in @headcounts { count.span.has(minute) and count.people == people })
+      and every count in @headcounts {
+        if count.span.has(minute) { count.people <= people }
+      }
   }
 
-  @headcounts.first_where(count => count.span.has(minute))?.people
+  var highest = 0
+  for count in @headcounts {
+    if count.span.has(minute) { highest = max(highest, count.people) }
+  }
+
+  People.of(highest)
 }
 
 // Whether anyone was in the room at any time from the minute `from` until just before `to`.

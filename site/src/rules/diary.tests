@@ -15,3 +15,9 @@ test "a count covers its first minute, and not the minute it ends at" {
   expect not diary.was_attended(booked(930, 1000))
   expect diary.was_attended(booked(929, 1000))
 }
+
+test "where counts overlap, the highest is believed, whichever was recorded first" {
+  counts = [seen(900, 1200, people: 6), seen(1100, 1300, people: 8), seen(930, 1400, people: 1)]
+  diary = diary_of([], counts)
+  expect [930, 1100, 1259, 1300].map(clock => diary.people_at(at(clock)) else 0) == [6, 8, 8, 1]
+}

@@ -51,8 +51,18 @@ test "bookings and headcounts are drawn at their times, and to scale" {
 
   // A full room, which is six people here, fills three fifths of the track.
   bars = tab.bounding_boxes(css("[data-room=Library] .count"))
-  expect bars.map(bar => (bar.height / track.height * 10.0).round())
-    == diary.headcounts.map(count => F64(count.people))
+  var drawn = List.filled(24 * 60, 0.0)
+  for i, (from, to) in times_within(
+    tab,
+    "[data-room=Library] .track",
+    css("[data-room=Library] .count"),
+  ) {
+    for minute in from..to {
+      drawn[minute] += (bars[i].height / track.height * 10.0).round()
+    }
+  }
+
+  expect drawn == model.heads(diary).map(people => F64(people))
 }
 
 test "the timeline follows the filter until a day is chosen" {

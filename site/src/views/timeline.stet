@@ -3,7 +3,7 @@ import icons { Icon }
 import page
 import widgets/list_keys
 import ../figures
-import ../report/layout { freed_spans, stack_in_rows }
+import ../report/layout { believed_counts, freed_spans, stack_in_rows }
 import ../report/searches { FailedSearch }
 import ../rules/diary { Booking }
 import ../rules/hours { clock_text, closing_hour, minutes_open, opening_hour, opens, whole_day }
@@ -51,13 +51,16 @@ view Ruler() {
 
 view RoomTrack(room: Room) {
   live diary = figures.day.diary(room)
+  live counts = believed_counts(@diary)
 
   <div class="lane" data-room={room.title} class.dimmed={not state.filter.has_room(room)}>
     <div class="name">{room.title} <small>{words.seats(room)}</small></div>
     <div class="track">
       <Stretches room={room} stretches={divide(@diary, whole_day)}/>
-      for i, count in @diary.headcounts key i {
-        <Block span={count.span} class="count" style.height="{count.people * 60 / room.seats}%"/>
+      for i, count in @counts key i {
+        // A crowd that's far over the seats still has to stay in its own track.
+        height = min(100, count.people * 60 / room.seats)
+        <Block span={count.span} class="count" style.height="{height}%"/>
       }
       for i, span in freed_spans(@diary, figures.scenario.policy) key i {
         <Block span={span} class="freed"/>
