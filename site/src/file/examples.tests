@@ -1,0 +1,29 @@
+// Files for the tests to open.
+
+// Two rooms on four days, with nothing untidy. The header is line 1.
+pub const book_club = """
+  kind,date,from,to,room,people,who,series
+  room,,,,Hall,10,,
+  room,,,,Attic,4,,
+  booking,2027-03-01,10:00,11:00,Attic,3,Ana,Book club
+  count,2027-03-01,10:05,10:40,Attic,3,,
+  booking,2027-03-03,10:00,11:00,Attic,3,Ana,Book club
+  count,2027-03-03,09:00,12:00,Hall,6,,
+  search,2027-03-03,10:20,10:50,,2,Cy,
+  search,2027-03-03,10:00,10:30,,4,"Bo, Jr.",
+  booking,2027-03-17,14:00,15:00,Hall,5,Eve,Book club
+  count,2027-03-17,14:00,15:00,Attic,2,,
+  search,2027-03-17,14:15,15:00,,8,Fay,
+  search,2027-03-17,14:15,15:00,,11,Gus,
+  booking,2027-03-08,10:00,11:00,Attic,3,Ana,Book club
+  count,2027-03-08,8:00,18:00,Attic,0,,
+  search,2027-03-08,10:15,10:45,,2,Di,
+  """
+
+// The first of the added lines is line 17.
+pub fn book_club_and(lines: [Text]) -> Text { "{book_club}\n{lines.join("\n")}\n" }
+
+// The first of these is line 2.
+pub fn file_of(lines: [Text]) -> Text {
+  "kind,date,from,to,room,people,who,series\n{lines.join("\n")}\n"
+}
