@@ -27,3 +27,16 @@ pub fn book_club_and(lines: [Text]) -> Text { "{book_club}\n{lines.join("\n")}\n
 pub fn file_of(lines: [Text]) -> Text {
   "kind,date,from,to,room,people,who,series\n{lines.join("\n")}\n"
 }
+
+// Lines 17 to 25, which have each kind of untidiness.
+pub const untidy_lines: List<Text> = [
+  "booking,2027-03-06,10:00,11:00,Hall,4,Hal,",
+  "booking,2027-03-01,10:30,11:30,Attic,2,Ivy,",
+  "booking,2027-03-01,11:00,12:00,Attic,2,Jo,",
+  "booking,2027-03-01,17:00,19:00,Hall,6,Kit,",
+  "search,2027-03-01,17:30,18:30,,2,Lee,",
+  "booking,2027-09-06,10:00,11:00,Attic,3,Ana,Book club",
+  "room,,,,Shed,2,,",
+  "booking,2027-03-03,9:00,10:00,Shed,2,Max,",
+  "count,2027-03-03,11:00,13:00,Hall,8,,",
+]
