@@ -1,8 +1,11 @@
 // A slow, plain version of the rules, which paints arrays one minute at a time. The tests compare
 // the page with it, so it must use nothing but the records themselves.
+import time
+import ./file/row { Period, Row }
 import ./rules/building { Building }
-import ./rules/day { Day }
+import ./rules/day { Day, Search }
 import ./rules/diary { Booking, Diary }
+import ./rules/hours { Span }
 import ./rules/rooms { Room }
 import ./rules/series { Series }
 import ./rules/usage { Use }
@@ -238,4 +241,65 @@ pub fn attendance(days: [Day], series: Series) -> Text {
   }
 
   marks
+}
+
+fn minutes_of(row: Row) -> List<Int> {
+  period = row.period else return []
+  List.filled_by(period.to - period.from, i => period.from + i)
+}
+
+// The rows of a file that are left after the first three steps of tidying, taken one at a time.
+pub fn used_rows(rows: [Row]) -> List<Row> {
+  in_hours = rows.filter_map(row => {
+    period = row.period else return row
+    open = minutes_of(row).filter(minute => 480 <= minute < 1080)
+    if period.date.weekday() is 6 | 7 or open.is_empty() { return none }
+    if row.kind == :search and open != minutes_of(row) { return none }
+    Row { ..row, period: Period { ..period, from: open[0], to: open[0] + open.size } }
+  })
+
+  counts = in_hours.filter(row => row.kind == :count)
+  known = in_hours
+    .filter(row => row.kind == :room or counts.any(count => count.period?.date == row.period?.date))
+    .filter(row => row.kind == :search or counts.any(count => count.room == row.room))
+  var taken = Set<Text>(), used = List<Row>()
+  for row in known {
+    if row.kind == :booking and row.period is some(period) {
+      wanted = minutes_of(row).map(minute => "{period.date} {minute} {row.room}")
+      if wanted.any(minute => taken.has(minute)) { continue }
+      for minute in wanted { _ = taken.add(minute) }
+    }
+
+    used.push(row)
+  }
+
+  used
+}
+
+// Each room's name and seats.
+pub fn rooms_in(rows: [Row]) -> List<(Text, Int)> {
+  rows
+    .filter(row => row.kind == :room)
+    .sorted_by(row => (row.people, row.line))
+    .map(row => (row.room, row.people))
+}
+
+pub fn heads_in(rows: [Row], date: time.Date, room: Str) -> List<Int> {
+  var people = List.filled(day_length, 0)
+  for row in rows {
+    if row.kind != :count or row.room != room or row.period?.date != date { continue }
+    for minute in minutes_of(row) { people[minute] = max(people[minute], row.people) }
+  }
+
+  people
+}
+
+pub fn searches_in(rows: [Row], date: time.Date) -> List<Search> {
+  rows
+    .filter(row => row.kind == :search and row.period?.date == date)
+    .sorted_by(row => (minutes_of(row)[0], row.line))
+    .map(row => {
+      wanted = minutes_of(row)
+      Search { span: Span { from: wanted[0], to: wanted[0] + wanted.size }, member: row.who, people: row.people }
+    })
 }

@@ -1,4 +1,5 @@
 // Files for the tests to open.
+import random { Rng }
 
 // Two rooms on four days, with nothing untidy. The header is line 1.
 pub const book_club = """
@@ -40,3 +41,24 @@ pub const untidy_lines: List<Text> = [
   "booking,2027-03-03,9:00,10:00,Shed,2,Max,",
   "count,2027-03-03,11:00,13:00,Hall,8,,",
 ]
+
+// Up to 60 untidy rows, of so few rooms, dates and times that they often meet. It's never refused
+// for a bad line. The dates are a Friday, a Saturday, a Monday, and a Tuesday 12 weeks on.
+pub fn odd_file(edit rng: Rng) -> Text {
+  rooms = ["Hall", "Attic", "Den", "Shed"]
+  times = ["0:00", "7:59", "8:00", "8:01", "9:00", "9:20", "10:00", "17:59", "18:00", "24:00"]
+  dates = ["2026-12-25", "2026-12-26", "2026-12-28", "2027-03-16"]
+  var lines = rooms.map(room => "room,,,,{room},{rng.between(1, 3)},,")
+  for i in 0..rng.below(57) {
+    kind = ["booking", "booking", "count", "search"][rng.below(4)]
+    from = rng.below(times.size - 1)
+    to = min(times.size - 1, from + rng.between(1, 3))
+    (date, room, series) =
+      (dates[rng.below(4)], rooms[rng.below(4)], ["", "Club", "Choir"][rng.below(3)])
+    people = rng.between(Int(kind != "count"), 3)
+    lines.push("{kind},{date},{times[from]},{times[to]},{room},{people},Member {i},{series}")
+  }
+
+  rng.shuffle(edit lines)
+  file_of(lines)
+}
