@@ -3,6 +3,7 @@ import ./views/breakdown { ByRoom, BySize }
 import ./views/day_panel { DayPanel }
 import ./views/definitions { Definitions }
 import ./views/dock { Dock }
+import ./views/file_report { FileReport }
 import ./views/heat_map { HeatMap }
 import ./views/masthead { Masthead }
 import ./views/overview { Overview }
@@ -12,6 +13,7 @@ import ./views/trade_off { TradeOff }
 view Page() {
   <main>
     <Masthead/>
+    <FileReport/>
     <Overview/>
     <div class="charts"><HeatMap/><ByRoom/><BySize/></div>
     <div class="details"><SeriesPanel/><TradeOff/><DayPanel/><Definitions/></div>

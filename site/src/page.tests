@@ -1,5 +1,5 @@
 // Helpers for the tests that open the page.
-import test_tabs { BrowserTab, css }
+import test_tabs { BrowserTab, css, open_tab }
 import ./rules/building { Building }
 import ./model { Choice, size_bands }
 import ./rules/day { Day }
@@ -10,6 +10,22 @@ import ./views/words { failed_searches, duration, percent }
 
 // The weeks that the page opens with.
 pub fn first_weeks() -> Building { made_up.building(1) }
+
+pub fn choose_file(tab: BrowserTab, contents: [u8], name: Str = "ours.csv") {
+  tab.add_file(name, "text/csv", contents)
+  tab.type(css("input[type=file]"), name)
+}
+
+pub fn open_with(contents: [u8]) -> BrowserTab {
+  tab = open_tab("/")
+  choose_file(tab, contents)
+  tab
+}
+
+// The five classes' times: no-show, early departure, proper use, unbooked use and vacant.
+pub fn times_shown(tab: BrowserTab) -> List<Text> {
+  tab.texts(css(".division dd")).map(text => Text(text.cut_last(' ').0))
+}
 
 // One attribute of everything that matches, in the order of the page.
 pub fn attributes(tab: BrowserTab, parent: Str, child: Str, name: Str) -> List<Text> {

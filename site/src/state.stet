@@ -1,4 +1,5 @@
 // What the person has chosen, and the records that the choices apply to.
+import ./file/opening { Opened }
 import ./report/brush { Brush }
 import ./report/filter { Filter, GroupSize }
 import ./report/searches { FailedSearch, SearchId }
@@ -8,8 +9,20 @@ import ./rules/release { Grace }
 import ./rules/rooms { Room }
 import ./sample/made_up
 
+pub data OpenFile { name: Text, records: Opened }
+
+// Without a file, the page shows the weeks that the seed makes up.
+pub var file: OpenFile? = none
 var seed = 1
-pub live building = made_up.building(@seed)
+
+pub live building = if @file is some(file) {
+  file.records.building
+} else {
+  made_up.building(@seed)
+}
+
+// Why the last file that was chosen wasn't opened.
+pub var refusal: Text? = none
 
 pub var chosen_date: Date? = none
 pub var chosen_search_id: SearchId? = none
@@ -60,9 +73,32 @@ fn toggled<T: Equal + Copy>(current: T?, chosen: T) -> T? {
   if current == chosen { none } else { chosen }
 }
 
-// The new weeks have other series and searches, so any choice of those is dropped.
+pub action open_file(chosen: File) {
+  restart if running
+
+  @refusal = none
+  name = Files.name(chosen)
+  text = (await Files.read_text(chosen)) else return refuse(name, "It can't be read as UTF-8 text.")
+  records = opening.open(text) catch fault { return refuse(name, fault.text()) }
+  @file = OpenFile { name, records }
+  clear_filter()
+  drop_choices_of_records()
+}
+
+fn refuse(name: Str, why: Str) { @refusal = "{name} wasn't opened. {why}" }
+
+// Made-up weeks all have the same rooms, so most filters can stay unless this leaves a file.
 pub fn make_up_other_weeks() {
+  open_file.stop()
+  if @file is not none { clear_filter() }
+  @file = none
+  @refusal = none
   @seed += 1
+  drop_choices_of_records()
+}
+
+// New records have other days, series and searches.
+fn drop_choices_of_records() {
   @canceled = []
   @filter.series = none
   @chosen_date = none

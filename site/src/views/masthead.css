@@ -6,6 +6,8 @@ header {
   border-bottom: 1px solid var(--border);
 }
 
+.actions { display: flex; flex-wrap: wrap; gap: 0.3rem; }
+
 h1 { display: flex; align-items: center; gap: 0.5rem; margin: 0; font-size: 1.35rem; }
 p { margin: 0; color: var(--muted-foreground); font-size: 0.85rem; }
 

@@ -1,4 +1,5 @@
 import icons { Icon }
+import uploads
 import ../state
 
 pub view Masthead() {
@@ -9,9 +10,20 @@ pub view Masthead() {
         "Six made-up weeks in a coworking space's six meeting rooms, weekdays from 8:00 to 18:00"
       </p>
     </hgroup>
-    <button class="ghost small" on.click={state.make_up_other_weeks()}>
-      <Icon name={icons.dices}/>
-      "Make up other weeks"
-    </button>
+    <div class="actions">
+      <uploads.FileButton
+        class="small"
+        accept=".csv,text/csv"
+        multiple={false}
+        on.files={for file in value { state.open_file(file) }}
+      >
+        <Icon name={icons.folder_open}/>
+        "Open records"
+      </uploads.FileButton>
+      <button class="ghost small" on.click={state.make_up_other_weeks()}>
+        <Icon name={icons.dices}/>
+        "Make up other weeks"
+      </button>
+    </div>
   </header>
 }
