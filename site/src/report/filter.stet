@@ -65,6 +65,11 @@ pub fn Filter.has_time(self, weekday: Weekday, minute: Int) -> Bool {
   brush.has(weekday, minute)
 }
 
+pub fn Filter.has_weekday(self, weekday: Weekday) -> Bool {
+  brush = @brush else return true
+  brush.first().row() <= Int(weekday) <= brush.last().row()
+}
+
 pub fn Filter.has_room(self, room: Room) -> Bool { @room is none or @room == room }
 
 fn Filter.has_group(self, people: People?) -> Bool { @size is none or @size == people.map(size_of) }

@@ -47,7 +47,8 @@ button[aria-pressed="true"] {
 }
 
 .squares .rescued { background: var(--rescued-mark); }
-.weekday { font-size: 0.72rem; }
+.weekday, .day-of-month { font-size: 0.72rem; }
+.day-of-month { margin-top: -3px; line-height: 1; }
 
 @media (max-width: 960px) { .calendar { grid-template-columns: repeat(3, 1fr); } }
 @media (max-width: 520px) { .calendar { grid-template-columns: repeat(2, 1fr); } }

@@ -2,6 +2,7 @@
 import ../figures
 import ../rules/calendar { Date }
 import ../state
+import ./dates
 import ./words { failed_searches }
 
 pub view CalendarStrip() {
@@ -9,7 +10,7 @@ pub view CalendarStrip() {
     for week in state.building.days.chunks_by(day => day.date.week) key week[0].date.week {
       <div class="week">
         for day in week key day.date { <DayButton date={day.date}/> }
-        <small>"Week {week[0].date.week}"</small>
+        <small>{dates.week(week[0].date)}</small>
       </div>
     }
   </div>
@@ -21,14 +22,16 @@ view DayButton(date: Date) {
 
   <button
     class="plain"
-    aria-label={date.text()}
+    aria-label={dates.long(date)}
     aria-pressed={date == figures.day.date}
-    data-tip="{date.text()}: {failed_searches(@searches.size)}, {@rescued} rescued"
+    data-tip="{dates.long(date)}: {failed_searches(@searches.size)}, {@rescued} rescued"
+    style.grid-column="{Int(date.weekday) + 1}"
     on.click={state.show_day(date)}
   >
     <span class="squares">
       for i in 0..@searches.size { <i class.rescued={i < @rescued}></i> }
     </span>
     <span class="weekday">{date.weekday.short.first_bytes(2)}</span>
+    if dates.real(date) is some(real) { <span class="day-of-month">"{real.day}"</span> }
   </button>
 }

@@ -56,8 +56,10 @@ view Finding(share: Int?, is_filtered: Bool, searches: Int) {
     } else {
       " of the time they were booked, while "
     }
-  } else {
+  } else if is_filtered {
     "No booking matches the filters, and "
+  } else {
+    "No room was booked, and "
   }
   <strong class="searches">{searches.with_noun("search", "searches")}</strong>
   " for a room found nothing."

@@ -12,7 +12,7 @@ pub view SeriesPanel() {
   <Panel
     id="series"
     title="Repeat reservations that nobody uses"
-    hint="A series is abandoned once it has missed its last three meetings. Click a name to filter by it, or a week to see that day."
+    hint="A series is abandoned once it has missed its last three meetings. Click a name to filter by it, or a meeting to see that day."
   >
     <div class="row">
       <Summary abandoned={figures.abandoned}/>
@@ -27,7 +27,9 @@ pub view SeriesPanel() {
     <SeriesTable
       standings={if @shows_all { figures.standings } else { figures.abandoned }}
       empty={
-        if @shows_all {
+        if state.filter.is_empty() {
+          if @shows_all { "No booking is part of a series." } else { "No series is abandoned." }
+        } else if @shows_all {
           "No series matches the filters."
         } else {
           "No abandoned series matches the filters."

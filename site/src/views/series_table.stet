@@ -4,6 +4,7 @@ import extra/data_table { column }
 import ../report/standings { Standing }
 import ../rules/series { Meeting, Series, missed_in_a_row }
 import ../state
+import ./dates
 import ./words { duration }
 
 // What the table sorts by. The cells draw the rest from the standing that has this id.
@@ -88,7 +89,7 @@ fn verdict(standing: Standing) -> Text {
 }
 
 view Week(series: Series, meeting: Meeting) {
-  live label = "{series.title}, week {meeting.date.week}: "
+  live label = "{series.title}, {dates.short(meeting.date)}: "
     + (if meeting.was_attended { "attended" } else { "nobody came" })
 
   <button
