@@ -1,5 +1,6 @@
 // One row of a file of records.
 import time
+import ../rules/hours { clock_text }
 
 pub type Column = kind | date | from | to | room | people | who | series
 
@@ -24,6 +25,16 @@ pub data Row {
   who: Text = "",
   series: Text = "",
 } where (period is none) == (kind == :room) and (people >= 1 or (people == 0 and kind == :count))
+
+// The row as it's written, with a cell for each column.
+pub fn Row.cells(self) -> List<Text> {
+  (date, from, to) = match @period {
+    some(period) => ("{period.date}", clock_text(period.from), clock_text(period.to))
+    none => ("", "", "")
+  }
+
+  [@kind.name, date, from, to, @room, "{@people}", @who, @series]
+}
 
 // Why a file can't be opened. Some faults are the whole file's, and have no line.
 pub data Refusal { line: Int? = none, why: Text }

@@ -1,5 +1,7 @@
 // What became of the file that was chosen.
 import ../state { OpenFile }
+import ./file_help { FileHelp }
+import ./file_lines { FileLines }
 
 pub view FileReport() {
   <section id="file" aria-label="File of records">
@@ -7,6 +9,8 @@ pub view FileReport() {
     <p class="file-summary" role="status">
       if state.file is some(file) { <Summary file={file}/> }
     </p>
+    if state.file is some(file) { <FileLines rows={file.records.rows}/> }
+    <FileHelp/>
   </section>
 }
 

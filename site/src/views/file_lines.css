@@ -1,0 +1,1 @@
+.lines :global(:is(td.reason, td.contents)) { overflow-wrap: anywhere; white-space: normal; }
