@@ -1,5 +1,6 @@
 // What the person has chosen, and the records that the choices apply to.
 import ./file/opening { Opened }
+import ./file/saving
 import ./report/brush { Brush }
 import ./report/filter { Filter, GroupSize }
 import ./report/searches { FailedSearch, SearchId }
@@ -86,6 +87,15 @@ pub action open_file(chosen: File) {
 }
 
 fn refuse(name: Str, why: Str) { @refusal = "{name} wasn't opened. {why}" }
+
+pub fn save_file() {
+  rows = match @file {
+    some(file) => file.records.rows.used
+    none => saving.list_rows(@building, made_up.first_monday)
+  }
+
+  Files.download(Files.from_bytes("room-records.csv", "text/csv", saving.write_rows(rows)))
+}
 
 // Made-up weeks all have the same rooms, so most filters can stay unless this leaves a file.
 pub fn make_up_other_weeks() {

@@ -1,6 +1,6 @@
-// Opening a file, and leaving it.
-import test_tabs { css, open_tab }
-import ./file/examples { book_club, book_club_and }
+// Opening a file, leaving it and saving it.
+import test_tabs { BrowserTab, css, open_tab }
+import ./file/examples { book_club, book_club_and, untidy_lines }
 import ./page { choose_file, open_with, times_shown }
 
 with test_tabs
@@ -106,4 +106,34 @@ test "opening a file, or leaving one, clears every choice but the slider" {
   other = open_tab("/")
   for label in ["Release after 5 min", "Make up other weeks"] { other.click(label) }
   expect tab.screen() == other.screen()
+}
+
+fn save_and_open(tab: BrowserTab) {
+  tab.click("Save records")
+  saved = tab.downloads().last() else panic("nothing was saved")
+  choose_file(tab, saved.body, name: saved.name)
+}
+
+test "saving writes all the rows in use, whatever the filter" {
+  tab = open_with(book_club_and(untidy_lines))
+  figures = css(".overview, .charts, .details, .dock")
+  before = tab.texts(figures)
+  tab.click("Attic")
+  save_and_open(tab)
+  expect tab.texts(css(".file-summary"))
+    == ["room-records.csv: 18 rows used (0 cut), 0 left out. 1 search had a vacant room."]
+  expect tab.texts(figures) == before and tab.count(css(".filter-chip")) == 0
+  expect tab.count(css(".calendar button")) == 4 and tab.is_visible("Monday, 8 March 2027")
+  expect tab.is_visible("Bo, Jr., 4 people, 10:00–10:30: not rescued")
+}
+
+test "the made-up weeks keep their figures when they're saved and opened" {
+  tab = open_tab("/")
+  save_and_open(tab)
+  expect tab.has_text(css("hgroup p"), "30 days, 4 January 2027 to 12 February 2027")
+  expect tab.has_text(css(".file-summary"), "(0 cut), 0 left out. 0 searches had a vacant room.")
+  expect tab.texts(css(".results p"))
+    == ["112 of 395 failed searches rescued", "15 late groups lose their booking"]
+  expect tab.texts(css("#rooms .rescued")) == ["9", "23", "29", "14", "16", "21"]
+  expect tab.texts(css(".summary strong")) == ["7 abandoned series", "65 h", "52 searches"]
 }

@@ -50,11 +50,14 @@ fn keep(edit lines: List<Line>, outcome: csv.LineResult, reader: csv.LineReader)
     :need_input => {}
     :invalid(_) => lines.push(Line { number: reader.line, cells: [] })
     :row => {
-      cells = reader.row.map(cell => Text(unicode.trim(cell)))
+      cells = reader.row.map(value_in)
       if cells.any(cell => not cell.is_empty()) { lines.push(Line { number: reader.line, cells }) }
     }
   }
 }
+
+// This takes off the ' that saving puts before a name that looks like a formula.
+fn value_in(cell: Str) -> Text { unicode.trim(csv.unescape_formula(unicode.trim(cell))) }
 
 // A spreadsheet may save empty columns after the last.
 fn is_header(cells: [Text]) -> Bool {

@@ -1,5 +1,6 @@
 // Makes up six weeks in a busy coworking space. The same seed always gives the same weeks.
 import random { Rng }
+import time
 import ../rules/building { Building }
 import ../rules/calendar { Date, Weekday }
 import ../rules/day { Day, Search }
@@ -10,6 +11,9 @@ import ../rules/series { Series }
 import ./attendance
 import ./floor
 import ./names
+
+// The weeks have no dates until they're saved.
+pub const first_monday = time.Date { year: 2027, month: 1, day: 4 }
 
 const week_count = 6
 const abandoned_count = 7

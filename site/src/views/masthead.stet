@@ -19,6 +19,10 @@ pub view Masthead() {
         <Icon name={icons.folder_open}/>
         "Open records"
       </uploads.FileButton>
+      <button class="ghost small" on.click={state.save_file()}>
+        <Icon name={icons.download}/>
+        "Save records"
+      </button>
       <button class="ghost small" on.click={state.make_up_other_weeks()}>
         <Icon name={icons.dices}/>
         "Make up other weeks"
