@@ -2,9 +2,9 @@
 import ../rules/calendar { Date }
 import ../rules/day { Day }
 import ../rules/diary { Diary, SeriesId }
-import ../rules/hours { Minute, Span, closes, closing_hour, minutes_open, opening_hour, opens }
+import ../rules/hours { Minute, Span, closes, minutes_open, opens }
 import ../rules/rooms { People, Room }
-import ../rules/usage { Use, divide, use_at }
+import ../rules/usage { Use, use_at }
 
 // `people` is the number booked for, or without a booking the number counted.
 pub data TimeSlice {
@@ -66,11 +66,13 @@ pub fn slice_diary(diary: Diary, date: Date, room: Room) -> List<TimeSlice> {
   claim every slice in result { slice.is_true_to(diary, date, room) }
 
   var slices = List<TimeSlice>()
-  spans = parts(diary)
-  for i, part in spans {
-    invariant run_through(slices, opens, if i == 0 { opens } else { spans[i - 1].to })
+  var from: Minute = opens
+  while from < closes {
+    invariant run_through(slices, opens, from)
 
-    slices.append(slice_part(diary, date, room, part))
+    slice = slice_from(diary, date, room, from)
+    from = slice.span.to
+    slices.push(slice)
   }
 
   proof run_has_length(slices, opens, closes)
@@ -86,73 +88,21 @@ proof fn run_has_length(slices: [TimeSlice], from: Int, to: Int) {
   }
 }
 
-fn slice_part(diary: Diary, date: Date, room: Room, part: Span) -> List<TimeSlice> {
-  proved require is_uncut(diary, part)
-  claim run_through(result, part.from, part.to)
-  claim every slice in result { slice.is_true_to(diary, date, room) }
+// A slice runs on until the hour ends or something changes. So a sensor that reports every minute
+// makes no more work for the filters than one that reports only changes.
+fn slice_from(diary: Diary, date: Date, room: Room, from: Minute) -> TimeSlice {
+  require from < closes
+  claim result.span.from == from and result.is_true_to(diary, date, room)
 
-  booking = diary.booking_at(part.from)
-  people = if booking is some(held) { some(held.people) } else { diary.people_at(part.from) }
-  divide(diary, part).map(stretch => {
-    TimeSlice {
-      date,
-      room,
-      span: stretch.span,
-      class: stretch.class,
-      people,
-      series: booking?.series,
-    }
-  })
+  (class, people, series) = facts_at(diary, from)
+  var to: Minute = from + 1
+  while to % 60 != 0 and facts_at(diary, to) == (class, people, series) { to += 1 }
+
+  TimeSlice { date, room, span: Span { from, to }, class, people, series }
 }
 
-// Nothing begins or ends partway through the span.
-spec fn is_uncut(diary: Diary, part: Span) -> Bool {
-  part.from / 60 == (part.to - 1) / 60
-    and (every b in diary.bookings { not is_cut_by(part, b.span) })
-    and (every count in diary.headcounts { not is_cut_by(part, count.span) })
-}
-
-spec fn is_cut_by(part: Span, other: Span) -> Bool {
-  part.from < other.from < part.to or part.from < other.to < part.to
-}
-
-// The day, cut on each hour and wherever a booking or a headcount begins or ends.
-fn parts(diary: Diary) -> List<Span> {
-  claim result.size > 0 and result[0].from == opens
-  claim every i in 1..result.size { result[i - 1].to == result[i].from }
-  claim result[result.size - 1].to == closes
-  claim every part in result { is_uncut(diary, part) }
-
-  cuts = list_cuts(diary)
-  var spans = List<Span>()
-  for i in 1..cuts.size {
-    invariant if spans.is_empty() {
-      cuts[i - 1] == opens
-    } else {
-      spans[0].from == opens and spans[spans.size - 1].to == cuts[i - 1]
-    }
-
-    if cuts[i - 1] < cuts[i] { spans.push(Span { from: cuts[i - 1], to: cuts[i] }) }
-  }
-
-  spans
-}
-
-fn list_cuts(diary: Diary) -> List<Minute> {
-  claim every later in 0..result.size {
-    every earlier in 0..later { result[earlier] <= result[later] }
-  }
-
-  claim every hour in opening_hour..=closing_hour { result.has(hour * 60) }
-  claim every b in diary.bookings { result.has(b.span.from) and result.has(b.span.to) }
-  claim every count in diary.headcounts {
-    result.has(count.span.from) and result.has(count.span.to)
-  }
-
-  var cuts = List<Minute>()
-  for hour in opening_hour..closing_hour + 1 { cuts.push(hour * 60) }
-  for booking in diary.bookings { cuts.extend([booking.span.from, booking.span.to]) }
-  for count in diary.headcounts { cuts.extend([count.span.from, count.span.to]) }
-  cuts.sort()
-  cuts
+fn facts_at(diary: Diary, minute: Minute) -> (Use, People?, SeriesId?) {
+  booking = diary.booking_at(minute)
+  people = if booking is some(held) { some(held.people) } else { diary.people_at(minute) }
+  (use_at(diary, minute), people, booking?.series)
 }

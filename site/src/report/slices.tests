@@ -37,3 +37,9 @@ test "any diary's slices cover each minute once, and agree with the plain model"
 
   expect next == 1080
 }
+
+test "counts that repeat themselves make no more slices" {
+  by_minute =
+    List.filled_by(120, i => Headcount { span: Span { from: 540 + i, to: 541 + i }, people: 2 })
+  expect slice_diary(diary_of([booked(900, 1000)], by_minute), monday(1), floor.cabin).size == 10
+}

@@ -43,10 +43,34 @@ pub fn blame(day: Day, all_series: [Series]) -> List<List<SeriesId>> {
     }
   }
 
-  replays = all_series.map(series => (series.id, rescued_without(day, series.id)))
+  // A file can have thousands of series, and few of them hold an empty room on any one day.
+  suspects = find_suspects(day)
+  replays = all_series
+    .filter(series => suspects.has(series.id))
+    .map(series => (series.id, rescued_without(day, series.id)))
   List.filled_by(day.searches.size, i => {
     replays.filter(((_, rescued)) => rescued[i]).map(((id, _)) => id)
   })
+}
+
+// The series with a booking that nobody came to, at a time that a search asked for.
+fn find_suspects(day: Day) -> Set<SeriesId> {
+  claim every search in day.searches {
+    every id: SeriesId {
+      if stood_in_the_way(day, id, search) { result.has(id) }
+    }
+  }
+
+  var suspects = Set<SeriesId>()
+  for diary in day.diaries {
+    for booking in diary.bookings {
+      id = booking.series else continue
+      is_wanted = day.searches.any(search => booking.span.overlaps(search.span))
+      if is_wanted and not diary.was_attended(booking) { _ = suspects.add(id) }
+    }
+  }
+
+  suspects
 }
 
 // For each of the day's searches, whether canceling this series would have rescued it.
@@ -69,9 +93,6 @@ fn rescued_without(day: Day, id: SeriesId) -> List<Bool> {
     was_held_by(day, id, room, search)
   }
 
-  // This goes by the bookings, as canceling does, and not by the series' usual weekday.
-  meets = day.rooms.any(room => day.diary(room).bookings.any(booking => booking.series == id))
-  if not meets { return List.filled(day.searches.size, false) }
   replay(day, Policy { canceled: [id] }).map(room => room is not none)
 }
 

@@ -20,7 +20,10 @@ pub fn Date.is_before(self, other: Date) -> Bool {
 pub fn Date.from_real(real: time.Date, first_monday: time.Date) -> Date {
   require real >= first_monday and real.weekday() <= 5
 
-  Date { week: time.days_between(first_monday, real) / 7 + 1, weekday: Weekday.all[real.weekday() - 1] }
+  Date {
+    week: time.days_between(first_monday, real) / 7 + 1,
+    weekday: Weekday.all[real.weekday() - 1],
+  }
 }
 
 pub fn Date.real(self, first_monday: time.Date) -> time.Date {

@@ -79,9 +79,9 @@ pub fn is_free(diary: Diary, minute: Minute, policy: Policy) -> Bool {
 pub fn is_free_throughout(diary: Diary, span: Span, policy: Policy) -> Bool {
   claim result == every minute in span.from..span.to { is_free(diary, minute, policy) }
 
-  for minute in span.from..span.to {
-    if not is_free(diary, minute, policy) { return false }
-  }
-
-  true
+  // Once the room is known to be empty, a booking that's free for one minute is free from then on.
+  // So it's enough to try the first minute that each booking shares with the span.
+  not diary.saw_anyone(span.from, span.to) and diary.bookings.all(booking => {
+    not booking.span.overlaps(span) or is_free(diary, max(booking.span.from, span.from), policy)
+  })
 }

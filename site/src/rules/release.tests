@@ -1,3 +1,5 @@
+import ../model
+import ./diary { Headcount }
 import ./helpers { booked, diary_of, seen, span }
 
 const ten_minutes = Policy { grace: 10 }
@@ -47,4 +49,15 @@ test "canceling a series frees only its own bookings, and only those that nobody
   expect is_free_throughout(diary, span(900, 1000), policy)
   expect not is_free_throughout(diary, span(1030, 1100), policy)
   expect not is_free_throughout(diary, span(1100, 1130), policy)
+}
+
+test "a span is free just when the plain model has each of its minutes free" (
+  bookings: List<Booking>,
+  headcounts: List<Headcount>,
+  wanted: Span,
+  policy: Policy,
+) {
+  diary = diary_of(bookings, headcounts)
+  free = model.free_minutes(diary, policy.grace else 0, policy.canceled)
+  expect is_free_throughout(diary, wanted, policy) == not free[wanted.from..wanted.to].has(false)
 }
