@@ -4,11 +4,12 @@ import ./report/heat { heat_map }
 import ./report/ledger { Ledger }
 import ./report/scenario { Scenario }
 import ./report/searches { FailedSearch }
-import ./report/standings { list_standings }
+import ./report/standings { list_histories, list_standings }
 import ./rules/release { Policy }
 import ./state
 
 live everything = Ledger(state.building)
+live histories = list_histories(state.building)
 pub live selected = @everything.within(state.filter)
 
 // There's one for each notch of the slider, so moving it replays nothing. A replay always has all
@@ -37,7 +38,7 @@ pub live by_room =
 
 pub live by_size = GroupSize.all.map(size => @everything.within(Filter { ..state.filter, size }))
 pub live across_series = @everything.within(Filter { ..state.filter, series: none })
-pub live standings = list_standings(state.building, @across_series, state.filter)
+pub live standings = list_standings(@histories, @across_series, state.filter)
 pub live abandoned = @standings.filter(standing => standing.is_abandoned)
 
 // Until a day is chosen, the timeline follows the filter to its worst day. If nothing matches, it

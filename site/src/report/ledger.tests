@@ -16,7 +16,7 @@ import ./brush { Brush, Cell }
 import ./filter { GroupSize }
 import ./heat { heat_map }
 import ./scenario { Scenario }
-import ./standings { list_standings }
+import ./standings { list_histories, list_standings }
 
 // Most times are on the quarter hour, so that they often touch, and the rest are a minute off it.
 fn odd_span(edit rng: Rng, most_quarters: Int) -> Span {
@@ -131,7 +131,7 @@ test "odd records give the model's table of series, under any filter" (seed: Int
   days = building.days
   (choice, chosen, _) = odd_choice(edit rng)
   filter = Filter { ..chosen, series: none }
-  rows = list_standings(building, Ledger(building).within(filter), filter)
+  rows = list_standings(list_histories(building), Ledger(building).within(filter), filter)
   expect rows.map(row => row.series) == model.series_in_room(building, choice).filter(series => {
     own = Choice { ..choice, series: series.id }
     model.minutes(days, own).sum() > 0 or not model.searches(days, own).is_empty()

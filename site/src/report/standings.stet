@@ -6,6 +6,19 @@ import ./ledger { Ledger }
 import ./slices { TimeSlice }
 import ./tally { Tally }
 
+// What no filter changes about a series, so it's worked out only once.
+pub data History { series: Series, meetings: List<Meeting> }
+
+pub fn list_histories(building: Building) -> List<History> {
+  claim result.size == building.series.size
+  claim every i, history in result {
+    history.series == building.series[i]
+      and history.meetings == building.days.flat_map(day => history.series.meetings_on(day))
+  }
+
+  building.series.map(series => History { series, meetings: series.meetings(building.days) })
+}
+
 // The meetings are the series' whole history. The two figures are for the ledger that was given.
 pub data Standing {
   series: Series,
@@ -26,11 +39,10 @@ pub spec fn empty_minutes_of(series: Series, slice: TimeSlice) -> Int {
 // The series that hold time in the ledger, and those of the filter's room that turned away one of
 // its searches. A search can start before the series does, or be for another size, so neither
 // implies the other.
-pub fn list_standings(building: Building, ledger: Ledger, filter: Filter) -> List<Standing> {
+pub fn list_standings(histories: [History], ledger: Ledger, filter: Filter) -> List<Standing> {
   // Each row has its own series' figures.
   claim every row in result {
-    building.series.has(row.series)
-      and row.meetings == building.days.flat_map(day => row.series.meetings_on(day))
+    histories.any(history => history.series == row.series and history.meetings == row.meetings)
       and row.is_abandoned == is_abandoned(row.meetings)
   }
 
@@ -43,20 +55,23 @@ pub fn list_standings(building: Building, ledger: Ledger, filter: Filter) -> Lis
   }
 
   // No series of that room that turned one of the searches away is left out.
-  claim every series in building.series {
-    if filter.has_room(series.room)
-        and ledger.searches.any(failed => failed.turned_away_by.has(series.id)) {
-      result.any(row => row.series == series)
+  claim every history in histories {
+    if filter.has_room(history.series.room)
+        and ledger.searches.any(failed => failed.turned_away_by.has(history.series.id)) {
+      result.any(row => row.series == history.series)
     }
   }
 
-  repeating = ledger.slices.filter(slice => slice.series is not none)
-  building.series.filter_map(series => {
-    tally = Tally.of(repeating.filter(slice => slice.series == series.id))
-    turned_away = ledger.searches.count(failed => failed.turned_away_by.has(series.id))
+  // A file can have thousands of series, so each one looks only at what may be its own.
+  by_series =
+    ledger.slices.filter(slice => slice.series is not none).group_by(slice => slice.series)
+  blamed = ledger.searches.filter(failed => not failed.turned_away_by.is_empty())
+  histories.filter_map(history => {
+    (series, meetings) = (history.series, history.meetings)
+    tally = Tally.of(by_series.get(series.id) else [])
+    turned_away = blamed.count(failed => failed.turned_away_by.has(series.id))
     is_to_blame = turned_away > 0 and filter.has_room(series.room)
     if tally.total() == 0 and not is_to_blame { return none }
-    meetings = series.meetings(building.days)
     Standing {
       series,
       meetings,
@@ -76,6 +91,6 @@ pub fn count_turned_away(standings: [Standing], ledger: Ledger) -> Int {
   })
 
   ledger.searches.count(failed => {
-    standings.any(standing => failed.turned_away_by.has(standing.series.id))
+    failed.turned_away_by.any(id => standings.any(standing => standing.series.id == id))
   })
 }

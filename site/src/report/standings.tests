@@ -24,7 +24,7 @@ fn figures_within(filter: Filter, people: Int = 10) -> List<(Int, Int)> {
   day.diary(floor.loft) = diary_of([series.booking()], [])
   day.searches = [wanted(945, 1015, people: people)]
   building = Building { rooms: floor.all_rooms, days: [day], series: [series] }
-  standings = list_standings(building, Ledger(building).within(filter), filter)
+  standings = list_standings(list_histories(building), Ledger(building).within(filter), filter)
   standings.map(standing => (standing.empty_minutes, standing.turned_away))
 }
 
