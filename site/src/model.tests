@@ -212,11 +212,10 @@ pub fn count_chosen_late(days: [Day], choice: Choice) -> Int {
   }))
 }
 
-// The series that belong to the chosen room, or that hold some of the chosen time.
+// The series that have any booking in the chosen room.
 pub fn series_in_room(weeks: Building, choice: Choice) -> List<Series> {
   weeks.series.filter(series => {
-    series.room == (choice.room else series.room)
-      or minutes(weeks.days, Choice { ..choice, series: series.id }).sum() > 0
+    minutes(weeks.days, Choice { room: choice.room, series: series.id }).sum() > 0
   })
 }
 

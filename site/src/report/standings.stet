@@ -1,5 +1,6 @@
 // How each repeating series has treated its room, and what that cost other members.
 import ../rules/building { Building }
+import ../rules/rooms { Room }
 import ../rules/series { Meeting, Series, is_abandoned }
 import ./filter { Filter }
 import ./ledger { Ledger }
@@ -7,7 +8,7 @@ import ./slices { TimeSlice }
 import ./tally { Tally }
 
 // What no filter changes about a series, so it's worked out only once.
-pub data History { series: Series, meetings: List<Meeting> }
+pub data History { series: Series, meetings: List<Meeting>, rooms: List<Room> }
 
 pub fn list_histories(building: Building) -> List<History> {
   claim result.size == building.series.size
@@ -16,7 +17,21 @@ pub fn list_histories(building: Building) -> List<History> {
       and history.meetings == building.days.flat_map(day => history.series.meetings_on(day))
   }
 
-  building.series.map(series => History { series, meetings: series.meetings(building.days) })
+  claim every history in result {
+    every room: Room {
+      history.rooms.has(room) == history.series.meets_in(room, building.days)
+    }
+  }
+
+  building.series.map(series => History {
+    series,
+    meetings: series.meetings(building.days),
+    rooms: building.rooms.filter(
+      room => building.days.any(
+        day => day.diary(room).bookings.any(booking => booking.series == series.id)
+      )
+    ),
+  })
 }
 
 // The meetings are the series' whole history. The two figures are for the ledger that was given.
@@ -36,9 +51,9 @@ pub spec fn empty_minutes_of(series: Series, slice: TimeSlice) -> Int {
   }
 }
 
-// The series that hold time in the ledger, and those of the filter's room that turned away one of
-// its searches. A search can start before the series does, or be for another size, so neither
-// implies the other.
+// The series that hold time in the ledger, and those that meet in the filter's room and turned away
+// one of its searches. A search can start before the series does, or be for another size, so
+// neither implies the other.
 pub fn list_standings(histories: [History], ledger: Ledger, filter: Filter) -> List<Standing> {
   // Each row has its own series' figures.
   claim every row in result {
@@ -54,9 +69,9 @@ pub fn list_standings(histories: [History], ledger: Ledger, filter: Filter) -> L
     row.empty_minutes == ledger.slices.sum(slice => empty_minutes_of(row.series, slice))
   }
 
-  // No series of that room that turned one of the searches away is left out.
+  // No series that meets in the chosen room, and that turned one of the searches away is left out.
   claim every history in histories {
-    if filter.has_room(history.series.room)
+    if (filter.room is none or history.rooms.any(room => filter.room == room))
         and ledger.searches.any(failed => failed.turned_away_by.has(history.series.id)) {
       result.any(row => row.series == history.series)
     }
@@ -70,7 +85,8 @@ pub fn list_standings(histories: [History], ledger: Ledger, filter: Filter) -> L
     (series, meetings) = (history.series, history.meetings)
     tally = Tally.of(by_series.get(series.id) else [])
     turned_away = blamed.count(failed => failed.turned_away_by.has(series.id))
-    is_to_blame = turned_away > 0 and filter.has_room(series.room)
+    is_to_blame =
+      turned_away > 0 and (filter.room is none or history.rooms.any(room => filter.room == room))
     if tally.total() == 0 and not is_to_blame { return none }
     Standing {
       series,

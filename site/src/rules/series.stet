@@ -7,7 +7,7 @@ import ./rooms { People, Room }
 
 pub const misses_to_abandon = 3
 
-// A series books the same room at the same time every week, though a meeting may have been moved.
+// A series may meet on any days and in any rooms. These details are those of its latest booking.
 pub data Series {
   key id: SeriesId,
   title: Text,
@@ -48,6 +48,11 @@ pub fn Series.meetings(self, days: [Day]) -> List<Meeting> {
   claim result == days.flat_map(day => @meetings_on(day))
 
   days.flat_map(day => @find_meeting(day))
+}
+
+// The series has a booking in this room, on one of these days.
+pub spec fn Series.meets_in(self, room: Room, days: [Day]) -> Bool {
+  any day in days { day.rooms.has(room) and any b in day.diary(room).bookings { b.series == @id } }
 }
 
 fn Series.find_meeting(self, day: Day) -> List<Meeting> {

@@ -1,6 +1,7 @@
 import test_tabs { css, open_tab }
+import ../file/examples { book_club_and }
 import ../model { Choice }
-import ../page { attributes, expect_figures, first_weeks }
+import ../page { attributes, expect_figures, first_weeks, open_with }
 import ../rules/building { Building }
 import ../rules/series { Series }
 
@@ -201,4 +202,16 @@ test "the footnote explains why canceling them all rescues more than they turned
     css("#series .footnote"),
     "Canceling several series together can rescue more searches than they turned away one by one.",
   )
+}
+
+// Book club has the Attic three times and then the Hall, and here also turns a pair away.
+test "a room lists a series that meets there, even if its latest booking is elsewhere" {
+  tab = open_with(book_club_and([
+    "count,2027-03-08,10:00,11:00,Hall,1,,", "room,,,,Den,2,,",
+    "count,2027-03-08,8:00,18:00,Den,1,,",
+  ]))
+  for label in ["Attic", "1–2 people"] { tab.click(label) }
+  expect tab.texts(css(".summary strong")) == ["1 abandoned series", "0 h", "1 search"]
+  tab.click("Den")
+  expect tab.texts(css(".summary strong")) == ["0 abandoned series", "0 h", "0 searches"]
 }
