@@ -40,6 +40,9 @@ main {
   padding: 0.8rem clamp(0.6rem, 2.5vw, 2rem) 0;
 }
 
+/* A file's names can be of any length, with nowhere to break. */
+main p, .key, dl { overflow-wrap: anywhere; }
+
 .charts, .details { display: grid; grid-template-columns: minmax(0, 1fr); gap: 1rem; }
 
 /* A brush can shorten the page. With a window's height below the heat map, that never scrolls it. */

@@ -1,5 +1,7 @@
 import test_tabs { BrowserTab, css, open_tab, wait }
+import ./file/examples { full_quarter, long_name, outsized }
 import ./model
+import ./page { attributes, open_with, times_shown }
 import ./sample/floor
 import ./sample/made_up
 
@@ -115,4 +117,79 @@ test "no column of the series is cut off, however wide the window is" {
   tab = open_tab("/")
   tab.resize(each(360, 780, 1000, 1140), 900)
   expect not tab.overflows_horizontally(css(".series-table"))
+}
+
+test "a full quarter gives its figures" {
+  set_time_limit(3m)
+  tab = open_with(full_quarter())
+  expect tab.has_text(css(".file-summary"), ": 39,532 rows used (0 cut), 0 left out.")
+  expect times_shown(tab) == ["390 h", "0 h", "7,410 h", "0 h", "0 h"]
+  expect tab.texts(css(".gain")) == ["390 of 520 failed searches rescued"]
+  expect tab.texts(css("#rooms .rescued")) == List.filled_by(12, i => "{i % 2 * 65}")
+  expect tab.texts(css("#series .name")) == List.filled_by(6, i => "Daily {i * 2 + 2}")
+  expect tab.texts(css("#series .weeks small")) == List.filled(6, "Never came")
+  expect tab.texts(css("#series td.turned-away")) == List.filled(6, "65")
+  expect tab.texts(css(".summary strong")) == ["6 abandoned series", "390 h", "65 searches"]
+  tab.click("Release after 20 min")
+  expect tab.texts(css(".gain")) == ["0 of 520 failed searches rescued"]
+}
+
+test "a full quarter fits the window, and each of its days can be picked" {
+  set_time_limit(5m)
+  tab = open_with(full_quarter())
+  tab.resize(each(390, 1280), 800)
+  expect not tab.overflows_horizontally(css("html, .series-table, .calendar"))
+  labels = List
+    .filled_by(13, i => ".calendar > :nth-child({i + 1})")
+    .flat_map(week => attributes(tab, week, "button", "aria-label"))
+  expect Set.of(labels).size == 65 and labels[64] == "Friday, 2 April 2027"
+  for label in labels {
+    tab.click(label)
+    expect tab.texts(css("#day h2")) == ["{label}, minute by minute"]
+  }
+}
+
+fn choose_the_long_names(tab: BrowserTab) {
+  for target in [css("#rooms .bar-row"), css("#series .name")] { tab.click(target) }
+}
+
+test "long names and large numbers fit the window" {
+  set_time_limit(3m)
+  tab = open_with(outsized())
+  choose_the_long_names(tab)
+  tab.click("Cancel the abandoned")
+  tab.click(css("summary", text: "Lines left out"))
+  tab.click(css(".search-row > :first-child .search"))
+  expect tab.has_text(css(".outcome"), long_name)
+  for width in [320, 390, 780, 1000, 1140, 1280] {
+    tab.resize(width, 800)
+    expect not tab.overflows_horizontally(
+      css("html, .panel, .bar-row, .series-table, .lines, .timeline .name")
+    )
+
+    // This is the room that style.css leaves for the dock when it scrolls.
+    expect tab.bounding_box(css(".dock")).height <= 192.0
+  }
+
+  expect tab.bounding_box(css(".count")).height <= tab.bounding_box(css(".track")).height
+}
+
+// No search failed at 17:00.
+test "the heat map stays where it is under a brush, even with long names and large numbers" {
+  set_time_limit(3m)
+  tab = open_with(outsized())
+  choose_the_long_names(tab)
+  widths = List.filled_by(25, i => 320 + i * 40)
+  tops = map_tops(tab, widths)
+  tab.click("Every day at 17:00")
+  expect map_tops(tab, widths) == tops
+}
+
+test "the slider stays where it is as the rescues pass 1,000" {
+  set_time_limit(3m)
+  tab = open_with(outsized())
+  expect tab.texts(css(".gain strong")) == ["1040"]
+  before = tab.bounding_box(css("#grace"))
+  tab.type(css("#grace"), "12")
+  expect tab.bounding_box(css("#grace")) == before
 }

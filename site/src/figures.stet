@@ -43,7 +43,8 @@ pub live abandoned = @standings.filter(standing => standing.is_abandoned)
 
 // Until a day is chosen, the timeline follows the filter to its worst day. If nothing matches, it
 // still keeps to the brush.
-live first_brushed = state.building.days.first_where(day => state.filter.has_weekday(day.date.weekday))?.date
+live first_brushed =
+  state.building.days.first_where(day => state.filter.has_weekday(day.date.weekday))?.date
 
 live date = state.chosen_date else @selected.worst_date() else @first_brushed
 pub live day = state.building.days.first_where(day => @date == day.date) else state.building.days[0]

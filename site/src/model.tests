@@ -299,6 +299,10 @@ pub fn searches_in(rows: [Row], date: time.Date) -> List<Search> {
     .sorted_by(row => (minutes_of(row)[0], row.line))
     .map(row => {
       wanted = minutes_of(row)
-      Search { span: Span { from: wanted[0], to: wanted[0] + wanted.size }, member: row.who, people: row.people }
+      Search {
+        span: Span { from: wanted[0], to: wanted[0] + wanted.size },
+        member: row.who,
+        people: row.people,
+      }
     })
 }

@@ -1,5 +1,7 @@
 // Files for the tests to open.
 import random { Rng }
+import time
+import ../model { clock }
 
 // Two rooms on four days, with nothing untidy. The header is line 1.
 pub const book_club = """
@@ -60,5 +62,49 @@ pub fn odd_file(edit rng: Rng) -> Text {
   }
 
   rng.shuffle(edit lines)
+  file_of(lines)
+}
+
+// 13 weeks of 12 rooms that are booked all day. In the even rooms, nobody comes at 10:00.
+pub fn full_quarter() -> Text {
+  var lines = List.filled_by(12, i => "room,,,,R{i + 1},{i + 2},,")
+  for day in 0..65 {
+    date = time.Date { year: 2027, month: 1, day: 4 }.plus_days(day / 5 * 7 + day % 5)
+      else panic("it's in 2027")
+    for n in 1..=12 {
+      for hour in 8..18 {
+        series = if hour == 10 { "Daily {n}" } else { "" }
+        lines.push("booking,{date},{hour}:00,{hour + 1}:00,R{n},2,Host {n},{series}")
+        people = if hour == 10 and n % 2 == 0 { 0 } else { 2 }
+        for from in hour * 60..hour * 60 + 60 by 15 {
+          lines.push("count,{date},{clock(from)},{clock(from + 15)},R{n},{people},,")
+        }
+      }
+    }
+
+    for member in 1..=8 { lines.push("search,{date},10:15,10:45,,2,Member {member},") }
+  }
+
+  file_of(lines)
+}
+
+pub const long_name =
+  "The boardroom that overlooks the river from the top of WWWWWWWWWWWWWWWWWWWWWWWWWWWWWWWWWWWWWWWW"
+
+// Every name is long, a crowd is far over its room's seats, and over 1,000 searches fail.
+pub fn outsized() -> Text {
+  var lines: List<Text> = [
+    "room,,,,{long_name},1,,",
+    "booking,2027-03-06,9:00,10:00,{long_name},1,{long_name},",
+  ]
+  for day in [1, 2, 3, 4, 5, 8, 9, 10, 11, 12] {
+    date = "2027-03-{day.zero_pad(2)}"
+    lines.push("count,{date},17:00,18:00,{long_name},999,,")
+    lines.push("booking,{date},8:00,17:00,{long_name},1,{long_name},{long_name}")
+    for from in 500..1020 by 5 {
+      lines.push("search,{date},{clock(from)},{clock(from + 5)},,1,{long_name},")
+    }
+  }
+
   file_of(lines)
 }

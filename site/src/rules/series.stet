@@ -52,7 +52,9 @@ pub fn Series.meetings(self, days: [Day]) -> List<Meeting> {
 
 // The series has a booking in this room, on one of these days.
 pub spec fn Series.meets_in(self, room: Room, days: [Day]) -> Bool {
-  any day in days { day.rooms.has(room) and any b in day.diary(room).bookings { b.series == @id } }
+  any day in days {
+    day.rooms.has(room) and any b in day.diary(room).bookings { b.series == @id }
+  }
 }
 
 fn Series.find_meeting(self, day: Day) -> List<Meeting> {

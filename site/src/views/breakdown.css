@@ -23,8 +23,8 @@
 .bar-row[aria-pressed="true"] { box-shadow: inset 0 0 0 1.5px var(--foreground); }
 .has-choice .bar-row[aria-pressed="false"]:not(:hover) { opacity: 0.55; }
 
-.title { font-weight: 600; text-align: start; white-space: nowrap; }
-.title small { color: var(--muted-foreground); font-size: 0.75rem; font-weight: 400; }
+.title { font-weight: 600; overflow-wrap: anywhere; text-align: start; white-space: normal; }
+.title small { color: var(--muted-foreground); font-size: 0.75rem; font-weight: 400; white-space: nowrap; }
 .empty-time, .failed, .rescued { font-variant-numeric: tabular-nums; text-align: end; }
 .empty-time { color: var(--waste-text); font-weight: 600; }
 .rescued { color: var(--rescued); font-weight: 600; }

@@ -156,7 +156,7 @@ test "a drag from above the middle of Wednesday stays on Wednesday when the page
 // Each window is tall enough to show the map from the top of the page. The tallest also show the
 // end of the page, which a brush can bring nearer.
 const windows = [
-  (280, 1400), (320, 1400), (390, 1200), (700, 2400), (1024, 1000), (1280, 900), (1200, 1920),
+  (280, 1400), (320, 1400), (390, 1200), (700, 2400), (1024, 1100), (1280, 900), (1200, 1920),
 ]
 
 // Labels to click, with commas between them.

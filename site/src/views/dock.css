@@ -35,6 +35,7 @@
   background: rgb(255 255 255 / 0.16);
 }
 
+.filter-chip span { overflow: hidden; max-width: 12rem; text-overflow: ellipsis; white-space: nowrap; }
 .filter-chip:hover { background: rgb(255 255 255 / 0.28); }
 
 .controls { display: flex; flex-wrap: wrap; align-items: center; gap: 0.3rem 3rem; }
@@ -48,9 +49,14 @@ input { width: 100%; margin: 0; accent-color: var(--rescued); }
 .cost { display: flex; padding-inline-start: 1rem; }
 .results span { width: 8.5rem; font-size: 0.82rem; line-height: 1.2; }
 
+/* A long room name mustn't make the dock any taller. Below this width, even a short one needs to. */
+@media (min-width: 320px) {
+  .gain span { display: -webkit-box; overflow: hidden; -webkit-box-orient: vertical; -webkit-line-clamp: 3; }
+}
+
 /* The widths are fixed so that the slider doesn't move under the pointer as the numbers change. */
 .results strong {
-  min-width: 3ch;
+  width: max(3ch, var(--digits) * 1ch);
   font-size: 1.9rem;
   font-variant-numeric: tabular-nums;
   line-height: 1;
@@ -67,7 +73,7 @@ input { width: 100%; margin: 0; accent-color: var(--rescued); }
   .dock { padding: 0.5rem 0.75rem; font-size: 0.82rem; }
   .results { flex: 1; }
   .cost { padding: 0; }
-  .results strong { min-width: 0; font-size: 1.4rem; }
+  .results strong { width: auto; font-size: 1.4rem; }
   .gain span { width: auto; max-width: 6.8rem; }
   .cost span { width: 5.6rem; }
   .results span, .elsewhere { font-size: 0.75rem; }

@@ -10,6 +10,18 @@ pub view Dock() {
   live elsewhere = figures.scenario.count_rescued(figures.selected.searches, none) - @rescued
   live late = figures.count_late(figures.scenario)
 
+  // The most that any notch needs.
+  live digits = figures.scenarios
+      .map(scenario => {
+        most = max(
+          figures.count_rescued(scenario, figures.selected.searches),
+          figures.count_late(scenario),
+        )
+        "{most}".size
+      })
+      .max()
+    else 0
+
   <aside class="dock" aria-label="What if" tabindex="-1">
     if not state.filter.is_empty() { <Chips/> }
     <div class="controls">
@@ -31,7 +43,7 @@ pub view Dock() {
           on.input={state.move_slider(value)}
         />
       </label>
-      <div class="results" role="status">
+      <div class="results" role="status" style.--digits="{@digits}">
         <p class="gain">
           <strong>"{@rescued}"</strong>
           <span>
@@ -76,7 +88,7 @@ view Chips() {
 
 view Chip(label: Str, on.remove) {
   <button class="plain filter-chip" aria-label="Stop showing only {label}" on.click={on.remove()}>
-    {label}
+    <span>{label}</span>
     <Icon name={icons.x}/>
   </button>
 }

@@ -16,7 +16,8 @@ pub view FileReport() {
 
 view Summary(file: OpenFile) {
   live rows = file.records.rows
-  live had_room = file.records.building.days.sum(day => day.searches.count(search => day.had_room_for(search)))
+  live had_room =
+    file.records.building.days.sum(day => day.searches.count(search => day.had_room_for(search)))
 
   <strong>{file.name}</strong>
   ": {@rows.used.size.with_noun("row", "rows")} used ({@rows.cut.size.with_commas()} cut), "

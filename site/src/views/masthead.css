@@ -6,6 +6,7 @@ header {
   border-bottom: 1px solid var(--border);
 }
 
+hgroup { flex: 1 1 24rem; row-gap: 0; }
 .actions { display: flex; flex-wrap: wrap; gap: 0.3rem; }
 
 h1 { display: flex; align-items: center; gap: 0.5rem; margin: 0; font-size: 1.35rem; }

@@ -32,7 +32,10 @@ pub view Masthead() {
 }
 
 fn scope() -> Text {
-  if state.file is none { return "Six made-up weeks in a coworking space's six meeting rooms" }
+  if state.file is none {
+    return "Six made-up weeks in a coworking space's six meeting rooms"
+  }
+
   (rooms, days) = (state.building.rooms, state.building.days)
   (first, last) = (dates.short(days[0].date), dates.short(days[days.size - 1].date))
   period = if days.size == 1 { first } else { "{days.size} days, {first} to {last}" }

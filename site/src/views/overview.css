@@ -42,5 +42,5 @@ dt {
 dd { margin: 0; font-size: 1.1rem; font-weight: 600; font-variant-numeric: tabular-nums; }
 dd small { color: var(--muted-foreground); font-size: 0.8rem; font-weight: 400; }
 
-.onward { font-size: 0.88rem; font-weight: 600; }
+.onward { font-size: 0.88rem; font-weight: 600; overflow-wrap: anywhere; }
 .lead { color: var(--waste-text); }

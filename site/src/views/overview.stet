@@ -7,7 +7,8 @@ import ./words { duration, percent }
 
 // A hidden copy of each sentence, at its longest, reserves its height. Otherwise the heat map would
 // jump under a drag as the words rewrap.
-const widest_count = 888
+live search_count = state.building.days.sum(day => day.searches.size)
+live widest_count = "8".repeat(max(3, "{@search_count}".size)).to_int() else panic("it's digits")
 
 pub view Overview() {
   live tally = figures.selected.tally()
@@ -26,7 +27,7 @@ pub view Overview() {
           searches={figures.selected.searches.size}
         />
       </p>
-      <p class="longest"><Finding share={100} is_filtered={false} searches={widest_count}/></p>
+      <p class="longest"><Finding share={100} is_filtered={false} searches={@widest_count}/></p>
     </div>
     <div class="division">
       <UseBar tally={@tally} full={@tally.total()}/>
@@ -70,15 +71,22 @@ view Lead() {
 
   // A chosen series' searches are just those that it turned away.
   live label = if @chosen is some(series) {
-    "See {series.title}, which turned away {figures.selected.searches.size.with_noun("search", "searches")} ↓"
+    lead_to_series(series.title, figures.selected.searches.size)
   } else {
     lead_to_abandoned(count_turned_away(figures.abandoned, figures.selected))
   }
 
   <div class="onward reserved">
     <a class="lead" href="#series">{@label}</a>
-    <span class="longest">{lead_to_abandoned(widest_count)}</span>
+    <span class="longest">{lead_to_abandoned(@widest_count)}</span>
+    if @chosen is some(series) {
+      <span class="longest">{lead_to_series(series.title, @widest_count)}</span>
+    }
   </div>
+}
+
+fn lead_to_series(title: Str, turned_away: Int) -> Text {
+  "See {title}, which turned away {turned_away.with_noun("search", "searches")} ↓"
 }
 
 fn lead_to_abandoned(turned_away: Int) -> Text {

@@ -1,4 +1,14 @@
-.name { color: var(--foreground); font-weight: 600; text-decoration: underline dotted; }
+.name {
+  height: auto;
+  color: var(--foreground);
+  font-weight: 600;
+  text-align: start;
+  text-decoration: underline dotted;
+  white-space: normal;
+}
+
+/* A file's long names wrap, so that they never push the figures out of sight. */
+.series-table :global(:is(td.series, td.holds)) { overflow-wrap: anywhere; white-space: normal; }
 
 .name[aria-pressed="true"] {
   padding-inline: 0.35rem;
@@ -11,7 +21,14 @@
 .series-table :global(tr:not(:hover)) { --row-background: var(--card); }
 .series-table :global(th) { background: var(--card); }
 
-.weeks { display: inline-flex; align-items: center; gap: 3px; vertical-align: middle; }
+.weeks {
+  display: inline-flex;
+  flex-wrap: wrap;
+  align-items: center;
+  gap: 3px;
+  width: 17.3rem;
+  vertical-align: middle;
+}
 
 .weeks small {
   width: 7.5rem;
@@ -43,12 +60,13 @@ b { display: inline-block; min-width: 1.8rem; }
 @media (max-width: 1120px) {
   .host { display: block; font-weight: 400; }
   .meter { display: none; }
-  .weeks { flex-wrap: wrap; width: 8.2rem; }
-  .weeks small { margin: 0; }
+  .weeks { width: 8.2rem; }
+  .weeks small { width: 100%; margin: 0; }
 }
+
+@media (max-width: 768px) { .weeks { width: 100%; } }
 
 /* Below this range the rows become cards, which keep their labels in the padding. */
 @media (min-width: 769px) and (max-width: 1120px) {
   .series-table :global(:is(th, td)) { padding-inline: 0.4rem; }
-  .series-table :global(td.holds) { white-space: normal; }
 }

@@ -24,7 +24,7 @@ fn Row.new(standing: Standing) -> Row {
 
 pub view SeriesTable(standings: List<Standing>, empty: Str) {
   live columns = [
-    column("title", "Series"),
+    column("title", "Series", cell_class: "series"),
     column("starts", "Holds", cell_class: "holds"),
     column("attendance", "Attendance", has_data: false),
     column("empty_minutes", "Empty", cell_class: "empty-time"),

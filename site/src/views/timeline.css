@@ -14,6 +14,8 @@
   line-height: 1.2;
 }
 
+/* A long name is cut to fit its track. "By room" has it in full. */
+.name span { overflow: hidden; max-height: 2lh; overflow-wrap: anywhere; }
 .name small { color: var(--muted-foreground); font-weight: 400; }
 
 .hours { display: flex; color: var(--muted-foreground); font-size: 0.75rem; }

@@ -54,7 +54,7 @@ view RoomTrack(room: Room) {
   live counts = believed_counts(@diary)
 
   <div class="lane" data-room={room.title} class.dimmed={not state.filter.has_room(room)}>
-    <div class="name">{room.title} <small>{words.seats(room)}</small></div>
+    <div class="name"><span>{room.title}</span> <small>{words.seats(room)}</small></div>
     <div class="track">
       <Stretches room={room} stretches={divide(@diary, whole_day)}/>
       for i, count in @counts key i {

@@ -1,4 +1,5 @@
-.notches { display: flex; --unit: calc(9rem / var(--range)); }
+/* On the narrowest phones, a file's thousands have to be scrolled to. */
+.notches { display: flex; overflow-x: auto; --unit: calc(9rem / var(--range)); }
 
 button {
   display: grid;
@@ -6,6 +7,7 @@ button {
   grid-template-columns: 100%;
   gap: 0;
   padding: 0.3rem 0;
+  outline-offset: -2px;
   border-radius: 8px;
   font-size: 0.82rem;
   text-align: center;
