@@ -17,10 +17,105 @@ pub data LeftOut { row: Row, reason: Reason }
 // has those of them that were cut, as they were written.
 pub data Tidied { used: List<Row>, cut: List<Row>, left_out: List<LeftOut> }
 
+// Some of it is in a weekday's opening hours, and all of it if it's a search.
+spec fn is_in_hours(row: Row) -> Bool {
+  period = row.period else return true
+  period.date.weekday() <= 5
+    and max(period.from, opens) < min(period.to, closes)
+    and if row.kind == :search { opens <= period.from and period.to <= closes }
+}
+
+spec fn is_counted(date: time.Date, rows: [Row]) -> Bool {
+  any count in rows {
+    count.kind == :count and is_in_hours(count) and count.period?.date == date
+  }
+}
+
+spec fn has_a_count(room: Text, rows: [Row]) -> Bool {
+  any count in rows {
+    count.kind == :count and is_in_hours(count) and count.room == room
+  }
+}
+
+spec fn is_known(row: Row, rows: [Row]) -> Bool {
+  (if row.period is some(period) { is_counted(period.date, rows) })
+    and (row.kind == :search or has_a_count(row.room, rows))
+}
+
+// Both book the same room for some of the same open time.
+spec fn clash(a: Row, b: Row) -> Bool {
+  a.kind == :booking
+    and b.kind == :booking
+    and a.room == b.room
+    and a.period is some(one)
+    and b.period is some(other)
+    and one.date == other.date
+    and max(max(one.from, other.from), opens) < min(min(one.to, other.to), closes)
+}
+
+spec fn have_no_clash(rows: [Row]) -> Bool {
+  every later in 0..rows.size {
+    every earlier in 0..later { not clash(rows[earlier], rows[later]) }
+  }
+}
+
+// There's nothing to cut or leave out. Which lines the rows are on makes no difference.
+pub spec fn is_tidy(rows: [Row]) -> Bool {
+  have_no_clash(rows) and every row in rows {
+    is_in_hours(row) and not runs_over(row) and is_known(row, rows)
+  }
+}
+
+// It's the row as it was written, but with only the time that's in the opening hours.
+spec fn is_cut_from(used: Row, written: Row) -> Bool {
+  used.line == written.line
+    and used.kind == written.kind
+    and used.room == written.room
+    and used.people == written.people
+    and used.who == written.who
+    and used.series == written.series
+    and if written.period is some(whole) {
+      used.period is some(part)
+        and part.date == whole.date
+        and part.from == max(whole.from, opens)
+        and part.to == min(whole.to, closes)
+    }
+}
+
 pub fn tidy(rows: [Row]) -> Tidied {
+  // Each row is either used or left out, and never both.
+  claim every line: Int {
+    result.used.count(row => row.line == line)
+        + result.left_out.count(left => left.row.line == line)
+      == rows.count(row => row.line == line)
+  }
+
+  claim every used in result.used {
+    any row in rows { is_cut_from(used, row) }
+  }
+
+  // What's used is tidy, and what's tidy is used just as it is. So rows that were saved come back
+  // with none cut or left out.
+  claim is_tidy(result.used)
+  claim if is_tidy(rows) {
+    result.used == rows and result.cut.is_empty() and result.left_out.is_empty()
+  }
+
   reasons = find_reasons(rows)
   var tidied = Tidied { used: [], cut: [], left_out: [] }
   for i, row in rows {
+    invariant every used in tidied.used {
+      any j in 0..i { reasons[j] is none and is_cut_from(used, rows[j]) }
+    }
+
+    invariant every j in 0..i {
+      if reasons[j] is none {
+        any used in tidied.used { is_cut_from(used, rows[j]) }
+      }
+    }
+
+    invariant have_no_clash(tidied.used)
+
     if reasons[i] is some(reason) {
       tidied.left_out.push(LeftOut { row, reason })
     } else {
@@ -29,33 +124,80 @@ pub fn tidy(rows: [Row]) -> Tidied {
     }
   }
 
+  // The count that made a date or a room known is itself used.
+  prove every date: time.Date {
+    if is_counted(date, rows) { is_counted(date, tidied.used) }
+  }
+
+  prove every room: Text {
+    if has_a_count(room, rows) { has_a_count(room, tidied.used) }
+  }
+
   tidied
+}
+
+// The first three steps of tidying keep the row at this position, given what became of those above.
+spec fn is_kept(rows: [Row], reasons: [Reason?], position: Int) -> Bool {
+  require 0 <= position < rows.size and position <= reasons.size
+
+  is_in_hours(rows[position]) and is_known(rows[position], rows) and every higher in 0..position {
+    not (reasons[higher] is none and clash(rows[higher], rows[position]))
+  }
 }
 
 // Why each row is left out, or none if it's used.
 fn find_reasons(rows: [Row]) -> List<Reason?> {
+  claim result.size == rows.size
+  claim every i in 0..rows.size { (result[i] is none) == is_kept(rows, result, i) }
+
   counted = find_counted(rows)
 
   // The positions of the bookings that are kept, for each date and room.
-  var kept = Map<(time.Date, Text), List<Int>>()
+  var kept = Map<Place, List<Int>>()
   var reasons = List<Reason?>()
   for i, row in rows {
+    invariant every j in 0..i { (reasons[j] is none) == is_kept(rows, reasons, j) }
+    invariant every place, positions in kept {
+      every j in positions {
+        0 <= j < i and reasons[j] is none and place_booked(rows[j]) == place
+      }
+    }
+
+    invariant every j in 0..i {
+      if reasons[j] is none and place_booked(rows[j]) is some(place) {
+        kept.get(place) is some(positions) and positions.has(j)
+      }
+    }
+
     var reason = why_closed(row) else why_unknown(row, counted)
-    if reason is none and row.kind == :booking and row.period is some(period) {
-      edit higher = kept.get_or_insert((period.date, row.room), [])
+    if reason is none and place_booked(row) is some(place) {
+      edit higher = kept.get_or_insert(place, [])
       match higher.first_where(other => overlap(rows[other], row)) {
         some(other) => reason = Reason.overlaps(rows[other].line)
         none => higher.push(i)
       }
     }
 
+    prove (reason is none) == is_kept(rows, reasons, i)
     reasons.push(reason)
   }
 
   reasons
 }
 
+data Place { date: time.Date, room: Text }
+
+fn place_booked(row: Row) -> Place? {
+  if row.kind == :booking {
+    row.period.map(period => Place { date: period.date, room: row.room })
+  } else {
+    none
+  }
+}
+
 fn why_closed(row: Row) -> Reason? {
+  claim (result is none) == is_in_hours(row)
+
   period = try row.period
   if period.date.weekday() > 5 { return :weekend }
   if period.to <= opens or period.from >= closes { return :outside_hours }
@@ -66,6 +208,9 @@ fn why_closed(row: Row) -> Reason? {
 data Counted { dates: Set<time.Date> = Set(), rooms: Set<Text> = Set() }
 
 fn find_counted(rows: [Row]) -> Counted {
+  claim every date: time.Date { result.dates.has(date) == is_counted(date, rows) }
+  claim every room: Text { result.rooms.has(room) == has_a_count(room, rows) }
+
   var counted = Counted {}
   for row in rows {
     if row.kind == :count and why_closed(row) is none and row.period is some(period) {
@@ -94,6 +239,7 @@ fn runs_over(row: Row) -> Bool {
 
 fn cut_to_hours(row: Row) -> Row {
   require why_closed(row) is none
+  claim is_cut_from(result, row)
 
   period = row.period else return row
   Row {

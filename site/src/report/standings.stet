@@ -69,7 +69,7 @@ pub fn list_standings(histories: [History], ledger: Ledger, filter: Filter) -> L
     row.empty_minutes == ledger.slices.sum(slice => empty_minutes_of(row.series, slice))
   }
 
-  // No series that meets in the chosen room, and that turned one of the searches away is left out.
+  // Every series that meets in the chosen room is listed if it turned one of the searches away.
   claim every history in histories {
     if (filter.room is none or history.rooms.any(room => filter.room == room))
         and ledger.searches.any(failed => failed.turned_away_by.has(history.series.id)) {
@@ -78,12 +78,13 @@ pub fn list_standings(histories: [History], ledger: Ledger, filter: Filter) -> L
   }
 
   // A file can have thousands of series, so each one looks only at what may be its own.
-  by_series =
-    ledger.slices.filter(slice => slice.series is not none).group_by(slice => slice.series)
+  by_series = ledger.slices.group_by(slice => slice.series)
   blamed = ledger.searches.filter(failed => not failed.turned_away_by.is_empty())
   histories.filter_map(history => {
     (series, meetings) = (history.series, history.meetings)
-    tally = Tally.of(by_series.get(series.id) else [])
+    own = by_series.get(series.id) else []
+    prove own == ledger.slices.filter(slice => slice.series == series.id)
+    tally = Tally.of(own)
     turned_away = blamed.count(failed => failed.turned_away_by.has(series.id))
     is_to_blame =
       turned_away > 0 and (filter.room is none or history.rooms.any(room => filter.room == room))

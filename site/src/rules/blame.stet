@@ -45,32 +45,39 @@ pub fn blame(day: Day, all_series: [Series]) -> List<List<SeriesId>> {
 
   // A file can have thousands of series, and few of them hold an empty room on any one day.
   suspects = find_suspects(day)
-  replays = all_series
-    .filter(series => suspects.has(series.id))
-    .map(series => (series.id, rescued_without(day, series.id)))
+  prove every i in 0..day.searches.size {
+    every id: SeriesId {
+      if turned_away(day, id, i) { suspects.has(id) }
+    }
+  } by {
+    only_what_stands_in_the_way(day, id, i)
+  }
+
+  tried = all_series.filter(series => suspects.has(series.id))
+  replays = tried.map(series => (series.id, rescued_without(day, series.id)))
+  prove every one in replays { all_series.any(series => series.id == one.0) }
   List.filled_by(day.searches.size, i => {
     replays.filter(((_, rescued)) => rescued[i]).map(((id, _)) => id)
   })
 }
 
 // The series with a booking that nobody came to, at a time that a search asked for.
-fn find_suspects(day: Day) -> Set<SeriesId> {
+fn find_suspects(day: Day) -> List<SeriesId> {
   claim every search in day.searches {
     every id: SeriesId {
       if stood_in_the_way(day, id, search) { result.has(id) }
     }
   }
 
-  var suspects = Set<SeriesId>()
-  for diary in day.diaries {
-    for booking in diary.bookings {
-      id = booking.series else continue
-      is_wanted = day.searches.any(search => booking.span.overlaps(search.span))
-      if is_wanted and not diary.was_attended(booking) { _ = suspects.add(id) }
-    }
-  }
-
-  suspects
+  day.rooms.flat_map(room => {
+    diary = day.diary(room)
+    diary.bookings
+      .filter(
+        booking => day.searches.any(search => booking.span.overlaps(search.span))
+          and not diary.was_attended(booking)
+      )
+      .filter_map(booking => booking.series)
+  })
 }
 
 // For each of the day's searches, whether canceling this series would have rescued it.
@@ -100,4 +107,13 @@ fn rescued_without(day: Day, id: SeriesId) -> List<Bool> {
 proof fn was_held_by(day: Day, id: SeriesId, room: Room, search: Search) {
   require suits(day, room, search, Policy { canceled: [id] }) and not day.had_room_for(search)
   claim stood_in_the_way(day, id, search)
+}
+
+proof fn only_what_stands_in_the_way(day: Day, id: SeriesId, position: Int) {
+  require 0 <= position < day.searches.size and turned_away(day, id, position)
+  claim stood_in_the_way(day, id, day.searches[position])
+
+  if replay(day, Policy { canceled: [id] })[position] is some(room) {
+    was_held_by(day, id, room, day.searches[position])
+  }
 }
