@@ -1,11 +1,16 @@
 // A chart can ignore a control and still be right while that control is at its default. So these
 // tests move several controls at once, and read back every chart.
 import test_tabs { BrowserTab, css, open_tab }
+import zone
+import ./file/opening
+import ./file/row { Row }
+import ./file/saving
 import ./model { Choice, size_bands }
 import ./page { attributes, expect_figures, expect_replay, first_weeks }
 import ./rules/building { Building }
 import ./rules/day { Day }
 import ./sample/floor
+import ./sample/made_up
 import ./views/words { duration, failed_searches, percent }
 
 with test_tabs
@@ -27,15 +32,57 @@ const choices: List<Choice> = [
 test "every chart answers to the slider, the canceled series and all the filters together" {
   set_time_limit(5m)
   choice = choices[each(0..choices.size)]
-  weeks = first_weeks()
-  tab = open_tab("/")
+  expect_every_chart(open_tab("/"), first_weeks(), choice, day => day.date.text())
+}
+
+// Made-up weeks that are made irregular. The Cabin and every third date have no counts, there's a
+// new room, and the series are merged by their initials, so that they meet all over the place.
+fn irregular_file() -> Text {
+  rows = saving.list_rows(made_up.building(1), made_up.first_monday)
+    .filter(
+      row => row.kind != :count or (row.room != "Cabin" and (row.period?.date.day else 0) % 3 != 1)
+    )
+    .map(row => Row {
+      ..row,
+      series: if row.series == "" { "" } else { "Series {row.series.first_bytes(1)}" },
+    })
+
+  saving.write_rows(rows.reversed()) + "room,,,,Booth,1\ncount,2027-01-05,8:00,18:00,Booth,1\n"
+}
+
+test "every chart answers to them on a file's own rooms, dates and series too" {
+  set_time_limit(5m)
+  opened = opening.open(irregular_file())
+  weeks = opened.building
+  unused = model.abandoned(weeks, Choice {}).map(series => series.id)
+  expect weeks.rooms.map(room => room.title)
+    == ["Booth", "Nook", "Snug", "Library", "Studio", "Loft"]
+  choice = each(
+    Choice { grace: 5, canceled: unused },
+    Choice {
+      grace: 10,
+      canceled: unused[..1],
+      weekdays: (1, 3),
+      hours: (9, 15),
+      room: weeks.rooms[2],
+      people: (1, 2),
+    },
+    Choice { grace: 0, canceled: unused, series: unused[0] },
+  )
+
+  expect_every_chart(page.open_with(irregular_file()), weeks, choice, day => {
+    zone.format("%A, %-d %B %Y", day.date.real(opened.first_monday).start_of_day())
+  })
+}
+
+fn expect_every_chart(tab: BrowserTab, weeks: Building, choice: Choice, name_of: fn(Day) -> Text) {
   choose(tab, weeks, choice)
-  expect_figures(tab, choice)
+  expect_figures(tab, choice, weeks: weeks)
   expect_waits(tab, weeks.days, choice)
   expect_heat_map(tab, weeks.days, choice)
-  expect_calendar(tab, weeks.days, choice)
+  expect_calendar(tab, weeks.days, choice, name_of)
   expect_blame(tab, weeks, choice)
-  expect_timeline(tab, weeks.days, choice)
+  expect_timeline(tab, weeks.days, choice, name_of)
 }
 
 fn choose(tab: BrowserTab, weeks: Building, choice: Choice) {
@@ -96,13 +143,13 @@ fn expect_heat_map(tab: BrowserTab, days: [Day], choice: Choice) {
   expect tab.texts(css(".disc")) == discs
 }
 
-fn expect_calendar(tab: BrowserTab, days: [Day], choice: Choice) {
+fn expect_calendar(tab: BrowserTab, days: [Day], choice: Choice, name_of: fn(Day) -> Text) {
   for day in days {
     searches = model.searches([day], choice)
-    button = ".calendar [aria-label='{day.date.text()}']"
+    button = ".calendar [aria-label='{name_of(day)}']"
     squares = "{button} i"
     expect tab.attribute(css(button), "data-tip")
-      == "{day.date.text()}: {failed_searches(searches.size)}, {count_true(searches)} rescued"
+      == "{name_of(day)}: {failed_searches(searches.size)}, {count_true(searches)} rescued"
     expect tab.count(css(squares)) == searches.size
     expect tab.count(css("{squares}.rescued")) == count_true(searches)
   }
@@ -152,9 +199,9 @@ fn expect_blame(tab: BrowserTab, weeks: Building, choice: Choice) {
 }
 
 // The timeline shows the first of the days on which the most of the chosen searches failed.
-fn expect_timeline(tab: BrowserTab, days: [Day], choice: Choice) {
+fn expect_timeline(tab: BrowserTab, days: [Day], choice: Choice, name_of: fn(Day) -> Text) {
   worst = days.sorted_by(one => -model.searches([one], choice).size)[0]
-  expect tab.texts(css("#day h2")) == ["{worst.date.text()}, minute by minute"]
+  expect tab.texts(css("#day h2")) == ["{name_of(worst)}, minute by minute"]
   expect tab.count(css(".search-row > :not(.dimmed) > .search"))
     == model.searches([worst], choice).size
   expect_replay(tab, worst, choice)
@@ -182,7 +229,9 @@ fn expect_explanations(tab: BrowserTab, shown: Day, choice: Choice) {
         given[earlier] == room and max(other.from, from) < min(other.to, to)
       })
 
-      if suits and rivals.first() is some(first) {
+      if suits and model.classes(shown.diary(room))[from..to].all(class => class == :vacant) {
+        expect reasons[r] == "Vacant for the whole time"
+      } else if suits and rivals.first() is some(first) {
         expect reasons[r] == "Freed, but {shown.searches[first].member} asked first"
       } else {
         expect reasons[r].starts_with("Free") == (given[i] == room)

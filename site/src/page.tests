@@ -4,7 +4,6 @@ import ./rules/building { Building }
 import ./model { Choice, size_bands }
 import ./rules/day { Day }
 import ./rules/rooms { Room }
-import ./sample/floor
 import ./sample/made_up
 import ./views/words { failed_searches, duration, percent }
 
@@ -42,8 +41,8 @@ pub fn point(tab: BrowserTab, row: Int, hour: Int) {
 }
 
 // Reads back the figures that answer to a filter, and compares them with the model's.
-pub fn expect_figures(tab: BrowserTab, choice: Choice) {
-  days = first_weeks().days
+pub fn expect_figures(tab: BrowserTab, choice: Choice, weeks: Building = first_weeks()) {
+  days = weeks.days
   [proper, no_show, left_early, unbooked, vacant] =
     model.minutes(days, choice) else panic("five classes")
   shown = [no_show, left_early, proper, unbooked, vacant]
@@ -65,7 +64,7 @@ pub fn expect_figures(tab: BrowserTab, choice: Choice) {
     == if elsewhere == 0 { "" } else { "{elsewhere} more in other rooms" }
   expect tab.texts(css(".cost strong")) == ["{model.count_chosen_late(days, choice)}"]
 
-  rooms = floor.all_rooms.map(room => Choice { ..choice, room })
+  rooms = weeks.rooms.map(room => Choice { ..choice, room })
   by_room = rooms.map(one => model.searches(days, one).count(is_rescued => is_rescued))
   expect_rows(tab, "#rooms", days, rooms, rescued: by_room)
   expect_rows(tab, "#sizes", days, size_bands.map(people => Choice { ..choice, people }))
@@ -103,7 +102,7 @@ pub fn expect_replay(tab: BrowserTab, day: Day, choice: Choice) {
   given = model.rescues(day, choice.grace, choice.canceled)
   expect tab.count(css(".search")) == day.searches.size
   expect tab.count(css(".search.rescued")) == given.count(room => room is not none)
-  for room in floor.all_rooms {
+  for room in day.rooms {
     var expected = List<(Int, Int)>()
     for i, search in day.searches {
       if given[i] == room { expected.push((search.span.from, search.span.to)) }
