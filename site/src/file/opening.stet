@@ -84,7 +84,22 @@ fn make_day(date: Date, rows: [Row], rooms: Rooms, ids: Map<Text, SeriesId>) -> 
   }
 }
 
+spec fn covers(row: Row, minute: Int) -> Bool {
+  row.period is some(period) and period.from <= minute < period.to
+}
+
+// `rows` are one room's bookings and counts, on one date.
 fn make_diary(rows: [Row], ids: Map<Text, SeriesId>) -> Diary {
+  claim every minute: Int {
+    result.is_booked(minute) == any row in rows { row.kind == :booking and covers(row, minute) }
+  }
+
+  claim every minute: Int {
+    result.is_occupied(minute) == any row in rows {
+      row.kind == :count and row.people > 0 and covers(row, minute)
+    }
+  }
+
   var diary = Diary()
   for row in rows {
     if row.kind == :booking {
@@ -96,7 +111,7 @@ fn make_diary(rows: [Row], ids: Map<Text, SeriesId>) -> Diary {
       }
 
       if not diary.book(booking) { panic("a booking that overlaps another is left out") }
-    } else if row.people > 0 {
+    } else if row.kind == :count and row.people > 0 {
       diary.record(Headcount { span: span_of(row), people: row.people })
     }
   }
