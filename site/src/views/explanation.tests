@@ -69,7 +69,6 @@ test "a chosen search stays in sight when the filter changes" {
   expect outcome.size == 1 and tab.texts(css(".outcome")) == outcome
 }
 
-// The made-up weeks have no such search, so the page can't be led to one.
 test "a search that had a vacant room isn't told that there was none" {
   expect why_not_rescued(Day(monday(1), floor.all_rooms), wanted(1500, 1530))
     == "A room was vacant, so there's nothing to rescue."

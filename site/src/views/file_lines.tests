@@ -44,4 +44,8 @@ test "every left-out line can be reached, however many there are" {
 
   expect seen == List.filled_by(60, i => "{i + 17}")
   expect tab.texts(css("#left-out td.reason"))[0] == "It's wholly outside 8:00–18:00"
+
+  // The table was left on its last page, which the next file doesn't have.
+  choose_file(tab, book_club_and(untidy_lines))
+  expect tab.texts(css("#left-out td.line-number")) == ["17", "18", "21", "22", "23", "24"]
 }
