@@ -74,6 +74,20 @@ The file is then refused if nothing remains, or over 12 rooms do, or the dates s
 - Saving and then opening gives the same figures, with no row cut or left out. The made-up weeks are
   saved as starting on 2027-01-04.
 
+The ticket leaves these open, so they're the page's own choices.
+
+- Kinds, the header and names have to match exactly, capitals included. A time may end in ":00" for
+  its seconds, as some spreadsheets write it. A row may stop short, and cells after the eighth are
+  ignored. A file is also refused if it isn't UTF-8, or a quote isn't closed.
+- A line's number counts blank lines, and line breaks within a cell. A cut row counts among the used.
+- Of a series' bookings that start together, the one lower in the file is the latest.
+- Saving writes the used rows as they were cut, and none that was left out. It puts a ' before a name
+  that a spreadsheet would run as a formula, and opening takes that off.
+
+A file has no limit on its rows. In Chromium, a full quarter of 39,532 rows opens in under a second,
+and a brush or the slider takes under 0.1 s. With a different count for nearly every minute, which is
+472,000 rows, it opens in about 6 s, and a brush takes up to 0.6 s.
+
 ## The rules
 
 **Each open minute of each room is in exactly one class.**
@@ -100,8 +114,8 @@ The brief leaves the rest open, so these are the page's own choices.
   will do. That isn't always the most rescues possible. A shorter wait can lose a search its room to
   an earlier one, and so rescue fewer.
 - A search that a vacant room would have served didn't fail for want of a room. It's counted as
-  failed, but is never rescued, takes no room in the replay and is blamed on nobody. The made-up
-  records have none.
+  failed, but is never rescued, takes no room in the replay and is blamed on nobody. The page says how
+  many a file has, and the made-up records have none.
 - A series is abandoned if nobody came to its last three meetings. Canceling it frees the bookings
   that nobody came to. It *turned away* the searches that canceling it alone would have rescued.
   All of that goes by its bookings, even one that was moved to another day or room, and its bookings
@@ -111,13 +125,13 @@ The brief leaves the rest open, so these are the page's own choices.
   series together can rescue more searches than they turned away one by one.
 - Filters pick which results are counted, and never change the replay. A search belongs to the hour
   that it starts in, to its own group size, to every room large enough for it, and to each series
-  that turned it away. Time belongs to the size that was booked for, or else the size that was counted.
-  A late group belongs to the hour that its booking starts in.
+  that turned it away. Time belongs to the size that was booked for, or else the size that was
+  counted. A late group belongs to the hour that its booking starts in.
 - A chosen room counts only the rescues that were given that room, and only its own late groups.
   Beside the slider, the page adds how many more of its searches were rescued in other rooms, if any.
   The timeline and the explanation still show each search's own outcome, in whichever room.
 - Choosing a size lists the series that booked for that size, and those that turned it away. Choosing
-  a room lists only the series that meet there.
+  a room lists only the series that meet there, in any of their bookings.
 - The link under the headline counts the searches that the abandoned series turned away. With a series
   chosen, abandoned or not, it names that series, and counts its searches under the other filters.
 - Where the timeline scrolls sideways, it goes to the start of the day's earliest failed search that
@@ -127,8 +141,20 @@ The brief leaves the rest open, so these are the page's own choices.
 
 ## What's proved, and what's only tested
 
-These are proved for any records and any policy, wherever the code returns an answer. That it does,
-without a panic, is only tested.
+These are proved for any rooms, any records and any policy, wherever the code returns an answer. That
+it does, without a panic, is only tested.
+
+**The file**
+
+- Each row that's read is either used or left out, and never both. It's used just when the first three
+  steps of tidying keep it, and is changed only by cutting it to the opening hours
+  (`file/tidying.stet`). Which reason is given, and which rows are listed as cut, are only tested.
+- The rows that are used have nothing left to cut or leave out, so tidying them again changes nothing
+  (`file/tidying.stet`). That they're written and read back the same is only tested.
+- A room's day is booked, or occupied, for just the minutes of the rows that it's made from
+  (`file/opening.stet`). That it's given the right rows is only tested.
+- Where counts overlap, the highest is believed (`rules/diary.stet`).
+- The compiler checks that the page makes no request and uses no storage (`package.stet`).
 
 **Time**
 
@@ -155,12 +181,13 @@ without a panic, is only tested.
 - A rescued search has one room, with enough seats, that's free for every minute of it. No minute of a
   room goes to two searches. A search that had a vacant room is never rescued, and nor is any search
   if nothing is released or canceled. Any other search still fails only if every room that suits it
-  went to an earlier one (`rules/rescue.stet`).
+  went to an earlier one. Of the rooms that would do, it gets the first in the list, which is the
+  smallest (`rules/rescue.stet`).
 - The list that the page counts from has each failed search once (`report/searches.stet`). Each gets
   what its own day's replay gave it, so the rule for rescues holds across all the weeks
   (`report/scenario.stet`).
 - A room's rescues are just the searches that were given that room (`report/scenario.stet`). Under
-  any other filters, the six rooms' rescues add up to those with no room chosen
+  any other filters, the rooms' rescues add up to those with no room chosen
   (`report/rescues.stet`).
 - The late groups are just those that came after the wait and not during it, whatever is canceled
   (`report/scenario.stet`).
@@ -177,25 +204,29 @@ without a panic, is only tested.
   the last three were missed (`rules/series.stet`).
 - Each row of the table of series has that series' own meetings, empty time and number of searches
   turned away. A series is listed if it turned away one of the searches that the table is given,
-  unless a room other than its usual one is chosen. The total counts a shared search once
+  unless a room that it never booked is chosen. The total counts a shared search once
   (`report/standings.stet`). Which other series are listed is only tested.
 
-**Checked as it runs.** The days are in the order of the calendar, with no date twice
-(`rules/building.stet`). The proof of rescues across the weeks relies on that.
+**Checked as it runs.** The days are in the order of the calendar, with no date twice, and all have
+the same rooms (`rules/building.stet`). The rooms go from the smallest to the largest
+(`rules/rooms.stet`). The proofs of rescues rely on those.
 
 **Only tested.** The proofs stop at the plain functions. They don't cover which searches and late
 groups a filter picks, which filter, room and policy each chart is given, which day is shown, the
-made-up records, the rounding and wording, or anything that's drawn. They also take on trust that a
-day hands over the right room's diary. For those, tests compare the page with answers worked out by
-hand, or by a separate, minute-by-minute model (`model.tests`).
+made-up records, the rounding and wording, or anything that's drawn. Nor do they cover reading,
+refusing or saving a file, its limits, the order of its equal rooms and its searches, or its series'
+details. They also take on trust that a day hands over the right room's diary. For those, tests
+compare the page with answers worked out by hand, or by a separate, minute-by-minute model
+(`model.tests`).
 
 - `figures.tests` moves the slider, cancels series and sets several filters together, and then reads
-  back every chart. Add a new chart or control there.
+  back every chart, for the made-up weeks and for a file. Add a new chart or control there.
 - `views/brushable.tests` drags across the heat map in several windows, at many scroll positions, to
   see that it stays still. Words above the map have to reserve their height, as the headline does.
 - `report/ledger.tests` generates untidy records, and tries them under random filters and policies.
-- The page only ever has the made-up weeks. So what it says of a search that had a vacant room is
-  tested apart from the page.
+- `file/opening.tests` and `file/saving.tests` generate untidy files and awkward names, compare what's
+  opened with the model, and save and open it again.
+- `state.tests` opens, refuses and saves files on the page, and `app.tests` has the full quarter.
 
 ## The code
 
@@ -205,12 +236,13 @@ It's all in site/src.
 |-|-|
 | `rules/` | The records, the five classes, releasing, rescuing and blame |
 | `report/` | Filters and sums over those, as plain functions |
+| `file/` | Reads, tidies and saves a file of records |
 | `sample/` | Makes up the weeks from a seed |
 | `state.stet`, `figures.stet` | What the person has chosen, and the figures that follow |
 | `views/` | The charts, each beside its styles and its tests |
 
-The page uses Stet's look, data table, tooltips, list keys and icons. Stet has no part for charts, so
-those are drawn here. Three parts that might have fitted were left out. extra/gestures pans and zooms,
-where the brush selects cells. widgets/range_slider has two thumbs, where the slider needs one.
-widgets/tabs switches between panels, where "Abandoned" and "All series" filter one table. The brush
-has its own keys, since widgets/list_keys moves along just one axis.
+The page uses Stet's look, data table, tooltips, list keys, file button and icons. Stet has no part
+for charts, so those are drawn here. Three parts that might have fitted were left out. extra/gestures
+pans and zooms, where the brush selects cells. widgets/range_slider has two thumbs, where the slider
+needs one. widgets/tabs switches between panels, where "Abandoned" and "All series" filter one table.
+The brush has its own keys, since widgets/list_keys moves along just one axis.
