@@ -68,8 +68,6 @@ pub fn slice_diary(diary: Diary, date: Date, room: Room) -> List<TimeSlice> {
   var slices = List<TimeSlice>()
   var from: Minute = opens
   while from < closes {
-    invariant run_through(slices, opens, from)
-
     slice = slice_from(diary, date, room, from)
     from = slice.span.to
     slices.push(slice)

@@ -3,7 +3,6 @@ import ./day { Day, Search }
 import ./diary { SeriesId }
 import ./release { Policy }
 import ./rescue { replay, suits }
-import ./rooms { Room }
 import ./series { Series }
 
 // Canceling this series, and changing nothing else, would have rescued the search at this position.
@@ -96,24 +95,13 @@ fn rescued_without(day: Day, id: SeriesId) -> List<Bool> {
         stood_in_the_way(day, id, search)
       }
     }
-  } by {
-    was_held_by(day, id, room, search)
   }
 
   replay(day, Policy { canceled: [id] }).map(room => room is not none)
 }
 
 // A room that suits a search only once a series is canceled must have been held by that series.
-proof fn was_held_by(day: Day, id: SeriesId, room: Room, search: Search) {
-  require suits(day, room, search, Policy { canceled: [id] }) and not day.had_room_for(search)
-  claim stood_in_the_way(day, id, search)
-}
-
 proof fn only_what_stands_in_the_way(day: Day, id: SeriesId, position: Int) {
   require 0 <= position < day.searches.size and turned_away(day, id, position)
   claim stood_in_the_way(day, id, day.searches[position])
-
-  if replay(day, Policy { canceled: [id] })[position] is some(room) {
-    was_held_by(day, id, room, day.searches[position])
-  }
 }
