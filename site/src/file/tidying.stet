@@ -90,6 +90,15 @@ pub fn tidy(rows: [Row]) -> Tidied {
       == rows.count(row => row.line == line)
   }
 
+  // Which of the two it is goes by the steps of tidying, and cutting is the only change.
+  spec judged = find_reasons(rows)
+  claim every i, row in rows {
+    match judged[i] {
+      some(reason) => result.left_out.has(LeftOut { row, reason })
+      none => any used in result.used { is_cut_from(used, row) }
+    }
+  }
+
   claim every used in result.used {
     any row in rows { is_cut_from(used, row) }
   }
