@@ -1,6 +1,9 @@
 // What's on record for one room on one day: who booked it, and what its sensor counted.
-import ./hours { Span }
+import ./hours { Minute, Span }
 import ./rooms { People }
+
+pub const longest_overrun = 10
+pub const shortest_booking_to_overrun = 30
 
 pub type SeriesId = Int
 
@@ -26,6 +29,17 @@ pub spec fn Diary.is_booked(self, minute: Int) -> Bool {
 
 pub spec fn Diary.is_occupied(self, minute: Int) -> Bool {
   any count in @headcounts { count.span.from <= minute < count.span.to }
+}
+
+// The booking starts with an overrun, and this is one of its minutes. Nothing is on record before
+// 8:00, so a booking that starts then has none.
+pub spec fn Diary.is_overrun(self, booking: Booking, minute: Int) -> Bool {
+  from = booking.span.from
+  booking.span.to - from >= 30 and any end in from + 1..from + 11 {
+    from <= minute < end
+      and (every used in from - 1..end { @is_occupied(used) })
+      and not @is_occupied(end)
+  }
 }
 
 pub fn Diary.is_bookable(self, span: Span) -> Bool {
@@ -99,6 +113,25 @@ pub fn Diary.is_vacant(self, span: Span) -> Bool {
     == every minute in span.from..span.to { not @is_booked(minute) and not @is_occupied(minute) }
 
   @is_bookable(span) and not @saw_anyone(span.from, span.to)
+}
+
+// The minute that the booking's overrun stops just before. Without one, it's the booking's start.
+pub fn Diary.overrun_end(self, booking: Booking) -> Minute {
+  claim booking.span.from <= result < booking.span.to
+  claim every minute: Int {
+    @is_overrun(booking, minute) == (booking.span.from <= minute < result)
+  }
+
+  from = booking.span.from
+  if booking.span.length() < shortest_booking_to_overrun or not @saw_anyone(from - 1, from) {
+    return from
+  }
+
+  for minute in from..=from + longest_overrun {
+    if not @saw_anyone(minute, minute + 1) { return minute }
+  }
+
+  from
 }
 
 pub fn Diary.was_attended(self, booking: Booking) -> Bool {

@@ -21,3 +21,35 @@ test "where counts overlap, the highest is believed, whichever was recorded firs
   diary = diary_of([], counts)
   expect [930, 1100, 1259, 1300].map(clock => diary.people_at(at(clock)) else 0) == [6, 8, 8, 1]
 }
+
+fn overrun_minutes(booking: Booking, counts: [Headcount]) -> Int {
+  diary_of([booking], counts).overrun_end(booking) - booking.span.from
+}
+
+test "an overrun lasts from 1 to 10 minutes" {
+  lengths =
+    [1000, 1001, 1010, 1011, 1100].map(end => overrun_minutes(booked(1000, 1100), [seen(900, end)]))
+  expect lengths == [0, 1, 10, 0, 0]
+}
+
+test "an overrun needs the room in use just before, and empty just after" {
+  booking = booked(1000, 1100)
+  expect overrun_minutes(booking, [seen(959, 1004)]) == 4
+  expect overrun_minutes(booking, [seen(900, 959), seen(1000, 1004)]) == 0
+  expect overrun_minutes(booking, [seen(900, 1000), seen(1001, 1004)]) == 0
+  expect overrun_minutes(booking, [seen(900, 1004), seen(1004, 1100)]) == 0
+  expect overrun_minutes(booking, [seen(900, 1004), seen(1005, 1008)]) == 4
+}
+
+test "an overrun can be made of any counts, of any size and in any order" {
+  counts = [seen(1005, 1007, people: 9), seen(1000, 1006, people: 1), seen(900, 1000, people: 4)]
+  expect overrun_minutes(booked(1000, 1100), counts) == 7
+}
+
+test "a booking of under 30 minutes, or one at 8:00, has no overrun" {
+  expect overrun_minutes(booked(1000, 1029), [seen(900, 1004)]) == 0
+  expect overrun_minutes(booked(1000, 1030), [seen(900, 1004)]) == 4
+  expect overrun_minutes(booked(800, 900), [seen(800, 804)]) == 0
+  expect overrun_minutes(booked(801, 900), [seen(800, 804)]) == 3
+  expect overrun_minutes(booked(1730, 1800), [seen(1700, 1740)]) == 10
+}
