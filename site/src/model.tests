@@ -24,12 +24,31 @@ pub fn heads(diary: Diary) -> List<Int> {
   people
 }
 
+// How many of the booking's first minutes are an overrun. `people` is its diary's `heads`.
+pub fn overrun(people: [Int], booking: Booking) -> Int {
+  (from, to) = (booking.span.from, booking.span.to)
+  if to - from < 30 or from == 480 or people[from - 1] == 0 { return 0 }
+  people[from..from + 11].find(0) else 0
+}
+
+// The people in each minute, as if the room had been empty during the overruns.
+pub fn heads_but_overruns(diary: Diary) -> List<Int> {
+  counted = heads(diary)
+  var people = copy counted
+  for b in diary.bookings {
+    people[b.span.from..b.span.from + overrun(counted, b)].fill(0)
+  }
+
+  people
+}
+
 pub fn classes(diary: Diary) -> List<Use> {
-  people = heads(diary)
+  (counted, people) = (heads(diary), heads_but_overruns(diary))
   var painted = people.map(n => if n > 0 { Use.unbooked } else { Use.vacant })
   for booking in diary.bookings {
     (from, to) = (booking.span.from, booking.span.to)
     painted[from..to].fill(:no_show)
+    painted[from..from + overrun(counted, booking)].fill(:unbooked)
     first = people[from..to].find_where(n => n > 0) else continue
     last = people[from..to].find_last_where(n => n > 0) else continue
     painted[from + first..to].fill(:left_early)
@@ -47,11 +66,11 @@ pub fn free_minutes(diary: Diary, grace: Int, canceled: [Int]) -> List<Bool> {
   var free = painted.map(class => class == :vacant)
   for booking in diary.bookings {
     (from, to) = (booking.span.from, booking.span.to)
-    waited = painted[from..to].count(class => class == :no_show)
+    waited = painted[from..to].count(class => class is :no_show | :unbooked)
     is_canceled = waited == to - from and canceled.any(id => booking.series == id)
     for minute in from..to {
       is_released = grace > 0 and waited >= grace and minute >= from + grace
-      free[minute] = painted[minute] != :proper and (is_canceled or is_released)
+      free[minute] = painted[minute] is :no_show | :left_early and (is_canceled or is_released)
     }
   }
 
@@ -82,7 +101,7 @@ pub fn count_rescued(days: [Day], grace: Int, canceled: [Int] = []) -> Int {
 }
 
 pub fn is_late(diary: Diary, booking: Booking, grace: Int) -> Bool {
-  arrival = heads(diary)[booking.span.from..booking.span.to].find_where(n => n > 0)
+  arrival = heads_but_overruns(diary)[booking.span.from..booking.span.to].find_where(n => n > 0)
   grace > 0 and (arrival else 0) >= grace
 }
 
@@ -122,11 +141,13 @@ fn chosen_minutes(day: Day, choice: Choice) -> List<(Int, Use)> {
 
     diary = day.diary(room)
     painted = classes(diary)
-    var people = heads(diary)
-    for b in diary.bookings { people[b.span.from..b.span.to].fill(b.people) }
+    counted = heads(diary)
+    var people = copy counted
     var in_series = List.filled(day_length, choice.series is none)
     for b in diary.bookings {
-      if b.series == choice.series { in_series[b.span.from..b.span.to].fill(true) }
+      from = b.span.from + overrun(counted, b)
+      people[from..b.span.to].fill(b.people)
+      if b.series == choice.series { in_series[from..b.span.to].fill(true) }
     }
 
     for minute in 480..1080 {
@@ -230,7 +251,9 @@ pub fn attendance(days: [Day], series: Series) -> Text {
     var counted = List<Int>()
     for diary in day.diaries {
       for b in diary.bookings {
-        if b.series == series.id { counted.extend(heads(diary)[b.span.from..b.span.to]) }
+        if b.series == series.id {
+          counted.extend(heads_but_overruns(diary)[b.span.from..b.span.to])
+        }
       }
     }
 

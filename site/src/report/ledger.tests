@@ -1,11 +1,11 @@
 // The made-up weeks are tidy, and real records wouldn't be. These have searches out of order,
-// searches that had a vacant room, counts that overlap, crowded rooms, and series that meet
-// anywhere.
+// searches that had a vacant room, counts that overlap, crowded rooms, overruns, and series that
+// meet anywhere.
 import random { Rng }
 import ../model { Choice }
 import ../rules/calendar { Weekday }
 import ../rules/day { Day, Search }
-import ../rules/diary { Booking, Headcount }
+import ../rules/diary { Booking, Diary, Headcount }
 import ../rules/helpers { booked, diary_of, monday, seen, span }
 import ../rules/hours { Span, closes, opens }
 import ../rules/release { Policy }
@@ -25,6 +25,17 @@ fn odd_span(edit rng: Rng, most_quarters: Int) -> Span {
   Span { from: from + Int(rng.chance(0.2)), to: to - Int(rng.chance(0.2)) }
 }
 
+// The room is in use around the booking's start, in a way that's an overrun or nearly one.
+fn crowd_the_start(edit rng: Rng, edit diary: Diary, booking: Booking) {
+  from = max(opens, booking.span.from - rng.below(4))
+  to = min(closes, booking.span.from + rng.between(1, 12))
+  diary.record(Headcount { span: Span { from, to }, people: rng.between(1, 8) })
+  returns = to + rng.below(8)
+  if rng.chance(0.3) and returns < booking.span.to {
+    diary.record(Headcount { span: Span { from: returns, to: booking.span.to }, people: 2 })
+  }
+}
+
 fn odd_day(edit rng: Rng, date: Date) -> Day {
   var day = Day(date, floor.all_rooms)
   for room in floor.all_rooms {
@@ -37,7 +48,9 @@ fn odd_day(edit rng: Rng, date: Date) -> Day {
         series,
       }
 
-      _ = day.diary(room).book(booking)
+      if day.diary(room).book(booking) and rng.chance(0.25) {
+        crowd_the_start(edit rng, edit day.diary(room), booking)
+      }
     }
 
     for _ in 0..rng.below(10) {
@@ -151,6 +164,22 @@ test "the odd records have searches that are blamed, rescued, still failed and n
   had_room = building.days.sum(day => day.searches.count(search => day.had_room_for(search)))
   expect searches.any(failed => not failed.turned_away_by.is_empty())
   expect rescued > 0 and had_room > 0 and rescued + had_room < searches.size
+}
+
+test "the odd records have overruns of every length, before meetings both held and missed" {
+  var rng = random.new(1)
+  var lengths = Set<Int>(), attended = Set<Bool>()
+  for _ in 0..20 {
+    for diary in odd_day(edit rng, monday(1)).diaries {
+      for booking in diary.bookings {
+        length = model.overrun(model.heads(diary), booking)
+        _ = lengths.add(length)
+        if length > 0 { _ = attended.add(diary.was_attended(booking)) }
+      }
+    }
+  }
+
+  expect lengths.size == 11 and attended.size == 2
 }
 
 test "records with no days have nothing to count" {

@@ -6,7 +6,7 @@ import ../rules/hours { Minute, Span, closes, minutes_open, opens }
 import ../rules/rooms { People, Room }
 import ../rules/usage { Use, use_at }
 
-// `people` is the number booked for, or without a booking the number counted.
+// `people` is the number booked for, or in unbooked use the number counted.
 pub data TimeSlice {
   date: Date,
   room: Room,
@@ -20,12 +20,12 @@ pub data TimeSlice {
 pub spec fn TimeSlice.describes(self, diary: Diary, minute: Minute) -> Bool {
   @class == use_at(diary, minute)
     and @people == group_at(diary, minute)
-    and @series == diary.booking_at(minute)?.series
+    and @series == diary.owner_at(minute)?.series
     and @span.from / 60 == minute / 60
 }
 
 pub spec fn group_at(diary: Diary, minute: Int) -> People? {
-  if diary.booking_at(minute) is some(booking) {
+  if diary.owner_at(minute) is some(booking) {
     some(booking.people)
   } else {
     diary.people_at(minute)
@@ -100,7 +100,7 @@ fn slice_from(diary: Diary, date: Date, room: Room, from: Minute) -> TimeSlice {
 }
 
 fn facts_at(diary: Diary, minute: Minute) -> (Use, People?, SeriesId?) {
-  booking = diary.booking_at(minute)
+  booking = diary.owner_at(minute)
   people = if booking is some(held) { some(held.people) } else { diary.people_at(minute) }
   (use_at(diary, minute), people, booking?.series)
 }

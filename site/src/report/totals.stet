@@ -26,7 +26,9 @@ spec fn is_counted(
       group_at(diary, minute) is some(people) and size_of(people) == size
     })
     and (if filter.series is some(id) {
-      any b in diary.bookings { b.span.has(minute) and b.series == id }
+      any b in diary.bookings {
+        b.span.has(minute) and not diary.is_overrun(b, minute) and b.series == id
+      }
     })
 }
 

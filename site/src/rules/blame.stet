@@ -18,7 +18,7 @@ pub spec fn stood_in_the_way(day: Day, id: SeriesId, search: Search) -> Bool {
       booking.series == id
         and booking.span.overlaps(search.span)
         and every minute in booking.span.from..booking.span.to {
-          not day.diary(room).is_occupied(minute)
+          not day.diary(room).is_present(booking, minute)
         }
     }
   }

@@ -1,5 +1,5 @@
 // What's on record for one room on one day: who booked it, and what its sensor counted.
-import ./hours { Minute, Span }
+import ./hours { Minute, Span, minutes_open, opens }
 import ./rooms { People }
 
 pub const longest_overrun = 10
@@ -15,7 +15,12 @@ pub data Headcount { span: Span, people: People }
 pub type Diary {
   pub readonly bookings: List<Booking> = [],
   pub readonly headcounts: List<Headcount> = [],
+
+  // An item for each open minute. Overruns are looked for too often to go through the counts.
+  in_use: [Bool; minutes_open] = [false; minutes_open],
 }
+  claim every i in 0..minutes_open { @in_use[i] == @is_occupied(opens + i) }
+
   // No minute is booked twice.
   claim every later in 0..@bookings.size {
     every earlier in 0..later { not @bookings[earlier].span.overlaps(@bookings[later].span) }
@@ -42,6 +47,11 @@ pub spec fn Diary.is_overrun(self, booking: Booking, minute: Int) -> Bool {
   }
 }
 
+// Someone is in the room, and not as part of the booking's overrun.
+pub spec fn Diary.is_present(self, booking: Booking, minute: Int) -> Bool {
+  @is_occupied(minute) and not @is_overrun(booking, minute)
+}
+
 pub fn Diary.is_bookable(self, span: Span) -> Bool {
   claim result == every minute in span.from..span.to { not @is_booked(minute) }
 
@@ -63,7 +73,10 @@ pub fn Diary.book(edit self, booking: Booking) -> Bool {
   true
 }
 
-pub fn Diary.record(edit self, count: Headcount) { @headcounts.push(count) }
+pub fn Diary.record(edit self, count: Headcount) {
+  @headcounts.push(count)
+  @in_use[count.span.from - opens..count.span.to - opens].fill(true)
+}
 
 pub fn Diary.booking_at(self, minute: Int) -> read Booking? {
   claim (result is none) == not @is_booked(minute)
@@ -123,17 +136,29 @@ pub fn Diary.overrun_end(self, booking: Booking) -> Minute {
   }
 
   from = booking.span.from
-  if booking.span.length() < shortest_booking_to_overrun or not @saw_anyone(from - 1, from) {
-    return from
-  }
-
+  if booking.span.length() < shortest_booking_to_overrun or from == opens { return from }
+  if not @in_use[from - 1 - opens] { return from }
   for minute in from..=from + longest_overrun {
-    if not @saw_anyone(minute, minute + 1) { return minute }
+    if not @in_use[minute - opens] { return minute }
   }
 
   from
 }
 
-pub fn Diary.was_attended(self, booking: Booking) -> Bool {
-  @saw_anyone(booking.span.from, booking.span.to)
+// The booking that the minute's use belongs to. An overrun belongs to none.
+pub fn Diary.owner_at(self, minute: Int) -> read Booking? {
+  claim (result is none)
+    == every booking in @bookings { not booking.span.has(minute) or @is_overrun(booking, minute) }
+  claim if result is some(booking) { @booking_at(minute) == booking }
+
+  @bookings.first_where(booking => booking.span.has(minute) and minute >= @overrun_end(booking))
 }
+
+// Whether anyone had come for the booking before this minute.
+pub fn Diary.came_before(self, booking: Booking, minute: Int) -> Bool {
+  claim result == any earlier in booking.span.from..minute { @is_present(booking, earlier) }
+
+  @saw_anyone(@overrun_end(booking), minute)
+}
+
+pub fn Diary.was_attended(self, booking: Booking) -> Bool { @came_before(booking, booking.span.to) }

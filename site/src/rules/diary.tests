@@ -13,7 +13,10 @@ test "a count covers its first minute, and not the minute it ends at" {
   diary = diary_of([], [seen(900, 930, people: 3)])
   expect [859, 900, 929, 930].map(clock => diary.people_at(at(clock)) else 0) == [0, 3, 3, 0]
   expect not diary.was_attended(booked(930, 1000))
-  expect diary.was_attended(booked(929, 1000))
+  expect diary.was_attended(booked(929, 958))
+
+  // In a longer booking, that last minute is an overrun.
+  expect not diary.was_attended(booked(929, 1000))
 }
 
 test "where counts overlap, the highest is believed, whichever was recorded first" {

@@ -17,7 +17,7 @@ pub fn released_at(diary: Diary, booking: Booking, policy: Policy) -> Int? {
   }
 
   deadline = booking.span.from + try policy.grace
-  if deadline >= booking.span.to or diary.saw_anyone(booking.span.from, deadline) { return none }
+  if deadline >= booking.span.to or diary.came_before(booking, deadline) { return none }
   deadline
 }
 
@@ -32,21 +32,21 @@ pub fn came_too_late(diary: Diary, booking: Booking, policy: Policy) -> Bool {
 pub spec fn is_late(diary: Diary, booking: Booking, grace: Grace?) -> Bool {
   wait = grace else return false
   (from, to) = (booking.span.from, booking.span.to)
-  (every minute in from..from + wait { not diary.is_occupied(minute) })
-    and any minute in from + wait..to { diary.is_occupied(minute) }
+  (every minute in from..from + wait { not diary.is_present(booking, minute) })
+    and any minute in from + wait..to { diary.is_present(booking, minute) }
 }
 
 spec fn is_canceled(diary: Diary, booking: Booking, policy: Policy) -> Bool {
   booking.series is some(id)
     and policy.canceled.has(id)
-    and every minute in booking.span.from..booking.span.to { not diary.is_occupied(minute) }
+    and every minute in booking.span.from..booking.span.to { not diary.is_present(booking, minute) }
 }
 
 spec fn is_unclaimed_by(diary: Diary, booking: Booking, minute: Int, policy: Policy) -> Bool {
   policy.grace is some(grace)
     and minute >= booking.span.from + grace
     and every waited in booking.span.from..booking.span.from + grace {
-      not diary.is_occupied(waited)
+      not diary.is_present(booking, waited)
     }
 }
 
@@ -68,7 +68,7 @@ pub fn is_free(diary: Diary, minute: Minute, policy: Policy) -> Bool {
 
   // A group that arrives on time keeps the whole of its booking, whatever the policy.
   claim every b in diary.bookings {
-    if b.span.has(minute) and diary.is_occupied(b.span.from) { not result }
+    if b.span.has(minute) and diary.is_present(b, b.span.from) { not result }
   }
 
   if use_at(diary, minute) is :proper | :unbooked { return false }

@@ -1,6 +1,6 @@
 import ../model
 import ./diary { Headcount }
-import ./helpers { booked, diary_of, seen, span }
+import ./helpers { at, booked, diary_of, seen, span }
 
 const ten_minutes = Policy { grace: 10 }
 
@@ -49,6 +49,25 @@ test "canceling a series frees only its own bookings, and only those that nobody
   expect is_free_throughout(diary, span(900, 1000), policy)
   expect not is_free_throughout(diary, span(1030, 1100), policy)
   expect not is_free_throughout(diary, span(1100, 1130), policy)
+}
+
+test "after an overrun, the wait still runs from the booking's start" {
+  booking = booked(1000, 1100)
+  expect released_at(diary_of([booking], [seen(900, 1008)]), booking, ten_minutes) == at(1010)
+  are_late = [1009, 1010].map(comes => {
+    came_too_late(diary_of([booking], [seen(900, 1008), seen(comes, 1100)]), booking, ten_minutes)
+  })
+
+  expect are_late == [false, true]
+}
+
+test "an overrun is never handed out, and nobody is late for being part of it" {
+  booking = booked(1000, 1100, series: 1)
+  diary = diary_of([booking], [seen(900, 1008)])
+  policy = each(Policy { grace: 5 }, Policy { canceled: [1] })
+  expect is_free_throughout(diary, span(1008, 1100), policy)
+  expect not is_free_throughout(diary, span(1007, 1100), policy)
+  expect not came_too_late(diary, booking, policy)
 }
 
 test "a span is free just when the plain model has each of its minutes free" (

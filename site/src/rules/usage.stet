@@ -12,9 +12,9 @@ pub table Use | title: Str        | meaning: Str {
 
 pub fn Use.is_booked_but_empty(self) -> Bool { self is :no_show | :left_early }
 
-// Whether someone has been in the room since the booking began, up to and including this minute.
+// Whether someone has come since the booking began, up to and including this minute.
 spec fn has_come(diary: Diary, booking: Booking, minute: Int) -> Bool {
-  any earlier in booking.span.from..minute + 1 { diary.is_occupied(earlier) }
+  any earlier in booking.span.from..minute + 1 { diary.is_present(booking, earlier) }
 }
 
 // Whether someone is in the room at this minute, or will be before the booking ends.
@@ -28,11 +28,14 @@ pub spec fn is_in_class(diary: Diary, minute: Int, class: Use) -> Bool {
     :proper => any b in diary.bookings {
       b.span.has(minute) and has_come(diary, b, minute) and is_still_to_leave(diary, b, minute)
     }
-    :no_show => any b in diary.bookings { b.span.has(minute) and not has_come(diary, b, minute) }
+    :no_show => any b in diary.bookings {
+      b.span.has(minute) and not diary.is_overrun(b, minute) and not has_come(diary, b, minute)
+    }
     :left_early => any b in diary.bookings {
       b.span.has(minute) and has_come(diary, b, minute) and not is_still_to_leave(diary, b, minute)
     }
-    :unbooked => not diary.is_booked(minute) and diary.is_occupied(minute)
+    :unbooked => (not diary.is_booked(minute) and diary.is_occupied(minute))
+      or any b in diary.bookings { diary.is_overrun(b, minute) }
     :vacant => not diary.is_booked(minute) and not diary.is_occupied(minute)
   }
 }
@@ -44,11 +47,11 @@ pub fn use_at(diary: Diary, minute: Minute) -> Use {
   // A room with someone in it is never called empty.
   claim if diary.is_occupied(minute) { result is :proper | :unbooked }
 
-  booking = diary.booking_at(minute) else {
+  booking = diary.owner_at(minute) else {
     return if diary.saw_anyone(minute, minute + 1) { :unbooked } else { :vacant }
   }
 
-  if not diary.saw_anyone(booking.span.from, minute + 1) { return :no_show }
+  if not diary.came_before(booking, minute + 1) { return :no_show }
   if diary.saw_anyone(minute, booking.span.to) { :proper } else { :left_early }
 }
 

@@ -31,3 +31,15 @@ test "meetings on either side don't make up for a no-show" {
   expect divided(diary, span(800, 1800))
     == ["8:00–9:00 proper", "9:00–10:00 no_show", "10:00–17:59 proper", "17:59–18:00 left_early"]
 }
+
+test "an overrun is unbooked use, and its booking is a no-show until somebody comes" {
+  bookings = [booked(900, 1000), booked(1000, 1100)]
+  diary = diary_of(bookings, [seen(900, 1004), seen(1005, 1008)])
+  expect divided(diary, span(900, 1100)) == [
+    "9:00–10:00 proper",
+    "10:00–10:04 unbooked",
+    "10:04–10:05 no_show",
+    "10:05–10:08 proper",
+    "10:08–11:00 left_early",
+  ]
+}
