@@ -2,6 +2,7 @@
 // tests move several controls at once, and read back every chart.
 import test_tabs { BrowserTab, css, open_tab }
 import zone
+import ./file/examples { weeks_that_run_over }
 import ./file/opening
 import ./file/row { Row }
 import ./file/saving
@@ -72,6 +73,19 @@ test "every chart answers to them on a file's own rooms, dates and series too" {
 
   expect_every_chart(page.open_with(irregular_file()), weeks, choice, day => {
     zone.format("%A, %-d %B %Y", day.date.real(opened.first_monday).start_of_day())
+  })
+}
+
+test "every chart answers to them when meetings run over" {
+  set_time_limit(5m)
+  file = saving.write_rows(saving.list_rows(weeks_that_run_over(1), made_up.first_monday))
+  choice = each(
+    Choice { grace: 5, canceled: [0, 3, 6] },
+    Choice { grace: 10, canceled: [4], hours: (10, 14), people: (3, 4) },
+  )
+
+  expect_every_chart(page.open_with(file), opening.open(file).building, choice, day => {
+    zone.format("%A, %-d %B %Y", day.date.real(made_up.first_monday).start_of_day())
   })
 }
 

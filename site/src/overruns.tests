@@ -1,7 +1,10 @@
 // A meeting that runs over into the next booking, as the page shows it.
 import test_tabs { BrowserTab, css, open_tab }
+import ./file/examples { weeks_that_run_over }
 import ./model
 import ./page { attributes, first_weeks, open_with, times_shown }
+import ./rules/building { Building }
+import ./rules/series { is_abandoned }
 
 with test_tabs
 
@@ -153,4 +156,18 @@ test "the made-up weeks have no overrun, and keep their figures" {
   tab = open_tab("/")
   expect tab.texts(css(".gain")) == ["112 of 395 failed searches rescued"] and late(tab) == "15"
   expect tab.texts(css(".summary strong")) == ["7 abandoned series", "65 h", "52 searches"]
+}
+
+fn abandoned_titles(weeks: Building) -> List<Text> {
+  weeks.series.filter(series => is_abandoned(series.meetings(weeks.days))).map(it => copy it.title)
+}
+
+test "all seven abandoned series are still found when three meetings in ten run over" {
+  weeks = weeks_that_run_over(each(1..11))
+  expect weeks.days.any(day => day.diaries.any(diary => {
+    diary.bookings.any(b => b.series is some(0..=6) and model.overrun(model.heads(diary), b) > 0)
+  }))
+
+  found = abandoned_titles(weeks)
+  expect found.size == 7 and found == abandoned_titles(first_weeks())
 }

@@ -2,6 +2,10 @@
 import random { Rng }
 import time
 import ../model { clock }
+import ../rules/building { Building }
+import ../rules/diary { Headcount }
+import ../rules/hours { Span, closes }
+import ../sample/made_up
 
 // Two rooms on four days, with nothing untidy. The header is line 1.
 pub const book_club = """
@@ -63,6 +67,27 @@ pub fn odd_file(edit rng: Rng) -> Text {
 
   rng.shuffle(edit lines)
   file_of(lines)
+}
+
+// The weeks that the page opens with, but three in ten of the meetings that last to their end run
+// 1 to 8 minutes over.
+pub fn weeks_that_run_over(seed: Int) -> Building {
+  var rng = random.new(seed)
+  weeks = made_up.building(1)
+  var days = copy weeks.days
+  for edit day in days {
+    for edit diary in day.diaries {
+      people = model.heads(diary)
+      for booking in copy diary.bookings {
+        end = booking.span.to
+        if end + 8 > closes or people[end - 1] == 0 or not rng.chance(0.3) { continue }
+        span = Span { from: end, to: end + rng.between(1, 8) }
+        diary.record(Headcount { span, people: people[end - 1] })
+      }
+    }
+  }
+
+  Building { ..weeks, days }
 }
 
 // 13 weeks of 12 rooms that are booked all day. In the even rooms, nobody comes at 10:00.
