@@ -6,7 +6,7 @@ pub table Use | title: Str        | meaning: Str {
   proper      | "Proper use"      | "Booked and in use, counting any break in the middle"
   no_show     | "No-show"         | "Booked, but nobody had come yet, or ever did"
   left_early  | "Early departure" | "Still booked, after the last person had left"
-  unbooked    | "Unbooked use"    | "In use without a booking"
+  unbooked    | "Unbooked use"    | "In use without a booking, or by an overrun into one"
   vacant      | "Vacant"          | "Neither booked nor in use"
 }
 

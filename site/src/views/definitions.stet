@@ -1,4 +1,6 @@
 // What the five classes mean, for anyone who can't hover over the overview.
+import ../rules/diary { longest_overrun, shortest_booking_to_overrun }
+import ../rules/hours { clock_text, opens }
 import ../rules/usage { Use }
 
 pub view Definitions() {
@@ -12,5 +14,20 @@ pub view Definitions() {
         </div>
       }
     </dl>
+    <div id="overruns">
+      <p>
+        "A booking of {shortest_booking_to_overrun} minutes or more starts with an "
+        <b>"overrun"</b>
+        " if the room is in use in the minute before it, stays in use for its first 1 to "
+        "{longest_overrun} minutes, and is then empty for at least a minute. A shorter booking, or "
+        "one at {clock_text(opens)}, never has one. A group that came early, and left within "
+        "{longest_overrun} minutes of its start, looks the same."
+      </p>
+      <p>
+        "An overrun is unbooked use, which belongs to the size that was counted and to no series, "
+        "and is never given to a search. Otherwise its booking is judged as if the room had been "
+        "empty: it's a no-show until somebody comes, and the wait still runs from its start."
+      </p>
+    </div>
   </section>
 }
