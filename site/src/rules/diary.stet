@@ -161,4 +161,20 @@ pub fn Diary.came_before(self, booking: Booking, minute: Int) -> Bool {
   @saw_anyone(@overrun_end(booking), minute)
 }
 
-pub fn Diary.was_attended(self, booking: Booking) -> Bool { @came_before(booking, booking.span.to) }
+pub fn Diary.was_attended(self, booking: Booking) -> Bool {
+  spec from = booking.span.from
+  spec to = booking.span.to
+
+  // An overrun alone never makes a meeting count as attended.
+  claim if result {
+    any minute in from..to { @is_occupied(minute) and not @is_overrun(booking, minute) }
+  }
+
+  // A meeting is never called missed if somebody came to an empty room, or was there after its
+  // first ten minutes.
+  claim every minute in from..to {
+    if @is_occupied(minute) and (not @is_occupied(minute - 1) or minute >= from + 10) { result }
+  }
+
+  @came_before(booking, booking.span.to)
+}

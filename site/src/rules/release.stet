@@ -66,9 +66,18 @@ pub fn is_free(diary: Diary, minute: Minute, policy: Policy) -> Bool {
   // Nobody is walked in on.
   claim if result { not diary.is_occupied(minute) }
 
-  // A group that arrives on time keeps the whole of its booking, whatever the policy.
+  // A group that arrives on time keeps the whole of its booking, whatever the policy, unless it
+  // looks like an overrun.
   claim every b in diary.bookings {
     if b.span.has(minute) and diary.is_present(b, b.span.from) { not result }
+  }
+
+  // That never costs a group its booking if it finds the room empty, or stays for over ten minutes.
+  claim every b in diary.bookings {
+    from = b.span.from
+    came_in = diary.is_occupied(from) and not diary.is_occupied(from - 1)
+    stayed = every held in from..from + 11 { diary.is_occupied(held) }
+    if b.span.has(minute) and (came_in or stayed) { not result }
   }
 
   if use_at(diary, minute) is :proper | :unbooked { return false }
