@@ -191,11 +191,25 @@ it does, without a panic, is only tested.
   the timeline is the start of the day's earliest picked search, or else of its earliest picked time.
   Scrolling there is only tested.
 
+**Overruns**
+
+- The minutes that are taken for an overrun are just those that the rule gives, and they alone never
+  make a meeting count as attended. A booking is always attended if somebody comes to the empty room
+  during it, or is there after its first ten minutes (`rules/diary.stet`).
+- An overrun's minutes are unbooked use, and are never free. Every other minute has the same class,
+  and is free or not, as if the room had been empty during the overruns. So too for whether a booking
+  was attended, when it's released and whether its group was late (`rules/overruns.stet`).
+- An overrun's minutes go to the size that was counted, and to no series (`report/slices.stet`,
+  `report/totals.stet`).
+- That records with no overrun keep the figures that they had before this rule is only tested.
+
 **Releasing and rescuing**
 
 - A minute is free just when the room isn't in use and no booking still holds it. So nobody is walked
-  in on, and a group that's there as its booking starts keeps all of it (`rules/release.stet`). The
-  spans to hatch on the timeline are just the booked minutes that are free (`report/layout.stet`).
+  in on, and a group that's there as its booking starts keeps all of it, unless it looks like an
+  overrun. It never does if it found the room empty, or stays for over ten minutes
+  (`rules/release.stet`). The spans to hatch on the timeline are just the booked minutes that are
+  free (`report/layout.stet`).
 - A rescued search has one room, with enough seats, that's free for every minute of it. No minute of a
   room goes to two searches. A search that had a vacant room is never rescued, and nor is any search
   if nothing is released or canceled. Any other search still fails only if every room that suits it
@@ -244,6 +258,7 @@ compare the page with answers worked out by hand, or by a separate, minute-by-mi
 - `report/ledger.tests` generates untidy records, and tries them under random filters and policies.
 - `file/opening.tests` and `file/saving.tests` generate untidy files and awkward names, compare what's
   opened with the model, and save and open it again.
+- `overruns.tests` has the cases of overruns, and finds the abandoned series when meetings run over.
 - `state.tests` opens, refuses and saves files on the page, and `app.tests` has the full quarter.
 
 ## The code
@@ -252,7 +267,7 @@ It's all in site/src.
 
 | | |
 |-|-|
-| `rules/` | The records, the five classes, releasing, rescuing and blame |
+| `rules/` | The records, the five classes, overruns, releasing, rescuing and blame |
 | `report/` | Filters and sums over those, as plain functions |
 | `file/` | Reads, tidies and saves a file of records |
 | `sample/` | Makes up the weeks from a seed |
