@@ -159,8 +159,9 @@ The brief leaves the rest open, so these are the page's own choices.
 
 ## What's proved, and what's only tested
 
-These are proved for any rooms, any records and any policy, wherever the code returns an answer. That
-it does, without a panic, is only tested.
+These are proved for any rooms, any records, any wait and any canceled series. That the code always
+reaches an answer, without a panic, is only tested. "Empty" and "nobody came" mean that nobody was
+counted, so a sensor that's down on a day when others work looks like an empty room.
 
 **The file**
 
@@ -170,7 +171,9 @@ it does, without a panic, is only tested.
 - The rows that are used have nothing left to cut or leave out, so tidying them again changes nothing
   (`file/tidying.stet`). That they're written and read back the same is only tested.
 - A room's day is booked, or occupied, for just the minutes of the rows that it's made from
-  (`file/opening.stet`). That it's given the right rows is only tested.
+  (`file/opening.stet`). The rest of turning rows into days is only tested: that each row goes to its
+  own day and room, and keeps its series, its name and its number of people, and that bookings stay
+  separate. For a file, all the rules below rest on that.
 - Where counts overlap, the highest is believed (`rules/diary.stet`).
 - The compiler checks that the page makes no request and uses no storage (`package.stet`).
 
@@ -186,10 +189,9 @@ it does, without a panic, is only tested.
 - A brush holds just the hours between its corners, and two are the same just when their hours are
   (`report/brush.stet`). A cell of the heat map has just the empty time and the searches that
   brushing it selects (`report/heat.stet`).
-- If a filter picks anything, its worst day is one with something that it picks
-  (`report/ledger.stet`). That it's the worst of those is only tested. The minute that's found for
-  the timeline is the start of the day's earliest picked search, or else of its earliest picked time.
-  Scrolling there is only tested.
+- The day that's suggested for the timeline has something that the filters pick, if any day has. The
+  time to scroll to is the start of that day's earliest picked search, or else of its earliest picked
+  time (`report/ledger.stet`). That it's the day with the most failed searches is only tested.
 
 **Overruns**
 
@@ -206,10 +208,12 @@ it does, without a panic, is only tested.
 **Releasing and rescuing**
 
 - A minute is free just when the room isn't in use and no booking still holds it. So nobody is walked
-  in on, and a group that's there as its booking starts keeps all of it, unless it looks like an
-  overrun. It never does if it found the room empty, or stays for over ten minutes
-  (`rules/release.stet`). The spans to hatch on the timeline are just the booked minutes that are
-  free (`report/layout.stet`).
+  in on (`rules/release.stet`). The spans to hatch on the timeline are just the booked minutes that
+  are free (`report/layout.stet`).
+- A group that's there as its booking starts keeps all of it, unless it's taken for an overrun. It's
+  safe from that if the room was empty in the minute before the start, or stays in use for the
+  booking's first 11 minutes (`rules/release.stet`). A group that comes at 9:58 for 10:00, and leaves
+  at 10:10, can lose its booking.
 - A rescued search has one room, with enough seats, that's free for every minute of it. No minute of a
   room goes to two searches. A search that had a vacant room is never rescued, and nor is any search
   if nothing is released or canceled. Any other search still fails only if every room that suits it
@@ -229,15 +233,17 @@ it does, without a panic, is only tested.
 
 **Blame**
 
-- A series turned a search away just when canceling it alone would have rescued that search. It's
-  never blamed unless it had booked a large enough room for some of that time, and nobody came to
-  that booking (`rules/blame.stet`, `report/searches.stet`).
+- A series turned a search away just when canceling it alone, with the slider at Never, would have
+  rescued that search. It's never blamed unless it had booked a large enough room for some of that
+  time, and nobody came to that booking (`rules/blame.stet`, `report/searches.stet`).
 - A series' meetings are the days on which it booked any room, and it's called abandoned just when
-  the last three were missed (`rules/series.stet`).
+  the last three were missed (`rules/series.stet`). Whether it then says "Never came" or "Missed the
+  last N", and that number, are only tested.
 - Each row of the table of series has that series' own meetings, empty time and number of searches
-  turned away. A series is listed if it turned away one of the searches that the table is given,
-  unless a room that it never booked is chosen. The total counts a shared search once
-  (`report/standings.stet`). Which other series are listed is only tested.
+  turned away. "All series" has every series that turned away one of the picked searches, unless a
+  room that it never booked is chosen. The total counts a shared search once
+  (`report/standings.stet`). Which other series it has, and that "Abandoned" shows the abandoned ones
+  among them, are only tested.
 
 **Checked as it runs.** The days are in the order of the calendar, with no date twice, and all have
 the same rooms (`rules/building.stet`). The rooms go from the smallest to the largest
@@ -247,7 +253,7 @@ the same rooms (`rules/building.stet`). The rooms go from the smallest to the la
 groups a filter picks, which filter, room and policy each chart is given, which day is shown, the
 made-up records, the rounding and wording, or anything that's drawn. Nor do they cover reading,
 refusing or saving a file, its limits, the order of its equal rooms and its searches, or its series'
-details. They also take on trust that a day hands over the right room's diary. For those, tests
+details. They also assume that looking up a room on a day gives that room's records. For those, tests
 compare the page with answers worked out by hand, or by a separate, minute-by-minute model
 (`model.tests`).
 
