@@ -58,3 +58,77 @@ page, with a wait of 15 minutes. The likeliest to do harm come first.
    this exception.
 8. **"Everyone who looked for a room found one" can be untrue.** The timeline says so on a day whose
    only failed search, at 17:30–18:30, was left out for running past closing.
+
+## 2027-01-09, a second review, of 6d5b55f
+
+**One small bug was found, in a label.** These were tried on the built page, in Chromium, and were
+chosen because the first review left them out.
+
+- About 8,100 random clicks and changes of file. At 406 points the charts matched those of a fresh
+  page that was given the same choices. Also a second file, or other weeks, while one is opening.
+- Touch, two fingers, a drag that's called off or ends off the map, Tab, Back and reloading. In 120
+  drags with a file open, long names and text of up to 24 pixels, the heat map never moved.
+- Each order of the table of series, three time zones and locales, dark mode, high contrast and
+  printing. 2,994 blocks of the timeline were within a pixel of their times.
+- 72,000 names made of quotes, formula signs and invisible characters were saved and opened again
+  unchanged.
+- A quarter of round-the-clock counts for every minute, which is 1.6 million rows, opens in 5 s. One
+  with 15,600 series opens in 1.3 s.
+
+### The bug
+
+**A series that nobody has ever come to says "In use", if it has fewer than three meetings.** Open
+this file, and press "All series".
+
+```
+kind,date,from,to,room,people,who,series
+room,,,,Attic,4,,
+booking,2027-03-01,10:00,11:00,Attic,2,Bo,Chess
+count,2027-03-01,8:00,18:00,Attic,0,,
+search,2027-03-01,10:20,10:50,,2,Cy,
+booking,2027-03-08,10:00,11:00,Attic,2,Bo,Chess
+count,2027-03-08,8:00,18:00,Attic,0,,
+search,2027-03-08,10:20,10:50,,2,Cy,
+```
+
+- **The right answer:** Chess isn't abandoned yet, but it mustn't be called "In use", since nobody was
+  ever counted in its room. No rule in README.md calls for that label, and the overrun ticket names
+  it as a fault that "a series that nobody comes to says 'In use'".
+- **What the page did:** Chess says "In use", beside two marks that both say "nobody came". Its
+  figures, 2.0 h empty and 2 turned away, are right. In a file of two weeks, every weekly series will
+  say "In use", whether or not anybody came.
+
+### For the owner to decide
+
+These follow the written rules, or aren't covered by any. Each was seen on the page, with a wait of
+15 minutes. The numbers go on from the first review's, and the likeliest to do harm come first.
+
+9. **Three quiet days make a daily series abandoned.** Standup is attended from Monday to Wednesday.
+   The building is then empty for three weekdays, as over a holiday, and the sensor reports 0.
+   Standup says "Missed the last 3", and is offered for canceling. Should a day when the whole
+   building was empty count as a miss?
+10. **A series' abandoned weekday is hidden by its other one.** For four weeks, Chess never comes on
+    Monday and always comes on Thursday. It turned away 4 searches, but says "In use" and can't be
+    canceled. Its row names only Thursday. Should each weekday be judged by itself?
+11. **A coarse sensor hides an overrun.** The meeting before is counted until 10:15, as a sensor that
+    reports by the quarter of an hour would have it, and nobody comes to Chess at 10:00–11:00 on three
+    Mondays. Chess says "In use", and no search is rescued. It's the same if counts are written with
+    their last minute as the end, as 9:55–9:59 and 10:00–10:04. Should the page warn of such files?
+12. **A group that takes over an unused booking is credited to it.** On three Mondays, Chess books
+    10:00–12:00 and never comes. Al's booking of 11:00–12:00 in that room, lower in the file, is left
+    out for overlapping, but his group is counted. Chess says "In use", and is 3 late groups. A
+    building that already releases rooms could have many such rows.
+13. **A member who tries twice is rescued twice.** Two rooms are released at 10:15. Cy's search for
+    10:20–10:50 is in the file twice, and he's given both rooms. A third search, by someone else at
+    10:25, gets none. Should one member's overlapping searches count once?
+14. **Canceling a series can rescue fewer, and the page doesn't say so.** On three Mondays nobody
+    comes to Chess at 10:00–11:00, and searches want 10:00–11:00, 10:15–10:35 and 10:40–11:00. 6 of 9
+    are rescued, and 3 of 9 once Chess is canceled. The footnote warns only of a shorter wait.
+15. **A slip in one row splits a series unnoticed.** Book club misses three meetings, and comes to a
+    fourth that's typed with two spaces in its name. Two rows then look alike, and one says "Never
+    came" and is offered for canceling. Likewise, a row that ends `Bo, Jr.,Chess` without quotes
+    loses its ninth cell, and makes a series called "Jr.". Should such rows be pointed out?
+16. **The charts are lost on paper and in high contrast.** Both drop the heat map's shading, the bars
+    and the timeline's five classes. When printed, the slider's bar also covers a row of the table.
+17. **A very short search is hard to read.** On the timeline, a 5-minute search for 12 people shows
+    as "1", and a 1-minute search is under a pixel wide.
