@@ -2,7 +2,7 @@
 import test_tabs { BrowserTab, css, open_tab }
 import ./file/examples { weeks_that_run_over }
 import ./model
-import ./page { attributes, first_weeks, open_with, times_shown }
+import ./page { attendance, attributes, first_weeks, open_with, times_shown }
 import ./rules/building { Building }
 import ./rules/series { is_abandoned }
 
@@ -39,11 +39,6 @@ fn with_count(file: Str, from: Str, to: Str, people: Int) -> Text {
 fn stretches(tab: BrowserTab) -> List<Text> {
   attributes(tab, "[data-room=Attic] .track", ".stretch", "aria-label")
     .filter(label => not label.ends_with("Vacant"))
-}
-
-fn attendance(tab: BrowserTab) -> List<Text> {
-  tab.click("All series")
-  tab.texts(css("#series .weeks small"))
 }
 
 fn rescued(tab: BrowserTab) -> Text { tab.texts(css(".gain strong")).join(" ") }

@@ -21,6 +21,18 @@ pub fn open_with(contents: [u8]) -> BrowserTab {
   tab
 }
 
+pub fn save_and_open(tab: BrowserTab) {
+  tab.click("Save records")
+  saved = tab.downloads().last() else panic("nothing was saved")
+  choose_file(tab, saved.body, name: saved.name)
+}
+
+// What "All series" says of each one's attendance.
+pub fn attendance(tab: BrowserTab) -> List<Text> {
+  tab.click("All series")
+  tab.texts(css("#series .weeks small"))
+}
+
 // The five classes' times: no-show, early departure, proper use, unbooked use and vacant.
 pub fn times_shown(tab: BrowserTab) -> List<Text> {
   tab.texts(css(".division dd")).map(text => Text(text.cut_last(' ').0))

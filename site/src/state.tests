@@ -1,7 +1,7 @@
 // Opening a file, leaving it and saving it.
-import test_tabs { BrowserTab, css, open_tab }
+import test_tabs { css, open_tab }
 import ./file/examples { book_club, book_club_and, untidy_lines }
-import ./page { choose_file, open_with, times_shown }
+import ./page { choose_file, open_with, save_and_open, times_shown }
 
 with test_tabs
 
@@ -106,12 +106,6 @@ test "opening a file, or leaving one, clears every choice but the slider" {
   other = open_tab("/")
   for label in ["Release after 5 min", "Make up other weeks"] { other.click(label) }
   expect tab.screen() == other.screen()
-}
-
-fn save_and_open(tab: BrowserTab) {
-  tab.click("Save records")
-  saved = tab.downloads().last() else panic("nothing was saved")
-  choose_file(tab, saved.body, name: saved.name)
 }
 
 test "saving writes all the rows in use, whatever the filter" {
