@@ -270,6 +270,10 @@ fn minutes_of(row: Row) -> List<Int> {
   List.filled_by(period.to - period.from, i => period.from + i)
 }
 
+pub fn has_reported(rows: [Row], date: time.Date?, room: Str) -> Bool {
+  rows.any(row => row.kind == :count and row.period?.date == date and row.room == room)
+}
+
 // The rows of a file that are left after the first three steps of tidying, taken one at a time.
 pub fn used_rows(rows: [Row]) -> List<Row> {
   in_hours = rows.filter_map(row => {
@@ -284,6 +288,7 @@ pub fn used_rows(rows: [Row]) -> List<Row> {
   known = in_hours
     .filter(row => row.kind == :room or counts.any(count => count.period?.date == row.period?.date))
     .filter(row => row.kind == :search or counts.any(count => count.room == row.room))
+    .filter(row => row.kind != :booking or has_reported(counts, row.period?.date, row.room))
   var taken = Set<Text>(), used = List<Row>()
   for row in known {
     if row.kind == :booking and row.period is some(period) {

@@ -72,7 +72,14 @@ fn list_series(rows: [Row], rooms: Rooms, first_monday: time.Date) -> List<Serie
   series
 }
 
+// `rows` are those of that date.
 fn make_day(date: Date, rows: [Row], rooms: Rooms, ids: Map<Text, SeriesId>) -> Day {
+  // Every figure comes from a day's rooms, so a room that reported nothing mustn't be among them.
+  claim every room: Room {
+    result.rooms.has(room)
+      == (rooms.has(room) and any row in rows { row.kind == :count and row.room == room.title })
+  }
+
   Day {
     date,
     rooms,

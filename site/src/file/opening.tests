@@ -1,5 +1,8 @@
 import random
 import ../model
+import ../report/ledger { Ledger }
+import ../report/scenario { Scenario }
+import ../rules/release { Policy }
 import ./examples { book_club, book_club_and, file_of, odd_file }
 
 fn refusal_of(text: Str) -> Text {
@@ -88,6 +91,7 @@ test "an odd file has the model's rows, rooms, days, minutes and searches" (seed
   for day in building.days {
     date = day.date.real(opened.first_monday)
     expect day.searches == model.searches_in(used, date)
+    expect day.rooms == building.rooms.filter(room => model.has_reported(used, date, room.title))
     for room in day.rooms {
       diary = day.diary(room)
       expect model.heads(diary) == model.heads_in(used, date, room.title)
@@ -100,6 +104,36 @@ test "an odd file has the model's rows, rooms, days, minutes and searches" (seed
             row => row.kind == :booking and row.room == room.title and row.period?.date == date
           )
           .map(row => (row.period, row.who, row.people, row.series))
+    }
+  }
+}
+
+test "only a room that reported has open time, a rescue or a missed meeting that day" (seed: Int) {
+  var rng = random.new(seed)
+  opened = open(odd_file(edit rng) + "count,2026-12-28,9:00,9:01,Hall,0,,")
+  (used, building) = (opened.rows.used, opened.building)
+  ledger = Ledger(building)
+  scenario = Scenario(building.days, Policy { grace: 5, canceled: [0] })
+  for day in building.days {
+    date = day.date.real(opened.first_monday)
+    reported = building.rooms.filter(room => model.has_reported(used, date, room.title))
+    for room in building.rooms {
+      slices = ledger.slices.filter(slice => slice.date == day.date and slice.room == room)
+      expect slices.sum(slice => slice.span.length()) == if reported.has(room) { 600 } else { 0 }
+    }
+
+    for failed in ledger.searches {
+      if failed.date == day.date and scenario.room_for(failed) is some(room) {
+        expect reported.has(room)
+      }
+    }
+
+    for series in building.series {
+      expect series.meetings([day]).size == Int(used.any(row => {
+        row.series == series.title
+          and row.period?.date == date
+          and reported.any(room => room.title == row.room)
+      }))
     }
   }
 }

@@ -37,9 +37,20 @@ spec fn has_a_count(room: Text, rows: [Row]) -> Bool {
   }
 }
 
+spec fn is_counted_in(room: Text, date: time.Date, rows: [Row]) -> Bool {
+  any count in rows {
+    count.kind == :count and is_in_hours(count) and count.room == room and count.period?.date == date
+  }
+}
+
+// There's a count for whichever of a date and a room the row has, and for both together.
 spec fn is_known(row: Row, rows: [Row]) -> Bool {
-  (if row.period is some(period) { is_counted(period.date, rows) })
-    and (row.kind == :search or has_a_count(row.room, rows))
+  period = row.period else return has_a_count(row.room, rows)
+  if row.kind == :search {
+    is_counted(period.date, rows)
+  } else {
+    is_counted_in(row.room, period.date, rows)
+  }
 }
 
 // Both book the same room for some of the same open time.
