@@ -56,7 +56,8 @@ never both.
 1. Weekend rows are left out, and so are those wholly outside 8:00–18:00, and a search that's partly
    outside. Such a booking or count is cut to those hours, and judged by what remains.
 2. A date with no remaining count in any room, not even of 0, is unknown. So is a room with none on
-   any date. It's left out with its rows, and has no open minutes.
+   any date. It's left out with its rows, and has no open minutes. A room with none on one date is
+   unknown that day, and its bookings that day are left out.
 3. A booking is left out if it overlaps a kept one, higher in the file, in the same room.
 4. Where counts overlap, the highest is believed.
 
@@ -102,6 +103,12 @@ and a brush or the slider takes under 0.1 s. With a different count for nearly e
 
 **A failed search is rescued only if one large enough room was free for its whole length, and no
 freed minute is given out twice.**
+
+**A room that reported nothing on a day never makes a meeting missed, or rescues a search, on that
+day.** It has no open minutes that day, and is neither vacant nor free for any search. The timeline
+and a search's explanation say "No count" for it, even if it's too small for that search. A search
+still belongs to every room that's large enough. The rule has a limit: a sensor that stops partway
+through a day, or reports 0 while broken, still looks like an empty room.
 
 **An overrun alone never makes a meeting count as attended.** A booking of 30 minutes or more starts
 with an overrun if the room is in use in the minute before it, stays in use for its first 1 to 10

@@ -10,6 +10,7 @@ import ./model { Choice, size_bands }
 import ./page { attributes, expect_figures, expect_replay, first_weeks }
 import ./rules/building { Building }
 import ./rules/day { Day }
+import ./rules/rooms { Room }
 import ./sample/floor
 import ./sample/made_up
 import ./views/words { duration, failed_searches, percent }
@@ -37,7 +38,8 @@ test "every chart answers to the slider, the canceled series and all the filters
 }
 
 // Made-up weeks that are made irregular. The Cabin and every third date have no counts, there's a
-// new room, and the series are merged by their initials, so that they meet all over the place.
+// new room that's counted on one date, and the series are merged by their initials, so that they
+// meet all over the place.
 fn irregular_file() -> Text {
   rows = saving.list_rows(made_up.building(1), made_up.first_monday)
     .filter(
@@ -96,7 +98,7 @@ fn expect_every_chart(tab: BrowserTab, weeks: Building, choice: Choice, name_of:
   expect_heat_map(tab, weeks.days, choice)
   expect_calendar(tab, weeks.days, choice, name_of)
   expect_blame(tab, weeks, choice)
-  expect_timeline(tab, weeks.days, choice, name_of)
+  expect_timeline(tab, weeks, choice, name_of)
 }
 
 fn choose(tab: BrowserTab, weeks: Building, choice: Choice) {
@@ -213,17 +215,17 @@ fn expect_blame(tab: BrowserTab, weeks: Building, choice: Choice) {
 }
 
 // The timeline shows the first of the days on which the most of the chosen searches failed.
-fn expect_timeline(tab: BrowserTab, days: [Day], choice: Choice, name_of: fn(Day) -> Text) {
-  worst = days.sorted_by(one => -model.searches([one], choice).size)[0]
+fn expect_timeline(tab: BrowserTab, weeks: Building, choice: Choice, name_of: fn(Day) -> Text) {
+  worst = weeks.days.sorted_by(one => -model.searches([one], choice).size)[0]
   expect tab.texts(css("#day h2")) == ["{name_of(worst)}, minute by minute"]
   expect tab.count(css(".search-row > :not(.dimmed) > .search"))
     == model.searches([worst], choice).size
   expect_replay(tab, worst, choice)
-  expect_explanations(tab, worst, choice)
+  expect_explanations(tab, weeks.rooms, worst, choice)
 }
 
 // Opens each of the day's searches, and reads who got which room.
-fn expect_explanations(tab: BrowserTab, shown: Day, choice: Choice) {
+fn expect_explanations(tab: BrowserTab, rooms: [Room], shown: Day, choice: Choice) {
   given = model.rescues(shown, choice.grace, choice.canceled)
   for i, search in shown.searches {
     (from, to) = (search.span.from, search.span.to)
@@ -235,7 +237,9 @@ fn expect_explanations(tab: BrowserTab, shown: Day, choice: Choice) {
       == shown.rooms.filter(room => given[i] == room).map(room => copy room.title)
 
     reasons = tab.texts(css("#explanation dd"))
-    for r, room in shown.rooms {
+    for r, room in rooms {
+      expect (reasons[r] == "No count") == not shown.rooms.has(room)
+      if not shown.rooms.has(room) { continue }
       free = model.free_minutes(shown.diary(room), choice.grace, choice.canceled)
       suits = room.seats >= search.people and not free[from..to].has(false)
       rivals = List.filled_by(i, earlier => earlier).filter(earlier => {

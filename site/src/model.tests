@@ -80,8 +80,8 @@ pub fn free_minutes(diary: Diary, grace: Int, canceled: [Int]) -> List<Bool> {
 // The room that each search gets. Its minutes are crossed off, so that they can't be used again.
 // A search that a vacant room would have served gets none.
 pub fn rescues(day: Day, grace: Int, canceled: [Int] = []) -> List<Room?> {
-  var free = day.diaries.map(diary => free_minutes(diary, grace, canceled))
-  painted = day.diaries.map(classes)
+  var free = Map.of(day.rooms, r => (r.id, free_minutes(day.diary(r), grace, canceled)))
+  painted = Map.of(day.rooms, r => (r.id, classes(day.diary(r))))
   var given = List<Room?>()
   for search in day.searches {
     (from, to) = (search.span.from, search.span.to)
@@ -106,7 +106,9 @@ pub fn is_late(diary: Diary, booking: Booking, grace: Int) -> Bool {
 }
 
 pub fn count_late(days: [Day], grace: Int) -> Int {
-  days.sum(day => day.diaries.sum(diary => diary.bookings.count(b => is_late(diary, b, grace))))
+  days.sum(
+    day => day.diaries.values().sum(diary => diary.bookings.count(b => is_late(diary, b, grace)))
+  )
 }
 
 // What a test has chosen on the page, which opens with these defaults. The ranges include both of
@@ -249,7 +251,7 @@ pub fn attendance(days: [Day], series: Series) -> Text {
   var marks = ""
   for day in days {
     var counted = List<Int>()
-    for diary in day.diaries {
+    for _, diary in day.diaries {
       for b in diary.bookings {
         if b.series == series.id {
           counted.extend(heads_but_overruns(diary)[b.span.from..b.span.to])

@@ -144,7 +144,7 @@ test "a search for one of the overrun's minutes isn't rescued, or blamed on the 
 }
 
 test "the made-up weeks have no overrun, and keep their figures" {
-  for diary in first_weeks().days.flat_map(day => day.diaries) {
+  for diary in first_weeks().days.flat_map(day => day.diaries.values()) {
     expect model.heads_but_overruns(diary) == model.heads(diary)
   }
 
@@ -159,7 +159,7 @@ fn abandoned_titles(weeks: Building) -> List<Text> {
 
 test "all seven abandoned series are still found when three meetings in ten run over" {
   weeks = weeks_that_run_over(each(1..11))
-  expect weeks.days.any(day => day.diaries.any(diary => {
+  expect weeks.days.any(day => day.diaries.any((_, diary) => {
     diary.bookings.any(b => b.series is some(0..=6) and model.overrun(model.heads(diary), b) > 0)
   }))
 

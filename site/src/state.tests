@@ -8,7 +8,7 @@ with test_tabs
 test "an opened file's figures replace the made-up ones" {
   tab = open_with(each(book_club, "\u{feff}{book_club.replace("\n", "\r\n")}\r\n"))
   expect tab.texts(css(".file-summary"))
-    == ["ours.csv: 15 rows used (0 cut), 0 left out. 1 search had a vacant room."]
+    == ["ours.csv: 19 rows used (0 cut), 0 left out. 1 search had a vacant room."]
   expect tab.texts(css("#rooms .title")) == ["Attic 4 seats", "Hall 10 seats"]
   expect tab.texts(css("#rooms .failed")) == ["3", "4"]
   expect tab.count(css(".calendar button")) == 4
@@ -65,7 +65,13 @@ test "a refused file changes nothing but the message" {
     expect tab.screen().replace("{message}\n", "") == before
   }
 
-  choose_file(tab, book_club_and(["count,2027-05-28,9:00,10:00,Hall,1,,"]), name: "bad.csv")
+  choose_file(
+    tab,
+    book_club_and([
+      "count,2027-05-28,9:00,10:00,Hall,1,,", "count,2027-05-28,9:00,10:00,Attic,0,,",
+    ]),
+    name: "bad.csv",
+  )
   expect tab.count(css("#file [role=alert]")) == 0
   expect tab.count(css(".calendar button")) == 5 and times_shown(tab)[4] == "91 h"
 }
@@ -115,7 +121,7 @@ test "saving writes all the rows in use, whatever the filter" {
   tab.click("Attic")
   save_and_open(tab)
   expect tab.texts(css(".file-summary"))
-    == ["room-records.csv: 18 rows used (0 cut), 0 left out. 1 search had a vacant room."]
+    == ["room-records.csv: 22 rows used (0 cut), 0 left out. 1 search had a vacant room."]
   expect tab.texts(figures) == before and tab.count(css(".filter-chip")) == 0
   expect tab.count(css(".calendar button")) == 4 and tab.is_visible("Monday, 8 March 2027")
   expect tab.is_visible("Bo, Jr., 4 people, 10:00–10:30: not rescued")

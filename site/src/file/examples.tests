@@ -7,8 +7,8 @@ import ../rules/diary { Headcount }
 import ../rules/hours { Span, closes }
 import ../sample/made_up
 
-// Two rooms on four days, with nothing untidy. The header is line 1.
-pub const book_club = """
+// Two rooms on four days, with a count for only one of them on each day. The header is line 1.
+pub const half_counted_book_club = """
   kind,date,from,to,room,people,who,series
   room,,,,Hall,10,,
   room,,,,Attic,4,,
@@ -27,8 +27,20 @@ pub const book_club = """
   search,2027-03-08,10:15,10:45,,2,Di,
   """
 
+const missing_counts = """
+  count,2027-03-01,8:00,18:00,Hall,0,,
+  count,2027-03-03,8:00,18:00,Attic,0,,
+  count,2027-03-08,8:00,18:00,Hall,0,,
+  count,2027-03-17,8:00,18:00,Hall,0,,
+  """
+
+// The same with both rooms known throughout, which has nothing untidy.
+pub const book_club = "{half_counted_book_club}\n{missing_counts}"
+
 // The first of the added lines is line 17.
-pub fn book_club_and(lines: [Text]) -> Text { "{book_club}\n{lines.join("\n")}\n" }
+pub fn book_club_and(lines: [Text]) -> Text {
+  "{half_counted_book_club}\n{lines.join("\n")}\n{missing_counts}\n"
+}
 
 // The first of these is line 2.
 pub fn file_of(lines: [Text]) -> Text {
@@ -76,7 +88,7 @@ pub fn weeks_that_run_over(seed: Int) -> Building {
   weeks = made_up.building(1)
   var days = copy weeks.days
   for edit day in days {
-    for edit diary in day.diaries {
+    for _, edit diary in day.diaries {
       people = model.heads(diary)
       for booking in copy diary.bookings {
         end = booking.span.to

@@ -80,10 +80,13 @@ fn make_day(date: Date, rows: [Row], rooms: Rooms, ids: Map<Text, SeriesId>) -> 
       == (rooms.has(room) and any row in rows { row.kind == :count and row.room == room.title })
   }
 
+  known = rooms.filter(room => rows.any(row => row.kind == :count and row.room == room.title))
   Day {
     date,
-    rooms,
-    diaries: rooms.map(room => make_diary(rows.filter(row => row.room == room.title), ids)),
+    rooms: known,
+    diaries: Map.of(known, room => {
+      (room.id, make_diary(rows.filter(row => row.room == room.title), ids))
+    }),
     searches: rows
       .filter(row => row.kind == :search)
       .map(row => Search { span: span_of(row), member: row.who, people: row.people })

@@ -33,7 +33,7 @@ test "each kind keeps the cells that it needs, and ignores the rest" {
 
 test "a byte-order mark, other line ends, spaces and empty columns change nothing" {
   rows = read_rows(book_club)
-  expect rows.size == 15 and rows[7].who == "Bo, Jr."
+  expect rows.size == 19 and rows[7].who == "Bo, Jr."
   expect read_rows("\u{feff}{book_club.replace("\n", "\r\n")}\r\n") == rows
   expect read_rows("\u{feff}{book_club.replace("kind", `"kind"`)}") == rows
   expect read_rows(book_club.replace("\n", "\r")) == rows

@@ -37,7 +37,7 @@ pub fn list_rows(building: Building, first_monday: time.Date) -> List<Row> {
         )
       }
 
-      // Without any count, the date or the room could be taken for unknown.
+      // Without any count, the room would be unknown that day.
       nobody = Row { kind: :count, period: period_on(date, whole_day), room: room.title, people: 0 }
       if diary.headcounts.is_empty() { others.push(nobody) }
       for count in diary.headcounts {

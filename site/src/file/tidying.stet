@@ -9,6 +9,7 @@ pub type Reason =
   | search_partly_outside
   | unknown_date
   | unknown_room
+  | unknown_room_that_day
   | overlaps(line: Int)
 
 pub data LeftOut { row: Row, reason: Reason }
@@ -39,7 +40,10 @@ spec fn has_a_count(room: Text, rows: [Row]) -> Bool {
 
 spec fn is_counted_in(room: Text, date: time.Date, rows: [Row]) -> Bool {
   any count in rows {
-    count.kind == :count and is_in_hours(count) and count.room == room and count.period?.date == date
+    count.kind == :count
+      and is_in_hours(count)
+      and count.room == room
+      and count.period?.date == date
   }
 }
 
@@ -153,6 +157,12 @@ pub fn tidy(rows: [Row]) -> Tidied {
     if has_a_count(room, rows) { has_a_count(room, tidied.used) }
   }
 
+  prove every room: Text {
+    every date: time.Date {
+      if is_counted_in(room, date, rows) { is_counted_in(room, date, tidied.used) }
+    }
+  }
+
   tidied
 }
 
@@ -224,18 +234,22 @@ fn why_closed(row: Row) -> Reason? {
   if row.kind == :search and runs_over(row) { :search_partly_outside } else { none }
 }
 
-// The dates and rooms that have a count in the opening hours, even one of 0.
-data Counted { dates: Set<time.Date> = Set(), rooms: Set<Text> = Set() }
+// The dates, the rooms and the pairs of them that have a count in the opening hours, even one of 0.
+data Counted { dates: Set<time.Date> = Set(), rooms: Set<Text> = Set(), places: Set<Place> = Set() }
 
 fn find_counted(rows: [Row]) -> Counted {
   claim every date: time.Date { result.dates.has(date) == is_counted(date, rows) }
   claim every room: Text { result.rooms.has(room) == has_a_count(room, rows) }
+  claim every place: Place {
+    result.places.has(place) == is_counted_in(place.room, place.date, rows)
+  }
 
   var counted = Counted {}
   for row in rows {
     if row.kind == :count and why_closed(row) is none and row.period is some(period) {
       _ = counted.dates.add(period.date)
       _ = counted.rooms.add(row.room)
+      _ = counted.places.add(Place { date: period.date, room: row.room })
     }
   }
 
@@ -244,7 +258,8 @@ fn find_counted(rows: [Row]) -> Counted {
 
 fn why_unknown(row: Row, counted: Counted) -> Reason? {
   if row.period is some(period) and not counted.dates.has(period.date) { return :unknown_date }
-  if row.kind != :search and not counted.rooms.has(row.room) { :unknown_room } else { none }
+  if row.kind != :search and not counted.rooms.has(row.room) { return :unknown_room }
+  if counted.places.has(try place_booked(row)) { none } else { :unknown_room_that_day }
 }
 
 // Two rows that both reach into the opening hours overlap there, if they overlap at all. So they

@@ -1,4 +1,4 @@
-import ./examples { book_club, book_club_and, untidy_lines }
+import ./examples { book_club, book_club_and, half_counted_book_club, untidy_lines }
 import ./reading { read_rows }
 
 fn reasons_for(lines: [Text]) -> List<(Int, Reason)> {
@@ -12,7 +12,8 @@ test "a tidy file is used just as it is" {
 
 test "an untidy file has each row used or left out, with its reason" {
   tidied = tidy(read_rows(book_club_and(untidy_lines)))
-  expect tidied.used.map(row => row.line) == List.filled_by(15, i => i + 2) + [19, 20, 25]
+  expect tidied.used.map(row => row.line)
+    == List.filled_by(15, i => i + 2) + [19, 20, 25, 26, 27, 28, 29]
   expect tidied.cut.map(row => (row.line, row.period?.to)) == [(20, 19 * 60)]
   expect tidied.used[16].period?.to == 18 * 60
   expect reasons_for(untidy_lines) == [
@@ -41,6 +42,12 @@ test "a count that's left out makes no date or room known, and one of 0 does" {
     "count,2027-03-04,17:59,20:00,Den,0,,",
     "room,,,,Den,2,,",
   ]) == [(17, :unknown_room), (18, :weekend), (19, :outside_hours), (20, :unknown_date)]
+}
+
+test "a booking is left out if its own room has no count in its own date's open hours" {
+  rows = read_rows("{half_counted_book_club}\ncount,2027-03-03,6:00,8:00,Attic,2,,")
+  expect tidy(rows).left_out.map(left => (left.row.line, left.reason))
+    == [(6, :unknown_room_that_day), (10, :unknown_room_that_day), (17, :outside_hours)]
 }
 
 test "a booking gives way only to a kept one, higher in the file, in its own room and date" {

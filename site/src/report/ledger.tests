@@ -1,6 +1,6 @@
 // The made-up weeks are tidy, and real records wouldn't be. These have searches out of order,
-// searches that had a vacant room, counts that overlap, crowded rooms, overruns, and series that
-// meet anywhere.
+// searches that had a vacant room, counts that overlap, crowded rooms, unknown rooms, overruns, and
+// series that meet anywhere.
 import random { Rng }
 import ../model { Choice }
 import ../rules/calendar { Weekday }
@@ -37,8 +37,9 @@ fn crowd_the_start(edit rng: Rng, edit diary: Diary, booking: Booking) {
 }
 
 fn odd_day(edit rng: Rng, date: Date) -> Day {
-  var day = Day(date, floor.all_rooms)
-  for room in floor.all_rooms {
+  known = floor.all_rooms.filter(_ => rng.chance(0.85))
+  var day = Day(date, known)
+  for room in known {
     for _ in 0..25 {
       series = if rng.chance(0.6) { some(rng.below(3)) } else { none }
       booking = Booking {
@@ -170,7 +171,7 @@ test "the odd records have overruns of every length, before meetings both held a
   var rng = random.new(1)
   var lengths = Set<Int>(), attended = Set<Bool>()
   for _ in 0..20 {
-    for diary in odd_day(edit rng, monday(1)).diaries {
+    for _, diary in odd_day(edit rng, monday(1)).diaries {
       for booking in diary.bookings {
         length = model.overrun(model.heads(diary), booking)
         _ = lengths.add(length)

@@ -20,7 +20,10 @@ fn two_mondays() -> Building {
   var first = Day {
     date: monday(1),
     rooms: floor.all_rooms,
-    diaries: List.filled(6, diary_of([booked(800, 1800)], [seen(800, 1800)])),
+    diaries: Map.of(
+      floor.all_rooms,
+      room => (room.id, diary_of([booked(800, 1800)], [seen(800, 1800)])),
+    ),
   }
 
   first.diary(floor.cabin) = diary_of([sync.booking()], [])

@@ -28,7 +28,9 @@ pub fn list_histories(building: Building) -> List<History> {
     meetings: series.meetings(building.days),
     rooms: building.rooms.filter(
       room => building.days.any(
-        day => day.diary(room).bookings.any(booking => booking.series == series.id)
+        day => day.diaries.get(room.id) is some(diary)
+          and diary.bookings.any(booking => booking.series == series.id)
+          and day.rooms.has(room)
       )
     ),
   })

@@ -18,7 +18,7 @@ fn figures_within(filter: Filter, people: Int = 10) -> List<(Int, Int)> {
   var day = Day {
     date: monday(1),
     rooms: floor.all_rooms,
-    diaries: List.filled(6, diary_of([booked(800, 1800)], [])),
+    diaries: Map.of(floor.all_rooms, room => (room.id, diary_of([booked(800, 1800)], []))),
   }
 
   day.diary(floor.loft) = diary_of([series.booking()], [])

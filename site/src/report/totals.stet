@@ -116,5 +116,5 @@ pub proof fn totals_match_the_records(building: Building, filter: Filter, class:
 }
 
 pub proof fn every_minute_is_counted_once(building: Building) {
-  claim Ledger(building).tally().total() == building.days.size * building.rooms.size * minutes_open
+  claim Ledger(building).tally().total() == building.days.sum(day => day.rooms.size) * minutes_open
 }

@@ -9,6 +9,7 @@ import ../rules/usage { use_at }
 
 pub type Verdict =
   | given
+  | no_count
   | too_small
   | in_use(at: Minute)
   | held(at: Minute, booking: Booking)
@@ -32,11 +33,13 @@ pub spec fn is_true(
   room: Room,
   policy: Policy,
 ) -> Bool {
-  require given.size == day.searches.size and 0 <= index < given.size and day.rooms.has(room)
+  require given.size == day.searches.size and 0 <= index < given.size
 
+  if not day.rooms.has(room) { return verdict is :no_count }
   (search, diary) = (day.searches[index], day.diary(room))
   match verdict {
     :given => given[index] == room
+    :no_count => false
     :too_small => room.seats < search.people
     :in_use(minute) => search.span.has(minute) and use_at(diary, minute) is :proper | :unbooked
     :held(minute, booking) =>
@@ -55,7 +58,7 @@ pub spec fn is_true(
 
 // A search that still fails is never told that a room was free but not needed.
 pub proof fn a_spare_room_was_not_needed(day: Day, index: Int, room: Room, policy: Policy) {
-  require 0 <= index < day.searches.size and day.rooms.has(room)
+  require 0 <= index < day.searches.size
 
   spec given = replay(day, policy)
   claim if judge(day, given, index, room, policy) is :spare {
@@ -63,15 +66,17 @@ pub proof fn a_spare_room_was_not_needed(day: Day, index: Int, room: Room, polic
   }
 }
 
-// `given` is the day's replay, and `index` the search's position in the day. Of several reasons,
-// the one that's hardest to change is returned.
+// `given` is the day's replay, and `index` the search's position in the day. Of several reasons
+// in a known room, the one that's hardest to change is returned.
 pub fn judge(day: Day, given: [Room?], index: Int, room: Room, policy: Policy) -> Verdict {
-  require given.size == day.searches.size and 0 <= index < given.size and day.rooms.has(room)
+  require given.size == day.searches.size and 0 <= index < given.size
+  require given[index] != room or day.rooms.has(room)
   claim is_true(result, day, given, index, room, policy)
   claim (result is :given) == (given[index] == room)
 
   search = day.searches[index]
   if given[index] == room { return :given }
+  if not day.rooms.has(room) { return :no_count }
   if room.seats < search.people { return :too_small }
   if obstacle(day.diary(room), search.span, policy) is some(verdict) { return verdict }
   if day.diary(room).is_vacant(search.span) { return :vacant }

@@ -20,7 +20,7 @@ fn blamed(studio: Diary, loft: Diary, search: Search) -> List<SeriesId> {
   var day = Day {
     date: monday(1),
     rooms: floor.all_rooms,
-    diaries: List.filled(6, diary_of([booked(800, 1800)], [])),
+    diaries: Map.of(floor.all_rooms, room => (room.id, diary_of([booked(800, 1800)], []))),
     searches: [search],
   }
 

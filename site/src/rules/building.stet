@@ -5,9 +5,9 @@ import ./rooms { Rooms }
 import ./series { Series }
 
 // The page finds a day by its date, and judges a series by its last meetings, so the days have to
-// be in the order of the calendar, with no date twice. They all have the same rooms.
+// be in the order of the calendar, with no date twice. Each has only the building's rooms.
 pub data Building { rooms: Rooms, days: List<Day>, series: List<Series> }
-  where are_in_order(days) and days.all(day => day.rooms == rooms)
+  where are_in_order(days) and days.all(day => day.rooms.all(room => rooms.has(room)))
 
 fn are_in_order(days: [Day]) -> Bool {
   claim result == every later in 0..days.size {

@@ -7,12 +7,14 @@ import ./rooms { People, Room, Rooms }
 // A member looked for a room for this time, and didn't get one.
 pub data Search { span: Span, member: Text, people: People }
 
-// Each room has a diary, and the searches are in the order that they were made.
-pub data Day { date: Date, rooms: Rooms, diaries: List<Diary>, searches: List<Search> = [] }
-  where diaries.size == rooms.size
+// `rooms` are those whose sensors reported that day, and each has a diary under its id. Any other
+// room is unknown, and has no diary that could be taken for an empty one. The searches are in the
+// order that they were made.
+pub data Day { date: Date, rooms: Rooms, diaries: Map<Int, Diary>, searches: List<Search> = [] }
+  where diaries.size == rooms.size and rooms.all(room => diaries.has(room.id))
 
 pub fn Day.new(date: Date, rooms: Rooms) -> Day {
-  Day { date, rooms, diaries: List.filled(rooms.size, Diary()) }
+  Day { date, rooms, diaries: Map.of(rooms, room => (room.id, Diary())) }
 }
 
 pub fn Day.diary(self, room: Room) -> edit Diary { @diaries[room.id] }

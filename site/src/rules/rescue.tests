@@ -9,7 +9,10 @@ fn busy_day(others: [(Room, Diary)], searches: List<Search>) -> Day {
   var day = Day {
     date: monday(1),
     rooms: floor.all_rooms,
-    diaries: List.filled(6, diary_of([booked(800, 1800)], [seen(800, 1800)])),
+    diaries: Map.of(
+      floor.all_rooms,
+      room => (room.id, diary_of([booked(800, 1800)], [seen(800, 1800)])),
+    ),
     searches,
   }
 

@@ -31,7 +31,7 @@ view Reasons(failed: FailedSearch) {
     }
   </p>
   <dl>
-    for room in figures.day.rooms {
+    for room in state.building.rooms {
       verdict = judge(figures.day, @given, failed.id.position, room, figures.scenario.policy)
       <div class.given={verdict is :given} class.held={verdict is :held(_, _)}>
         <dt>{room.title}</dt>
@@ -52,6 +52,7 @@ fn why_not_rescued(day: Day, search: Search) -> Str {
 fn reason(verdict: Verdict, room: Room) -> Text {
   match verdict {
     :given => "Free for the whole time"
+    :no_count => "No count"
     :too_small => "Only {words.seats(room)}"
     :in_use(minute) => "In use at {clock_text(minute)}"
     :held(minute, booking) =>

@@ -53,7 +53,8 @@ pub view FileHelp() {
             "that's partly outside. Such a booking or count is cut to those hours."
           </li>
           <li>
-            "A date with no count in any room, not even of 0, is left out with its rows. So is a room with none on any date."
+            "A date with no count in any room, not even of 0, is left out with its rows. So is a room with none on any date. "
+            "A room with none on one date is unknown that day: its bookings are left out, and it's neither vacant nor free."
           </li>
           <li>
             "A booking is left out if it overlaps a kept one, higher in the file, in the same room."

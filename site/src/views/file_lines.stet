@@ -44,6 +44,7 @@ fn reason_text(reason: Reason) -> Text {
     :search_partly_outside => "The search is partly outside 8:00–18:00"
     :unknown_date => "No room has a count in that date's open hours"
     :unknown_room => "The room has no count in any date's open hours"
+    :unknown_room_that_day => "The room has no count in that date's open hours"
     :overlaps(line) => "It overlaps the booking on line {line}"
   }
 }

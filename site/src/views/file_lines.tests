@@ -7,7 +7,7 @@ with test_tabs
 test "an untidy file lists each line that's left out or cut, with its reason" {
   tab = open_with(book_club_and(untidy_lines))
   expect tab.texts(css(".file-summary"))
-    == ["ours.csv: 18 rows used (1 cut), 6 left out. 1 search had a vacant room."]
+    == ["ours.csv: 22 rows used (1 cut), 6 left out. 1 search had a vacant room."]
   for list in ["Lines left out", "Lines cut"] { tab.click(css("summary", text: list)) }
   expect tab.texts(css("#left-out tbody tr")) == [
     "17 It's on a weekend booking, 2027-03-06, 10:00, 11:00, Hall, 4, Hal",

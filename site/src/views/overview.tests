@@ -8,7 +8,7 @@ with test_tabs
 test "the overview divides all 1,800 open hours among the five classes" {
   var minutes = [0; 5]
   for day in first_weeks().days {
-    for diary in day.diaries {
+    for _, diary in day.diaries {
       for class in model.classes(diary)[480..1080] { minutes[Int(class)] += 1 }
     }
   }

@@ -23,6 +23,17 @@
 
 .track { position: relative; height: 3.1rem; }
 .track > * { bottom: 0; }
+.unknown { display: flex; align-items: center; border: 1px dashed var(--muted-foreground); }
+
+/* The words stay in sight, beside the room's name, wherever the day is scrolled to. */
+.unknown span {
+  position: sticky;
+  left: var(--name-width);
+  padding-inline: 0.6rem;
+  color: var(--muted-foreground);
+  font-size: 0.8rem;
+}
+
 .stretch { top: 0; background: var(--use); }
 
 /* The ring is drawn apart from its stretch, so that it shows above the bookings. */
