@@ -136,7 +136,11 @@ test "the keyboard can read each stretch's times, as the pointer can" {
   tab = open_tab("/")
   tab.click("Thursday, week 2")
   expected = expected_stretches(first_weeks().days[8].diary(floor.nook))
-  tab.press_in("Timeline", "tab")
+
+  // This scrolls the page, and a scroll closes any tip, so it has to be over before the first.
+  tab.focus("Timeline")
+  wait(1s)
+  tab.press("tab")
   for label in expected {
     wait(1s)
     expect tab.texts(role(:tooltip)) == [label]
