@@ -1,8 +1,8 @@
 // A meeting that runs over into the next booking, as the page shows it.
-import test_tabs { BrowserTab, css, open_tab }
+import test_tabs { css, open_tab }
 import ./file/examples { weeks_that_run_over }
 import ./model
-import ./page { attendance, attributes, first_weeks, open_with, times_shown }
+import ./page { attendance, first_weeks, late, open_with, rescued, stretches, times_shown }
 import ./rules/building { Building }
 import ./rules/series { is_abandoned }
 
@@ -34,16 +34,6 @@ fn with_count_until(end: Str) -> Text { chess.replace("9:00,10:04", "9:00,{end}"
 fn with_count(file: Str, from: Str, to: Str, people: Int) -> Text {
   "{file}\ncount,2027-03-15,{from},{to},Attic,{people},,"
 }
-
-// The timeline is on 15 March, since that's when the searches failed.
-fn stretches(tab: BrowserTab) -> List<Text> {
-  attributes(tab, "[data-room=Attic] .track", ".stretch", "aria-label")
-    .filter(label => not label.ends_with("Vacant"))
-}
-
-fn rescued(tab: BrowserTab) -> Text { tab.texts(css(".gain strong")).join(" ") }
-
-fn late(tab: BrowserTab) -> Text { tab.texts(css(".cost strong")).join(" ") }
 
 test "an overrun is unbooked use, and doesn't hide an abandoned series" {
   tab = open_with(chess)

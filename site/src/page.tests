@@ -33,6 +33,16 @@ pub fn attendance(tab: BrowserTab) -> List<Text> {
   tab.texts(css("#series .weeks small"))
 }
 
+// What the timeline shows of the Attic, apart from its vacant time.
+pub fn stretches(tab: BrowserTab) -> List<Text> {
+  attributes(tab, "[data-room=Attic] .track", ".stretch", "aria-label")
+    .filter(label => not label.ends_with("Vacant"))
+}
+
+pub fn rescued(tab: BrowserTab) -> Text { tab.texts(css(".gain strong")).join(" ") }
+
+pub fn late(tab: BrowserTab) -> Text { tab.texts(css(".cost strong")).join(" ") }
+
 // The five classes' times: no-show, early departure, proper use, unbooked use and vacant.
 pub fn times_shown(tab: BrowserTab) -> List<Text> {
   tab.texts(css(".division dd")).map(text => Text(text.cut_last(' ').0))
