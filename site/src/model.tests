@@ -31,24 +31,34 @@ pub fn overrun(people: [Int], booking: Booking) -> Int {
   people[from..from + 11].find(0) else 0
 }
 
-// The people in each minute, as if the room had been empty during the overruns.
-pub fn heads_but_overruns(diary: Diary) -> List<Int> {
+// How many of the booking's last minutes are an early arrival.
+pub fn early_arrival(people: [Int], booking: Booking) -> Int {
+  (from, to) = (booking.span.from, booking.span.to)
+  if to - from < 30 or to == 1080 or people[to] == 0 { return 0 }
+  used = people[from + overrun(people, booking)..to].count(n => n > 0)
+  if used <= 10 and not people[to - used..to].has(0) { used } else { 0 }
+}
+
+// The people in each minute, as if the room had been empty during overruns and early arrivals.
+pub fn heads_but_spillover(diary: Diary) -> List<Int> {
   counted = heads(diary)
   var people = copy counted
   for b in diary.bookings {
     people[b.span.from..b.span.from + overrun(counted, b)].fill(0)
+    people[b.span.to - early_arrival(counted, b)..b.span.to].fill(0)
   }
 
   people
 }
 
 pub fn classes(diary: Diary) -> List<Use> {
-  (counted, people) = (heads(diary), heads_but_overruns(diary))
+  (counted, people) = (heads(diary), heads_but_spillover(diary))
   var painted = people.map(n => if n > 0 { Use.unbooked } else { Use.vacant })
   for booking in diary.bookings {
     (from, to) = (booking.span.from, booking.span.to)
     painted[from..to].fill(:no_show)
     painted[from..from + overrun(counted, booking)].fill(:unbooked)
+    painted[to - early_arrival(counted, booking)..to].fill(:unbooked)
     first = people[from..to].find_where(n => n > 0) else continue
     last = people[from..to].find_last_where(n => n > 0) else continue
     painted[from + first..to].fill(:left_early)
@@ -101,7 +111,7 @@ pub fn count_rescued(days: [Day], grace: Int, canceled: [Int] = []) -> Int {
 }
 
 pub fn is_late(diary: Diary, booking: Booking, grace: Int) -> Bool {
-  arrival = heads_but_overruns(diary)[booking.span.from..booking.span.to].find_where(n => n > 0)
+  arrival = heads_but_spillover(diary)[booking.span.from..booking.span.to].find_where(n => n > 0)
   grace > 0 and (arrival else 0) >= grace
 }
 
@@ -147,9 +157,9 @@ fn chosen_minutes(day: Day, choice: Choice) -> List<(Int, Use)> {
     var people = copy counted
     var in_series = List.filled(day_length, choice.series is none)
     for b in diary.bookings {
-      from = b.span.from + overrun(counted, b)
-      people[from..b.span.to].fill(b.people)
-      if b.series == choice.series { in_series[from..b.span.to].fill(true) }
+      (from, to) = (b.span.from + overrun(counted, b), b.span.to - early_arrival(counted, b))
+      people[from..to].fill(b.people)
+      if b.series == choice.series { in_series[from..to].fill(true) }
     }
 
     for minute in 480..1080 {
@@ -254,7 +264,7 @@ pub fn attendance(days: [Day], series: Series) -> Text {
     for _, diary in day.diaries {
       for b in diary.bookings {
         if b.series == series.id {
-          counted.extend(heads_but_overruns(diary)[b.span.from..b.span.to])
+          counted.extend(heads_but_spillover(diary)[b.span.from..b.span.to])
         }
       }
     }

@@ -133,9 +133,9 @@ test "a search for one of the overrun's minutes isn't rescued, or blamed on the 
   expect page.times_within(tab, ".track", css(".freed")) == [(10 * 60 + 4, 11 * 60)]
 }
 
-test "the made-up weeks have no overrun, and keep their figures" {
+test "the made-up weeks have no overrun or early arrival, and keep their figures" {
   for diary in first_weeks().days.flat_map(day => day.diaries.values()) {
-    expect model.heads_but_overruns(diary) == model.heads(diary)
+    expect model.heads_but_spillover(diary) == model.heads(diary)
   }
 
   tab = open_tab("/")

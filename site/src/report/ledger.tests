@@ -1,6 +1,6 @@
 // The made-up weeks are tidy, and real records wouldn't be. These have searches out of order,
-// searches that had a vacant room, counts that overlap, crowded rooms, unknown rooms, overruns, and
-// series that meet anywhere.
+// searches that had a vacant room, counts that overlap, crowded rooms, unknown rooms, overruns,
+// early arrivals, and series that meet anywhere.
 import random { Rng }
 import ../model { Choice }
 import ../rules/calendar { Weekday }
@@ -36,6 +36,13 @@ fn crowd_the_start(edit rng: Rng, edit diary: Diary, booking: Booking) {
   }
 }
 
+// The same around its end, for an early arrival.
+fn crowd_the_end(edit rng: Rng, edit diary: Diary, booking: Booking) {
+  from = booking.span.to - rng.between(1, 12)
+  to = min(closes, booking.span.to + rng.below(4))
+  diary.record(Headcount { span: Span { from, to }, people: rng.between(1, 8) })
+}
+
 fn odd_day(edit rng: Rng, date: Date) -> Day {
   known = floor.all_rooms.filter(_ => rng.chance(0.85))
   var day = Day(date, known)
@@ -49,9 +56,9 @@ fn odd_day(edit rng: Rng, date: Date) -> Day {
         series,
       }
 
-      if day.diary(room).book(booking) and rng.chance(0.25) {
-        crowd_the_start(edit rng, edit day.diary(room), booking)
-      }
+      if not day.diary(room).book(booking) { continue }
+      if rng.chance(0.25) { crowd_the_start(edit rng, edit day.diary(room), booking) }
+      if rng.chance(0.25) { crowd_the_end(edit rng, edit day.diary(room), booking) }
     }
 
     for _ in 0..rng.below(10) {
@@ -181,6 +188,23 @@ test "the odd records have overruns of every length, before meetings both held a
   }
 
   expect lengths.size == 11 and attended.size == 2
+}
+
+test "the odd records have early arrivals of every length, with and without an overrun" {
+  var rng = random.new(1)
+  var lengths = Set<Int>(), after_overrun = Set<Bool>()
+  for _ in 0..60 {
+    for _, diary in odd_day(edit rng, monday(1)).diaries {
+      people = model.heads(diary)
+      for booking in diary.bookings {
+        length = model.early_arrival(people, booking)
+        _ = lengths.add(length)
+        if length > 0 { _ = after_overrun.add(model.overrun(people, booking) > 0) }
+      }
+    }
+  }
+
+  expect lengths.size == 11 and after_overrun.size == 2
 }
 
 test "records with no days have nothing to count" {

@@ -26,8 +26,10 @@ test "any diary's slices cover each minute once, and agree with the plain model"
   for slice in slice_diary(diary, monday(1), floor.cabin) {
     expect slice.span.from == next and slice.span.from / 60 == (slice.span.to - 1) / 60
     for minute in slice.span.from..slice.span.to {
-      booking =
-        diary.bookings.first_where(b => b.span.from + model.overrun(heads, b) <= minute < b.span.to)
+      booking = diary.bookings.first_where(b => {
+        b.span.from + model.overrun(heads, b) <= minute < b.span.to - model.early_arrival(heads, b)
+      })
+
       expect slice.class == classes[minute]
       expect slice.series == booking?.series
       expect (slice.people else 0) == (booking?.people else heads[minute])

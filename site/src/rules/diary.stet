@@ -47,6 +47,22 @@ pub spec fn Diary.is_overrun(self, booking: Booking, minute: Int) -> Bool {
   }
 }
 
+// The booking ends with an early arrival, and this is one of its minutes. Nothing is on record from
+// 18:00, so a booking that ends then has none.
+pub spec fn Diary.is_early_arrival(self, booking: Booking, minute: Int) -> Bool {
+  (from, to) = (booking.span.from, booking.span.to)
+  to - from >= 30 and any start in to - 10..to {
+    start <= minute < to
+      and (every used in start..to + 1 { @is_occupied(used) })
+      and every earlier in from..start { not @is_occupied(earlier) or @is_overrun(booking, earlier) }
+  }
+}
+
+// Overruns and early arrivals are both use that spills over into a booking from outside it.
+pub spec fn Diary.is_spillover(self, booking: Booking, minute: Int) -> Bool {
+  @is_overrun(booking, minute) or @is_early_arrival(booking, minute)
+}
+
 // Someone is in the room, and not as part of the booking's overrun.
 pub spec fn Diary.is_present(self, booking: Booking, minute: Int) -> Bool {
   @is_occupied(minute) and not @is_overrun(booking, minute)
@@ -165,9 +181,9 @@ pub fn Diary.was_attended(self, booking: Booking) -> Bool {
   spec from = booking.span.from
   spec to = booking.span.to
 
-  // An overrun alone never makes a meeting count as attended.
+  // Overruns and early arrivals alone never make a meeting count as attended.
   claim if result {
-    any minute in from..to { @is_occupied(minute) and not @is_overrun(booking, minute) }
+    any minute in from..to { @is_occupied(minute) and not @is_spillover(booking, minute) }
   }
 
   // A meeting is never called missed if somebody came to an empty room, or was there after its
