@@ -27,7 +27,7 @@ spec fn is_counted(
     })
     and (if filter.series is some(id) {
       any b in diary.bookings {
-        b.span.has(minute) and not diary.is_overrun(b, minute) and b.series == id
+        b.span.has(minute) and not diary.is_spillover(b, minute) and b.series == id
       }
     })
 }

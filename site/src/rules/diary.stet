@@ -1,9 +1,10 @@
 // What's on record for one room on one day: who booked it, and what its sensor counted.
-import ./hours { Minute, Span, minutes_open, opens }
+import ./hours { Minute, Span, closes, minutes_open, opens }
 import ./rooms { People }
 
-pub const longest_overrun = 10
-pub const shortest_booking_to_overrun = 30
+// A spillover is an overrun or an early arrival, which is use that belongs outside its booking.
+pub const longest_spillover = 10
+pub const shortest_booking_to_spill_into = 30
 
 pub type SeriesId = Int
 
@@ -16,7 +17,7 @@ pub type Diary {
   pub readonly bookings: List<Booking> = [],
   pub readonly headcounts: List<Headcount> = [],
 
-  // An item for each open minute. Overruns are looked for too often to go through the counts.
+  // An item for each open minute. Spillover is looked for too often to go through the counts.
   in_use: [Bool; minutes_open] = [false; minutes_open],
 }
   claim every i in 0..minutes_open { @in_use[i] == @is_occupied(opens + i) }
@@ -54,18 +55,19 @@ pub spec fn Diary.is_early_arrival(self, booking: Booking, minute: Int) -> Bool 
   to - from >= 30 and any start in to - 10..to {
     start <= minute < to
       and (every used in start..to + 1 { @is_occupied(used) })
-      and every earlier in from..start { not @is_occupied(earlier) or @is_overrun(booking, earlier) }
+      and every earlier in from..start {
+        not @is_occupied(earlier) or @is_overrun(booking, earlier)
+      }
   }
 }
 
-// Overruns and early arrivals are both use that spills over into a booking from outside it.
 pub spec fn Diary.is_spillover(self, booking: Booking, minute: Int) -> Bool {
   @is_overrun(booking, minute) or @is_early_arrival(booking, minute)
 }
 
-// Someone is in the room, and not as part of the booking's overrun.
+// Someone is in the room, and not as part of the booking's overrun or early arrival.
 pub spec fn Diary.is_present(self, booking: Booking, minute: Int) -> Bool {
-  @is_occupied(minute) and not @is_overrun(booking, minute)
+  @is_occupied(minute) and not @is_spillover(booking, minute)
 }
 
 pub fn Diary.is_bookable(self, span: Span) -> Bool {
@@ -152,29 +154,52 @@ pub fn Diary.overrun_end(self, booking: Booking) -> Minute {
   }
 
   from = booking.span.from
-  if booking.span.length() < shortest_booking_to_overrun or from == opens { return from }
+  if booking.span.length() < shortest_booking_to_spill_into or from == opens { return from }
   if not @in_use[from - 1 - opens] { return from }
-  for minute in from..=from + longest_overrun {
+  for minute in from..=from + longest_spillover {
     if not @in_use[minute - opens] { return minute }
   }
 
   from
 }
 
-// The booking that the minute's use belongs to. An overrun belongs to none.
+// The first minute of the booking's early arrival. Without one, it's the booking's end.
+pub fn Diary.early_arrival_start(self, booking: Booking) -> Minute {
+  claim booking.span.from < result <= booking.span.to
+  claim every minute: Int {
+    @is_early_arrival(booking, minute) == (result <= minute < booking.span.to)
+  }
+
+  to = booking.span.to
+  if booking.span.length() < shortest_booking_to_spill_into or to == closes { return to }
+  if not @in_use[to - opens] { return to }
+  for start in reverse to - longest_spillover..=to {
+    if @in_use[start - 1 - opens] { continue }
+    return if @saw_anyone(@overrun_end(booking), start) { to } else { start }
+  }
+
+  to
+}
+
+// The booking that the minute's use belongs to. An overrun or an early arrival belongs to none.
 pub fn Diary.owner_at(self, minute: Int) -> read Booking? {
-  claim (result is none)
-    == every booking in @bookings { not booking.span.has(minute) or @is_overrun(booking, minute) }
+  claim (result is none) == every booking in @bookings {
+    not booking.span.has(minute) or @is_spillover(booking, minute)
+  }
+
   claim if result is some(booking) { @booking_at(minute) == booking }
 
-  @bookings.first_where(booking => booking.span.has(minute) and minute >= @overrun_end(booking))
+  @bookings.first_where(booking => {
+    booking.span.has(minute) and @overrun_end(booking) <= minute < @early_arrival_start(booking)
+  })
 }
 
 // Whether anyone had come for the booking before this minute.
 pub fn Diary.came_before(self, booking: Booking, minute: Int) -> Bool {
+  require minute <= booking.span.to
   claim result == any earlier in booking.span.from..minute { @is_present(booking, earlier) }
 
-  @saw_anyone(@overrun_end(booking), minute)
+  @saw_anyone(@overrun_end(booking), min(minute, @early_arrival_start(booking)))
 }
 
 pub fn Diary.was_attended(self, booking: Booking) -> Bool {
@@ -187,9 +212,16 @@ pub fn Diary.was_attended(self, booking: Booking) -> Bool {
   }
 
   // A meeting is never called missed if somebody came to an empty room, or was there after its
-  // first ten minutes.
+  // first ten minutes, unless that was in its last ten and the room stayed in use past its end.
   claim every minute in from..to {
-    if @is_occupied(minute) and (not @is_occupied(minute - 1) or minute >= from + 10) { result }
+    came = @is_occupied(minute) and (not @is_occupied(minute - 1) or minute >= from + 10)
+    stayed_on = minute >= to - 10 and every later in minute..to + 1 { @is_occupied(later) }
+    if came and not stayed_on { result }
+  }
+
+  // In a booking of under 30 minutes, anybody at all will do.
+  claim if to - from < 30 {
+    result == any minute in from..to { @is_occupied(minute) }
   }
 
   @came_before(booking, booking.span.to)

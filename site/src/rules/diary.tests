@@ -56,3 +56,38 @@ test "a booking of under 30 minutes, or one at 8:00, has no overrun" {
   expect overrun_minutes(booked(801, 900), [seen(800, 804)]) == 3
   expect overrun_minutes(booked(1730, 1800), [seen(1700, 1740)]) == 10
 }
+
+fn early_minutes(booking: Booking, counts: [Headcount]) -> Int {
+  booking.span.to - diary_of([booking], counts).early_arrival_start(booking)
+}
+
+test "an early arrival lasts from 1 to 10 minutes" {
+  lengths = [1100, 1059, 1050, 1049, 1000].map(start => {
+    early_minutes(booked(1000, 1100), [seen(start, 1200)])
+  })
+
+  expect lengths == [0, 1, 10, 0, 0]
+}
+
+test "an early arrival needs the room in use just after, and before it only by an overrun" {
+  booking = booked(1000, 1100)
+  expect early_minutes(booking, [seen(1058, 1101, people: 1), seen(1056, 1058, people: 9)]) == 4
+  expect early_minutes(booking, [seen(1056, 1100), seen(1101, 1200)]) == 0
+  expect early_minutes(booking, [seen(1054, 1055), seen(1056, 1200)]) == 0
+  expect early_minutes(booking, [seen(959, 1010), seen(1056, 1200)]) == 4
+  expect early_minutes(booking, [seen(959, 1011), seen(1056, 1200)]) == 0
+  expect early_minutes(booking, [seen(1000, 1001), seen(1056, 1200)]) == 0
+}
+
+test "a booking of under 30 minutes, or one that ends at 18:00, has no early arrival" {
+  expect early_minutes(booked(1031, 1100), [seen(1056, 1200)]) == 0
+  expect early_minutes(booked(1030, 1100), [seen(1056, 1200)]) == 4
+  expect early_minutes(booked(1700, 1800), [seen(1756, 1800)]) == 0
+  expect early_minutes(booked(1700, 1759), [seen(1756, 1800)]) == 3
+  expect early_minutes(booked(800, 830), [seen(820, 900)]) == 10
+}
+
+test "one short visit can be an early arrival in one booking and an overrun into the next" {
+  diary = diary_of([booked(1000, 1100), booked(1100, 1200)], [seen(1057, 1103)])
+  expect not diary.bookings.any(booking => diary.was_attended(booking))
+}

@@ -27,7 +27,7 @@ pub fn Series.schedule(self) -> Text { "{@weekday.short} {@span.text()}" }
 pub data Meeting { date: Date, was_attended: Bool }
 
 // A day on which the series booked any room is one meeting, which was attended if anybody was there
-// during one of those bookings, other than in its overrun.
+// during one of those bookings, other than in its overrun or early arrival.
 pub spec fn Series.meetings_on(self, day: Day) -> [Meeting] {
   is_booked = any room in day.rooms {
     any b in day.diary(room).bookings { b.series == @id }

@@ -18,7 +18,7 @@ fn history(weeks: Str, room: Room = floor.snug) -> List<Meeting> {
     var day = Day(monday(i + 1), floor.all_rooms)
 
     // The booking that follows is always used, and mustn't count for the series.
-    counts = if mark == 'x' { [seen(955, 1100)] } else { [seen(1000, 1100)] }
+    counts = if mark == 'x' { [seen(949, 1100)] } else { [seen(1000, 1100)] }
     day.diary(room) = diary_of([sync.booking(), booked(1000, 1100)], counts)
     days.push(day)
   }

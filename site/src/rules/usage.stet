@@ -6,7 +6,7 @@ pub table Use | title: Str        | meaning: Str {
   proper      | "Proper use"      | "Booked and in use, counting any break in the middle"
   no_show     | "No-show"         | "Booked, but nobody had come yet, or ever did"
   left_early  | "Early departure" | "Still booked, after the last person had left"
-  unbooked    | "Unbooked use"    | "In use without a booking, or by an overrun into one"
+  unbooked    | "Unbooked use"    | "In use without a booking, or by an overrun or an early arrival"
   vacant      | "Vacant"          | "Neither booked nor in use"
 }
 
@@ -29,13 +29,13 @@ pub spec fn is_in_class(diary: Diary, minute: Int, class: Use) -> Bool {
       b.span.has(minute) and has_come(diary, b, minute) and is_still_to_leave(diary, b, minute)
     }
     :no_show => any b in diary.bookings {
-      b.span.has(minute) and not diary.is_overrun(b, minute) and not has_come(diary, b, minute)
+      b.span.has(minute) and not diary.is_spillover(b, minute) and not has_come(diary, b, minute)
     }
     :left_early => any b in diary.bookings {
       b.span.has(minute) and has_come(diary, b, minute) and not is_still_to_leave(diary, b, minute)
     }
     :unbooked => (not diary.is_booked(minute) and diary.is_occupied(minute))
-      or any b in diary.bookings { diary.is_overrun(b, minute) }
+      or any b in diary.bookings { diary.is_spillover(b, minute) }
     :vacant => not diary.is_booked(minute) and not diary.is_occupied(minute)
   }
 }

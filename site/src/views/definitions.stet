@@ -1,5 +1,5 @@
 // What the five classes mean, for anyone who can't hover over the overview.
-import ../rules/diary { longest_overrun, shortest_booking_to_overrun }
+import ../rules/diary { longest_spillover, shortest_booking_to_spill_into }
 import ../rules/hours { clock_text, opens }
 import ../rules/usage { Use }
 
@@ -16,12 +16,12 @@ pub view Definitions() {
     </dl>
     <div id="overruns">
       <p>
-        "A booking of {shortest_booking_to_overrun} minutes or more starts with an "
+        "A booking of {shortest_booking_to_spill_into} minutes or more starts with an "
         <b>"overrun"</b>
         " if the room is in use in the minute before it, stays in use for its first 1 to "
-        "{longest_overrun} minutes, and is then empty for at least a minute. A shorter booking, or "
+        "{longest_spillover} minutes, and is then empty for at least a minute. A shorter booking, or "
         "one at {clock_text(opens)}, never has one. A group that came early, and left within "
-        "{longest_overrun} minutes of its start, looks the same."
+        "{longest_spillover} minutes of its start, looks the same."
       </p>
       <p>
         "An overrun is unbooked use, which belongs to the size that was counted and to no series, "

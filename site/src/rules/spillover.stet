@@ -1,18 +1,18 @@
-// The proofs that an overrun changes what it should, and nothing else.
+// The proofs that an overrun or an early arrival changes what it should, and nothing else.
 import ./diary { Booking, Diary }
 import ./hours { Minute }
 import ./release { Policy, came_too_late, is_free, released_at }
 import ./usage { Use, use_at }
 
-spec fn is_in_an_overrun(diary: Diary, minute: Int) -> Bool {
-  any booking in diary.bookings { diary.is_overrun(booking, minute) }
+spec fn is_in_a_spillover(diary: Diary, minute: Int) -> Bool {
+  any booking in diary.bookings { diary.is_spillover(booking, minute) }
 }
 
-// `emptied` has the same records, but with nobody in the room during the overruns.
+// `emptied` has the same records, but with nobody in the room during any spillover.
 spec fn is_emptied(diary: Diary, emptied: Diary) -> Bool {
   emptied.bookings == diary.bookings and every minute: Int {
     emptied.is_occupied(minute)
-      == (diary.is_occupied(minute) and not is_in_an_overrun(diary, minute))
+      == (diary.is_occupied(minute) and not is_in_a_spillover(diary, minute))
   }
 }
 
@@ -26,6 +26,8 @@ pub proof fn a_booking_is_judged_as_if_empty(
   claim diary.was_attended(booking) == emptied.was_attended(booking)
   claim released_at(diary, booking, policy) == released_at(emptied, booking, policy)
   claim came_too_late(diary, booking, policy) == came_too_late(emptied, booking, policy)
+
+  the_same_people_are_present(diary, emptied, booking)
 }
 
 pub proof fn only_its_own_minutes_differ(
@@ -35,7 +37,7 @@ pub proof fn only_its_own_minutes_differ(
   policy: Policy,
 ) {
   require is_emptied(diary, emptied)
-  claim if is_in_an_overrun(diary, minute) {
+  claim if is_in_a_spillover(diary, minute) {
     use_at(diary, minute) == Use.unbooked and not is_free(diary, minute, policy)
   } else {
     use_at(diary, minute) == use_at(emptied, minute)
@@ -47,7 +49,7 @@ pub proof fn only_its_own_minutes_differ(
     a_booking_is_judged_as_if_empty(diary, emptied, booking, policy)
     prove emptied.booking_at(minute) == booking
     prove diary.saw_anyone(minute, booking.span.to) == emptied.saw_anyone(minute, booking.span.to)
-      or is_in_an_overrun(diary, minute)
+      or not diary.came_before(booking, minute + 1)
     prove diary.came_before(booking, minute + 1) == emptied.came_before(booking, minute + 1)
   }
 }
@@ -55,6 +57,7 @@ pub proof fn only_its_own_minutes_differ(
 proof fn the_same_people_are_present(diary: Diary, emptied: Diary, booking: Booking) {
   require is_emptied(diary, emptied) and diary.bookings.has(booking)
   claim emptied.overrun_end(booking) == booking.span.from
+  claim emptied.early_arrival_start(booking) == booking.span.to
   claim every minute in booking.span.from..booking.span.to {
     emptied.is_occupied(minute) == diary.is_present(booking, minute)
   }
