@@ -98,7 +98,7 @@ and a brush or the slider takes under 0.1 s. With a different count for nearly e
 | No-show | booked, and nobody has come yet |
 | Proper use | booked, and between the first arrival and the last departure |
 | Early departure | booked, and after the last departure |
-| Unbooked use | not booked, with someone in the room, or else part of an overrun |
+| Unbooked use | not booked, with someone in the room, or else part of an overrun or an early arrival |
 | Vacant | not booked, with nobody in the room |
 
 **A failed search is rescued only if one large enough room was free for its whole length, and no
@@ -110,28 +110,31 @@ and a search's explanation say "No count" for it, even if it's too small for tha
 still belongs to every room that's large enough. The rule has a limit: a sensor that stops partway
 through a day, or reports 0 while broken, still looks like an empty room.
 
-**An overrun alone never makes a meeting count as attended.** A booking of 30 minutes or more starts
-with an overrun if the room is in use in the minute before it, stays in use for its first 1 to 10
-minutes, and is then empty for at least a minute. It doesn't matter how many people there are, or
-whether they had booked. A shorter booking, or one at 8:00, never has one. The rule has a limit: a
-group that came early, and left within 10 minutes of its start, looks the same.
+**Overruns and early arrivals alone never make a meeting count as attended, and their minutes are
+never given to a search.** Only a booking of 30 minutes or more can have either. It doesn't matter
+how many people there are, or whether they had booked.
 
-- The overrun's minutes are unbooked use. They belong to the size that was counted, and to no series.
+- A booking starts with an **overrun** if the room is in use in the minute before it, stays in use
+  for its first 1 to 10 minutes, and is then empty for at least a minute. One at 8:00 never does. The
+  rule has a limit: a group that came early, and left within 10 minutes of its start, looks the same.
+- A booking ends with an **early arrival** if, apart from any overrun, the room is in use for just
+  its last 1 to 10 minutes, and is still in use in the minute after it. One that ends at 18:00 never
+  does. The rule has a limit: a group that comes that late, and stays on, looks the same.
+- The minutes of both are unbooked use. They belong to the size that was counted, and to no series.
   So the headline doesn't count them as booked time.
 - In every other way, the booking is judged as if the room had been empty for those minutes. It's a
   no-show until somebody comes, and a missed meeting if nobody does. A booking that was cut to the
   opening hours goes by the length that remains.
 - The slider's wait still runs from the booking's start, and a group that comes after it is late.
-- Releasing or canceling the booking frees the same minutes as it would without the overrun, apart
-  from the overrun's own. So it rescues the same searches, and its series is blamed for the same ones,
-  **unless a search wants one of the overrun's minutes.** The ticket makes no such exception, but
-  people are still in the room then, and the rule for rescues comes first. That search can't have
-  the room, which may then go to a later one.
+- Releasing or canceling the booking frees the same minutes as it would without them, apart from
+  their own. So it rescues the same searches, and its series is blamed for the same ones, unless a
+  search wants one of those minutes. That search can't have the room, which may then go to a later one.
 
 The brief leaves the rest open, so these are the page's own choices.
 
 - The minutes before a late arrival are a no-show, and a break within a meeting is proper use. A
-  sensor can't tell who is in a room, so anyone who is there claims its booking, except in an overrun.
+  sensor can't tell who is in a room, so anyone who is there claims its booking, except in an overrun
+  or an early arrival.
 - A booking is released when the slider's wait is over and nobody has come. A room that's left early
   isn't released. A late group loses its booking, but the time that it really used is never handed
   out, so the replay has some hindsight.

@@ -1,6 +1,6 @@
 // What the five classes mean, for anyone who can't hover over the overview.
 import ../rules/diary { longest_spillover, shortest_booking_to_spill_into }
-import ../rules/hours { clock_text, opens }
+import ../rules/hours { clock_text, closes, opens }
 import ../rules/usage { Use }
 
 pub view Definitions() {
@@ -14,7 +14,7 @@ pub view Definitions() {
         </div>
       }
     </dl>
-    <div id="overruns">
+    <div id="spillover">
       <p>
         "A booking of {shortest_booking_to_spill_into} minutes or more starts with an "
         <b>"overrun"</b>
@@ -24,9 +24,18 @@ pub view Definitions() {
         "{longest_spillover} minutes of its start, looks the same."
       </p>
       <p>
-        "An overrun is unbooked use, which belongs to the size that was counted and to no series, "
-        "and is never given to a search. Otherwise its booking is judged as if the room had been "
-        "empty: it's a no-show until somebody comes, and the wait still runs from its start."
+        "A booking of {shortest_booking_to_spill_into} minutes or more ends with an "
+        <b>"early arrival"</b>
+        " if, apart from any overrun, the room is in use for just its last 1 to "
+        "{longest_spillover} minutes, and is still in use in the minute after it. A shorter "
+        "booking, or one that ends at {clock_text(closes)}, never has one. A group that comes that "
+        "late, and stays on, looks the same."
+      </p>
+      <p>
+        "An overrun or an early arrival is unbooked use, however many people there are and whether "
+        "or not they had booked. It belongs to the size that was counted and to no series, and is "
+        "never given to a search. Otherwise its booking is judged as if the room had been empty: "
+        "it's a no-show until somebody comes, and the wait still runs from its start."
       </p>
     </div>
   </section>
