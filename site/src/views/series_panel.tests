@@ -1,5 +1,5 @@
 import test_tabs { css, open_tab }
-import ../file/examples { book_club_and }
+import ../file/examples { book_club_and, file_of }
 import ../model { Choice }
 import ../page { attributes, expect_figures, first_weeks, open_with }
 import ../rules/building { Building }
@@ -214,4 +214,20 @@ test "a room lists a series that meets there, even if its latest booking is else
   expect tab.texts(css(".summary strong")) == ["1 abandoned series", "0 h", "1 search"]
   tab.click("Den")
   expect tab.texts(css(".summary strong")) == ["0 abandoned series", "0 h", "0 searches"]
+}
+
+test "a series that nobody has come to yet isn't in use, or abandoned" {
+  tab = open_with(file_of([
+    "room,,,,Attic,4,,",
+    "booking,2027-03-01,10:00,11:00,Attic,2,Bo,Chess",
+    "count,2027-03-01,8:00,18:00,Attic,0,,",
+    "booking,2027-03-08,10:00,11:00,Attic,2,Bo,Chess",
+    "count,2027-03-08,8:00,18:00,Attic,0,,",
+  ]))
+
+  expect tab.is_visible("No series is abandoned.") and tab.is_disabled("Cancel the abandoned")
+  tab.click("All series")
+  expect tab.texts(css("#series tbody td")).filter(text => text != "")
+    == ["Chess Bo, 2 people", "Attic, Mon 10:00–11:00", "Not used yet", "2.0 h", "0"]
+  expect tab.count(css("#series [role=switch]")) == 0
 }
