@@ -83,6 +83,9 @@ view Attendance(standing: Standing) {
 }
 
 fn verdict(standing: Standing) -> Text {
+  claim (result == "In use")
+    == (not standing.is_abandoned and standing.meetings.any(meeting => meeting.was_attended))
+
   if not standing.is_abandoned { return "In use" }
   missed = missed_in_a_row(standing.meetings)
   if missed == standing.meetings.size { "Never came" } else { "Missed the last {missed}" }

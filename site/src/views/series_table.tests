@@ -2,12 +2,13 @@ import ../page { first_weeks }
 import ../rules/helpers { monday }
 import ../rules/series { is_abandoned }
 
-test "every history of six weeks gets its own verdict" {
+test "every history of up to six weeks gets its own verdict" {
+  weeks = each(1..7)
   series = first_weeks().series[0]
-  for bits in 0..64 {
-    meetings = List.filled_by(6, i => Meeting {
+  for bits in 0..(1 << weeks) {
+    meetings = List.filled_by(weeks, i => Meeting {
       date: monday(i + 1),
-      was_attended: (bits >> (5 - i)) & 1 == 1,
+      was_attended: (bits >> (weeks - 1 - i)) & 1 == 1,
     })
 
     standing = Standing {
@@ -20,7 +21,7 @@ test "every history of six weeks gets its own verdict" {
 
     marks = meetings.map(meeting => if meeting.was_attended { "x" } else { "." }).join("")
     expect verdict(standing) == match marks.cut_last('x').1 {
-      none => "Never came"
+      none => if weeks < 3 { "Not used yet" } else { "Never came" }
       some(since) => if since.size < 3 { "In use" } else { "Missed the last {since.size}" }
     }
   }
