@@ -148,7 +148,8 @@ The brief leaves the rest open, so these are the page's own choices.
   that nobody came to. It *turned away* the searches that canceling it alone would have rescued.
   All of that goes by its bookings, even one that was moved to another day or room, and its bookings
   on one day are one meeting. "Missed the last N" counts the meetings missed since the last that
-  anybody came to.
+  anybody came to. A series of one or two meetings that nobody came to says "Not used yet". It isn't
+  abandoned, and can't be canceled.
 - A search that several series blocked only together is blamed on none of them. So canceling several
   series together can rescue more searches than they turned away one by one.
 - Filters pick which results are counted, and never change the replay. A search belongs to the hour

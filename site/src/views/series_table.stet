@@ -86,7 +86,11 @@ fn verdict(standing: Standing) -> Text {
   claim (result == "In use")
     == (not standing.is_abandoned and standing.meetings.any(meeting => meeting.was_attended))
 
-  if not standing.is_abandoned { return "In use" }
+  if not standing.is_abandoned {
+    has_met = standing.meetings.any(meeting => meeting.was_attended)
+    return if has_met { "In use" } else { "Not used yet" }
+  }
+
   missed = missed_in_a_row(standing.meetings)
   if missed == standing.meetings.size { "Never came" } else { "Missed the last {missed}" }
 }
