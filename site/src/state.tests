@@ -1,6 +1,6 @@
 // Opening a file, leaving it and saving it.
 import test_tabs { css, open_tab }
-import ./file/examples { book_club, book_club_and, untidy_lines }
+import ./file/examples { book_club, book_club_and, file_of, untidy_lines }
 import ./page { choose_file, open_with, save_and_open, times_shown }
 
 with test_tabs
@@ -42,6 +42,14 @@ test "a file's series has its latest booking's details, and can be canceled" {
   expect tab.is_visible("Fay, 8 people, 14:15–15:00: rescued in the Hall")
 }
 
+const stray_quotes = file_of([
+  "room,,,,Attic,4,,",
+  `booking,2027-03-01,10:00,11:00,Attic,3,Ana,"`,
+  "count,2027-03-01,9:00,13:00,Attic,3,,",
+  `booking,2027-03-01,12:00,13:00,Attic,3,Ana,"`,
+  "count,2027-03-01,8:00,9:00,Attic,0,,",
+])
+
 test "a refused file changes nothing but the message" {
   tab = open_with(book_club)
   for label in ["Attic", "Cancel Book club", "Cy, 2 people, 10:20–10:50: not rescued"] {
@@ -54,6 +62,7 @@ test "a refused file changes nothing but the message" {
     (concat([book_club.replace("12:00,Hall", "12:00,Hal")]), "Line 7: The room “Hal” is never"),
     (concat([book_club_and(["room,,,,Hall,8,,"])]), "Line 17: The room “Hall” is already"),
     (concat([book_club_and(["count,2027-05-31,9:00,10:00,Hall,1,,"])]), "over 14 calendar weeks"),
+    (concat([stray_quotes]), "Line 3: A cell holds a line break. Look for a stray quote."),
     (concat([book_club, [0xe9]]), "UTF-8"),
     ([], "Line 1: The header"),
   ]
