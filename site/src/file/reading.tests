@@ -1,4 +1,5 @@
-import ./examples { book_club, book_club_and, file_of }
+import random
+import ./examples { book_club, book_club_and, file_of, odd_file }
 
 fn refusal_of(text: Str) -> Text {
   _ = read_rows(text) catch refusal { return refusal.text() }
@@ -104,4 +105,38 @@ test "the first bad line is named, wherever the rooms are listed" {
   expect bad_line([count, bad, hall, `room,,,,"Den",2,,`]) == 3
   expect bad_line([hall, hall, bad]) == 3
   expect bad_line([count, "room,,,,Hall,0,,"]) == 3
+}
+
+const line_ends: List<Text> = ["\n", "\r\n", "\r"]
+
+// An odd file's lines as cells. Each line has a ninth, which no kind needs.
+fn odd_cells(edit rng: random.Rng) -> List<List<Text>> {
+  odd_file(edit rng).lines().map(line => "{line},".split(',').map(cell => Text(cell)))
+}
+
+fn text_of(lines: [List<Text>], line_end: Str) -> Text {
+  lines.map(cells => cells.join(",")).join(line_end)
+}
+
+test "wherever quotes fall, each line is read as a row or the file is refused" (seed: Int) {
+  var rng = random.new(seed)
+  var lines = odd_cells(edit rng)
+  for _ in 0..rng.between(1, 4) {
+    edit cell = lines[rng.below(lines.size)][rng.between(4, 8)]
+    cell = if rng.chance(0.5) { "\"{cell}" } else { "{cell}\"" }
+  }
+
+  rows = read_rows(text_of(lines, line_ends[rng.below(3)])) catch _ { return }
+  expect rows.map(row => row.line) == List.filled_by(lines.size - 1, i => i + 2)
+}
+
+test "quotes around any line break are refused at the line that opens them" (seed: Int) {
+  var rng = random.new(seed)
+  var lines = odd_cells(edit rng)
+  first = rng.below(lines.size - 1)
+  edit opening = lines[first][rng.below(9)]
+  opening = "\"{opening}"
+  lines[rng.between(first + 1, lines.size - 1)][rng.below(9)] += "\""
+  expect refusal_of(text_of(lines, line_ends[rng.below(3)]))
+    == "Line {first + 1}: A cell holds a line break. Look for a stray quote."
 }
