@@ -47,8 +47,8 @@ ignored. Dates are like 2027-03-01, and times run from 0:00 to 24:00. People run
 count of 0 means empty.
 
 **A file is refused,** with its first bad line and why, for a wrong header, an unknown kind, a missing
-or impossible value, an end that isn't after its start, or a room that's listed twice or never. A
-refused file changes nothing but the message.
+or impossible value, an end that isn't after its start, a room that's listed twice or never, or a line
+break in any cell, which is often a stray quote's doing. A refused file changes nothing but the message.
 
 **Untidy records** go through these steps, in order. Every row is either used or listed as left out,
 never both.
@@ -80,7 +80,9 @@ The ticket leaves these open, so they're the page's own choices.
 - Kinds, the header and names have to match exactly, capitals included. A time may end in ":00" for
   its seconds, as some spreadsheets write it. A row may stop short, and cells after the eighth are
   ignored. A file is also refused if it isn't UTF-8, or a quote isn't closed.
-- A line's number counts blank lines, and line breaks within a cell. A cut row counts among the used.
+- A line break is refused even in a cell that's otherwise ignored. Since it may hide a room's row, it's
+  named ahead of a room that's never listed.
+- A line's number counts blank lines. A cut row counts among the used.
 - Of a series' bookings that start together, the one lower in the file is the latest.
 - Saving writes the used rows as they were cut, and none that was left out. It puts a ' before a name
   that a spreadsheet would run as a formula, and opening takes that off.

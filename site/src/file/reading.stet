@@ -5,11 +5,12 @@ import unicode
 import ./row { ClockTime, Column, Kind, Period, Refusal, Row, header, most_people }
 
 // A row that isn't blank, as its trimmed cells. It has none if its quotes make no sense.
-data Line { number: Int, cells: List<Text> }
+data Line { number: Int, cells: List<Text>, has_line_break: Bool = false }
 
 pub fn read_rows(text: Str) -> List<Row> {
   lines = split_lines(text)
   first = lines.first() else fail wrong_header(1)
+  first.refuse_a_line_break()
   if not is_header(first.cells) { fail wrong_header(first.number) }
 
   // A room may be listed below the rows that name it, and even below a bad line.
@@ -18,11 +19,16 @@ pub fn read_rows(text: Str) -> List<Row> {
     if line.cell(:kind) == "room" { _ = listed_at.get_or_insert(line.cell(:room), line.number) }
   }
 
+  // Stray quotes may have swallowed a room's row. The file is then refused at those instead.
+  may_hide_a_room = lines.any(line => line.has_line_break)
   lines[1..].map(line => {
     row = line.row()
     if row.kind == :search { return row }
-    listing =
-      listed_at.get(row.room) else fail line.refusal("The room “{row.room}” is never listed.")
+    listing = listed_at.get(row.room) else {
+      if may_hide_a_room { return row }
+      fail line.refusal("The room “{row.room}” is never listed.")
+    }
+
     if row.kind == :room and listing != line.number {
       fail line.refusal("The room “{row.room}” is already listed, on line {listing}.")
     }
@@ -50,8 +56,12 @@ fn keep(edit lines: List<Line>, outcome: csv.LineResult, reader: csv.LineReader)
     :need_input => {}
     :invalid(_) => lines.push(Line { number: reader.line, cells: [] })
     :row => {
+      // This comes before trimming, which would take a line break off either end of a cell.
+      has_line_break = reader.row.any(cell => cell.has('\n') or cell.has('\r'))
       cells = reader.row.map(value_in)
-      if cells.any(cell => not cell.is_empty()) { lines.push(Line { number: reader.line, cells }) }
+      if has_line_break or cells.any(cell => not cell.is_empty()) {
+        lines.push(Line { number: reader.line, cells, has_line_break })
+      }
     }
   }
 }
@@ -70,6 +80,13 @@ fn wrong_header(line: Int) -> Refusal {
 
 fn Line.refusal(self, why: Str) -> Refusal { Refusal { line: @number, why } }
 
+// It's valid CSV, but it's also how the rows between two stray quotes get lost.
+fn Line.refuse_a_line_break(self) {
+  if @has_line_break {
+    fail @refusal("A cell holds a line break. Look for a stray quote.")
+  }
+}
+
 // A row may stop short of its last cells.
 fn Line.cell(self, column: Column) -> Str {
   if Int(column) < @cells.size { @cells[Int(column)] } else { "" }
@@ -81,6 +98,7 @@ fn Line.needed(self, column: Column) -> Str {
 }
 
 fn Line.row(self) -> Row {
+  @refuse_a_line_break()
   if @cells.is_empty() { fail @refusal("A quote or a line break is out of place.") }
   kind = Kind.from_name(@needed(:kind))
     else fail @refusal("The kind “{@cell(:kind)}” isn't room, booking, count or search.")

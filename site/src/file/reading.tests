@@ -44,10 +44,21 @@ test "a byte-order mark, other line ends, spaces and empty columns change nothin
   expect read_rows(book_club.replace("Ana", "Ana\u{a0}")) == rows
 }
 
-test "blank rows and the line breaks within a cell count as lines" {
-  text = "\n" + file_of(["", ",,,,,,,", "  ", "room,,,,\"Great\nHall\",9", `room,,,,The 5" nook,1`])
-  expect read_rows(text).map(row => (row.line, row.room))
-    == [(6, "Great\nHall"), (8, `The 5" nook`)]
+test "blank rows count as lines" {
+  text = "\n" + file_of(["", ",,,,,,,", "  ", `room,,,,"Great Hall",9`, `room,,,,The 5" nook,1`])
+  expect read_rows(text).map(row => (row.line, row.room)) == [(6, "Great Hall"), (7, `The 5" nook`)]
+}
+
+test "a line break is refused even if it would be trimmed or ignored" {
+  row = each(
+    "room,,,,\"Great\nHall\",9",
+    "room,,,,\"Great\rHall\",9",
+    "room,,,,\"Shed\n\",9",
+    "room,,,,Shed,9,\"not\nneeded\"",
+    "room,,,,Shed,9,,,\"a\nnote\"",
+    "\"\n\",,",
+  )
+  expect why(row) == "A cell holds a line break. Look for a stray quote."
 }
 
 test "a wrong header is refused" {
@@ -105,6 +116,10 @@ test "the first bad line is named, wherever the rooms are listed" {
   expect bad_line([count, bad, hall, `room,,,,"Den",2,,`]) == 3
   expect bad_line([hall, hall, bad]) == 3
   expect bad_line([count, "room,,,,Hall,0,,"]) == 3
+
+  stray = `room,,,,Den,2,,"`
+  expect bad_line([count, stray, hall, stray]) == 3
+  expect bad_line([hall, bad, count, "room,,,,Shed,2,,\"\n\""]) == 3
 }
 
 const line_ends: List<Text> = ["\n", "\r\n", "\r"]

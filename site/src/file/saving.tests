@@ -46,8 +46,6 @@ const marks: List<Text> = [
   "@",
   " ",
   "\t",
-  "\n",
-  "\r",
   "\u{a0}",
   "\u{feff}",
   "0",

@@ -45,7 +45,8 @@ pub view FileHelp() {
       <div>
         <p>
           "A file is refused for a wrong header, an unknown kind, a missing or impossible value, an end "
-          "that isn't after its start, or a room that's listed twice or never. Otherwise it's tidied, in this order:"
+          "that isn't after its start, a room that's listed twice or never, or a line break in a cell. "
+          "Otherwise it's tidied, in this order:"
         </p>
         <ol>
           <li>
