@@ -97,6 +97,40 @@ function rgba(color) {
 }
 function all(selector) { return [...document.querySelectorAll(selector)]; }
 function fill(element) { return rgba(getComputedStyle(element).backgroundColor); }
+function shown() { return all("main *").filter(it => it.checkVisibility({ visibilityProperty: true })); }
+function named(element) { return [element.parentElement, element].map(it => it.classList[0] ?? it.localName).join(" > "); }
+
+// A mark is anything that's painted and has no words, so that its paint is all that it says.
+function paint(element) {
+  const style = getComputedStyle(element);
+  const border = parseFloat(style.borderTopWidth) >= 2 && rgba(style.borderTopColor);
+  return JSON.stringify([fill(element), style.backgroundImage, border]);
+}
+function findMarks() {
+  const isPainted = it => fill(it)[3] || getComputedStyle(it).backgroundImage != "none";
+  const isMark = it => isPainted(it) && !it.textContent && !it.matches("input, .name");
+  return shown().filter(isMark).map(it => [it, paint(it)]);
+}
+function changed(marks) { return marks.filter(([it, usual]) => paint(it) != usual).map(([it]) => named(it)); }
+
+// Words need WCAG's contrast of 4.5 with what's behind them. A booking's lie over the stretches.
+function luminance(color) {
+  const [r, g, b] = color.map(n => n / 255).map(n => n <= 0.04045 ? n / 12.92 : ((n + 0.055) / 1.055) ** 2.4);
+  return 0.2126 * r + 0.7152 * g + 0.0722 * b + 0.05;
+}
+function backdrops(element) {
+  if (!element) return [[255, 255, 255]];
+  if (element.matches(".booking")) return all(".stretch:not(.use-vacant)").map(fill);
+  const own = fill(element), share = own[3] / 255;
+  return backdrops(element.parentElement).map(back => back.map((n, i) => own[i] * share + n * (1 - share)));
+}
+function faintWords() {
+  const hasWords = it => [...it.childNodes].some(node => node.nodeType == 3 && node.data.trim());
+  return shown().filter(it => hasWords(it) && !it.closest(":disabled")).filter(it => {
+    const ink = luminance(rgba(getComputedStyle(it).color));
+    return backdrops(it).map(luminance).some(back => Math.max(ink, back) / Math.min(ink, back) < 4.5);
+  }).map(named);
+}
 """
 
 # Each chart's marks, and how many colors they need to be told apart.
@@ -145,10 +179,43 @@ def check_the_charts(tab):
             expect(not lost, f"Printed from a {scheme} screen, {selector} loses {len(lost)} colors.")
 
 
+def check_everything(tab, state):
+    """This finds the marks and words for itself, so it covers a chart that's added later."""
+    def expect_none(script, complaint):
+        found = sorted(set(tab.run(script)))
+        expect(not found, f"{state}, {complaint}: {', '.join(found)}")
+
+    for scheme in ["dark", "light"]:
+        tab.show(scheme)
+        expect(tab.run("(window.marks = findMarks()).length") > 200, "Too few marks were found.")
+        tab.show(scheme, forced="active")
+        expect_none("changed(marks)", f"{scheme} high contrast repaints")
+        expect_none("faintWords()", f"{scheme} high contrast has faint words")
+
+    # Chromium prints the light colors, whichever the screen has.
+    tab.show("light", media="print")
+    expect_none("changed(marks)", "paper repaints")
+    expect_none("faintWords()", "paper has faint words")
+
+    tab.show("light", media="")
+    lost = inks(tab.print(A4, backgrounds=True)) - inks(tab.print(A4, backgrounds=False))
+    expect(not lost, f"{state}, {len(lost)} colors need “Background graphics”.")
+
+
+def choose_one_of_each(tab):
+    chosen = [".days button:nth-child(3)", "#rooms .bar-row:last-child", "#series .name", ".search.rescued"]
+    for selector in chosen + ["#series [role=switch]"]:
+        tab.run(f"all('{selector}')[0].click(); new Promise(done => requestAnimationFrame(() => setTimeout(done)))")
+    expect(tab.run("all('.filter-chip, .outcome').length") == 4, "Not everything was chosen.")
+
+
 if __name__ == "__main__":
     signal.signal(signal.SIGALRM, lambda *_: sys.exit("It took over five minutes."))
     signal.alarm(300)
     with open_site(os.environ["SITE"]) as tab:
         tab.run(HELPERS)
         check_the_charts(tab)
+        check_everything(tab, "As it opens")
+        choose_one_of_each(tab)
+        check_everything(tab, "With choices made")
     sys.exit("\n".join(failures) or 0)

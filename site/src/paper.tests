@@ -1,5 +1,7 @@
 // Where things are on paper. test/colors.py looks at their colors.
 import test_tabs { BrowserTab, css, open_tab }
+import ./file/examples { full_quarter, half_counted_book_club, outsized }
+import ./page { open_with }
 
 with test_tabs
 
@@ -27,4 +29,39 @@ test "on paper, the wait and its results show, and cover nothing" {
   expect tab.count(css("#series .name")) == 7
   dock = tab.bounding_box(css(".dock"))
   expect not tab.bounding_boxes(css("main section")).any(box => box.overlaps(dock))
+}
+
+// Paper can't be scrolled or pointed at, so nothing may hold more than it shows.
+test "on paper, nothing is cut off or covered, whatever is open and chosen" {
+  set_time_limit(3m)
+  tab = match each(0..4) {
+    0 => open_tab("/")
+    1 => open_with(half_counted_book_club)
+    2 => open_with(outsized())
+    else => open_with(full_quarter())
+  }
+
+  for label in ["What goes in a file of records", "All series"] { tab.click(label) }
+  for target in [
+    ".search-row:first-child > :first-child .search",
+    "#series tbody tr:first-child .name",
+    "#rooms .rows > :nth-child(2)",
+    "#sizes .rows > :nth-child(2)",
+    ".hours > button:nth-child(3)",
+  ] {
+    tab.click(css(target))
+  }
+
+  for width in sheet_widths {
+    print_on(tab, width)
+    for holder in [
+      "html", "pre", "dl", "table", ".panel", ".bar-row", ".series-table", ".notches", ".calendar",
+      ".scroller", ".timeline .name", ".dock", ".chips", ".filter-chip span",
+    ] {
+      expect not tab.overflows_horizontally(css(holder))
+    }
+
+    parts = tab.bounding_boxes(css("main > header, main section, .dock"))
+    expect parts.all(one => parts.count(other => other.overlaps(one)) == 1)
+  }
 }
