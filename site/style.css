@@ -79,7 +79,24 @@ main p, .key, dl { overflow-wrap: anywhere; }
   height: 0.8rem;
   border-radius: 3px;
   background: var(--use);
-  box-shadow: inset 0 0 0 1px rgb(128 128 128 / 0.2);
+  box-shadow: var(--edge, inset 0 0 0 1px rgb(128 128 128 / 0.2));
+  forced-color-adjust: none;
 }
 
 .footnote { margin: 0; color: var(--muted-foreground); font-size: 0.78rem; }
+
+/* In high contrast, each chart keeps its marks' own colors, and the words take the person's. */
+@media (forced-colors: active) {
+  /* This gray shows against both black and white, where the paler marks wouldn't. */
+  :root { --edge: inset 0 0 0 1px gray; }
+
+  /* The look would fill a chosen button with a color that its chart can't be read against. */
+  .plain[aria-pressed="true"] { background: Canvas; color: CanvasText; }
+  main button.plain[aria-pressed="true"] { box-shadow: inset 0 0 0 3px Highlight; }
+}
+
+@media print {
+  /* The charts are backgrounds, which a browser otherwise leaves out. */
+  :root { --paper: #fff; print-color-adjust: exact; }
+  .details { min-height: 0; }
+}

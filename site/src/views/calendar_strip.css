@@ -43,6 +43,8 @@ button[aria-pressed="true"] {
   height: 7px;
   border-radius: 1.5px;
   background: var(--unrescued);
+  box-shadow: var(--edge);
+  forced-color-adjust: none;
   transition: background 0.25s;
 }
 

@@ -39,6 +39,7 @@
   border: 1.5px solid var(--card);
   border-radius: 7px;
   background: color-mix(in oklab, var(--hot) var(--heat), var(--cold));
+  forced-color-adjust: none;
 }
 
 .map, .key {

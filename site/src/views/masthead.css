@@ -19,4 +19,5 @@ p { margin: 0; color: var(--muted-foreground); font-size: 0.85rem; }
   border: 1.5px solid var(--foreground);
   border-radius: 4px;
   background: linear-gradient(to right, var(--no-show) 30%, transparent 30%), var(--hatching), var(--no-show);
+  forced-color-adjust: none;
 }

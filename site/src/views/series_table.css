@@ -46,13 +46,14 @@
   padding: 0;
   border-radius: 50%;
   background: var(--proper);
+  forced-color-adjust: none;
 }
 
 .week.missed { border: 3px solid var(--no-show); background: none; }
 .week:hover { outline: 1.5px solid var(--foreground); }
 
 .meter { display: inline-flex; width: 6rem; height: 0.55rem; margin-inline-end: 0.4rem; }
-.meter i { border-radius: 2px; background: var(--failed); }
+.meter i { border-radius: 2px; background: var(--failed); forced-color-adjust: none; }
 b { display: inline-block; min-width: 1.8rem; }
 
 .cancel { display: inline-flex; align-items: center; gap: 0.5rem; font-weight: 400; }

@@ -23,6 +23,7 @@
 
 .track { position: relative; height: 3.1rem; }
 .track > * { bottom: 0; }
+.track:not(.unknown), .search, .band { forced-color-adjust: none; }
 .unknown { display: flex; align-items: center; border: 1px dashed var(--muted-foreground); }
 
 /* The words stay in sight, beside the room's name, wherever the day is scrolled to. */
@@ -34,7 +35,7 @@
   font-size: 0.8rem;
 }
 
-.stretch { top: 0; background: var(--use); }
+.stretch { top: 0; background: var(--use); box-shadow: var(--edge); }
 
 /* The ring is drawn apart from its stretch, so that it shows above the bookings. */
 .stretch:focus-visible { outline: none; }

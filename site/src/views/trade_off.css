@@ -32,7 +32,7 @@ button[aria-pressed="true"] { box-shadow: inset 0 0 0 1.5px var(--foreground); f
 .below { height: calc(var(--most-late) * var(--unit) + 1lh); color: var(--waste-text); }
 .wait { padding: 0.15rem 2px; border-block: 1px solid var(--border); white-space: nowrap; }
 
-button i { flex: none; width: 62%; height: calc(var(--count) * var(--unit)); }
+button i { flex: none; width: 62%; height: calc(var(--count) * var(--unit)); forced-color-adjust: none; }
 button[aria-pressed="false"] i { opacity: 0.55; }
 .rescued-bar { border-radius: 3px 3px 0 0; background: var(--rescued-mark); }
 .late-bar { border-radius: 0 0 3px 3px; background: var(--no-show); }
@@ -40,3 +40,5 @@ button[aria-pressed="false"] i { opacity: 0.55; }
 @media (max-width: 640px) {
   button { font-size: 0.68rem; }
 }
+
+@media (forced-colors: active) { button[aria-pressed="false"] i { opacity: 1; } }
