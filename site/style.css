@@ -98,5 +98,8 @@ main p, .key, dl { overflow-wrap: anywhere; }
 @media print {
   /* The charts are backgrounds, which a browser otherwise leaves out. */
   :root { --paper: #fff; print-color-adjust: exact; }
+
+  /* At this size, a sheet has room for the table's columns and the timeline's names. */
+  html, body { font-size: 12px; }
   .details { min-height: 0; }
 }

@@ -19,7 +19,9 @@ test "on paper, the timeline runs from 8:00 to 18:00" {
   (frame, track) = (tab.bounding_box("Timeline"), tab.bounding_box(css("[data-room=Nook] .track")))
   names = tab.bounding_box(css(".searches .name"))
   expect names.x + names.width <= track.x and track.x + track.width <= frame.x + frame.width
-  expect tab.count(css(".sideways")) == 0
+  expect not tab.is_visible(css(".sideways"))
+  tab.set_printing(false)
+  expect tab.is_visible(css(".sideways"))
 }
 
 test "on paper, the wait and its results show, and cover nothing" {

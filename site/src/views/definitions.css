@@ -13,3 +13,5 @@ dt { display: flex; align-items: center; gap: 0.35rem; color: inherit; font-weig
 dd { margin: 0; color: var(--muted-foreground); }
 p { max-width: 60rem; margin: 0.7rem 0 0; color: var(--muted-foreground); font-size: 0.82rem; }
 b { color: var(--foreground); font-weight: 600; }
+
+@media print { section { break-inside: avoid; } }

@@ -78,3 +78,24 @@ input { width: 100%; margin: 0; accent-color: var(--rescued); }
   .cost span { width: 5.6rem; }
   .results span, .elsewhere { font-size: 0.75rem; }
 }
+
+/* On paper it goes above the figures that its wait and filters decide, where it covers nothing. */
+@media print {
+  .dock {
+    position: static;
+    grid-row: 3;
+    border: 1px solid var(--border);
+    border-radius: 14px;
+    background: none;
+    color: var(--foreground);
+    box-shadow: none;
+    color-scheme: light;
+    break-inside: avoid;
+  }
+
+  .chips { flex-wrap: wrap; }
+  .chips .filter-chip { max-width: 100%; height: auto; background: var(--vacant); }
+  .filter-chip span { max-width: none; overflow-wrap: anywhere; white-space: normal; }
+  .gain span { display: block; }
+  .clear { display: none; }
+}

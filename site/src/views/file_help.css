@@ -6,3 +6,5 @@
 
 p, pre, ul, ol { margin: 0 0 0.6rem; }
 pre { overflow-x: auto; font-size: 0.78rem; }
+
+@media print { pre { white-space: pre-wrap; } }

@@ -89,3 +89,6 @@
 }
 
 .sample.rescued { border-color: var(--won); }
+
+/* Chromium prints the outline in the wrong place, unless the cells are one unbreakable box. */
+@media print { .cells { contain: size; } }

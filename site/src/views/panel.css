@@ -16,3 +16,5 @@ p { margin: 0.15rem 0 0; color: var(--muted-foreground); font-size: 0.85rem; }
 @media (max-width: 640px) {
   .panel { padding: 0.9rem 0.8rem; }
 }
+
+@media print { .panel { break-inside: avoid; } }

@@ -65,9 +65,11 @@ b { display: inline-block; min-width: 1.8rem; }
   .weeks small { width: 100%; margin: 0; }
 }
 
-@media (max-width: 768px) { .weeks { width: 100%; } }
+@media screen and (max-width: 768px) { .weeks { width: 100%; } }
 
 /* Below this range the rows become cards, which keep their labels in the padding. */
 @media (min-width: 769px) and (max-width: 1120px) {
   .series-table :global(:is(th, td)) { padding-inline: 0.4rem; }
 }
+
+@media print { .cancel { white-space: nowrap; } }

@@ -122,3 +122,23 @@
 @media (min-width: 1080px) {
   .sideways { display: none; }
 }
+
+/* Paper can't be scrolled or pointed at, so the day fits its width and the names wrap. */
+@media print {
+  .sideways { display: none; }
+  .scroller { overflow: visible; }
+  .timeline { min-width: 0; }
+  .lane { break-inside: avoid; }
+  .name { position: static; }
+  .name span { max-height: none; }
+  .track { height: auto; min-height: 3.6rem; }
+  .lane :global(svg) { display: none; }
+
+  .booking span {
+    max-height: 100%;
+    padding-left: 1px;
+    line-height: 1.15;
+    overflow-wrap: anywhere;
+    white-space: normal;
+  }
+}
