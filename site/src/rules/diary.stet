@@ -172,8 +172,11 @@ pub fn Diary.early_arrival_start(self, booking: Booking) -> Minute {
 
   to = booking.span.to
   if booking.span.length() < shortest_booking_to_spill_into or to == closes { return to }
-  if not @in_use[to - opens] { return to }
-  for start in reverse to - longest_spillover..=to {
+  if not @in_use[to - opens] or not @in_use[to - 1 - opens] { return to }
+
+  // This settles a meeting that's held to its end, which most are, without the loop.
+  if @in_use[to - longest_spillover - 1 - opens] { return to }
+  for start in reverse to - longest_spillover..to {
     if @in_use[start - 1 - opens] { continue }
     return if @saw_anyone(@overrun_end(booking), start) { to } else { start }
   }

@@ -5,7 +5,7 @@ import widgets/list_keys
 import ../figures
 import ../report/layout { believed_counts, freed_spans, stack_in_rows }
 import ../report/searches { FailedSearch }
-import ../rules/diary { Booking, Diary }
+import ../rules/diary { Booking }
 import ../rules/hours { clock_text, closing_hour, minutes_open, opening_hour, opens, whole_day }
 import ../rules/rooms { Room }
 import ../rules/usage { Stretch, divide }
@@ -53,27 +53,28 @@ view RoomLane(room: Room) {
   <div class="lane" data-room={room.title} class.dimmed={not state.filter.has_room(room)}>
     <div class="name"><span>{room.title}</span> <small>{words.seats(room)}</small></div>
     if figures.day.rooms.has(room) {
-      <Track room={room} diary={figures.day.diary(room)}/>
+      <Track room={room}/>
     } else {
       <div class="track unknown"><span>"No count"</span></div>
     }
   </div>
 }
 
-view Track(room: Room, diary: Diary) {
-  live counts = believed_counts(diary)
+view Track(room: Room) {
+  live diary = figures.day.diary(room)
+  live counts = believed_counts(@diary)
 
   <div class="track">
-    <Stretches room={room} stretches={divide(diary, whole_day)}/>
+    <Stretches room={room} stretches={divide(@diary, whole_day)}/>
     for i, count in @counts key i {
       // A crowd that's far over the seats still has to stay in its own track.
       height = min(100, count.people * 60 / room.seats)
       <Block span={count.span} class="count" style.height="{height}%"/>
     }
-    for i, span in freed_spans(diary, figures.scenario.policy) key i {
+    for i, span in freed_spans(@diary, figures.scenario.policy) key i {
       <Block span={span} class="freed"/>
     }
-    for i, booking in diary.bookings key i { <BookingFrame booking={booking}/> }
+    for i, booking in @diary.bookings key i { <BookingFrame booking={booking}/> }
     for failed in figures.day_searches if figures.scenario.room_for(failed) == room {
       <Rescue failed={failed}/>
     }
