@@ -26,14 +26,21 @@ pub fn list_histories(building: Building) -> List<History> {
   building.series.map(series => History {
     series,
     meetings: series.meetings(building.days),
-    rooms: building.rooms.filter(
-      room => building.days.any(
-        day => day.diaries.get(room.id) is some(diary)
-          and diary.bookings.any(booking => booking.series == series.id)
-          and day.rooms.has(room)
-      )
-    ),
+    rooms: find_rooms(building, series),
   })
+}
+
+fn find_rooms(building: Building, series: Series) -> List<Room> {
+  claim every room: Room { result.has(room) == series.meets_in(room, building.days) }
+
+  // Most series book few of the days, so those are picked out first.
+  days = building.days.filter(
+    day => day.diaries.any((_, diary) => diary.bookings.any(booking => booking.series == series.id))
+  )
+
+  building.rooms.filter(room => days.any(day => {
+    day.rooms.has(room) and day.diary(room).bookings.any(booking => booking.series == series.id)
+  }))
 }
 
 // The meetings are the series' whole history. The two figures are for the ledger that was given.
