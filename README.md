@@ -24,6 +24,39 @@ It's written in Stet, whose pages are experimental. It has been tried only in Ch
 - **Pick a day** to see it minute by minute, and **a failed search** to see what stood in its way in
   each room. Point at a room's day, or Tab to it and use the arrow keys, to read its times.
 - **Open records** reads a file of your own, and **Save records** writes the records in use as one.
+- **Print it,** upright and with the browser's own settings, or use it in high contrast. The charts
+  keep their colors in both. On paper the wait, its results and the filters go above the charts. A
+  table that has several pages prints the one that's showing, and a name that's far too long for its
+  booking on the timeline is still cut short.
+
+## What can still mislead
+
+The page knows only what the sensors counted, so ask a series' host before you cancel it.
+
+**A series in use can look abandoned** if:
+
+- its room's sensor stopped partway through the day, or reported 0 while broken.
+- the group comes early and leaves within 10 minutes of its start, or comes in its last 10 minutes
+  and stays on.
+- it meets before 8:00 and has left by then, though its booking runs on.
+- it's daily, and the building was empty for three days, as over a holiday.
+- a slip in its name, such as a second space or a comma without quotes, has split it in two.
+
+**An abandoned series can say "In use"** if:
+
+- anybody was counted for a minute of one of its last three meetings, other than in an overrun or an
+  early arrival. That includes a group that took the room over.
+- a sensor reports only by the quarter of an hour, or leaves a minute's gap between its counts. That
+  hides overruns and early arrivals.
+- it's still used on another weekday, or another team's series has the same name.
+
+**Searches can mislead too.**
+
+- One that wants a minute of an overrun or an early arrival isn't blamed on that booking's series.
+- A member who tried twice can be rescued twice.
+- Canceling a series can rescue fewer, when a long search takes the room from two short ones.
+- "Everyone who looked for a room found one" ignores searches that were left out of the file.
+- A search of a few minutes is too narrow to read on the timeline.
 
 ## The file
 
@@ -150,7 +183,8 @@ The brief leaves the rest open, so these are the page's own choices.
   that nobody came to. It *turned away* the searches that canceling it alone would have rescued.
   All of that goes by its bookings, even one that was moved to another day or room, and its bookings
   on one day are one meeting. "Missed the last N" counts the meetings missed since the last that
-  anybody came to. A series of one or two meetings that nobody came to says "Not used yet". It isn't
+  anybody came to. If it booked both an unknown room and a known one on a day, that meeting goes by
+  the known one. A series of one or two meetings that nobody came to says "Not used yet". It isn't
   abandoned, and can't be canceled.
 - A search that several series blocked only together is blamed on none of them. So canceling several
   series together can rescue more searches than they turned away one by one.
@@ -174,7 +208,7 @@ The brief leaves the rest open, so these are the page's own choices.
 
 These are proved for any rooms, any records, any wait and any canceled series. That the code always
 reaches an answer, without a panic, is only tested. "Empty" and "nobody came" mean that nobody was
-counted, so a sensor that's down on a day when others work looks like an empty room.
+counted, in a room that has a count that day.
 
 **The file**
 
@@ -183,6 +217,9 @@ counted, so a sensor that's down on a day when others work looks like an empty r
   (`file/tidying.stet`). Which reason is given, and which rows are listed as cut, are only tested.
 - The rows that are used have nothing left to cut or leave out, so tidying them again changes nothing
   (`file/tidying.stet`). That they're written and read back the same is only tested.
+- A day has just the rooms that have a count among the rows that it's made from
+  (`file/opening.stet`). The open minutes, meetings and rescues below are those of its rooms alone.
+  An explanation says "No count" of just the other rooms (`report/verdict.stet`).
 - A room's day is booked, or occupied, for just the minutes of the rows that it's made from
   (`file/opening.stet`). The rest of turning rows into days is only tested: that each row goes to its
   own day and room, and keeps its series, its name and its number of people, and that bookings stay
@@ -197,8 +234,8 @@ counted, so a sensor that's down on a day when others work looks like an empty r
   with someone in it is never called empty. The stretches that a day is divided into have no gap or
   overlap, and each holds only minutes of its class (`rules/usage.stet`).
 - Under any filter, each class's total is the number of room-minutes that are in that class and
-  match the filter. With no filter, the five add up to every open minute (`report/totals.stet`).
-  Where one group size ends and the next begins is only tested.
+  match the filter. With no filter, the five add up to every open minute of each day's known rooms
+  (`report/totals.stet`). Where one group size ends and the next begins is only tested.
 - A brush holds just the hours between its corners, and two are the same just when their hours are
   (`report/brush.stet`). A cell of the heat map has just the empty time and the searches that
   brushing it selects (`report/heat.stet`).
@@ -206,17 +243,19 @@ counted, so a sensor that's down on a day when others work looks like an empty r
   time to scroll to is the start of that day's earliest picked search, or else of its earliest picked
   time (`report/ledger.stet`). That it's the day with the most failed searches is only tested.
 
-**Overruns**
+**Overruns and early arrivals**
 
-- The minutes that are taken for an overrun are just those that the rule gives, and they alone never
-  make a meeting count as attended. A booking is always attended if somebody comes to the empty room
-  during it, or is there after its first ten minutes (`rules/diary.stet`).
-- An overrun's minutes are unbooked use, and are never free. Every other minute has the same class,
-  and is free or not, as if the room had been empty during the overruns. So too for whether a booking
-  was attended, when it's released and whether its group was late (`rules/overruns.stet`).
-- An overrun's minutes go to the size that was counted, and to no series (`report/slices.stet`,
+- The minutes that are taken for either are just those that the rules give, and they alone never make
+  a meeting count as attended. A booking is always attended if somebody comes to the empty room during
+  it, or is there after its first ten minutes, unless that's in its last ten and the room stays in use
+  past its end. One of under 30 minutes is attended if anybody is there (`rules/diary.stet`).
+- Their minutes are unbooked use, and are never free. Every other minute has the same class, and is
+  free or not, as if the room had been empty during them. So too for whether a booking was attended,
+  when it's released and whether its group was late (`rules/spillover.stet`).
+- Their minutes go to the size that was counted, and to no series (`report/slices.stet`,
   `report/totals.stet`).
-- That records with no overrun keep the figures that they had before this rule is only tested.
+- That records with neither, and with no unknown room, keep the figures that they had before these
+  rules is only tested.
 
 **Releasing and rescuing**
 
@@ -250,16 +289,17 @@ counted, so a sensor that's down on a day when others work looks like an empty r
   rescued that search. It's never blamed unless it had booked a large enough room for some of that
   time, and nobody came to that booking (`rules/blame.stet`, `report/searches.stet`).
 - A series' meetings are the days on which it booked any room, and it's called abandoned just when
-  the last three were missed (`rules/series.stet`). Whether it then says "Never came" or "Missed the
-  last N", and that number, are only tested.
+  the last three were missed (`rules/series.stet`). It says "In use" just when it isn't abandoned and
+  somebody came to a meeting (`views/series_table.stet`). Whether it otherwise says "Not used yet",
+  "Never came" or "Missed the last N", and that number, are only tested.
 - Each row of the table of series has that series' own meetings, empty time and number of searches
   turned away. "All series" has every series that turned away one of the picked searches, unless a
   room that it never booked is chosen. The total counts a shared search once
   (`report/standings.stet`). Which other series it has, and that "Abandoned" shows the abandoned ones
   among them, are only tested.
 
-**Checked as it runs.** The days are in the order of the calendar, with no date twice, and all have
-the same rooms (`rules/building.stet`). The rooms go from the smallest to the largest
+**Checked as it runs.** The days are in the order of the calendar, with no date twice, and have only
+the building's rooms (`rules/building.stet`). The rooms go from the smallest to the largest
 (`rules/rooms.stet`). The proofs of rescues rely on those.
 
 **Only tested.** The proofs stop at the plain functions. They don't cover which searches and late
@@ -277,7 +317,12 @@ compare the page with answers worked out by hand, or by a separate, minute-by-mi
 - `report/ledger.tests` generates untidy records, and tries them under random filters and policies.
 - `file/opening.tests` and `file/saving.tests` generate untidy files and awkward names, compare what's
   opened with the model, and save and open it again.
-- `overruns.tests` has the cases of overruns, and finds the abandoned series when meetings run over.
+- `file/reading.tests` scatters quotes over such files, to see that no line is lost.
+- `overruns.tests`, `early_arrivals.tests` and `silent_sensors.tests` have those rules' cases. The
+  first also finds the abandoned series when meetings run over.
+- `paper.tests` sees that nothing is covered or too wide on paper. test/colors.py, a Python script that
+  drives Chromium, sees that every mark keeps its color there and in high contrast, and that words can
+  be read. Where the sheets break was only looked at.
 - `state.tests` opens, refuses and saves files on the page, and `app.tests` has the full quarter.
 
 ## The code
@@ -286,7 +331,7 @@ It's all in site/src.
 
 | | |
 |-|-|
-| `rules/` | The records, the five classes, overruns, releasing, rescuing and blame |
+| `rules/` | The records, the five classes, overruns, early arrivals, releasing, rescuing and blame |
 | `report/` | Filters and sums over those, as plain functions |
 | `file/` | Reads, tidies and saves a file of records |
 | `sample/` | Makes up the weeks from a seed |
