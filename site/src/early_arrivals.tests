@@ -1,5 +1,6 @@
 // The next group coming in before a booking has ended, as the page shows it.
 import test_tabs { BrowserTab, css }
+import ./file/examples { uneven_days }
 import ./page { attendance, late, open_with, rescued, save_and_open, stretches, times_shown }
 
 with test_tabs
@@ -103,4 +104,15 @@ test "a booking that's cut to end at 18:00 has no early arrival, whoever stays o
     "{chess}\nbooking,2027-03-15,17:00,18:30,Attic,2,Eve,\ncount,2027-03-15,17:55,19:00,Attic,2,,"
   )
   expect stretches(tab)[3..] == ["17:00–17:55 No-show", "17:55–18:00 Proper use"]
+}
+
+test "one short visit across two bookings claims neither" {
+  tab = open_with(uneven_days)
+  tab.click("Tuesday, 2 March 2027")
+  expect stretches(tab)
+    == ["10:00–10:57 No-show", "10:57–11:03 Unbooked use", "11:03–12:00 No-show"]
+  expect late(tab) == "0"
+  expect tab.is_visible("Fay, 2 people, 11:15–11:45: rescued in the Attic")
+  tab.click("Gus, 2 people, 10:30–11:00: not rescued")
+  expect tab.texts(css("#explanation dl div")) == ["Attic In use at 10:57", "Hall In use at 10:30"]
 }

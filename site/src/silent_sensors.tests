@@ -1,5 +1,6 @@
 // A room with no count on a day when others have one, as the page shows it.
 import test_tabs { BrowserTab, css }
+import ./file/examples { uneven_days }
 import ./page { attendance, open_with, save_and_open, times_shown }
 
 with test_tabs
@@ -89,4 +90,22 @@ test "with a count of 0 on each day, the series is abandoned" {
   expect tab.has_text(css(".file-summary"), ": 15 rows used (0 cut), 0 left out.")
   expect times_shown(tab) == ["3.0 h", "0 h", "1.0 h", "40 h", "36 h"]
   expect attendance(tab) == ["Missed the last 3"]
+}
+
+test "a series that booked a silent room and a known one on a day goes by the known one" {
+  tab = open_with(uneven_days)
+  expect tab.has_text(css(".file-summary"), ": 11 rows used (1 cut), 1 left out.")
+  expect left_out(tab) == ["4"]
+  tab.click(css("summary", text: "Lines cut"))
+  expect tab.texts(css("#cut td.line-number")) == ["6"]
+
+  tab.click("All series")
+  expect tab.count(css("#series .week")) == 1
+  expect tab.texts(css("#series tbody td")).filter(text => text != "")
+    == ["Chess Bo, 6 people", "Hall, Mon 14:00–15:00", "Not used yet", "1.0 h", "1"]
+  tab.click("Monday, 1 March 2027")
+  expect tab.is_visible("Cy, 5 people, 14:20–14:50: rescued in the Hall")
+  expect tab.texts(css(".lead")) == ["See the repeat reservations ↓"]
+  tab.click("Chess")
+  expect tab.texts(css(".lead")) == ["See Chess, which turned away 1 search ↓"]
 }

@@ -1,6 +1,6 @@
 // Opening a file, leaving it and saving it.
 import test_tabs { css, open_tab }
-import ./file/examples { book_club, book_club_and, file_of, untidy_lines }
+import ./file/examples { book_club, book_club_and, file_of, uneven_days, untidy_lines }
 import ./page { choose_file, open_with, save_and_open, times_shown }
 
 with test_tabs
@@ -134,6 +134,29 @@ test "saving writes all the rows in use, whatever the filter" {
   expect tab.texts(figures) == before and tab.count(css(".filter-chip")) == 0
   expect tab.count(css(".calendar button")) == 4 and tab.is_visible("Monday, 8 March 2027")
   expect tab.is_visible("Bo, Jr., 4 people, 10:00–10:30: not rescued")
+}
+
+test "a saved file has a byte-order mark, CRLF line ends, and the used rows in order, as cut" {
+  tab = open_with(uneven_days)
+  tab.click("Save records")
+  [saved] = tab.downloads() else panic("one file was saved")
+  expect saved.name == "room-records.csv"
+  expect saved.body[..3] == [0xef, 0xbb, 0xbf]
+  expect saved.body[3..].utf8()
+    == [
+      "kind,date,from,to,room,people,who,series\r\n",
+      "room,,,,Attic,4,,\r\n",
+      "room,,,,Hall,8,,\r\n",
+      "booking,2027-03-01,14:00,15:00,Hall,6,Bo,Chess\r\n",
+      "count,2027-03-01,8:00,18:00,Hall,0,,\r\n",
+      "search,2027-03-01,14:20,14:50,,5,Cy,\r\n",
+      "count,2027-03-02,10:57,11:03,Attic,2,,\r\n",
+      "count,2027-03-02,8:00,18:00,Hall,3,,\r\n",
+      "booking,2027-03-02,10:00,11:00,Attic,2,Di,\r\n",
+      "booking,2027-03-02,11:00,12:00,Attic,4,Eve,\r\n",
+      "search,2027-03-02,11:15,11:45,,2,Fay,\r\n",
+      "search,2027-03-02,10:30,11:00,,2,Gus,\r\n",
+    ].join("")
 }
 
 test "the made-up weeks keep their figures when they're saved and opened" {

@@ -60,6 +60,27 @@ pub const untidy_lines: List<Text> = [
   "count,2027-03-03,11:00,13:00,Hall,8,,",
 ]
 
+// The Hall is known on both days, and the Attic only on the second, when one short visit lies across
+// its two bookings. Line 4 is left out and line 6 is cut.
+pub const uneven_days = """
+  kind,date,from,to,room,people,who,series
+  room,,,,Attic,4,,
+  room,,,,Hall,8,,
+  booking,2027-03-01,10:00,11:00,Attic,2,Bo,Chess
+  booking,2027-03-01,14:00,15:00,Hall,6,Bo,Chess
+  count,2027-03-01,07:00,18:00,Hall,0,,
+  search,2027-03-01,14:20,14:50,,5,Cy,
+  count,2027-03-02,10:57,11:03,Attic,2,,
+  count,2027-03-02,8:00,18:00,Hall,3,,
+  booking,2027-03-02,10:00,11:00,Attic,2,Di,
+  booking,2027-03-02,11:00,12:00,Attic,4,Eve,
+  search,2027-03-02,11:15,11:45,,2,Fay,
+  search,2027-03-02,10:30,11:00,,2,Gus,
+  """
+
+// The first of the added lines is line 14.
+pub fn uneven_days_and(lines: [Text]) -> Text { "{uneven_days}\n{lines.join("\n")}\n" }
+
 // Up to 60 untidy rows, of so few rooms, dates and times that they often meet. It's never refused
 // for a bad line. The dates are a Friday, a Saturday, a Monday, and a Tuesday 12 weeks on.
 pub fn odd_file(edit rng: Rng) -> Text {

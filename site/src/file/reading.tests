@@ -1,5 +1,5 @@
 import random
-import ./examples { book_club, book_club_and, file_of, odd_file }
+import ./examples { book_club, book_club_and, file_of, odd_file, uneven_days_and }
 
 fn refusal_of(text: Str) -> Text {
   _ = read_rows(text) catch refusal { return refusal.text() }
@@ -120,6 +120,16 @@ test "the first bad line is named, wherever the rooms are listed" {
   stray = `room,,,,Den,2,,"`
   expect bad_line([count, stray, hall, stray]) == 3
   expect bad_line([hall, bad, count, "room,,,,Shed,2,,\"\n\""]) == 3
+}
+
+test "a file with a line break is refused at its first fault, but never for an unlisted room" {
+  (count, desk) = ("count,2027-03-01,9:00,10:00,Den,1,,", "desk,,,,Den,2,,")
+  broken = "room,,,,\"Great\nHall\",9,,"
+  expect refusal_of(uneven_days_and([count, desk, broken]))
+    == "Line 15: The kind “desk” isn't room, booking, count or search."
+  expect refusal_of(uneven_days_and([count, broken]))
+    == "Line 15: A cell holds a line break. Look for a stray quote."
+  expect refusal_of(uneven_days_and([count, desk])) == "Line 14: The room “Den” is never listed."
 }
 
 const line_ends: List<Text> = ["\n", "\r\n", "\r"]

@@ -1,6 +1,7 @@
 import test_tabs { css, open_tab }
+import ../file/examples { uneven_days }
 import ../model { Choice, size_bands }
-import ../page { expect_figures, first_weeks }
+import ../page { attributes, expect_figures, first_weeks, open_with }
 import ../sample/floor
 
 with test_tabs
@@ -47,6 +48,23 @@ test "a room's bar is drawn to scale, with the waste first" {
   for i, part in tab.bounding_boxes(css("{bar} span")) {
     expect (part.width - whole * F64(minutes[[1, 2, 0, 3, 4][i]]) / 18_000.0).abs() < 0.5
   }
+}
+
+test "the rooms share one scale, on which a room that's known on half as many days is half full" {
+  tab = open_with(uneven_days)
+  for (room, share) in [("Attic", 0.5), ("Hall", 1.0)] {
+    bar = "#rooms [aria-label={room}] .use-bar"
+    parts = tab.bounding_boxes(css("{bar} span"))
+    expect parts.size == 5
+    expect (parts.sum(part => part.width) - share * tab.bounding_box(css(bar)).width).abs() < 0.5
+
+    // Parts that overflow are shrunk to fit, so a bar that's too long would look full too.
+    expect attributes(tab, bar, "span", "style").sum(percent_wide).round() == share * 100.0
+  }
+}
+
+fn percent_wide(style: Text) -> F64 {
+  (style.strip_prefix("width: ") else "").cut('%').0.to_float() else panic("it has a width")
 }
 
 test "the group sizes share one scale, on which the longest bar is full" {

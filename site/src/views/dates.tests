@@ -1,8 +1,18 @@
-import test_tabs { css }
-import ../file/examples { book_club, file_of }
-import ../page { open_with }
+import test_tabs { css, open_tab }
+import ../file/examples { book_club, file_of, uneven_days }
+import ../page { choose_file, open_with }
 
 with test_tabs
+
+test "the page says how many weeks it made up, or how many days a file has" {
+  tab = open_tab("/")
+  expect tab.texts(css("hgroup p"))
+    == ["Six made-up weeks in a coworking space's six meeting rooms, weekdays from 8:00 to 18:00"]
+  hint = css("#week header p")
+  expect tab.texts(hint)[0].starts_with("All six weeks, folded into one. ")
+  choose_file(tab, uneven_days)
+  expect tab.texts(hint)[0].starts_with("The file's 2 days, folded into one week. ")
+}
 
 test "a file's days have their real dates, and nothing calls them made up" {
   tab = open_with(book_club)

@@ -1,5 +1,5 @@
 import test_tabs { css }
-import ../file/examples { book_club, book_club_and, untidy_lines }
+import ../file/examples { book_club, book_club_and, uneven_days_and, untidy_lines }
 import ../page { choose_file, open_with, times_shown }
 
 with test_tabs
@@ -48,4 +48,22 @@ test "every left-out line can be reached, however many there are" {
   // The table was left on its last page, which the next file doesn't have.
   choose_file(tab, book_club_and(untidy_lines))
   expect tab.texts(css("#left-out td.line-number")) == ["17", "18", "21", "22", "23", "24"]
+}
+
+test "a row is left out for its date first, then for its room, and then for the two together" {
+  tab = open_with(uneven_days_and([
+    "booking,2027-03-01,10:30,11:30,Attic,2,Hal,",
+    "room,,,,Shed,2,,",
+    "booking,2027-03-03,9:00,10:00,Shed,2,Ivy,",
+    "booking,2027-03-02,9:00,10:00,Shed,2,Ivy,",
+  ]))
+
+  tab.click(css("summary", text: "Lines left out"))
+  expect tab.texts(css("#left-out td.line-number")) == ["4", "14", "15", "16", "17"]
+  expect tab.texts(css("#left-out td.reason"))[1..] == [
+    "The room has no count in that date's open hours",
+    "The room has no count in any date's open hours",
+    "No room has a count in that date's open hours",
+    "The room has no count in any date's open hours",
+  ]
 }

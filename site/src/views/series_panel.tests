@@ -47,6 +47,21 @@ test "the abandoned series are listed worst first, with their figures" {
     == ["See the abandoned repeat reservations that turned away {turned_away} searches ↓"]
 }
 
+test "the series can be sorted by their empty time, either way, and ties keep their order" {
+  tab = open_tab("/")
+  tab.click("Empty")
+  expect tab.texts(css("#series .name")) == [
+    "Team retro", "Sprint planning", "Grant writing", "User interviews", "Client call block",
+    "Podcast taping", "Writing club",
+  ]
+
+  tab.click("Empty")
+  expect tab.texts(css("#series .name")) == [
+    "Podcast taping", "Writing club", "Client call block", "User interviews", "Grant writing",
+    "Sprint planning", "Team retro",
+  ]
+}
+
 test "every series shows who came each week, and a week leads to its day" {
   tab = open_tab("/")
   weeks = first_weeks()
