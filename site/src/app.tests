@@ -9,7 +9,7 @@ with test_tabs
 
 test "other weeks keep the slider and the room, and drop what belonged to the old weeks" {
   tab = open_tab("/")
-  tab.type(css("#grace"), "0")
+  tab.type(css("#wait"), "0")
   tab.click("Cancel the abandoned")
   tab.click("Loft")
   tab.click("Writing club")
@@ -189,7 +189,7 @@ test "the slider stays where it is as the rescues pass 1,000" {
   set_time_limit(3m)
   tab = open_with(outsized())
   expect tab.texts(css(".gain strong")) == ["1040"]
-  before = tab.bounding_box(css("#grace"))
-  tab.type(css("#grace"), "12")
-  expect tab.bounding_box(css("#grace")) == before
+  before = tab.bounding_box(css("#wait"))
+  tab.type(css("#wait"), "12")
+  expect tab.bounding_box(css("#wait")) == before
 }

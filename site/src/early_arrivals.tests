@@ -41,7 +41,7 @@ test "an early arrival is unbooked use, and doesn't hide an abandoned series" {
 
 test "canceling gives back all of the booking but the early arrival's minutes" {
   tab = open_with(chess)
-  tab.type(css("#grace"), "12")
+  tab.type(css("#wait"), "12")
   expect rescued(tab) == "0"
   tab.click("Cancel Chess")
   expect_only_cy_rescued(tab)

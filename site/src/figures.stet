@@ -14,10 +14,8 @@ pub live selected = @everything.within(state.filter)
 
 // There's one for each notch of the slider, so moving it replays nothing. A replay always has all
 // the searches competing for all the rooms, and a filter only picks which results are counted.
-pub live scenarios = state.graces.map(grace => Scenario(state.building.days, Policy {
-  grace,
-  canceled: state.canceled,
-}))
+pub live scenarios =
+  state.waits.map(wait => Scenario(state.building.days, Policy { wait, canceled: state.canceled }))
 
 pub live scenario = @scenarios[state.notch]
 

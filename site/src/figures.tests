@@ -23,12 +23,12 @@ const waits = [5, 10, 15, 20, 25, 30, 35, 40, 45, 50, 55, 60, 0]
 // Series 0, 1, 3, 4 and 6 are abandoned. Series 0 is two people in the Snug on Tuesday afternoon,
 // series 3 has been late twice, and series 8 is still in use.
 const choices: List<Choice> = [
-  Choice { grace: 5, canceled: [0, 3, 6] },
-  Choice { grace: 10, canceled: [4], weekdays: (1, 3), hours: (10, 14), people: (1, 2) },
-  Choice { grace: 5, canceled: [1], hours: (9, 15), room: floor.library, people: (3, 4) },
-  Choice { grace: 0, canceled: [0], series: 0, hours: (14, 15), room: floor.snug },
-  Choice { grace: 5, canceled: [3], series: 3 },
-  Choice { grace: 30, series: 8 },
+  Choice { wait: 5, canceled: [0, 3, 6] },
+  Choice { wait: 10, canceled: [4], weekdays: (1, 3), hours: (10, 14), people: (1, 2) },
+  Choice { wait: 5, canceled: [1], hours: (9, 15), room: floor.library, people: (3, 4) },
+  Choice { wait: 0, canceled: [0], series: 0, hours: (14, 15), room: floor.snug },
+  Choice { wait: 5, canceled: [3], series: 3 },
+  Choice { wait: 30, series: 8 },
 ]
 
 test "every chart answers to the slider, the canceled series and all the filters together" {
@@ -61,16 +61,16 @@ test "every chart answers to them on a file's own rooms, dates and series too" {
   expect weeks.rooms.map(room => room.title)
     == ["Booth", "Nook", "Snug", "Library", "Studio", "Loft"]
   choice = each(
-    Choice { grace: 5, canceled: unused },
+    Choice { wait: 5, canceled: unused },
     Choice {
-      grace: 10,
+      wait: 10,
       canceled: unused[..1],
       weekdays: (1, 3),
       hours: (9, 15),
       room: weeks.rooms[2],
       people: (1, 2),
     },
-    Choice { grace: 0, canceled: unused, series: unused[0] },
+    Choice { wait: 0, canceled: unused, series: unused[0] },
   )
 
   expect_every_chart(page.open_with(irregular_file()), weeks, choice, day => {
@@ -82,8 +82,8 @@ test "every chart answers to them when meetings run over" {
   set_time_limit(5m)
   file = saving.write_rows(saving.list_rows(weeks_that_run_over(1), made_up.first_monday))
   choice = each(
-    Choice { grace: 5, canceled: [0, 3, 6] },
-    Choice { grace: 10, canceled: [4], hours: (10, 14), people: (3, 4) },
+    Choice { wait: 5, canceled: [0, 3, 6] },
+    Choice { wait: 10, canceled: [4], hours: (10, 14), people: (3, 4) },
   )
 
   expect_every_chart(page.open_with(file), opening.open(file).building, choice, day => {
@@ -102,7 +102,7 @@ fn expect_every_chart(tab: BrowserTab, weeks: Building, choice: Choice, name_of:
 }
 
 fn choose(tab: BrowserTab, weeks: Building, choice: Choice) {
-  tab.type(css("#grace"), "{waits.find(choice.grace) else panic("it's on the slider")}")
+  tab.type(css("#wait"), "{waits.find(choice.wait) else panic("it's on the slider")}")
   for id in choice.canceled { tab.click("Cancel {weeks.series[id].title}") }
   if choice.series is some(id) {
     tab.click("All series")
@@ -126,7 +126,7 @@ fn choose(tab: BrowserTab, weeks: Building, choice: Choice) {
 fn count_true(flags: [Bool]) -> Int { flags.count(flag => flag) }
 
 fn expect_waits(tab: BrowserTab, days: [Day], choice: Choice) {
-  by_wait = waits.map(grace => Choice { ..choice, grace })
+  by_wait = waits.map(wait => Choice { ..choice, wait })
   expect tab.texts(css(".above")) == by_wait.map(one => "{count_true(model.searches(days, one))}")
   expect tab.texts(css(".below")) == by_wait.map(one => "{model.count_chosen_late(days, one)}")
   expect tab.attribute(css(".notches [aria-pressed=true]"), "aria-description")
@@ -226,7 +226,7 @@ fn expect_timeline(tab: BrowserTab, weeks: Building, choice: Choice, name_of: fn
 
 // Opens each of the day's searches, and reads who got which room.
 fn expect_explanations(tab: BrowserTab, rooms: [Room], shown: Day, choice: Choice) {
-  given = model.rescues(shown, choice.grace, choice.canceled)
+  given = model.rescues(shown, choice.wait, choice.canceled)
   for i, search in shown.searches {
     (from, to) = (search.span.from, search.span.to)
     wish = "{search.people.with_noun("person", "people")}, {model.clock(from)}–{model.clock(to)}"
@@ -240,7 +240,7 @@ fn expect_explanations(tab: BrowserTab, rooms: [Room], shown: Day, choice: Choic
     for r, room in rooms {
       expect (reasons[r] == "No count") == not shown.rooms.has(room)
       if not shown.rooms.has(room) { continue }
-      free = model.free_minutes(shown.diary(room), choice.grace, choice.canceled)
+      free = model.free_minutes(shown.diary(room), choice.wait, choice.canceled)
       suits = room.seats >= search.people and not free[from..to].has(false)
       rivals = List.filled_by(i, earlier => earlier).filter(earlier => {
         other = shown.searches[earlier].span

@@ -70,8 +70,8 @@ pub fn classes(diary: Diary) -> List<Use> {
 
 pub fn clock(minute: Int) -> Text { "{minute / 60}:{minute % 60 / 10}{minute % 10}" }
 
-// What the slider and the canceled series leave free. A `grace` of 0 means that nothing's released.
-pub fn free_minutes(diary: Diary, grace: Int, canceled: [Int]) -> List<Bool> {
+// What the slider and the canceled series leave free. A `wait` of 0 means that nothing's released.
+pub fn free_minutes(diary: Diary, wait: Int, canceled: [Int]) -> List<Bool> {
   painted = classes(diary)
   var free = painted.map(class => class == :vacant)
   for booking in diary.bookings {
@@ -79,7 +79,7 @@ pub fn free_minutes(diary: Diary, grace: Int, canceled: [Int]) -> List<Bool> {
     waited = painted[from..to].count(class => class is :no_show | :unbooked)
     is_canceled = waited == to - from and canceled.any(id => booking.series == id)
     for minute in from..to {
-      is_released = grace > 0 and waited >= grace and minute >= from + grace
+      is_released = wait > 0 and waited >= wait and minute >= from + wait
       free[minute] = painted[minute] is :no_show | :left_early and (is_canceled or is_released)
     }
   }
@@ -89,8 +89,8 @@ pub fn free_minutes(diary: Diary, grace: Int, canceled: [Int]) -> List<Bool> {
 
 // The room that each search gets. Its minutes are crossed off, so that they can't be used again.
 // A search that a vacant room would have served gets none.
-pub fn rescues(day: Day, grace: Int, canceled: [Int] = []) -> List<Room?> {
-  var free = Map.of(day.rooms, r => (r.id, free_minutes(day.diary(r), grace, canceled)))
+pub fn rescues(day: Day, wait: Int, canceled: [Int] = []) -> List<Room?> {
+  var free = Map.of(day.rooms, r => (r.id, free_minutes(day.diary(r), wait, canceled)))
   painted = Map.of(day.rooms, r => (r.id, classes(day.diary(r))))
   var given = List<Room?>()
   for search in day.searches {
@@ -106,18 +106,18 @@ pub fn rescues(day: Day, grace: Int, canceled: [Int] = []) -> List<Room?> {
   given
 }
 
-pub fn count_rescued(days: [Day], grace: Int, canceled: [Int] = []) -> Int {
-  days.sum(day => rescues(day, grace, canceled).count(room => room is not none))
+pub fn count_rescued(days: [Day], wait: Int, canceled: [Int] = []) -> Int {
+  days.sum(day => rescues(day, wait, canceled).count(room => room is not none))
 }
 
-pub fn is_late(diary: Diary, booking: Booking, grace: Int) -> Bool {
+pub fn is_late(diary: Diary, booking: Booking, wait: Int) -> Bool {
   arrival = heads_but_spillover(diary)[booking.span.from..booking.span.to].find_where(n => n > 0)
-  grace > 0 and (arrival else 0) >= grace
+  wait > 0 and (arrival else 0) >= wait
 }
 
-pub fn count_late(days: [Day], grace: Int) -> Int {
+pub fn count_late(days: [Day], wait: Int) -> Int {
   days.sum(
-    day => day.diaries.values().sum(diary => diary.bookings.count(b => is_late(diary, b, grace)))
+    day => day.diaries.values().sum(diary => diary.bookings.count(b => is_late(diary, b, wait)))
   )
 }
 
@@ -129,7 +129,7 @@ pub data Choice {
   room: Room? = none,
   people: (Int, Int)? = none,
   series: Int? = none,
-  grace: Int = 15,
+  wait: Int = 15,
   canceled: List<Int> = [],
 }
 
@@ -214,7 +214,7 @@ pub fn rooms_given(days: [Day], choice: Choice) -> List<Room?> {
   days.flat_map(day => {
     chosen = chosen_searches(day, choice)
     if chosen.is_empty() { return [] }
-    given = rescues(day, choice.grace, choice.canceled)
+    given = rescues(day, choice.wait, choice.canceled)
     chosen.map(i => given[i])
   })
 }
@@ -240,7 +240,7 @@ pub fn count_chosen_late(days: [Day], choice: Choice) -> Int {
         and choice.has_time(day, booking.span.from)
         and choice.has_people(booking.people)
         and (choice.series is none or booking.series == choice.series)
-        and is_late(day.diary(room), booking, choice.grace)
+        and is_late(day.diary(room), booking, choice.wait)
     })
   }))
 }

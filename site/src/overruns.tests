@@ -56,9 +56,9 @@ test "an overrun belongs to the size that was counted, and not to the series" {
 
 test "a booking with an overrun can be released or canceled" {
   tab = open_with(chess)
-  tab.type(css("#grace"), "1")
+  tab.type(css("#wait"), "1")
   expect rescued(tab) == "2"
-  tab.type(css("#grace"), "12")
+  tab.type(css("#wait"), "12")
   expect rescued(tab) == "0"
   tab.click("Cancel Chess")
   expect rescued(tab) == "2"
@@ -80,7 +80,7 @@ test "a group that comes after an overrun is late by the booking's start" {
   expect stretches(tab)[1..]
     == ["10:00–10:04 Unbooked use", "10:04–10:12 No-show", "10:12–11:00 Proper use"]
   expect attendance(tab) == ["In use"] and late(tab) == "0"
-  tab.type(css("#grace"), "1")
+  tab.type(css("#wait"), "1")
   expect late(tab) == "1"
 }
 

@@ -121,7 +121,7 @@ pub fn times_within(tab: BrowserTab, lane: Str, blocks: Str) -> List<(Int, Int)>
 
 // Reads back the timeline's rescues and hatching, which no filter changes.
 pub fn expect_replay(tab: BrowserTab, day: Day, choice: Choice) {
-  given = model.rescues(day, choice.grace, choice.canceled)
+  given = model.rescues(day, choice.wait, choice.canceled)
   expect tab.count(css(".search")) == day.searches.size
   expect tab.count(css(".search.rescued")) == given.count(room => room is not none)
   for room in day.rooms {
@@ -132,7 +132,7 @@ pub fn expect_replay(tab: BrowserTab, day: Day, choice: Choice) {
 
     expect drawn_times(tab, room, ".rescue") == expected
 
-    free = model.free_minutes(day.diary(room), choice.grace, choice.canceled)
+    free = model.free_minutes(day.diary(room), choice.wait, choice.canceled)
     classes = model.classes(day.diary(room))
     hatched = drawn_times(tab, room, ".freed")
     for minute in 480..1080 {

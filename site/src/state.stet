@@ -6,7 +6,7 @@ import ./report/filter { Filter, GroupSize }
 import ./report/searches { FailedSearch, SearchId }
 import ./rules/calendar { Date }
 import ./rules/diary { SeriesId }
-import ./rules/release { Grace }
+import ./rules/release { Wait }
 import ./rules/rooms { Room }
 import ./sample/made_up
 
@@ -37,11 +37,11 @@ pub fn toggle_search(failed: FailedSearch) {
 }
 
 // The slider's notches. At the last one, no room is ever released.
-pub const graces: List<Grace?> = [5, 10, 15, 20, 25, 30, 35, 40, 45, 50, 55, 60, none]
+pub const waits: List<Wait?> = [5, 10, 15, 20, 25, 30, 35, 40, 45, 50, 55, 60, none]
 
 pub var notch = 2
 
-pub fn move_slider(to: Int) { @notch = to.clamp(0, graces.size - 1) }
+pub fn move_slider(to: Int) { @notch = to.clamp(0, waits.size - 1) }
 
 pub var canceled: List<SeriesId> = []
 

@@ -33,7 +33,7 @@ test "a file's series has its latest booking's details, and can be canceled" {
     "Cancel it",
   ]
   tab.click("Cancel Book club")
-  tab.type(css("#grace"), "12")
+  tab.type(css("#wait"), "12")
   expect tab.texts(css(".gain")) == ["2 of 5 failed searches rescued"]
   expect tab.is_visible("Bo, Jr., 4 people, 10:00–10:30: rescued in the Attic")
   tab.click("Cy, 2 people, 10:20–10:50: not rescued")

@@ -60,8 +60,8 @@ pub const untidy_lines: List<Text> = [
   "count,2027-03-03,11:00,13:00,Hall,8,,",
 ]
 
-// The Hall is known on both days, and the Attic only on the second, when one short visit lies across
-// its two bookings. Line 4 is left out and line 6 is cut.
+// The Hall is known on both days, and the Attic only on the second, when one short visit lies
+// across its two bookings. Line 4 is left out and line 6 is cut.
 pub const uneven_days = """
   kind,date,from,to,room,people,who,series
   room,,,,Attic,4,,

@@ -113,7 +113,7 @@ test "only a room that reported has open time, a rescue or a missed meeting that
   opened = open(odd_file(edit rng) + "count,2026-12-28,9:00,9:01,Hall,0,,")
   (used, building) = (opened.rows.used, opened.building)
   ledger = Ledger(building)
-  scenario = Scenario(building.days, Policy { grace: 5, canceled: [0] })
+  scenario = Scenario(building.days, Policy { wait: 5, canceled: [0] })
   for day in building.days {
     date = day.date.real(opened.first_monday)
     reported = building.rooms.filter(room => model.has_reported(used, date, room.title))

@@ -3,7 +3,7 @@ import ./searches { SearchId }
 
 test "the freed spans leave out the wait, the late group's meeting and unbooked time" {
   diary = diary_of([booked(900, 1000), booked(1100, 1200)], [seen(1125, 1140)])
-  expect freed_spans(diary, Policy { grace: 10 }).map(span => span.text())
+  expect freed_spans(diary, Policy { wait: 10 }).map(span => span.text())
     == ["9:10–10:00", "11:10–11:25", "11:40–12:00"]
   expect freed_spans(diary, Policy {}).is_empty()
 }

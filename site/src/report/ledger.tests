@@ -98,8 +98,8 @@ fn odd_records(edit rng: Rng) -> Building {
 
 // The same choice, for the model and for the page's code.
 fn odd_choice(edit rng: Rng) -> (Choice, Filter, Policy) {
-  grace = [0, 1, 15, 16, 60][rng.below(5)]
-  var choice = Choice { grace, canceled: [0, 1, 2].filter(_ => rng.chance(0.3)) }
+  wait = [0, 1, 15, 16, 60][rng.below(5)]
+  var choice = Choice { wait, canceled: [0, 1, 2].filter(_ => rng.chance(0.3)) }
   var filter = Filter {}
   if rng.chance(0.4) {
     (anchor, tip) =
@@ -118,7 +118,7 @@ fn odd_choice(edit rng: Rng) -> (Choice, Filter, Policy) {
     choice.people = model.size_bands[band]
   }
 
-  policy = Policy { grace: if grace == 0 { none } else { grace }, canceled: choice.canceled }
+  policy = Policy { wait: if wait == 0 { none } else { wait }, canceled: choice.canceled }
   (Choice { ..choice, room: filter.room, series: filter.series }, filter, policy)
 }
 
@@ -141,7 +141,7 @@ test "odd records give the model's figures, under any filter and policy" (seed: 
     expect days.map(day => Int(ledger.first_minute_on(day.date) else opens))
       == days.map(day => model.first_minute(day, choice))
     expect everything.searches.map(failed => scenario.room_for(failed))
-      == days.flat_map(day => model.rescues(day, choice.grace, choice.canceled))
+      == days.flat_map(day => model.rescues(day, choice.wait, choice.canceled))
   }
 }
 
@@ -168,7 +168,7 @@ test "the odd records have searches that are blamed, rescued, still failed and n
   var rng = random.new(1)
   building = odd_records(edit rng)
   searches = Ledger(building).searches
-  rescued = Scenario(building.days, Policy { grace: 15 }).count_rescued(searches, none)
+  rescued = Scenario(building.days, Policy { wait: 15 }).count_rescued(searches, none)
   had_room = building.days.sum(day => day.searches.count(search => day.had_room_for(search)))
   expect searches.any(failed => not failed.turned_away_by.is_empty())
   expect rescued > 0 and had_room > 0 and rescued + had_room < searches.size

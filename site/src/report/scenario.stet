@@ -61,13 +61,13 @@ pub spec fn was_late_on(day: Day, late: LateGroup, policy: Policy) -> Bool {
   late.date == day.date
     and day.rooms.has(late.room)
     and day.diary(late.room).bookings.has(late.booking)
-    and is_late(day.diary(late.room), late.booking, policy.grace)
+    and is_late(day.diary(late.room), late.booking, policy.wait)
 }
 
 pub spec fn count_late_on(day: Day, policy: Policy) -> Int {
   day.rooms.sum(
     room => day.diary(room).bookings
-      .count(booking => is_late(day.diary(room), booking, policy.grace))
+      .count(booking => is_late(day.diary(room), booking, policy.wait))
   )
 }
 
@@ -81,7 +81,7 @@ fn find_late_groups(day: Day, policy: Policy) -> List<LateGroup> {
 fn find_late_in_room(day: Day, room: Room, policy: Policy) -> List<LateGroup> {
   proved require day.rooms.has(room)
   claim result.size
-    == day.diary(room).bookings.count(booking => is_late(day.diary(room), booking, policy.grace))
+    == day.diary(room).bookings.count(booking => is_late(day.diary(room), booking, policy.wait))
   claim every late: LateGroup {
     result.has(late) == (late.room == room and was_late_on(day, late, policy))
   }

@@ -41,12 +41,12 @@ test "a series turned away only as many searches as its room could have held" {
 test "a scenario gives each search its own day's room, and lists who was late" {
   building = two_mondays()
   searches = list_searches(building)
-  strict = Scenario(building.days, Policy { grace: 15 })
+  strict = Scenario(building.days, Policy { wait: 15 })
   expect searches.map(failed => strict.room_for(failed)) == [none, floor.cabin, none, floor.cabin]
   expect strict.late_groups.map(late => (late.date.week, late.room))
     == [(1, floor.loft), (2, floor.loft)]
 
-  patient = Scenario(building.days, Policy { grace: 25 })
+  patient = Scenario(building.days, Policy { wait: 25 })
   expect patient.count_rescued(searches, none) == 1 and patient.late_groups.is_empty()
 }
 
@@ -57,7 +57,7 @@ test "a search that a vacant room would have served is neither blamed nor rescue
   building = Building { rooms: floor.all_rooms, days: [day], series: [sync] }
   searches = list_searches(building)
   expect searches.map(failed => failed.turned_away_by) == [[]]
-  for policy in [Policy {}, Policy { grace: 5, canceled: [sync.id] }] {
+  for policy in [Policy {}, Policy { wait: 5, canceled: [sync.id] }] {
     expect Scenario(building.days, policy).count_rescued(searches, none) == 0
   }
 }
@@ -70,7 +70,7 @@ test "days without searches don't shift the rooms of the days after them" {
     Day(Date { week: 1, weekday: :friday }, floor.all_rooms),
     second,
   ]
-  scenario = Scenario(days, Policy { grace: 15 })
+  scenario = Scenario(days, Policy { wait: 15 })
   searches = list_searches(Building { rooms: floor.all_rooms, days, series: [sync] })
   expect searches.map(failed => (failed.date.week, scenario.room_for(failed)))
     == [(1, none), (1, floor.cabin), (1, none), (2, floor.cabin)]

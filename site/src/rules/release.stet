@@ -4,11 +4,11 @@ import ./hours { Minute, Span }
 import ./usage { use_at }
 
 // How many minutes a booking waits for someone to arrive.
-pub type Grace = Int where 1 <= it <= 60
+pub type Wait = Int where 1 <= it <= 60
 
-// Without a grace period, a room is held to the end of its booking. A canceled series loses the
+// If `wait` is none, a room is held to the end of its booking. A canceled series loses the
 // bookings that nobody came to.
-pub data Policy { grace: Grace? = none, canceled: List<SeriesId> = [] }
+pub data Policy { wait: Wait? = none, canceled: List<SeriesId> = [] }
 
 // The minute from which the booking no longer holds its room, or none if it keeps it.
 pub fn released_at(diary: Diary, booking: Booking, policy: Policy) -> Int? {
@@ -16,24 +16,24 @@ pub fn released_at(diary: Diary, booking: Booking, policy: Policy) -> Int? {
     return booking.span.from
   }
 
-  deadline = booking.span.from + try policy.grace
+  deadline = booking.span.from + try policy.wait
   if deadline >= booking.span.to or diary.came_before(booking, deadline) { return none }
   deadline
 }
 
 // Whether the group did come, but only after its booking had been released.
 pub fn came_too_late(diary: Diary, booking: Booking, policy: Policy) -> Bool {
-  claim result == is_late(diary, booking, policy.grace)
+  claim result == is_late(diary, booking, policy.wait)
 
   released_at(diary, booking, policy) is not none and diary.was_attended(booking)
 }
 
 // Nobody came during the wait, and somebody came after it. What's canceled makes no difference.
-pub spec fn is_late(diary: Diary, booking: Booking, grace: Grace?) -> Bool {
-  wait = grace else return false
+pub spec fn is_late(diary: Diary, booking: Booking, wait: Wait?) -> Bool {
+  minutes = wait else return false
   (from, to) = (booking.span.from, booking.span.to)
-  (every minute in from..from + wait { not diary.is_present(booking, minute) })
-    and any minute in from + wait..to { diary.is_present(booking, minute) }
+  (every minute in from..from + minutes { not diary.is_present(booking, minute) })
+    and any minute in from + minutes..to { diary.is_present(booking, minute) }
 }
 
 spec fn is_canceled(diary: Diary, booking: Booking, policy: Policy) -> Bool {
@@ -43,9 +43,9 @@ spec fn is_canceled(diary: Diary, booking: Booking, policy: Policy) -> Bool {
 }
 
 spec fn is_unclaimed_by(diary: Diary, booking: Booking, minute: Int, policy: Policy) -> Bool {
-  policy.grace is some(grace)
-    and minute >= booking.span.from + grace
-    and every waited in booking.span.from..booking.span.from + grace {
+  policy.wait is some(wait)
+    and minute >= booking.span.from + wait
+    and every waited in booking.span.from..booking.span.from + wait {
       not diary.is_present(booking, waited)
     }
 }

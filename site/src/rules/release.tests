@@ -2,16 +2,16 @@ import ../model
 import ./diary { Headcount }
 import ./helpers { at, booked, diary_of, seen, span }
 
-const ten_minutes = Policy { grace: 10 }
+const ten_minutes = Policy { wait: 10 }
 
-test "a no-show is free once the grace period is over, and not a minute sooner" {
+test "a no-show is free once the wait is over, and not a minute sooner" {
   diary = diary_of([booked(900, 1000)], [])
   expect is_free_throughout(diary, span(910, 1100), ten_minutes)
   expect not is_free_throughout(diary, span(909, 930), ten_minutes)
   expect not is_free_throughout(diary, span(959, 1000), Policy {})
 }
 
-test "a group that comes in the last minute of grace keeps its room, even after it leaves" {
+test "a group that comes in the last minute of the wait keeps its room, even after it leaves" {
   diary = diary_of([booked(900, 1000)], [seen(909, 920)])
   expect not is_free_throughout(diary, span(930, 1000), ten_minutes)
   expect not came_too_late(diary, booked(900, 1000), ten_minutes)
@@ -28,12 +28,12 @@ test "a late group loses its booking, but its meeting and its break are never ha
 
 test "a late group is late whichever series is canceled, even its own" {
   booking = booked(900, 1000, series: 1)
-  policy = Policy { grace: 10, canceled: [each(1, 2)] }
+  policy = Policy { wait: 10, canceled: [each(1, 2)] }
   expect came_too_late(diary_of([booking], [seen(910, 1000)]), booking, policy)
   expect not came_too_late(diary_of([booking], []), booking, policy)
 }
 
-test "a booking that's over within the grace period is never released" {
+test "a booking that's over within the wait is never released" {
   diary = diary_of([booked(900, 910)], [])
   expect released_at(diary, booked(900, 910), ten_minutes) is none
 }
@@ -64,7 +64,7 @@ test "after an overrun, the wait still runs from the booking's start" {
 test "an overrun is never handed out, and nobody is late for being part of it" {
   booking = booked(1000, 1100, series: 1)
   diary = diary_of([booking], [seen(900, 1008)])
-  policy = each(Policy { grace: 5 }, Policy { canceled: [1] })
+  policy = each(Policy { wait: 5 }, Policy { canceled: [1] })
   expect is_free_throughout(diary, span(1008, 1100), policy)
   expect not is_free_throughout(diary, span(1007, 1100), policy)
   expect not came_too_late(diary, booking, policy)
@@ -77,6 +77,6 @@ test "a span is free just when the plain model has each of its minutes free" (
   policy: Policy,
 ) {
   diary = diary_of(bookings, headcounts)
-  free = model.free_minutes(diary, policy.grace else 0, policy.canceled)
+  free = model.free_minutes(diary, policy.wait else 0, policy.canceled)
   expect is_free_throughout(diary, wanted, policy) == not free[wanted.from..wanted.to].has(false)
 }

@@ -47,7 +47,7 @@ pub fn replay(day: Day, policy: Policy) -> List<Room?> {
     if day.had_room_for(day.searches[i]) { result[i] is none }
   }
 
-  claim if policy.grace is none and policy.canceled.is_empty() {
+  claim if policy.wait is none and policy.canceled.is_empty() {
     every room in result { room is none }
   }
 

@@ -1,7 +1,7 @@
 import ../model
 import ../sample/floor
 import ./diary { Booking, Diary, Headcount }
-import ./release { Grace }
+import ./release { Wait }
 import ./helpers { booked, diary_of, monday, seen, wanted }
 
 // Every room is booked and used all day, apart from those that are given.
@@ -26,7 +26,7 @@ fn no_show(from: Int, to: Int) -> Diary {
 }
 
 fn outcomes(day: Day) -> List<Text> {
-  replay(day, Policy { grace: 10 }).map(room => room?.title else "failed")
+  replay(day, Policy { wait: 10 }).map(room => room?.title else "failed")
 }
 
 test "a search needs enough seats" {
@@ -85,12 +85,12 @@ test "any day is replayed as the plain model replays it" (
   bookings: List<Booking>,
   headcounts: List<Headcount>,
   searches: List<Search>,
-  grace: Grace?,
+  wait: Wait?,
   canceled: List<Int>,
 ) {
   day = busy_day(
     [(floor.cabin, diary_of(bookings, headcounts)), (floor.loft, diary_of(bookings, []))],
     searches,
   )
-  expect replay(day, Policy { grace, canceled }) == model.rescues(day, grace else 0, canceled)
+  expect replay(day, Policy { wait, canceled }) == model.rescues(day, wait else 0, canceled)
 }

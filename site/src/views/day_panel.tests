@@ -91,8 +91,8 @@ test "the calendar has a square for each filtered search, and a green one for ea
 test "each rescue is drawn in its room, and the hatching covers just the released minutes" {
   tab = open_tab("/")
   tab.click("Wednesday, week 3")
-  tab.type(css("#grace"), "1")
-  expect_replay(tab, first_weeks().days[12], Choice { grace: 10 })
+  tab.type(css("#wait"), "1")
+  expect_replay(tab, first_weeks().days[12], Choice { wait: 10 })
 }
 
 test "the timeline dims the rooms and searches that the filters leave out" {

@@ -2,10 +2,10 @@
 import icons { Icon }
 import ../figures
 import ../state
-import ./words { grace_text }
+import ./words { wait_text }
 
 pub view Dock() {
-  live grace = grace_text(figures.scenario.policy.grace)
+  live wait = wait_text(figures.scenario.policy.wait)
   live rescued = figures.count_rescued(figures.scenario, figures.selected.searches)
   live elsewhere = figures.scenario.count_rescued(figures.selected.searches, none) - @rescued
   live late = figures.count_late(figures.scenario)
@@ -28,17 +28,17 @@ pub view Dock() {
       <label>
         <span>
           "Release an unclaimed room: "
-          <strong>{@grace}</strong>
+          <strong>{@wait}</strong>
           if not state.canceled.is_empty() {
             ", with " <strong>"{state.canceled.size} series canceled"</strong>
           }
         </span>
         <input
           type="range"
-          id="grace"
+          id="wait"
           min="0"
-          max={state.graces.size - 1}
-          aria-valuetext={@grace}
+          max={state.waits.size - 1}
+          aria-valuetext={@wait}
           value={state.notch}
           on.input={state.move_slider(value)}
         />

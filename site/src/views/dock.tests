@@ -10,18 +10,18 @@ test "the slider shows how many searches are rescued, and how many groups are la
   failed = days.sum(day => day.searches.size)
   expect tab.texts(css(".finding .searches")) == ["{failed} searches"]
   expect tab.texts(css(".dock label strong")) == ["after 15 min"]
-  for (notch, grace) in [(0, 5), (2, 15), (11, 60)] {
-    tab.type(css("#grace"), "{notch}")
-    expect tab.texts(css(".dock label strong")) == ["after {grace} min"]
+  for (notch, wait) in [(0, 5), (2, 15), (11, 60)] {
+    tab.type(css("#wait"), "{notch}")
+    expect tab.texts(css(".dock label strong")) == ["after {wait} min"]
     expect tab.texts(css(".gain"))
-      == ["{model.count_rescued(days, grace)} of {failed} failed searches rescued"]
-    expect tab.texts(css(".cost strong")) == ["{model.count_late(days, grace)}"]
+      == ["{model.count_rescued(days, wait)} of {failed} failed searches rescued"]
+    expect tab.texts(css(".cost strong")) == ["{model.count_late(days, wait)}"]
   }
 }
 
 test "if no room is ever released, nothing is won or lost" {
   tab = open_tab("/")
-  tab.type(css("#grace"), "12")
+  tab.type(css("#wait"), "12")
   expect tab.texts(css(".dock strong")) == ["never", "0", "0"]
 }
 
@@ -55,7 +55,7 @@ test "the slider stays where it is as the other rooms' rescues come and go" {
   tab = open_tab("/")
   tab.resize(each(320, 390, 700, 1280), 800)
   tab.click("Library")
-  before = tab.bounding_box(css("#grace"))
-  tab.type(css("#grace"), "12")
-  expect tab.bounding_box(css("#grace")) == before
+  before = tab.bounding_box(css("#wait"))
+  tab.type(css("#wait"), "12")
+  expect tab.bounding_box(css("#wait")) == before
 }

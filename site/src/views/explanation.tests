@@ -24,7 +24,7 @@ test "a search that still fails is explained room by room, and follows the polic
     "In use at 15:00", "In use at 15:00", "Empty at 15:00, but held for Zofia",
   ]
 
-  tab.type(css("#grace"), "12")
+  tab.type(css("#wait"), "12")
   expect tab.texts(css("#explanation dd"))[2] == "Empty at 15:00, but held for Podcast taping"
   tab.click("Cancel Podcast taping")
   expect tab.texts(css("#explanation dd"))[2] == "Freed, but Yusuf asked first"
@@ -35,7 +35,7 @@ test "a rescued search names its room, until a longer wait loses it" {
   tab.click("Oskar, 2 people, 14:45–15:15: rescued in the Snug")
   expect tab.texts(css(".outcome strong")) == ["Rescued in the Snug."]
   expect tab.texts(css("#explanation .given dt")) == ["Snug"]
-  tab.type(css("#grace"), "3")
+  tab.type(css("#wait"), "3")
   expect tab.texts(css(".outcome strong")) == ["Still no room."]
 }
 

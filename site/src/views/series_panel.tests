@@ -84,7 +84,7 @@ test "every series shows who came each week, and a week leads to its day" {
 
 test "canceling one series rescues just as many searches as it turned away" {
   tab = open_tab("/")
-  tab.type(css("#grace"), "12")
+  tab.type(css("#wait"), "12")
   worst = worst_first(first_weeks())[0]
   tab.click("Cancel {worst.title}")
   expect tab.texts(css(".gain strong")) == tab.texts(css("#series td.turned-away"))[..1]
@@ -155,7 +155,7 @@ test "a brush filters the series, and canceling leaves the hidden ones alone" {
 test "a series counts only its own late groups" {
   tab = open_tab("/")
   weeks = first_weeks()
-  tab.type(css("#grace"), "0")
+  tab.type(css("#wait"), "0")
   tab.click("All series")
   most_late =
     weeks.series.max_by(series => count_late(weeks, series)) else panic("there are series")

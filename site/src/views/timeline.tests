@@ -36,7 +36,7 @@ test "on a phone, the timeline goes to the chosen series' first search, and can 
   expect names.x + names.width <= search.x < 390.0
 
   tab.scroll_by("Timeline", -2000.0, 0.0)
-  tab.type(css("#grace"), "5")
+  tab.type(css("#wait"), "5")
   expect in_sight(tab).0 == 480
 }
 

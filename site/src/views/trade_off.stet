@@ -2,7 +2,7 @@
 import ../figures
 import ../state
 import ./panel { Panel }
-import ./words { grace_text }
+import ./words { wait_text }
 
 data Outcome { rescued: Int, late: Int }
 
@@ -44,11 +44,11 @@ pub view TradeOff() {
 }
 
 view Notch(notch: Int, outcome: Outcome) {
-  live grace = state.graces[notch]
+  live wait = state.waits[notch]
 
   <button
     class="plain"
-    aria-label="Release {grace_text(@grace)}"
+    aria-label="Release {wait_text(@wait)}"
     aria-description="{outcome.rescued} rescued, {outcome.late} late"
     aria-pressed={notch == state.notch}
     on.click={state.move_slider(notch)}
@@ -57,7 +57,7 @@ view Notch(notch: Int, outcome: Outcome) {
       "{outcome.rescued}" <i class="rescued-bar" style.--count="{outcome.rescued}"></i>
     </span>
     <span class="wait">
-      if @grace is some(minutes) {
+      if @wait is some(minutes) {
         "{minutes}" <span class="wide-only">" min"</span>
       } else {
         "Never"

@@ -10,8 +10,8 @@ const waits = [5, 10, 15, 20, 25, 30, 35, 40, 45, 50, 55, 60, 0]
 test "each wait shows its rescues and its late groups, on one scale" {
   tab = open_tab("/")
   days = first_weeks().days
-  rescued = waits.map(grace => model.count_rescued(days, grace))
-  late = waits.map(grace => model.count_late(days, grace))
+  rescued = waits.map(wait => model.count_rescued(days, wait))
+  late = waits.map(wait => model.count_late(days, wait))
   expect tab.texts(css(".above")) == rescued.map(n => "{n}")
   expect tab.texts(css(".below")) == late.map(n => "{n}")
 
@@ -28,8 +28,8 @@ test "the waits answer to the filters" {
   tab = open_tab("/")
   tab.click("Every Tuesday")
   tuesdays = first_weeks().days.filter(day => day.date.weekday == :tuesday)
-  expect tab.texts(css(".above")) == waits.map(grace => "{model.count_rescued(tuesdays, grace)}")
-  expect tab.texts(css(".below")) == waits.map(grace => "{model.count_late(tuesdays, grace)}")
+  expect tab.texts(css(".above")) == waits.map(wait => "{model.count_rescued(tuesdays, wait)}")
+  expect tab.texts(css(".below")) == waits.map(wait => "{model.count_late(tuesdays, wait)}")
 
   tab.click("Cabin")
   tab.click("3–4 people")
@@ -44,8 +44,8 @@ test "the waits answer to the filters" {
 test "a wait and the slider move each other" {
   tab = open_tab("/")
   tab.click("Release after 40 min")
-  expect tab.value(css("#grace")) == "7"
-  tab.type(css("#grace"), "12")
+  expect tab.value(css("#wait")) == "7"
+  tab.type(css("#wait"), "12")
   expect tab.texts(css(".notches [aria-pressed=true] .wait")) == ["Never"]
 }
 

@@ -30,6 +30,6 @@ pub fn people(count: Int) -> Text { count.with_noun("person", "people") }
 
 pub fn seats(room: Room) -> Text { room.seats.with_noun("seat", "seats") }
 
-pub fn grace_text(grace: Int?) -> Text {
-  if grace is some(minutes) { "after {minutes} min" } else { "never" }
+pub fn wait_text(wait: Int?) -> Text {
+  if wait is some(minutes) { "after {minutes} min" } else { "never" }
 }
