@@ -1,7 +1,7 @@
 import test_tabs { BrowserTab, css, open_tab, wait }
 import ./file/examples { full_quarter, long_name, outsized }
-import ./model
-import ./page { attributes, open_with, times_shown }
+import ./model { forever }
+import ./page { attributes, open_with, set_wait, times_shown }
 import ./sample/floor
 import ./sample/made_up
 
@@ -9,7 +9,7 @@ with test_tabs
 
 test "other weeks keep the slider and the room, and drop what belonged to the old weeks" {
   tab = open_tab("/")
-  tab.type(css("#wait"), "0")
+  set_wait(tab, 5)
   tab.click("Cancel the abandoned")
   tab.click("Loft")
   tab.click("Writing club")
@@ -190,6 +190,6 @@ test "the slider stays where it is as the rescues pass 1,000" {
   tab = open_with(outsized())
   expect tab.texts(css(".gain strong")) == ["1040"]
   before = tab.bounding_box(css("#wait"))
-  tab.type(css("#wait"), "12")
+  set_wait(tab, forever)
   expect tab.bounding_box(css("#wait")) == before
 }

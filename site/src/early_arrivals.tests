@@ -1,7 +1,10 @@
 // The next group coming in before a booking has ended, as the page shows it.
 import test_tabs { BrowserTab, css }
 import ./file/examples { uneven_days }
-import ./page { attendance, late, open_with, rescued, save_and_open, stretches, times_shown }
+import ./model { forever }
+import ./page {
+  attendance, late, open_with, rescued, save_and_open, set_wait, stretches, times_shown,
+}
 
 with test_tabs
 
@@ -41,7 +44,7 @@ test "an early arrival is unbooked use, and doesn't hide an abandoned series" {
 
 test "canceling gives back all of the booking but the early arrival's minutes" {
   tab = open_with(chess)
-  tab.type(css("#wait"), "12")
+  set_wait(tab, forever)
   expect rescued(tab) == "0"
   tab.click("Cancel Chess")
   expect_only_cy_rescued(tab)

@@ -6,8 +6,8 @@ import ./file/examples { weeks_that_run_over }
 import ./file/opening
 import ./file/row { Row }
 import ./file/saving
-import ./model { Choice, size_bands }
-import ./page { attributes, expect_figures, expect_replay, first_weeks }
+import ./model { Choice, forever, size_bands }
+import ./page { attributes, expect_figures, expect_replay, first_weeks, set_wait, waits }
 import ./rules/building { Building }
 import ./rules/day { Day }
 import ./rules/rooms { Room }
@@ -17,16 +17,13 @@ import ./views/words { duration, failed_searches, percent }
 
 with test_tabs
 
-// The waits on the slider, where 0 is "never".
-const waits = [5, 10, 15, 20, 25, 30, 35, 40, 45, 50, 55, 60, 0]
-
 // Series 0, 1, 3, 4 and 6 are abandoned. Series 0 is two people in the Snug on Tuesday afternoon,
 // series 3 has been late twice, and series 8 is still in use.
 const choices: List<Choice> = [
   Choice { wait: 5, canceled: [0, 3, 6] },
   Choice { wait: 10, canceled: [4], weekdays: (1, 3), hours: (10, 14), people: (1, 2) },
   Choice { wait: 5, canceled: [1], hours: (9, 15), room: floor.library, people: (3, 4) },
-  Choice { wait: 0, canceled: [0], series: 0, hours: (14, 15), room: floor.snug },
+  Choice { wait: forever, canceled: [0], series: 0, hours: (14, 15), room: floor.snug },
   Choice { wait: 5, canceled: [3], series: 3 },
   Choice { wait: 30, series: 8 },
 ]
@@ -70,7 +67,7 @@ test "every chart answers to them on a file's own rooms, dates and series too" {
       room: weeks.rooms[2],
       people: (1, 2),
     },
-    Choice { wait: 0, canceled: unused, series: unused[0] },
+    Choice { wait: forever, canceled: unused, series: unused[0] },
   )
 
   expect_every_chart(page.open_with(irregular_file()), weeks, choice, day => {
@@ -102,7 +99,7 @@ fn expect_every_chart(tab: BrowserTab, weeks: Building, choice: Choice, name_of:
 }
 
 fn choose(tab: BrowserTab, weeks: Building, choice: Choice) {
-  tab.type(css("#wait"), "{waits.find(choice.wait) else panic("it's on the slider")}")
+  set_wait(tab, choice.wait)
   for id in choice.canceled { tab.click("Cancel {weeks.series[id].title}") }
   if choice.series is some(id) {
     tab.click("All series")

@@ -70,7 +70,10 @@ pub fn classes(diary: Diary) -> List<Use> {
 
 pub fn clock(minute: Int) -> Text { "{minute / 60}:{minute % 60 / 10}{minute % 10}" }
 
-// What the slider and the canceled series leave free. A `wait` of 0 means that nothing's released.
+// The wait at the slider's last notch, "Never", where nothing is released.
+pub const forever = 0
+
+// What the slider and the canceled series leave free.
 pub fn free_minutes(diary: Diary, wait: Int, canceled: [Int]) -> List<Bool> {
   painted = classes(diary)
   var free = painted.map(class => class == :vacant)
@@ -79,7 +82,7 @@ pub fn free_minutes(diary: Diary, wait: Int, canceled: [Int]) -> List<Bool> {
     waited = painted[from..to].count(class => class is :no_show | :unbooked)
     is_canceled = waited == to - from and canceled.any(id => booking.series == id)
     for minute in from..to {
-      is_released = wait > 0 and waited >= wait and minute >= from + wait
+      is_released = wait != forever and waited >= wait and minute >= from + wait
       free[minute] = painted[minute] is :no_show | :left_early and (is_canceled or is_released)
     }
   }
@@ -112,7 +115,7 @@ pub fn count_rescued(days: [Day], wait: Int, canceled: [Int] = []) -> Int {
 
 pub fn is_late(diary: Diary, booking: Booking, wait: Int) -> Bool {
   arrival = heads_but_spillover(diary)[booking.span.from..booking.span.to].find_where(n => n > 0)
-  wait > 0 and (arrival else 0) >= wait
+  wait != forever and (arrival else 0) >= wait
 }
 
 pub fn count_late(days: [Day], wait: Int) -> Int {
@@ -191,7 +194,7 @@ pub fn empty_minutes(days: [Day], choice: Choice) -> Int {
 fn chosen_searches(day: Day, choice: Choice) -> List<Int> {
   if not choice.has_time(day, choice.hours.0 * 60) { return [] }
   var chosen = List<Int>()
-  without_series = choice.series.map(id => rescues(day, 0, [id]))
+  without_series = choice.series.map(id => rescues(day, forever, [id]))
   for i, search in day.searches {
     is_chosen = choice.has_time(day, search.span.from)
       and choice.has_people(search.people)
@@ -227,7 +230,7 @@ pub fn searches(days: [Day], choice: Choice) -> List<Bool> {
 // How many of the chosen searches were turned away by at least one of these series.
 pub fn count_turned_away(days: [Day], choice: Choice, series: [Series]) -> Int {
   days.sum(day => {
-    alone = series.map(one => rescues(day, 0, [one.id]))
+    alone = series.map(one => rescues(day, forever, [one.id]))
     chosen_searches(day, choice).count(i => alone.any(rooms => rooms[i] is not none))
   })
 }

@@ -1,8 +1,10 @@
 // A meeting that runs over into the next booking, as the page shows it.
 import test_tabs { css, open_tab }
 import ./file/examples { weeks_that_run_over }
-import ./model
-import ./page { attendance, first_weeks, late, open_with, rescued, stretches, times_shown }
+import ./model { forever }
+import ./page {
+  attendance, first_weeks, late, open_with, rescued, set_wait, stretches, times_shown,
+}
 import ./rules/building { Building }
 import ./rules/series { is_abandoned }
 
@@ -56,9 +58,9 @@ test "an overrun belongs to the size that was counted, and not to the series" {
 
 test "a booking with an overrun can be released or canceled" {
   tab = open_with(chess)
-  tab.type(css("#wait"), "1")
+  set_wait(tab, 10)
   expect rescued(tab) == "2"
-  tab.type(css("#wait"), "12")
+  set_wait(tab, forever)
   expect rescued(tab) == "0"
   tab.click("Cancel Chess")
   expect rescued(tab) == "2"
@@ -80,7 +82,7 @@ test "a group that comes after an overrun is late by the booking's start" {
   expect stretches(tab)[1..]
     == ["10:00–10:04 Unbooked use", "10:04–10:12 No-show", "10:12–11:00 Proper use"]
   expect attendance(tab) == ["In use"] and late(tab) == "0"
-  tab.type(css("#wait"), "1")
+  set_wait(tab, 10)
   expect late(tab) == "1"
 }
 

@@ -1,7 +1,7 @@
 // Helpers for the tests that open the page.
 import test_tabs { BrowserTab, css, open_tab }
 import ./rules/building { Building }
-import ./model { Choice, size_bands }
+import ./model { Choice, forever, size_bands }
 import ./rules/day { Day }
 import ./rules/rooms { Room }
 import ./sample/made_up
@@ -26,6 +26,13 @@ pub fn save_and_open(tab: BrowserTab) {
   saved = tab.downloads().last() else panic("nothing was saved")
   choose_file(tab, saved.body, name: saved.name)
 }
+
+// The wait in minutes at each of the slider's notches.
+pub const waits = [5, 10, 15, 20, 25, 30, 35, 40, 45, 50, 55, 60, forever]
+
+pub fn notch_for(wait: Int) -> Text { "{waits.find(wait) else panic("it's on the slider")}" }
+
+pub fn set_wait(tab: BrowserTab, wait: Int) { tab.type(css("#wait"), notch_for(wait)) }
 
 // What "All series" says of each one's attendance.
 pub fn attendance(tab: BrowserTab) -> List<Text> {

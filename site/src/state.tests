@@ -1,7 +1,8 @@
 // Opening a file, leaving it and saving it.
 import test_tabs { css, open_tab }
 import ./file/examples { book_club, book_club_and, file_of, uneven_days, untidy_lines }
-import ./page { choose_file, open_with, save_and_open, times_shown }
+import ./model { forever }
+import ./page { choose_file, open_with, save_and_open, set_wait, times_shown }
 
 with test_tabs
 
@@ -33,7 +34,7 @@ test "a file's series has its latest booking's details, and can be canceled" {
     "Cancel it",
   ]
   tab.click("Cancel Book club")
-  tab.type(css("#wait"), "12")
+  set_wait(tab, forever)
   expect tab.texts(css(".gain")) == ["2 of 5 failed searches rescued"]
   expect tab.is_visible("Bo, Jr., 4 people, 10:00–10:30: rescued in the Attic")
   tab.click("Cy, 2 people, 10:20–10:50: not rescued")

@@ -2,7 +2,7 @@
 // searches that had a vacant room, counts that overlap, crowded rooms, unknown rooms, overruns,
 // early arrivals, and series that meet anywhere.
 import random { Rng }
-import ../model { Choice }
+import ../model { Choice, forever }
 import ../rules/calendar { Weekday }
 import ../rules/day { Day, Search }
 import ../rules/diary { Booking, Diary, Headcount }
@@ -98,7 +98,7 @@ fn odd_records(edit rng: Rng) -> Building {
 
 // The same choice, for the model and for the page's code.
 fn odd_choice(edit rng: Rng) -> (Choice, Filter, Policy) {
-  wait = [0, 1, 15, 16, 60][rng.below(5)]
+  wait = [forever, 1, 15, 16, 60][rng.below(5)]
   var choice = Choice { wait, canceled: [0, 1, 2].filter(_ => rng.chance(0.3)) }
   var filter = Filter {}
   if rng.chance(0.4) {
@@ -118,7 +118,7 @@ fn odd_choice(edit rng: Rng) -> (Choice, Filter, Policy) {
     choice.people = model.size_bands[band]
   }
 
-  policy = Policy { wait: if wait == 0 { none } else { wait }, canceled: choice.canceled }
+  policy = Policy { wait: if wait == forever { none } else { wait }, canceled: choice.canceled }
   (Choice { ..choice, room: filter.room, series: filter.series }, filter, policy)
 }
 

@@ -1,4 +1,4 @@
-import ../model
+import ../model { forever }
 import ./diary { Headcount }
 import ./helpers { at, booked, diary_of, seen, span }
 
@@ -77,6 +77,6 @@ test "a span is free just when the plain model has each of its minutes free" (
   policy: Policy,
 ) {
   diary = diary_of(bookings, headcounts)
-  free = model.free_minutes(diary, policy.wait else 0, policy.canceled)
+  free = model.free_minutes(diary, policy.wait else forever, policy.canceled)
   expect is_free_throughout(diary, wanted, policy) == not free[wanted.from..wanted.to].has(false)
 }

@@ -1,4 +1,4 @@
-import ../model
+import ../model { forever }
 import ../sample/floor
 import ./diary { Booking, Diary, Headcount }
 import ./release { Wait }
@@ -92,5 +92,5 @@ test "any day is replayed as the plain model replays it" (
     [(floor.cabin, diary_of(bookings, headcounts)), (floor.loft, diary_of(bookings, []))],
     searches,
   )
-  expect replay(day, Policy { wait, canceled }) == model.rescues(day, wait else 0, canceled)
+  expect replay(day, Policy { wait, canceled }) == model.rescues(day, wait else forever, canceled)
 }

@@ -1,6 +1,6 @@
 import test_tabs { css, open_tab, role, wait }
 import ../model { Choice }
-import ../page { attributes, expect_replay, first_weeks, times_within }
+import ../page { attributes, expect_replay, first_weeks, set_wait, times_within }
 import ../rules/diary { Diary }
 import ../rules/calendar
 import ../sample/floor
@@ -91,7 +91,7 @@ test "the calendar has a square for each filtered search, and a green one for ea
 test "each rescue is drawn in its room, and the hatching covers just the released minutes" {
   tab = open_tab("/")
   tab.click("Wednesday, week 3")
-  tab.type(css("#wait"), "1")
+  set_wait(tab, 10)
   expect_replay(tab, first_weeks().days[12], Choice { wait: 10 })
 }
 

@@ -1,6 +1,6 @@
 import test_tabs { css, open_tab }
-import ../model
-import ../page { first_weeks }
+import ../model { forever }
+import ../page { first_weeks, set_wait }
 
 with test_tabs
 
@@ -10,8 +10,8 @@ test "the slider shows how many searches are rescued, and how many groups are la
   failed = days.sum(day => day.searches.size)
   expect tab.texts(css(".finding .searches")) == ["{failed} searches"]
   expect tab.texts(css(".dock label strong")) == ["after 15 min"]
-  for (notch, wait) in [(0, 5), (2, 15), (11, 60)] {
-    tab.type(css("#wait"), "{notch}")
+  for wait in [5, 15, 60] {
+    set_wait(tab, wait)
     expect tab.texts(css(".dock label strong")) == ["after {wait} min"]
     expect tab.texts(css(".gain"))
       == ["{model.count_rescued(days, wait)} of {failed} failed searches rescued"]
@@ -21,7 +21,7 @@ test "the slider shows how many searches are rescued, and how many groups are la
 
 test "if no room is ever released, nothing is won or lost" {
   tab = open_tab("/")
-  tab.type(css("#wait"), "12")
+  set_wait(tab, forever)
   expect tab.texts(css(".dock strong")) == ["never", "0", "0"]
 }
 
@@ -56,6 +56,6 @@ test "the slider stays where it is as the other rooms' rescues come and go" {
   tab.resize(each(320, 390, 700, 1280), 800)
   tab.click("Library")
   before = tab.bounding_box(css("#wait"))
-  tab.type(css("#wait"), "12")
+  set_wait(tab, forever)
   expect tab.bounding_box(css("#wait")) == before
 }

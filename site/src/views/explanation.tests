@@ -1,6 +1,8 @@
 // The answers here were worked out by hand, from the records of Tuesday in week 4. Podcast taping
 // has the Snug from 14:30 and doesn't come, and the groups in the Nook and the Loft leave by 15:00.
 import test_tabs { BrowserTab, css, open_tab, wait }
+import ../model { forever }
+import ../page { set_wait }
 import ../rules/helpers { monday, wanted }
 import ../sample/floor
 
@@ -24,7 +26,7 @@ test "a search that still fails is explained room by room, and follows the polic
     "In use at 15:00", "In use at 15:00", "Empty at 15:00, but held for Zofia",
   ]
 
-  tab.type(css("#wait"), "12")
+  set_wait(tab, forever)
   expect tab.texts(css("#explanation dd"))[2] == "Empty at 15:00, but held for Podcast taping"
   tab.click("Cancel Podcast taping")
   expect tab.texts(css("#explanation dd"))[2] == "Freed, but Yusuf asked first"
@@ -35,7 +37,7 @@ test "a rescued search names its room, until a longer wait loses it" {
   tab.click("Oskar, 2 people, 14:45–15:15: rescued in the Snug")
   expect tab.texts(css(".outcome strong")) == ["Rescued in the Snug."]
   expect tab.texts(css("#explanation .given dt")) == ["Snug"]
-  tab.type(css("#wait"), "3")
+  set_wait(tab, 20)
   expect tab.texts(css(".outcome strong")) == ["Still no room."]
 }
 

@@ -1,7 +1,7 @@
 import test_tabs { css, open_tab }
 import ../file/examples { book_club_and, file_of }
-import ../model { Choice }
-import ../page { attributes, expect_figures, first_weeks, open_with }
+import ../model { Choice, forever }
+import ../page { attributes, expect_figures, first_weeks, open_with, set_wait }
 import ../rules/building { Building }
 import ../rules/series { Series }
 
@@ -10,7 +10,7 @@ with test_tabs
 // The abandoned series, with the one that turned the most searches away first.
 fn worst_first(weeks: Building) -> List<Series> {
   abandoned = weeks.series.filter(series => model.attendance(weeks.days, series).ends_with("..."))
-  abandoned.sorted_by(series => -model.count_rescued(weeks.days, 0, [series.id]))
+  abandoned.sorted_by(series => -model.count_rescued(weeks.days, forever, [series.id]))
 }
 
 test "the abandoned series are listed worst first, with their figures" {
@@ -31,10 +31,10 @@ test "the abandoned series are listed worst first, with their figures" {
 
   expect tab.texts(css("#series td.empty-time")) == empty.map(duration)
   expect tab.texts(css("#series td.turned-away"))
-    == listed.map(series => "{model.count_rescued(weeks.days, 0, [series.id])}")
+    == listed.map(series => "{model.count_rescued(weeks.days, forever, [series.id])}")
 
   turned_away = weeks.days.sum(day => {
-    alone = listed.map(series => model.rescues(day, 0, [series.id]))
+    alone = listed.map(series => model.rescues(day, forever, [series.id]))
     List.filled_by(day.searches.size, i => alone.any(rooms => rooms[i] is not none)).count(it => it)
   })
 
@@ -84,7 +84,7 @@ test "every series shows who came each week, and a week leads to its day" {
 
 test "canceling one series rescues just as many searches as it turned away" {
   tab = open_tab("/")
-  tab.type(css("#wait"), "12")
+  set_wait(tab, forever)
   worst = worst_first(first_weeks())[0]
   tab.click("Cancel {worst.title}")
   expect tab.texts(css(".gain strong")) == tab.texts(css("#series td.turned-away"))[..1]
@@ -155,7 +155,7 @@ test "a brush filters the series, and canceling leaves the hidden ones alone" {
 test "a series counts only its own late groups" {
   tab = open_tab("/")
   weeks = first_weeks()
-  tab.type(css("#wait"), "0")
+  set_wait(tab, 5)
   tab.click("All series")
   most_late =
     weeks.series.max_by(series => count_late(weeks, series)) else panic("there are series")
@@ -174,7 +174,7 @@ fn count_late(weeks: Building, series: Series) -> Int {
 test "the meters are drawn to the scale of the worst series" {
   tab = open_tab("/")
   weeks = first_weeks()
-  counts = worst_first(weeks).map(series => model.count_rescued(weeks.days, 0, [series.id]))
+  counts = worst_first(weeks).map(series => model.count_rescued(weeks.days, forever, [series.id]))
   full = tab.bounding_boxes(css(".meter"))[0].width
   for i, bar in tab.bounding_boxes(css(".meter i")) {
     expect (bar.width - full * F64(counts[i]) / F64(counts[0])).abs() < 1.0

@@ -1,5 +1,6 @@
 import test_tabs { BrowserTab, css, open_blank_tab, wait }
 import ../model { Choice }
+import ../page as page_helpers { set_wait }
 import ../rules/building { Building }
 import ../sample/made_up
 import ../sample/floor
@@ -36,7 +37,7 @@ test "on a phone, the timeline goes to the chosen series' first search, and can 
   expect names.x + names.width <= search.x < 390.0
 
   tab.scroll_by("Timeline", -2000.0, 0.0)
-  tab.type(css("#wait"), "5")
+  set_wait(tab, 30)
   expect in_sight(tab).0 == 480
 }
 

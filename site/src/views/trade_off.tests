@@ -1,11 +1,9 @@
 import test_tabs { css, open_tab }
-import ../model
-import ../page { first_weeks }
+import ../model { forever }
+import ../page { first_weeks, notch_for, set_wait, waits }
 import ../sample/floor
 
 with test_tabs
-
-const waits = [5, 10, 15, 20, 25, 30, 35, 40, 45, 50, 55, 60, 0]
 
 test "each wait shows its rescues and its late groups, on one scale" {
   tab = open_tab("/")
@@ -44,8 +42,8 @@ test "the waits answer to the filters" {
 test "a wait and the slider move each other" {
   tab = open_tab("/")
   tab.click("Release after 40 min")
-  expect tab.value(css("#wait")) == "7"
-  tab.type(css("#wait"), "12")
+  expect tab.value(css("#wait")) == notch_for(40)
+  set_wait(tab, forever)
   expect tab.texts(css(".notches [aria-pressed=true] .wait")) == ["Never"]
 }
 
