@@ -6,10 +6,9 @@ import ../model { Choice, forever }
 import ../rules/calendar { Weekday }
 import ../rules/day { Day, Search }
 import ../rules/diary { Booking, Diary, Headcount }
-import ../rules/helpers { booked, diary_of, monday, seen, span }
+import ../rules/helpers { booked, diary_of, monday, seen, sync }
 import ../rules/hours { Span, closes, opens }
 import ../rules/release { Policy }
-import ../rules/series { Series }
 import ../rules/usage { Use }
 import ../sample/floor
 import ./brush { Brush, Cell }
@@ -83,17 +82,7 @@ fn odd_records(edit rng: Rng) -> Building {
     days.push(odd_day(edit rng, Date { week, weekday }))
   }
 
-  series = List.filled_by(3, id => Series {
-    id,
-    title: "Sync",
-    host: "Ada",
-    people: 2,
-    room: floor.loft,
-    weekday: :monday,
-    span: span(900, 1000),
-  })
-
-  Building { rooms: floor.all_rooms, days, series }
+  Building { rooms: floor.all_rooms, days, series: List.filled_by(3, id => sync(id)) }
 }
 
 // The same choice, for the model and for the page's code.

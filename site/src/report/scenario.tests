@@ -1,37 +1,21 @@
 import ../rules/building { Building }
-import ../rules/helpers { booked, diary_of, monday, seen, span, wanted }
-import ../rules/series { Series }
+import ../rules/helpers { booked, busy_day, diary_of, monday, seen, sync, wanted }
 import ../sample/floor
 import ./searches { list_searches }
 
-const sync = Series {
-  id: 4,
-  title: "Sync",
-  host: "Ada",
-  people: 2,
-  room: floor.cabin,
-  weekday: :monday,
-  span: span(900, 1000),
-}
+const weekly = sync(4, room: floor.cabin)
 
-// Nobody comes to the series in the Cabin, and the group in the Loft is 20 minutes late. The other
-// rooms are busy all day.
+// Nobody comes to the series in the Cabin, and the group in the Loft is 20 minutes late.
 fn two_mondays() -> Building {
-  var first = Day {
-    date: monday(1),
-    rooms: floor.all_rooms,
-    diaries: Map.of(
-      floor.all_rooms,
-      room => (room.id, diary_of([booked(800, 1800)], [seen(800, 1800)])),
-    ),
-  }
+  var first = busy_day([
+    (floor.cabin, diary_of([weekly.booking()], [])),
+    (floor.loft, diary_of([booked(900, 1000)], [seen(920, 1000)])),
+  ])
 
-  first.diary(floor.cabin) = diary_of([sync.booking()], [])
-  first.diary(floor.loft) = diary_of([booked(900, 1000)], [seen(920, 1000)])
   var second = Day { ..first, date: monday(2) }
   first.searches = [wanted(900, 930), wanted(915, 945), wanted(930, 1000, people: 9)]
   second.searches = [wanted(930, 1000)]
-  Building { rooms: floor.all_rooms, days: [first, second], series: [sync] }
+  Building { rooms: floor.all_rooms, days: [first, second], series: [weekly] }
 }
 
 test "a series turned away only as many searches as its room could have held" {
@@ -52,12 +36,12 @@ test "a scenario gives each search its own day's room, and lists who was late" {
 
 test "a search that a vacant room would have served is neither blamed nor rescued" {
   var day = Day(monday(1), floor.all_rooms)
-  day.diary(floor.cabin) = diary_of([sync.booking()], [seen(900, 1000)])
+  day.diary(floor.cabin) = diary_of([weekly.booking()], [seen(900, 1000)])
   day.searches = [wanted(1500, 1530)]
-  building = Building { rooms: floor.all_rooms, days: [day], series: [sync] }
+  building = Building { rooms: floor.all_rooms, days: [day], series: [weekly] }
   searches = list_searches(building)
   expect searches.map(failed => failed.turned_away_by) == [[]]
-  for policy in [Policy {}, Policy { wait: 5, canceled: [sync.id] }] {
+  for policy in [Policy {}, Policy { wait: 5, canceled: [weekly.id] }] {
     expect Scenario(building.days, policy).count_rescued(searches, none) == 0
   }
 }
@@ -71,7 +55,7 @@ test "days without searches don't shift the rooms of the days after them" {
     second,
   ]
   scenario = Scenario(days, Policy { wait: 15 })
-  searches = list_searches(Building { rooms: floor.all_rooms, days, series: [sync] })
+  searches = list_searches(Building { rooms: floor.all_rooms, days, series: [weekly] })
   expect searches.map(failed => (failed.date.week, scenario.room_for(failed)))
     == [(1, none), (1, floor.cabin), (1, none), (2, floor.cabin)]
 }

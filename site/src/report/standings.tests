@@ -1,28 +1,15 @@
-import ../rules/day { Day }
-import ../rules/helpers { booked, diary_of, monday, span, wanted }
+import ../rules/helpers { busy_day, diary_of, span, sync, wanted }
 import ../sample/floor
 import ./brush { Brush }
 
 // A series has the Loft from 10:00 and doesn't come. A group asks for a room from 9:45.
 fn figures_within(filter: Filter, people: Int = 10) -> List<(Int, Int)> {
-  series = Series {
-    id: 0,
-    title: "Sync",
-    host: "Ada",
-    people: 8,
-    room: floor.loft,
-    weekday: :monday,
-    span: span(1000, 1130),
-  }
-
-  var day = Day {
-    date: monday(1),
-    rooms: floor.all_rooms,
-    diaries: Map.of(floor.all_rooms, room => (room.id, diary_of([booked(800, 1800)], []))),
-  }
-
-  day.diary(floor.loft) = diary_of([series.booking()], [])
-  day.searches = [wanted(945, 1015, people: people)]
+  series = Series { ..sync(0), people: 8, span: span(1000, 1130) }
+  day = busy_day(
+    [(floor.loft, diary_of([series.booking()], []))],
+    [wanted(945, 1015, people: people)],
+    are_used: false,
+  )
   building = Building { rooms: floor.all_rooms, days: [day], series: [series] }
   standings = list_standings(list_histories(building), Ledger(building).within(filter), filter)
   standings.map(standing => (standing.empty_minutes, standing.turned_away))

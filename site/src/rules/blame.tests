@@ -1,32 +1,12 @@
 import ../sample/floor
 import ./calendar { Date }
 import ./diary { Diary }
-import ./helpers { booked, diary_of, monday, seen, span, wanted }
+import ./helpers { booked, busy_day, diary_of, seen, sync, wanted }
 
-fn series(id: SeriesId) -> Series {
-  Series {
-    id,
-    title: "Sync",
-    host: "Ada",
-    people: 2,
-    room: floor.loft,
-    weekday: :monday,
-    span: span(900, 1000),
-  }
-}
-
-// The four smaller rooms are booked all day.
+// Any wait would free the four smaller rooms, and blame has to take no notice of that.
 fn blamed(studio: Diary, loft: Diary, search: Search) -> List<SeriesId> {
-  var day = Day {
-    date: monday(1),
-    rooms: floor.all_rooms,
-    diaries: Map.of(floor.all_rooms, room => (room.id, diary_of([booked(800, 1800)], []))),
-    searches: [search],
-  }
-
-  day.diary(floor.studio) = studio
-  day.diary(floor.loft) = loft
-  blame(day, [series(1), series(2)])[0]
+  day = busy_day([(floor.studio, studio), (floor.loft, loft)], [search], are_used: false)
+  blame(day, [sync(1), sync(2)])[0]
 }
 
 fn missed(id: SeriesId) -> Diary { diary_of([booked(900, 1000, series: id)], []) }
@@ -49,5 +29,5 @@ test "a meeting that was moved to another weekday is blamed all the same" {
   var day = Day(Date { week: 1, weekday: :friday }, floor.all_rooms)
   day.diary(floor.loft) = missed(1)
   day.searches = [wanted(900, 1000, people: 9)]
-  expect blame(day, [series(1)]) == [[1]]
+  expect blame(day, [sync(1)]) == [[1]]
 }

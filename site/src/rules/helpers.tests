@@ -1,8 +1,11 @@
 // Short ways to write records by hand. A time is written as on a clock, so 930 is 9:30.
+import ../sample/floor
 import ./calendar { Date }
-import ./day { Search }
+import ./day { Day, Search }
 import ./diary { Booking, Diary, Headcount }
 import ./hours { Span }
+import ./rooms { Room }
+import ./series { Series }
 
 pub fn at(clock: Int) -> Int { clock / 100 * 60 + clock % 100 }
 
@@ -29,3 +32,27 @@ pub fn wanted(from: Int, to: Int, people: Int = 2) -> Search {
 }
 
 pub fn monday(week: Int) -> Date { Date { week, weekday: :monday } }
+
+// A series that meets on Mondays.
+pub fn sync(id: Int, room: Room = floor.loft) -> Series {
+  Series {
+    id,
+    title: "Sync",
+    host: "Ada",
+    people: 2,
+    room,
+    weekday: :monday,
+    span: span(900, 1000),
+  }
+}
+
+// A Monday on which every room is booked all day, apart from those that are given. Those bookings
+// are in use throughout, or else nobody comes to them.
+pub fn busy_day(others: [(Room, Diary)], take searches: List<Search> = [], are_used: Bool = true) -> Day {
+  all_day = diary_of([booked(800, 1800)], if are_used { [seen(800, 1800)] } else { [] })
+  var day = Day(monday(1), floor.all_rooms)
+  for room in floor.all_rooms { day.diary(room) = all_day }
+  for (room, diary) in others { day.diary(room) = diary }
+  day.searches = searches
+  day
+}

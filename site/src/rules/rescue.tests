@@ -2,23 +2,7 @@ import ../model { forever }
 import ../sample/floor
 import ./diary { Booking, Diary, Headcount }
 import ./release { Wait }
-import ./helpers { booked, diary_of, monday, seen, wanted }
-
-// Every room is booked and used all day, apart from those that are given.
-fn busy_day(others: [(Room, Diary)], searches: List<Search>) -> Day {
-  var day = Day {
-    date: monday(1),
-    rooms: floor.all_rooms,
-    diaries: Map.of(
-      floor.all_rooms,
-      room => (room.id, diary_of([booked(800, 1800)], [seen(800, 1800)])),
-    ),
-    searches,
-  }
-
-  for (room, diary) in others { day.diaries[room.id] = diary }
-  day
-}
+import ./helpers { booked, busy_day, diary_of, monday, seen, wanted }
 
 // The room is used all day, except for a booking that nobody comes to.
 fn no_show(from: Int, to: Int) -> Diary {

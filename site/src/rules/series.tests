@@ -1,15 +1,7 @@
 import ../sample/floor
-import ./helpers { booked, diary_of, monday, seen, span }
+import ./helpers { booked, diary_of, monday, seen, sync }
 
-const sync = Series {
-  id: 7,
-  title: "Sync",
-  host: "Ada",
-  people: 2,
-  room: floor.snug,
-  weekday: :monday,
-  span: span(900, 1000),
-}
+const weekly = sync(7, room: floor.snug)
 
 // Each character is a week, in which "x" is a meeting that was held and "." one that was missed.
 fn history(weeks: Str, room: Room = floor.snug) -> List<Meeting> {
@@ -19,11 +11,11 @@ fn history(weeks: Str, room: Room = floor.snug) -> List<Meeting> {
 
     // The booking that follows is always used, and mustn't count for the series.
     counts = if mark == 'x' { [seen(949, 1100)] } else { [seen(1000, 1100)] }
-    day.diary(room) = diary_of([sync.booking(), booked(1000, 1100)], counts)
+    day.diary(room) = diary_of([weekly.booking(), booked(1000, 1100)], counts)
     days.push(day)
   }
 
-  sync.meetings(days)
+  weekly.meetings(days)
 }
 
 test "three misses in a row at the end make a series abandoned" {
@@ -47,6 +39,6 @@ test "a meeting that was moved to another room counts all the same" {
 test "two bookings on one day are one meeting, which was held if anybody came to either" {
   var day = Day(monday(1), floor.all_rooms)
   day.diary(floor.snug) =
-    diary_of([booked(1400, 1500, series: 7), sync.booking()], [seen(1400, 1500)])
-  expect sync.meetings([day]) == [Meeting { date: monday(1), was_attended: true }]
+    diary_of([booked(1400, 1500, series: 7), weekly.booking()], [seen(1400, 1500)])
+  expect weekly.meetings([day]) == [Meeting { date: monday(1), was_attended: true }]
 }
