@@ -9,7 +9,7 @@ import ./page {
 with test_tabs
 
 // Nobody ever comes to Chess, but on 15 March Ana's group walks in at 10:58.
-const chess = """
+const ana_comes_early = """
   kind,date,from,to,room,people,who,series
   room,,,,Attic,4,,
   booking,2027-03-15,10:00,11:00,Attic,2,Bo,Chess
@@ -23,7 +23,7 @@ const chess = """
   count,2027-03-08,8:00,18:00,Attic,0,,
   """
 
-fn counted(from: Str, to: Str) -> Text { chess.replace("10:58,12:00", "{from},{to}") }
+fn counted(from: Str, to: Str) -> Text { ana_comes_early.replace("10:58,12:00", "{from},{to}") }
 
 fn expect_only_cy_rescued(tab: BrowserTab) {
   expect rescued(tab) == "1" and late(tab) == "0"
@@ -32,7 +32,7 @@ fn expect_only_cy_rescued(tab: BrowserTab) {
 }
 
 test "an early arrival is unbooked use, and doesn't hide an abandoned series" {
-  tab = open_with(chess)
+  tab = open_with(ana_comes_early)
   expect stretches(tab)
     == ["10:00–10:58 No-show", "10:58–11:00 Unbooked use", "11:00–12:00 Proper use"]
   expect tab.texts(css("#series tbody td"))
@@ -43,7 +43,7 @@ test "an early arrival is unbooked use, and doesn't hide an abandoned series" {
 }
 
 test "canceling gives back all of the booking but the early arrival's minutes" {
-  tab = open_with(chess)
+  tab = open_with(ana_comes_early)
   set_wait(tab, forever)
   expect rescued(tab) == "0"
   tab.click("Cancel Chess")
@@ -54,7 +54,7 @@ test "canceling gives back all of the booking but the early arrival's minutes" {
 }
 
 test "an early arrival belongs to the size that was counted, and not to the series" {
-  tab = open_with(chess)
+  tab = open_with(ana_comes_early)
   tab.click("3–4 people")
   expect times_shown(tab) == ["0 h", "0 h", "1.0 h", "2 min", "0 h"]
   for label in ["Show everything", "Chess"] { tab.click(label) }
@@ -79,32 +79,32 @@ test "those who leave when the booking ends came for it" {
 
 test "a booking of 30 minutes can end with an early arrival, and one of 29 can't" {
   (start, verdict) = each(("10:30", "Never came"), ("10:31", "In use"))
-  tab = open_with(chess.replace("03-15,10:00,11:00", "03-15,{start},11:00"))
+  tab = open_with(ana_comes_early.replace("03-15,10:00,11:00", "03-15,{start},11:00"))
   expect attendance(tab) == [verdict]
 }
 
 test "those who come early needn't have booked" {
-  tab = open_with(chess.replace("booking,2027-03-15,11:00,12:00,Attic,3,Ana,\n", ""))
+  tab = open_with(ana_comes_early.replace("booking,2027-03-15,11:00,12:00,Attic,3,Ana,\n", ""))
   expect stretches(tab) == ["10:00–10:58 No-show", "10:58–12:00 Unbooked use"]
   expect attendance(tab) == ["Never came"]
 }
 
 test "a booking can have both an overrun and an early arrival" {
-  tab = open_with("{chess}\ncount,2027-03-15,9:00,10:04,Attic,4,,")
+  tab = open_with("{ana_comes_early}\ncount,2027-03-15,9:00,10:04,Attic,4,,")
   expect stretches(tab)[..3]
     == ["9:00–10:04 Unbooked use", "10:04–10:58 No-show", "10:58–11:00 Unbooked use"]
   expect attendance(tab) == ["Never came"]
 }
 
 test "once anybody has come, there's no early arrival" {
-  tab = open_with("{chess}\ncount,2027-03-15,10:05,10:10,Attic,2,,")
+  tab = open_with("{ana_comes_early}\ncount,2027-03-15,10:05,10:10,Attic,2,,")
   expect stretches(tab) == ["10:00–10:05 No-show", "10:05–12:00 Proper use"]
   expect attendance(tab) == ["In use"]
 }
 
 test "a booking that's cut to end at 18:00 has no early arrival, whoever stays on" {
   tab = open_with(
-    "{chess}\nbooking,2027-03-15,17:00,18:30,Attic,2,Eve,\ncount,2027-03-15,17:55,19:00,Attic,2,,"
+    "{ana_comes_early}\nbooking,2027-03-15,17:00,18:30,Attic,2,Eve,\ncount,2027-03-15,17:55,19:00,Attic,2,,"
   )
   expect stretches(tab)[3..] == ["17:00–17:55 No-show", "17:55–18:00 Proper use"]
 }

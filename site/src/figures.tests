@@ -7,13 +7,13 @@ import ./file/opening
 import ./file/row { Row }
 import ./file/saving
 import ./model { Choice, forever, size_bands }
-import ./page { attributes, expect_figures, expect_replay, first_weeks, set_wait, waits }
+import ./page { expect_figures, expect_heat_map, expect_replay, first_weeks, set_wait, waits }
 import ./rules/building { Building }
 import ./rules/day { Day }
 import ./rules/rooms { Room }
 import ./sample/floor
 import ./sample/made_up
-import ./views/words { duration, failed_searches, percent }
+import ./views/words { duration, failed_searches }
 
 with test_tabs
 
@@ -128,32 +128,6 @@ fn expect_waits(tab: BrowserTab, days: [Day], choice: Choice) {
   expect tab.texts(css(".below")) == by_wait.map(one => "{model.count_chosen_late(days, one)}")
   expect tab.attribute(css(".notches [aria-pressed=true]"), "aria-description")
     == "{count_true(model.searches(days, choice))} rescued, {model.count_chosen_late(days, choice)} late"
-}
-
-// The heat map answers to everything but its own brush.
-fn expect_heat_map(tab: BrowserTab, days: [Day], choice: Choice) {
-  var labels = List<Text>(), discs = List<Text>()
-  for row, name in ["Mon", "Tue", "Wed", "Thu", "Fri"] {
-    for hour in 8..18 {
-      cell = Choice { ..choice, weekdays: (row, row), hours: (hour, hour) }
-      searches = model.searches(days, cell)
-      labels.push(
-        "{name} {hour}:00–{hour + 1}:00: {duration(model.empty_minutes(days, cell))} booked but "
-          + "empty, {failed_searches(searches.size)}, {count_true(searches)} rescued"
-      )
-
-      is_brushed =
-        choice.weekdays.0 <= row <= choice.weekdays.1 and choice.hours.0 <= hour <= choice.hours.1
-      expect tab.count(css(".cell.outside:nth-child({labels.size})")) == Int(not is_brushed)
-      if searches.is_empty() { continue }
-      discs.push("{searches.size}")
-      ring = tab.attribute(css(".cell:nth-child({labels.size}) .disc"), "style") else ""
-      expect ring.contains("--share: {percent(count_true(searches), searches.size)}%;")
-    }
-  }
-
-  expect attributes(tab, ".cells", ".cell", "aria-label") == labels
-  expect tab.texts(css(".disc")) == discs
 }
 
 fn expect_calendar(tab: BrowserTab, days: [Day], choice: Choice, name_of: fn(Day) -> Text) {

@@ -11,7 +11,7 @@ import ./rules/series { is_abandoned }
 with test_tabs
 
 // Nobody ever comes to Chess, but on 15 March Ana's meeting runs four minutes into it.
-const chess = """
+const ana_runs_over = """
   kind,date,from,to,room,people,who,series
   room,,,,Attic,4,,
   booking,2027-03-15,9:00,10:00,Attic,4,Ana,
@@ -31,14 +31,14 @@ const overrun_and_no_show: List<Text> = [
   "10:04–11:00 No-show",
 ]
 
-fn with_count_until(end: Str) -> Text { chess.replace("9:00,10:04", "9:00,{end}") }
+fn with_count_until(end: Str) -> Text { ana_runs_over.replace("9:00,10:04", "9:00,{end}") }
 
 fn with_count(file: Str, from: Str, to: Str, people: Int) -> Text {
   "{file}\ncount,2027-03-15,{from},{to},Attic,{people},,"
 }
 
 test "an overrun is unbooked use, and doesn't hide an abandoned series" {
-  tab = open_with(chess)
+  tab = open_with(ana_runs_over)
   expect stretches(tab) == overrun_and_no_show
   expect times_shown(tab) == ["2.9 h", "0 h", "1.0 h", "4 min", "26 h"]
   expect tab.texts(css("#series tbody td"))
@@ -49,7 +49,7 @@ test "an overrun is unbooked use, and doesn't hide an abandoned series" {
 }
 
 test "an overrun belongs to the size that was counted, and not to the series" {
-  tab = open_with(chess)
+  tab = open_with(ana_runs_over)
   tab.click("Chess")
   expect times_shown(tab) == ["2.9 h", "0 h", "0 h", "0 h", "0 h"]
   for label in ["Show everything", "3–4 people"] { tab.click(label) }
@@ -57,7 +57,7 @@ test "an overrun belongs to the size that was counted, and not to the series" {
 }
 
 test "a booking with an overrun can be released or canceled" {
-  tab = open_with(chess)
+  tab = open_with(ana_runs_over)
   set_wait(tab, 10)
   expect rescued(tab) == "2"
   set_wait(tab, forever)
@@ -78,7 +78,7 @@ test "eleven minutes claim the booking" {
 }
 
 test "a group that comes after an overrun is late by the booking's start" {
-  tab = open_with(with_count(chess, "10:12", "11:00", 2))
+  tab = open_with(with_count(ana_runs_over, "10:12", "11:00", 2))
   expect stretches(tab)[1..]
     == ["10:00–10:04 Unbooked use", "10:04–10:12 No-show", "10:12–11:00 Proper use"]
   expect attendance(tab) == ["In use"] and late(tab) == "0"
@@ -87,13 +87,13 @@ test "a group that comes after an overrun is late by the booking's start" {
 }
 
 test "without an empty minute there's no overrun, and nobody is late" {
-  tab = open_with(with_count(chess, "10:04", "11:00", 2))
+  tab = open_with(with_count(ana_runs_over, "10:04", "11:00", 2))
   expect stretches(tab) == ["9:00–11:00 Proper use"]
   expect tab.texts(css(".below")) == List.filled(13, "0")
 }
 
 test "those who run over needn't have booked" {
-  tab = open_with(chess.replace("booking,2027-03-15,9:00,10:00,Attic,4,Ana,\n", ""))
+  tab = open_with(ana_runs_over.replace("booking,2027-03-15,9:00,10:00,Attic,4,Ana,\n", ""))
   expect stretches(tab) == ["9:00–10:04 Unbooked use", "10:04–11:00 No-show"]
   expect attendance(tab) == ["Never came"]
 }
@@ -109,25 +109,25 @@ test "one person who comes to an empty room claims the booking" {
 }
 
 test "a booking of 30 minutes can have an overrun" {
-  tab = open_with(chess.replace("03-15,10:00,11:00", "03-15,10:00,10:30"))
+  tab = open_with(ana_runs_over.replace("03-15,10:00,11:00", "03-15,10:00,10:30"))
   expect stretches(tab).has("10:04–10:30 No-show") and attendance(tab) == ["Never came"]
 }
 
 test "a booking of 29 minutes can't" {
-  tab = open_with(chess.replace("03-15,10:00,11:00", "03-15,10:00,10:29"))
+  tab = open_with(ana_runs_over.replace("03-15,10:00,11:00", "03-15,10:00,10:29"))
   expect stretches(tab) == ["9:00–10:04 Proper use", "10:04–10:29 Early departure"]
   expect attendance(tab) == ["In use"]
 }
 
 test "a booking that's cut to start at 8:00 has no overrun, whoever was there before" {
   tab = open_with(
-    with_count("{chess}\nbooking,2027-03-15,7:30,8:45,Attic,2,Eve,", "7:00", "8:04", 2)
+    with_count("{ana_runs_over}\nbooking,2027-03-15,7:30,8:45,Attic,2,Eve,", "7:00", "8:04", 2)
   )
   expect stretches(tab)[..2] == ["8:00–8:04 Proper use", "8:04–8:45 Early departure"]
 }
 
 test "a search for one of the overrun's minutes isn't rescued, or blamed on the series" {
-  tab = open_with(chess.replace("10:10,10:20", "10:03,10:20"))
+  tab = open_with(ana_runs_over.replace("10:10,10:20", "10:03,10:20"))
   tab.click("Cancel Chess")
   expect rescued(tab) == "1" and tab.texts(css("#series td.turned-away")) == ["1"]
   tab.click("Cy, 3 people, 10:03–10:20: not rescued")

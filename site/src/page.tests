@@ -112,6 +112,33 @@ fn expect_rows(tab: BrowserTab, chart: Str, days: [Day], rows: [Choice], rescued
     })
 }
 
+// The heat map answers to everything but its own brush.
+pub fn expect_heat_map(tab: BrowserTab, days: [Day], choice: Choice) {
+  var labels = List<Text>(), discs = List<Text>()
+  for row, name in ["Mon", "Tue", "Wed", "Thu", "Fri"] {
+    for hour in 8..18 {
+      cell = Choice { ..choice, weekdays: (row, row), hours: (hour, hour) }
+      searches = model.searches(days, cell)
+      rescued = searches.count(is_rescued => is_rescued)
+      labels.push(
+        "{name} {hour}:00–{hour + 1}:00: {duration(model.empty_minutes(days, cell))} booked but "
+          + "empty, {failed_searches(searches.size)}, {rescued} rescued"
+      )
+
+      is_brushed =
+        choice.weekdays.0 <= row <= choice.weekdays.1 and choice.hours.0 <= hour <= choice.hours.1
+      expect tab.count(css(".cell.outside:nth-child({labels.size})")) == Int(not is_brushed)
+      if searches.is_empty() { continue }
+      discs.push("{searches.size}")
+      ring = tab.attribute(css(".cell:nth-child({labels.size}) .disc"), "style") else ""
+      expect ring.contains("--share: {percent(rescued, searches.size)}%;")
+    }
+  }
+
+  expect attributes(tab, ".cells", ".cell", "aria-label") == labels
+  expect tab.texts(css(".disc")) == discs
+}
+
 // The times that a room's blocks of one kind are drawn at.
 fn drawn_times(tab: BrowserTab, room: Room, kind: Str) -> List<(Int, Int)> {
   times_within(tab, "[data-room={room.title}] .track", css("[data-room={room.title}] {kind}"))

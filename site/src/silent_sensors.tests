@@ -6,7 +6,7 @@ import ./page { attendance, open_with, save_and_open, times_shown }
 with test_tabs
 
 // The Attic has no count after 1 March.
-const chess = """
+const silent_attic = """
   kind,date,from,to,room,people,who,series
   room,,,,Attic,4,,
   room,,,,Hall,8,,
@@ -23,7 +23,7 @@ const chess = """
   """
 
 fn with_zero_on(days: [Text]) -> Text {
-  chess + days.map(day => "\ncount,2027-03-{day},8:00,8:01,Attic,0,,").join("")
+  silent_attic + days.map(day => "\ncount,2027-03-{day},8:00,8:01,Attic,0,,").join("")
 }
 
 fn left_out(tab: BrowserTab) -> List<Text> {
@@ -32,7 +32,7 @@ fn left_out(tab: BrowserTab) -> List<Text> {
 }
 
 test "a silent sensor doesn't make a series abandoned, or rescue a search" {
-  tab = open_with(chess)
+  tab = open_with(silent_attic)
   expect times_shown(tab) == ["0 h", "0 h", "1.0 h", "40 h", "9.0 h"]
   expect tab.texts(css(".file-summary"))
     == ["ours.csv: 9 rows used (0 cut), 3 left out. 0 searches had a vacant room."]
@@ -45,7 +45,7 @@ test "a silent sensor doesn't make a series abandoned, or rescue a search" {
 }
 
 test "the timeline and the explanation say that a silent room has no count" {
-  tab = open_with(chess)
+  tab = open_with(silent_attic)
   expect tab.texts(css("#day h2")) == ["Monday, 22 March 2027, minute by minute"]
   expect tab.texts(css("#timeline .track")) == ["No count", ""]
   expect tab.count(css("[data-room=Attic] .stretch")) == 0
@@ -60,7 +60,7 @@ test "the timeline and the explanation say that a silent room has no count" {
 }
 
 test "a search belongs to a silent room that's large enough" {
-  tab = open_with(chess + "\nsearch,2027-03-22,11:00,11:30,,5,Di,")
+  tab = open_with(silent_attic + "\nsearch,2027-03-22,11:00,11:30,,5,Di,")
   expect tab.texts(css("#rooms .failed")) == ["1", "2"]
   tab.click("Attic")
   expect tab.texts(css(".gain")) == ["0 of 1 failed search rescued in the Attic"]
@@ -69,7 +69,7 @@ test "a search belongs to a silent room that's large enough" {
 }
 
 test "a silent room is still silent after saving and opening" {
-  tab = open_with(chess)
+  tab = open_with(silent_attic)
   figures = css(".overview, .charts, .details, .dock")
   before = tab.texts(figures)
   save_and_open(tab)

@@ -61,7 +61,7 @@ test "a refused file changes nothing but the message" {
   refused: List<(List<u8>, Text)> = [
     (concat([book_club.replace("2027-03-01,10:05", "2027-02-30,10:05")]), "Line 5: “2027-02-30”"),
     (concat([book_club.replace("12:00,Hall", "12:00,Hal")]), "Line 7: The room “Hal” is never"),
-    (concat([book_club_and(["room,,,,Hall,8,,"])]), "Line 17: The room “Hall” is already"),
+    (concat([book_club_and(["room,,,,Hall,8,,"])]), "Line 21: The room “Hall” is already"),
     (concat([book_club_and(["count,2027-05-31,9:00,10:00,Hall,1,,"])]), "over 14 calendar weeks"),
     (concat([stray_quotes]), "Line 3: A cell holds a line break. Look for a stray quote."),
     (concat([book_club, [0xe9]]), "UTF-8"),

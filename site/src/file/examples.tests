@@ -27,27 +27,24 @@ pub const half_counted_book_club = """
   search,2027-03-08,10:15,10:45,,2,Di,
   """
 
-const missing_counts = """
+// The same with both rooms known throughout, which has nothing untidy.
+pub const book_club = """
+  {half_counted_book_club}
   count,2027-03-01,8:00,18:00,Hall,0,,
   count,2027-03-03,8:00,18:00,Attic,0,,
   count,2027-03-08,8:00,18:00,Hall,0,,
   count,2027-03-17,8:00,18:00,Hall,0,,
   """
 
-// The same with both rooms known throughout, which has nothing untidy.
-pub const book_club = "{half_counted_book_club}\n{missing_counts}"
-
-// The first of the added lines is line 17.
-pub fn book_club_and(lines: [Text]) -> Text {
-  "{half_counted_book_club}\n{lines.join("\n")}\n{missing_counts}\n"
-}
+// The first of the added lines is line 21.
+pub fn book_club_and(lines: [Text]) -> Text { "{book_club}\n{lines.join("\n")}\n" }
 
 // The first of these is line 2.
 pub fn file_of(lines: [Text]) -> Text {
   "kind,date,from,to,room,people,who,series\n{lines.join("\n")}\n"
 }
 
-// Lines 17 to 25, which have each kind of untidiness.
+// Lines 21 to 29 of the book club, which have each kind of untidiness.
 pub const untidy_lines: List<Text> = [
   "booking,2027-03-06,10:00,11:00,Hall,4,Hal,",
   "booking,2027-03-01,10:30,11:30,Attic,2,Ivy,",

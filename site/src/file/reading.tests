@@ -74,7 +74,7 @@ test "a wrong header is refused" {
     == "Line 1: The header has to be kind,date,from,to,room,people,who,series."
 }
 
-fn why(line: Str) -> Text { refusal_of(book_club_and([line])).replace("Line 17: ", "") }
+fn why(line: Str) -> Text { refusal_of(book_club_and([line])).replace("Line 21: ", "") }
 
 test why {
   "desk,,,,Hall,1,,"                            => "The kind “desk” isn't room, booking, count or search."

@@ -12,13 +12,12 @@ test "a tidy file is used just as it is" {
 
 test "an untidy file has each row used or left out, with its reason" {
   tidied = tidy(read_rows(book_club_and(untidy_lines)))
-  expect tidied.used.map(row => row.line)
-    == List.filled_by(15, i => i + 2) + [19, 20, 25, 26, 27, 28, 29]
-  expect tidied.cut.map(row => (row.line, row.period?.to)) == [(20, 19 * 60)]
-  expect tidied.used[16].period?.to == 18 * 60
+  expect tidied.used.map(row => row.line) == List.filled_by(19, i => i + 2) + [23, 24, 29]
+  expect tidied.cut.map(row => (row.line, row.period?.to)) == [(24, 19 * 60)]
+  expect tidied.used[20].period?.to == 18 * 60
   expect reasons_for(untidy_lines) == [
-    (17, :weekend), (18, :overlaps(4)), (21, :search_partly_outside), (22, :unknown_date),
-    (23, :unknown_room), (24, :unknown_room),
+    (21, :weekend), (22, :overlaps(4)), (25, :search_partly_outside), (26, :unknown_date),
+    (27, :unknown_room), (28, :unknown_room),
   ]
 }
 
@@ -29,7 +28,7 @@ test "a row that only touches the opening hours is outside them" {
     "search,2027-03-01,7:59,9:00,,2,Jo,",
     "search,2027-03-01,8:00,18:00,,2,Jo,",
     "booking,2027-03-01,7:00,8:01,Hall,2,Jo,",
-  ]) == [(17, :outside_hours), (18, :outside_hours), (19, :search_partly_outside)]
+  ]) == [(21, :outside_hours), (22, :outside_hours), (23, :search_partly_outside)]
 }
 
 test "a count that's left out makes no date or room known, and one of 0 does" {
@@ -41,7 +40,7 @@ test "a count that's left out makes no date or room known, and one of 0 does" {
     "search,2027-03-04,9:00,10:00,,2,Jo,",
     "count,2027-03-04,17:59,20:00,Den,0,,",
     "room,,,,Den,2,,",
-  ]) == [(17, :unknown_room), (18, :weekend), (19, :outside_hours), (20, :unknown_date)]
+  ]) == [(21, :unknown_room), (22, :weekend), (23, :outside_hours), (24, :unknown_date)]
 }
 
 test "a booking is left out if its own room has no count in its own date's open hours" {
@@ -57,7 +56,7 @@ test "a booking gives way only to a kept one, higher in the file, in its own roo
     "booking,2027-03-01,7:00,8:30,Attic,2,Jo,",
     "booking,2027-03-01,10:00,11:00,Hall,2,Jo,",
     "booking,2027-03-17,10:00,11:00,Attic,2,Jo,",
-  ]) == [(17, :overlaps(4)), (19, :overlaps(18))]
+  ]) == [(21, :overlaps(4)), (23, :overlaps(22))]
 }
 
 test "a row that's left out isn't also counted as cut" {

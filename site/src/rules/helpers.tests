@@ -48,7 +48,11 @@ pub fn sync(id: Int, room: Room = floor.loft) -> Series {
 
 // A Monday on which every room is booked all day, apart from those that are given. Those bookings
 // are in use throughout, or else nobody comes to them.
-pub fn busy_day(others: [(Room, Diary)], take searches: List<Search> = [], are_used: Bool = true) -> Day {
+pub fn busy_day(
+  others: [(Room, Diary)],
+  take searches: List<Search> = [],
+  are_used: Bool = true,
+) -> Day {
   all_day = diary_of([booked(800, 1800)], if are_used { [seen(800, 1800)] } else { [] })
   var day = Day(monday(1), floor.all_rooms)
   for room in floor.all_rooms { day.diary(room) = all_day }

@@ -10,14 +10,14 @@ test "an untidy file lists each line that's left out or cut, with its reason" {
     == ["ours.csv: 22 rows used (1 cut), 6 left out. 1 search had a vacant room."]
   for list in ["Lines left out", "Lines cut"] { tab.click(css("summary", text: list)) }
   expect tab.texts(css("#left-out tbody tr")) == [
-    "17 It's on a weekend booking, 2027-03-06, 10:00, 11:00, Hall, 4, Hal",
-    "18 It overlaps the booking on line 4 booking, 2027-03-01, 10:30, 11:30, Attic, 2, Ivy",
-    "21 The search is partly outside 8:00–18:00 search, 2027-03-01, 17:30, 18:30, 2, Lee",
-    "22 No room has a count in that date's open hours booking, 2027-09-06, 10:00, 11:00, Attic, 3, Ana, Book club",
-    "23 The room has no count in any date's open hours room, Shed, 2",
-    "24 The room has no count in any date's open hours booking, 2027-03-03, 9:00, 10:00, Shed, 2, Max",
+    "21 It's on a weekend booking, 2027-03-06, 10:00, 11:00, Hall, 4, Hal",
+    "22 It overlaps the booking on line 4 booking, 2027-03-01, 10:30, 11:30, Attic, 2, Ivy",
+    "25 The search is partly outside 8:00–18:00 search, 2027-03-01, 17:30, 18:30, 2, Lee",
+    "26 No room has a count in that date's open hours booking, 2027-09-06, 10:00, 11:00, Attic, 3, Ana, Book club",
+    "27 The room has no count in any date's open hours room, Shed, 2",
+    "28 The room has no count in any date's open hours booking, 2027-03-03, 9:00, 10:00, Shed, 2, Max",
   ]
-  expect tab.texts(css("#cut td.line-number")) == ["20"]
+  expect tab.texts(css("#cut td.line-number")) == ["24"]
   expect tab.texts(css("#cut td.contents")) == ["booking, 2027-03-01, 17:00, 19:00, Hall, 6, Kit"]
 
   choose_file(tab, book_club)
@@ -42,12 +42,12 @@ test "every left-out line can be reached, however many there are" {
     seen += tab.texts(css("#left-out td.line-number"))
   }
 
-  expect seen == List.filled_by(60, i => "{i + 17}")
+  expect seen == List.filled_by(60, i => "{i + 21}")
   expect tab.texts(css("#left-out td.reason"))[0] == "It's wholly outside 8:00–18:00"
 
   // The table was left on its last page, which the next file doesn't have.
   choose_file(tab, book_club_and(untidy_lines))
-  expect tab.texts(css("#left-out td.line-number")) == ["17", "18", "21", "22", "23", "24"]
+  expect tab.texts(css("#left-out td.line-number")) == ["21", "22", "25", "26", "27", "28"]
 }
 
 test "a row is left out for its date first, then for its room, and then for the two together" {

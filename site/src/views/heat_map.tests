@@ -1,6 +1,6 @@
 import test_tabs { css, open_tab }
 import ../model { Choice }
-import ../page { attributes, expect_figures, first_weeks }
+import ../page { attributes, expect_figures, expect_heat_map, first_weeks }
 import ../sample/floor
 
 with test_tabs
@@ -9,22 +9,7 @@ test "each cell has its own hour's figures, for the chosen room" {
   set_time_limit(2m)
   tab = open_tab("/")
   tab.click("Library")
-  days = first_weeks().days
-  labels = attributes(tab, ".cells", ".cell", "aria-label")
-  var discs = List<Text>()
-  for row, name in ["Mon", "Tue", "Wed", "Thu", "Fri"] {
-    that_weekday = days.filter(day => day.date.weekday.short == name)
-    for hour in 8..18 {
-      choice = Choice { hours: (hour, hour), room: floor.library }
-      searches = model.searches(that_weekday, choice)
-      if searches.size > 0 { discs.push("{searches.size}") }
-      expect labels[row * 10 + hour - 8]
-        == "{name} {hour}:00–{hour + 1}:00: {duration(model.empty_minutes(that_weekday, choice))} "
-          + "booked but empty, {failed_searches(searches.size)}, {searches.count(it => it)} rescued"
-    }
-  }
-
-  expect tab.texts(css(".disc")) == discs
+  expect_heat_map(tab, first_weeks().days, Choice { room: floor.library })
 }
 
 test "a heading brushes its row or its column, and a second click clears that" {
