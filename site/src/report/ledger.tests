@@ -3,6 +3,7 @@
 // early arrivals, and series that meet anywhere.
 import random { Rng }
 import ../model { Choice, forever }
+import ../rules/attendance { was_attended }
 import ../rules/calendar { Weekday }
 import ../rules/day { Day, Search }
 import ../rules/diary { Booking, Diary, Headcount }
@@ -171,7 +172,7 @@ test "the odd records have overruns of every length, before meetings both held a
       for booking in diary.bookings {
         length = model.overrun(model.heads(diary), booking)
         _ = lengths.add(length)
-        if length > 0 { _ = attended.add(diary.was_attended(booking)) }
+        if length > 0 { _ = attended.add(was_attended(diary, booking)) }
       }
     }
   }

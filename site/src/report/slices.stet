@@ -1,4 +1,5 @@
 // Cuts the records into slices, each small enough to be wholly inside or outside any filter.
+import ../rules/attendance { owner_at }
 import ../rules/calendar { Date }
 import ../rules/day { Day }
 import ../rules/diary { Diary, SeriesId }
@@ -20,12 +21,12 @@ pub data TimeSlice {
 pub spec fn TimeSlice.describes(self, diary: Diary, minute: Minute) -> Bool {
   @class == use_at(diary, minute)
     and @people == group_at(diary, minute)
-    and @series == diary.owner_at(minute)?.series
+    and @series == owner_at(diary, minute)?.series
     and @span.from / 60 == minute / 60
 }
 
 pub spec fn group_at(diary: Diary, minute: Int) -> People? {
-  if diary.owner_at(minute) is some(booking) {
+  if owner_at(diary, minute) is some(booking) {
     some(booking.people)
   } else {
     diary.people_at(minute)
@@ -100,7 +101,7 @@ fn slice_from(diary: Diary, date: Date, room: Room, from: Minute) -> TimeSlice {
 }
 
 fn facts_at(diary: Diary, minute: Minute) -> (Use, People?, SeriesId?) {
-  booking = diary.owner_at(minute)
+  booking = owner_at(diary, minute)
   people = if booking is some(held) { some(held.people) } else { diary.people_at(minute) }
   (use_at(diary, minute), people, booking?.series)
 }

@@ -6,6 +6,7 @@ import ../rules/day { Day }
 import ../rules/diary { Diary }
 import ../rules/hours { closes, minutes_open, opens }
 import ../rules/rooms { Room }
+import ../rules/spillover { is_spillover }
 import ../rules/usage { Use, is_in_class }
 import ./filter { Filter, size_of }
 import ./ledger { Ledger }
@@ -27,7 +28,7 @@ spec fn is_counted(
     })
     and (if filter.series is some(id) {
       any b in diary.bookings {
-        b.span.has(minute) and not diary.is_spillover(b, minute) and b.series == id
+        b.span.has(minute) and not is_spillover(diary, b, minute) and b.series == id
       }
     })
 }

@@ -1,4 +1,5 @@
 // Which series turned a failed search away.
+import ./attendance { is_attending, was_attended }
 import ./day { Day, Search }
 import ./diary { SeriesId }
 import ./release { Policy }
@@ -18,7 +19,7 @@ pub spec fn stood_in_the_way(day: Day, id: SeriesId, search: Search) -> Bool {
       booking.series == id
         and booking.span.overlaps(search.span)
         and every minute in booking.span.from..booking.span.to {
-          not day.diary(room).is_present(booking, minute)
+          not is_attending(day.diary(room), booking, minute)
         }
     }
   }
@@ -73,7 +74,7 @@ fn find_suspects(day: Day) -> List<SeriesId> {
     diary.bookings
       .filter(
         booking => day.searches.any(search => booking.span.overlaps(search.span))
-          and not diary.was_attended(booking)
+          and not was_attended(diary, booking)
       )
       .filter_map(booking => booking.series)
   })

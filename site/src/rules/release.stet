@@ -1,4 +1,5 @@
 // Which minutes a policy would have made free for other members.
+import ./attendance { came_before, is_attending, was_attended }
 import ./diary { Booking, Diary, SeriesId }
 import ./hours { Minute, Span }
 import ./usage { use_at }
@@ -12,12 +13,12 @@ pub data Policy { wait: Wait? = none, canceled: List<SeriesId> = [] }
 
 // The minute from which the booking no longer holds its room, or none if it keeps it.
 pub fn released_at(diary: Diary, booking: Booking, policy: Policy) -> Int? {
-  if booking.series is some(id) and policy.canceled.has(id) and not diary.was_attended(booking) {
+  if booking.series is some(id) and policy.canceled.has(id) and not was_attended(diary, booking) {
     return booking.span.from
   }
 
   deadline = booking.span.from + try policy.wait
-  if deadline >= booking.span.to or diary.came_before(booking, deadline) { return none }
+  if deadline >= booking.span.to or came_before(diary, booking, deadline) { return none }
   deadline
 }
 
@@ -25,28 +26,30 @@ pub fn released_at(diary: Diary, booking: Booking, policy: Policy) -> Int? {
 pub fn came_too_late(diary: Diary, booking: Booking, policy: Policy) -> Bool {
   claim result == is_late(diary, booking, policy.wait)
 
-  released_at(diary, booking, policy) is not none and diary.was_attended(booking)
+  released_at(diary, booking, policy) is not none and was_attended(diary, booking)
 }
 
 // Nobody came during the wait, and somebody came after it. What's canceled makes no difference.
 pub spec fn is_late(diary: Diary, booking: Booking, wait: Wait?) -> Bool {
   minutes = wait else return false
   (from, to) = (booking.span.from, booking.span.to)
-  (every minute in from..from + minutes { not diary.is_present(booking, minute) })
-    and any minute in from + minutes..to { diary.is_present(booking, minute) }
+  (every minute in from..from + minutes { not is_attending(diary, booking, minute) })
+    and any minute in from + minutes..to { is_attending(diary, booking, minute) }
 }
 
 spec fn is_canceled(diary: Diary, booking: Booking, policy: Policy) -> Bool {
   booking.series is some(id)
     and policy.canceled.has(id)
-    and every minute in booking.span.from..booking.span.to { not diary.is_present(booking, minute) }
+    and every minute in booking.span.from..booking.span.to {
+      not is_attending(diary, booking, minute)
+    }
 }
 
 spec fn is_unclaimed_by(diary: Diary, booking: Booking, minute: Int, policy: Policy) -> Bool {
   policy.wait is some(wait)
     and minute >= booking.span.from + wait
     and every waited in booking.span.from..booking.span.from + wait {
-      not diary.is_present(booking, waited)
+      not is_attending(diary, booking, waited)
     }
 }
 
@@ -69,7 +72,7 @@ pub fn is_free(diary: Diary, minute: Minute, policy: Policy) -> Bool {
   // A group that arrives on time keeps the whole of its booking, whatever the policy, unless it
   // looks like an overrun.
   claim every b in diary.bookings {
-    if b.span.has(minute) and diary.is_present(b, b.span.from) { not result }
+    if b.span.has(minute) and is_attending(diary, b, b.span.from) { not result }
   }
 
   // That never costs a group its booking if it finds the room empty, or stays for over ten minutes.

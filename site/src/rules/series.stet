@@ -1,4 +1,5 @@
 // Repeating reservations, and when one counts as abandoned.
+import ./attendance { is_attending, was_attended }
 import ./calendar { Date, Weekday }
 import ./day { Day }
 import ./diary { Booking, SeriesId }
@@ -36,7 +37,7 @@ pub spec fn Series.meetings_on(self, day: Day) -> [Meeting] {
   was_attended = any room in day.rooms {
     any b in day.diary(room).bookings {
       b.series == @id
-        and any minute in b.span.from..b.span.to { day.diary(room).is_present(b, minute) }
+        and any minute in b.span.from..b.span.to { is_attending(day.diary(room), b, minute) }
     }
   }
 
@@ -64,7 +65,7 @@ fn Series.find_meeting(self, day: Day) -> List<Meeting> {
   if not is_booked { return [] }
   was_attended = day.rooms.any(room => {
     diary = day.diary(room)
-    diary.bookings.any(booking => booking.series == @id and diary.was_attended(booking))
+    diary.bookings.any(booking => booking.series == @id and was_attended(diary, booking))
   })
 
   [Meeting { date: day.date, was_attended }]

@@ -1,6 +1,8 @@
 // Divides a room's day into five classes of use.
+import ./attendance { came_before, is_attending, owner_at }
 import ./diary { Booking, Diary }
 import ./hours { Minute, Span, closes, opens }
+import ./spillover { is_spillover }
 
 pub table Use | title: Str        | meaning: Str {
   proper      | "Proper use"      | "Booked and in use, counting any break in the middle"
@@ -14,7 +16,7 @@ pub fn Use.is_booked_but_empty(self) -> Bool { self is :no_show | :left_early }
 
 // Whether someone has come since the booking began, up to and including this minute.
 spec fn has_come(diary: Diary, booking: Booking, minute: Int) -> Bool {
-  any earlier in booking.span.from..minute + 1 { diary.is_present(booking, earlier) }
+  any earlier in booking.span.from..minute + 1 { is_attending(diary, booking, earlier) }
 }
 
 // Whether someone is in the room at this minute, or will be before the booking ends.
@@ -29,13 +31,13 @@ pub spec fn is_in_class(diary: Diary, minute: Int, class: Use) -> Bool {
       b.span.has(minute) and has_come(diary, b, minute) and is_still_to_leave(diary, b, minute)
     }
     :no_show => any b in diary.bookings {
-      b.span.has(minute) and not diary.is_spillover(b, minute) and not has_come(diary, b, minute)
+      b.span.has(minute) and not is_spillover(diary, b, minute) and not has_come(diary, b, minute)
     }
     :left_early => any b in diary.bookings {
       b.span.has(minute) and has_come(diary, b, minute) and not is_still_to_leave(diary, b, minute)
     }
     :unbooked => (not diary.is_booked(minute) and diary.is_occupied(minute))
-      or any b in diary.bookings { diary.is_spillover(b, minute) }
+      or any b in diary.bookings { is_spillover(diary, b, minute) }
     :vacant => not diary.is_booked(minute) and not diary.is_occupied(minute)
   }
 }
@@ -47,11 +49,11 @@ pub fn use_at(diary: Diary, minute: Minute) -> Use {
   // A room with someone in it is never called empty.
   claim if diary.is_occupied(minute) { result is :proper | :unbooked }
 
-  booking = diary.owner_at(minute) else {
-    return if diary.saw_anyone(minute, minute + 1) { :unbooked } else { :vacant }
+  booking = owner_at(diary, minute) else {
+    return if diary.saw_anyone_at(minute) { :unbooked } else { :vacant }
   }
 
-  if not diary.came_before(booking, minute + 1) { return :no_show }
+  if not came_before(diary, booking, minute + 1) { return :no_show }
   if diary.saw_anyone(minute, booking.span.to) { :proper } else { :left_early }
 }
 

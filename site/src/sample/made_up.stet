@@ -8,9 +8,9 @@ import ../rules/diary { Booking }
 import ../rules/hours { Span, closes, opens }
 import ../rules/rooms { People, Room }
 import ../rules/series { Series }
-import ./attendance
 import ./floor
 import ./names
+import ./sensors
 
 // The weeks have no dates until they're saved.
 pub const first_monday = time.Date { year: 2027, month: 1, day: 4 }
@@ -112,12 +112,10 @@ fn use_room(edit rng: Rng, edit day: Day, room: Room, habits: [Habit]) {
   week = day.date.week
   edit diary = day.diary(room)
   for booking in copy diary.bookings {
-    if rng.chance(turnout(booking, week, habits)) {
-      attendance.attend(edit rng, edit diary, booking)
-    }
+    if rng.chance(turnout(booking, week, habits)) { sensors.attend(edit rng, edit diary, booking) }
   }
 
-  for _ in 0..4 { attendance.drop_in(edit rng, edit diary, room) }
+  for _ in 0..4 { sensors.drop_in(edit rng, edit diary, room) }
 }
 
 // The chance that anybody comes.

@@ -1,6 +1,6 @@
 // What the five classes mean, for anyone who can't hover over the overview.
-import ../rules/diary { longest_spillover, shortest_booking_to_spill_into }
 import ../rules/hours { clock_text, closes, opens }
+import ../rules/spillover { longest_spillover, shortest_booking_to_spill_into }
 import ../rules/usage { Use }
 
 pub view Definitions() {
