@@ -4,36 +4,56 @@ import time
 import unicode
 import ./row { ClockTime, Column, Kind, Period, Refusal, Row, header, most_people }
 
-// A row that isn't blank, as its trimmed cells. It has none if its quotes make no sense.
-data Line { number: Int, cells: List<Text>, has_line_break: Bool = false }
+// What stops a line from being read as cells. A line break in a cell is valid CSV, but it's also
+// how the rows between two stray quotes get lost.
+table Flaw   | why: Str {
+  line_break | "A cell holds a line break. Look for a stray quote."
+  bad_quotes | "A quote or a line break is out of place."
+}
+
+type Contents = cells(List<Text>) | flawed(Flaw)
+
+// A line that isn't blank. Its cells are trimmed.
+data Line { number: Int, contents: Contents }
 
 pub fn read_rows(text: Str) -> List<Row> {
   lines = split_lines(text)
-  first = lines.first() else fail wrong_header(1)
-  first.refuse_a_line_break()
-  if not is_header(first.cells) { fail wrong_header(first.number) }
+  check_header(lines)
+  listed_at = find_listings(lines)
+  if find_unlisted(lines, listed_at) is some(at) {
+    // Any other fault in this line, or in one above it, is named first.
+    for line in lines[1..at + 1] { _ = line.row(listed_at) }
+    fail lines[at].refusal("The room “{lines[at].cell(:room)}” is never listed.")
+  }
 
-  // A room may be listed below the rows that name it, and even below a bad line.
+  lines[1..].map(line => line.row(listed_at))
+}
+
+fn check_header(lines: [Line]) {
+  first = lines.first() else fail wrong_header(1)
+  match first.contents {
+    :cells(cells) if is_header(cells) => {}
+    :flawed(:line_break) => fail first.refusal(Flaw.line_break.why)
+    else => fail wrong_header(first.number)
+  }
+}
+
+// The line that first lists each room. It may be below the rows that name it, or below a bad line.
+fn find_listings(lines: [Line]) -> Map<Text, Int> {
   var listed_at = Map<Text, Int>()
   for line in lines {
     if line.cell(:kind) == "room" { _ = listed_at.get_or_insert(line.cell(:room), line.number) }
   }
 
-  // Stray quotes may have swallowed a room's row. The file is then refused at those instead.
-  may_hide_a_room = lines.any(line => line.has_line_break)
-  lines[1..].map(line => {
-    row = line.row()
-    if row.kind == :search { return row }
-    listing = listed_at.get(row.room) else {
-      if may_hide_a_room { return row }
-      fail line.refusal("The room “{row.room}” is never listed.")
-    }
+  listed_at
+}
 
-    if row.kind == :room and listing != line.number {
-      fail line.refusal("The room “{row.room}” is already listed, on line {listing}.")
-    }
-
-    row
+// The position of the first line whose room is never listed. That can't be said of any room in a
+// file with a line break, since the quotes around it may have swallowed the room's row.
+fn find_unlisted(lines: [Line], listed_at: Map<Text, Int>) -> Int? {
+  if lines.any(line => line.contents is :flawed(:line_break)) { return none }
+  lines.find_where(line => {
+    line.cell(:kind) is "booking" | "count" and not listed_at.has(line.cell(:room))
   })
 }
 
@@ -52,18 +72,20 @@ fn split_lines(text: Str) -> List<Line> {
 }
 
 fn keep(edit lines: List<Line>, outcome: csv.LineResult, reader: csv.LineReader) {
-  match outcome {
-    :need_input => {}
-    :invalid(_) => lines.push(Line { number: reader.line, cells: [] })
-    :row => {
-      // This comes before trimming, which would take a line break off either end of a cell.
-      has_line_break = reader.row.any(cell => cell.has('\n') or cell.has('\r'))
-      cells = reader.row.map(value_in)
-      if has_line_break or cells.any(cell => not cell.is_empty()) {
-        lines.push(Line { number: reader.line, cells, has_line_break })
-      }
-    }
+  contents: Contents = match outcome {
+    :need_input => return
+    :invalid(_) => :flawed(:bad_quotes)
+    :row => contents_of(reader.row)
   }
+
+  is_blank = contents is :cells(cells) and cells.all(cell => cell.is_empty())
+  if not is_blank { lines.push(Line { number: reader.line, contents }) }
+}
+
+fn contents_of(row: [Text]) -> Contents {
+  // This comes before trimming, which would take a line break off either end of a cell.
+  if row.any(cell => cell.has('\n') or cell.has('\r')) { return :flawed(:line_break) }
+  :cells(row.map(value_in))
 }
 
 // This takes off the ' that saving puts before a name that looks like a formula.
@@ -80,16 +102,9 @@ fn wrong_header(line: Int) -> Refusal {
 
 fn Line.refusal(self, why: Str) -> Refusal { Refusal { line: @number, why } }
 
-// It's valid CSV, but it's also how the rows between two stray quotes get lost.
-fn Line.refuse_a_line_break(self) {
-  if @has_line_break {
-    fail @refusal("A cell holds a line break. Look for a stray quote.")
-  }
-}
-
-// A row may stop short of its last cells.
+// A row may stop short of its last cells, and a flawed line has none.
 fn Line.cell(self, column: Column) -> Str {
-  if Int(column) < @cells.size { @cells[Int(column)] } else { "" }
+  if @contents is :cells(cells) and Int(column) < cells.size { cells[Int(column)] } else { "" }
 }
 
 fn Line.needed(self, column: Column) -> Str {
@@ -97,12 +112,11 @@ fn Line.needed(self, column: Column) -> Str {
   @cell(column)
 }
 
-fn Line.row(self) -> Row {
-  @refuse_a_line_break()
-  if @cells.is_empty() { fail @refusal("A quote or a line break is out of place.") }
+fn Line.row(self, listed_at: Map<Text, Int>) -> Row {
+  if @contents is :flawed(flaw) { fail @refusal(flaw.why) }
   kind = Kind.from_name(@needed(:kind))
     else fail @refusal("The kind “{@cell(:kind)}” isn't room, booking, count or search.")
-  Row {
+  row = Row {
     line: @number,
     kind,
     period: if kind == :room { none } else { @period() },
@@ -111,6 +125,12 @@ fn Line.row(self) -> Row {
     who: if kind is :booking | :search { @needed(:who) } else { "" },
     series: if kind == :booking { @cell(:series) } else { "" },
   }
+
+  if kind == :room and listed_at[row.room] != @number {
+    fail @refusal("The room “{row.room}” is already listed, on line {listed_at[row.room]}.")
+  }
+
+  row
 }
 
 fn Line.period(self) -> Period {

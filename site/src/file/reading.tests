@@ -69,6 +69,7 @@ test "a wrong header is refused" {
     book_club.replace(",", ";"),
     book_club.replace("from,to", "to,from"),
     book_club.replace("series", "series,notes"),
+    book_club.replace("kind", `"kind"s`),
   )
   expect refusal_of(wrong)
     == "Line 1: The header has to be kind,date,from,to,room,people,who,series."
@@ -95,6 +96,7 @@ test why {
   "room,,,,Shed,2.5,,"                          => "“2.5” isn't a number of people from 1 to 999."
   "room,,,,Hall,8,,"                            => "The room “Hall” is already listed, on line 2."
   "count,2027-03-06,6:00,7:00,hall,1,,"         => "The room “hall” is never listed."
+  "count,2027-03-06,6:00,7:00,hall,x,,"         => "“x” isn't a number of people from 0 to 999."
   `search,2027-03-01,9:00,10:00,,1,"Bo,`        => "A quote or a line break is out of place."
 }
 
