@@ -1,7 +1,13 @@
-// Decides which of a file's rows are used, which are cut and which are left out.
+// Decides which of a file's rows are used, which are cut and which are left out, by the first three
+// steps in README.md. The fourth, that the highest count is believed, drops no row, and is taken by
+// `Diary.people_at`.
 import time
 import ../rules/hours { closes, opens }
 import ./row { Period, Row }
+import ./tidying_spec {
+  date_has_count, have_no_clash, is_cut_from, is_in_hours, is_kept, is_tidy, room_has_count,
+  room_has_count_on,
+}
 
 pub type Reason =
   | weekend
@@ -17,85 +23,6 @@ pub data LeftOut { row: Row, reason: Reason }
 // Each list is in the order of the file. `used` has its rows as they are after cutting, and `cut`
 // has those of them that were cut, as they were written.
 pub data Tidied { used: List<Row>, cut: List<Row>, left_out: List<LeftOut> }
-
-// Some of it is in a weekday's opening hours, and all of it if it's a search.
-spec fn is_in_hours(row: Row) -> Bool {
-  period = row.period else return true
-  period.date.weekday() <= 5
-    and max(period.from, opens) < min(period.to, closes)
-    and if row.kind == :search { opens <= period.from and period.to <= closes }
-}
-
-spec fn is_counted(date: time.Date, rows: [Row]) -> Bool {
-  any count in rows {
-    count.kind == :count and is_in_hours(count) and count.period?.date == date
-  }
-}
-
-spec fn has_a_count(room: Text, rows: [Row]) -> Bool {
-  any count in rows {
-    count.kind == :count and is_in_hours(count) and count.room == room
-  }
-}
-
-spec fn is_counted_in(room: Text, date: time.Date, rows: [Row]) -> Bool {
-  any count in rows {
-    count.kind == :count
-      and is_in_hours(count)
-      and count.room == room
-      and count.period?.date == date
-  }
-}
-
-// There's a count for whichever of a date and a room the row has, and for both together.
-spec fn is_known(row: Row, rows: [Row]) -> Bool {
-  period = row.period else return has_a_count(row.room, rows)
-  if row.kind == :search {
-    is_counted(period.date, rows)
-  } else {
-    is_counted_in(row.room, period.date, rows)
-  }
-}
-
-// Both book the same room for some of the same open time.
-spec fn clash(a: Row, b: Row) -> Bool {
-  a.kind == :booking
-    and b.kind == :booking
-    and a.room == b.room
-    and a.period is some(one)
-    and b.period is some(other)
-    and one.date == other.date
-    and max(max(one.from, other.from), opens) < min(min(one.to, other.to), closes)
-}
-
-spec fn have_no_clash(rows: [Row]) -> Bool {
-  every later in 0..rows.size {
-    every earlier in 0..later { not clash(rows[earlier], rows[later]) }
-  }
-}
-
-// There's nothing to cut or leave out. Which lines the rows are on makes no difference.
-pub spec fn is_tidy(rows: [Row]) -> Bool {
-  have_no_clash(rows) and every row in rows {
-    is_in_hours(row) and not runs_over(row) and is_known(row, rows)
-  }
-}
-
-// It's the row as it was written, but with only the time that's in the opening hours.
-spec fn is_cut_from(used: Row, written: Row) -> Bool {
-  used.line == written.line
-    and used.kind == written.kind
-    and used.room == written.room
-    and used.people == written.people
-    and used.who == written.who
-    and used.series == written.series
-    and if written.period is some(whole) {
-      used.period is some(part)
-        and part.date == whole.date
-        and part.from == max(whole.from, opens)
-        and part.to == min(whole.to, closes)
-    }
-}
 
 pub fn tidy(rows: [Row]) -> Tidied {
   // Each row is either used or left out, and never both.
@@ -144,45 +71,36 @@ pub fn tidy(rows: [Row]) -> Tidied {
       tidied.left_out.push(LeftOut { row, reason })
     } else {
       tidied.used.push(cut_to_hours(row))
-      if runs_over(row) { tidied.cut.push(row) }
+      if reaches_outside_hours(row) { tidied.cut.push(row) }
     }
   }
 
   // The count that made a date or a room known is itself used.
   prove every date: time.Date {
-    if is_counted(date, rows) { is_counted(date, tidied.used) }
+    if date_has_count(date, rows) { date_has_count(date, tidied.used) }
   }
 
   prove every room: Text {
-    if has_a_count(room, rows) { has_a_count(room, tidied.used) }
+    if room_has_count(room, rows) { room_has_count(room, tidied.used) }
   }
 
   prove every room: Text {
     every date: time.Date {
-      if is_counted_in(room, date, rows) { is_counted_in(room, date, tidied.used) }
+      if room_has_count_on(room, date, rows) { room_has_count_on(room, date, tidied.used) }
     }
   }
 
   tidied
 }
 
-// The first three steps of tidying keep the row at this position, given what became of those above.
-spec fn is_kept(rows: [Row], reasons: [Reason?], position: Int) -> Bool {
-  require 0 <= position < rows.size and position <= reasons.size
-
-  is_in_hours(rows[position]) and is_known(rows[position], rows) and every higher in 0..position {
-    not (reasons[higher] is none and clash(rows[higher], rows[position]))
-  }
-}
-
-// Why each row is left out, or none if it's used.
+// Why each row is left out, or none if it's used. The first step to leave it out gives the reason.
 fn find_reasons(rows: [Row]) -> List<Reason?> {
   claim result.size == rows.size
   claim every i in 0..rows.size { (result[i] is none) == is_kept(rows, result, i) }
 
   counted = find_counted(rows)
 
-  // The positions of the bookings that are kept, for each date and room.
+  // The positions of the bookings that have been kept so far.
   var kept = Map<Place, List<Int>>()
   var reasons = List<Reason?>()
   for i, row in rows {
@@ -199,15 +117,8 @@ fn find_reasons(rows: [Row]) -> List<Reason?> {
       }
     }
 
-    var reason = why_closed(row) else why_unknown(row, counted)
-    if reason is none and place_booked(row) is some(place) {
-      edit higher = kept.get_or_insert(place, [])
-      match higher.first_where(other => overlap(rows[other], row)) {
-        some(other) => reason = Reason.overlaps(rows[other].line)
-        none => higher.push(i)
-      }
-    }
-
+    reason = why_closed(row) else why_unknown(row, counted) else why_overlapping(row, rows, kept)
+    if reason is none and place_booked(row) is some(place) { kept.get_or_insert(place, []).push(i) }
     prove (reason is none) == is_kept(rows, reasons, i)
     reasons.push(reason)
   }
@@ -215,6 +126,39 @@ fn find_reasons(rows: [Row]) -> List<Reason?> {
   reasons
 }
 
+// Step 1 leaves out what's outside a weekday's opening hours, and cuts what's partly inside.
+fn why_closed(row: Row) -> Reason? {
+  claim (result is none) == is_in_hours(row)
+
+  period = try row.period
+  if period.date.weekday() > 5 { return :weekend }
+  if period.to <= opens or period.from >= closes { return :outside_hours }
+  if row.kind == :search and reaches_outside_hours(row) { :search_partly_outside } else { none }
+}
+
+fn reaches_outside_hours(row: Row) -> Bool {
+  row.period is some(period) and (period.from < opens or period.to > closes)
+}
+
+fn cut_to_hours(row: Row) -> Row {
+  require why_closed(row) is none
+  claim is_cut_from(result, row)
+
+  period = row.period else return row
+  Row {
+    ..row,
+    period: Period { ..period, from: max(period.from, opens), to: min(period.to, closes) },
+  }
+}
+
+// Step 2 leaves out the dates, the rooms and the rooms' days that have no count.
+fn why_unknown(row: Row, counted: Counted) -> Reason? {
+  if row.period is some(period) and not counted.dates.has(period.date) { return :unknown_date }
+  if row.kind != :search and not counted.rooms.has(row.room) { return :unknown_room }
+  if counted.places.has(try place_booked(row)) { none } else { :unknown_room_that_day }
+}
+
+// One room on one date.
 data Place { date: time.Date, room: Text }
 
 fn place_booked(row: Row) -> Place? {
@@ -225,23 +169,14 @@ fn place_booked(row: Row) -> Place? {
   }
 }
 
-fn why_closed(row: Row) -> Reason? {
-  claim (result is none) == is_in_hours(row)
-
-  period = try row.period
-  if period.date.weekday() > 5 { return :weekend }
-  if period.to <= opens or period.from >= closes { return :outside_hours }
-  if row.kind == :search and runs_over(row) { :search_partly_outside } else { none }
-}
-
 // The dates, the rooms and the pairs of them that have a count in the opening hours, even one of 0.
 data Counted { dates: Set<time.Date> = Set(), rooms: Set<Text> = Set(), places: Set<Place> = Set() }
 
 fn find_counted(rows: [Row]) -> Counted {
-  claim every date: time.Date { result.dates.has(date) == is_counted(date, rows) }
-  claim every room: Text { result.rooms.has(room) == has_a_count(room, rows) }
+  claim every date: time.Date { result.dates.has(date) == date_has_count(date, rows) }
+  claim every room: Text { result.rooms.has(room) == room_has_count(room, rows) }
   claim every place: Place {
-    result.places.has(place) == is_counted_in(place.room, place.date, rows)
+    result.places.has(place) == room_has_count_on(place.room, place.date, rows)
   }
 
   var counted = Counted {}
@@ -256,29 +191,15 @@ fn find_counted(rows: [Row]) -> Counted {
   counted
 }
 
-fn why_unknown(row: Row, counted: Counted) -> Reason? {
-  if row.period is some(period) and not counted.dates.has(period.date) { return :unknown_date }
-  if row.kind != :search and not counted.rooms.has(row.room) { return :unknown_room }
-  if counted.places.has(try place_booked(row)) { none } else { :unknown_room_that_day }
+// Step 3 leaves out a booking that overlaps a kept one, higher in the file, in the same room.
+fn why_overlapping(row: Row, rows: [Row], kept: Map<Place, List<Int>>) -> Reason? {
+  higher = try kept.get(try place_booked(row))
+  other = try higher.first_where(position => overlap(rows[position], row))
+  :overlaps(rows[other].line)
 }
 
 // Two rows that both reach into the opening hours overlap there, if they overlap at all. So they
 // needn't be cut first.
 fn overlap(a: Row, b: Row) -> Bool {
   a.period is some(one) and b.period is some(other) and one.from < other.to and other.from < one.to
-}
-
-fn runs_over(row: Row) -> Bool {
-  row.period is some(period) and (period.from < opens or period.to > closes)
-}
-
-fn cut_to_hours(row: Row) -> Row {
-  require why_closed(row) is none
-  claim is_cut_from(result, row)
-
-  period = row.period else return row
-  Row {
-    ..row,
-    period: Period { ..period, from: max(period.from, opens), to: min(period.to, closes) },
-  }
 }

@@ -12,7 +12,8 @@ import ./filter { Filter, size_of }
 import ./ledger { Ledger }
 import ./slices { TimeSlice, group_at, run_through, slice_day, slice_days, slice_diary }
 
-spec fn is_counted(
+// This minute of the room is in the class, and the filter picks it.
+spec fn minute_matches(
   diary: Diary,
   date: Date,
   room: Room,
@@ -37,7 +38,7 @@ spec fn minutes_in_room(day: Day, room: Room, filter: Filter, class: Use) -> Int
   require day.rooms.has(room)
 
   range_list(opens, closes)
-    .count(minute => is_counted(day.diary(room), day.date, room, minute, filter, class))
+    .count(minute => minute_matches(day.diary(room), day.date, room, minute, filter, class))
 }
 
 spec fn minutes_on_record(days: [Day], filter: Filter, class: Use) -> Int {
@@ -64,13 +65,13 @@ proof fn run_adds_up(
   require run_through(slices, opens, to)
   require every slice in slices { slice.is_true_to(diary, date, room) }
   claim minutes_in(slices, filter, class)
-    == range_list(opens, to).count(minute => is_counted(diary, date, room, minute, filter, class))
+    == range_list(opens, to).count(minute => minute_matches(diary, date, room, minute, filter, class))
 
   if slices.last() is some(last) {
     run_adds_up(slices[..slices.size - 1], last.span.from, diary, date, room, filter, class)
     range_list_join(opens, last.span.from, to)
     prove every minute in last.span.from..to {
-      is_counted(diary, date, room, minute, filter, class)
+      minute_matches(diary, date, room, minute, filter, class)
         == (filter.has_slice(last) and last.class == class)
     }
   }
