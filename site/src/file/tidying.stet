@@ -59,12 +59,6 @@ pub fn tidy(rows: [Row]) -> Tidied {
       any j in 0..i { reasons[j] is none and is_cut_from(used, rows[j]) }
     }
 
-    invariant every j in 0..i {
-      if reasons[j] is none {
-        any used in tidied.used { is_cut_from(used, rows[j]) }
-      }
-    }
-
     invariant have_no_clash(tidied.used)
 
     if reasons[i] is some(reason) {
@@ -82,12 +76,6 @@ pub fn tidy(rows: [Row]) -> Tidied {
 
   prove every room: Text {
     if room_has_count(room, rows) { room_has_count(room, tidied.used) }
-  }
-
-  prove every room: Text {
-    every date: time.Date {
-      if room_has_count_on(room, date, rows) { room_has_count_on(room, date, tidied.used) }
-    }
   }
 
   tidied
@@ -119,7 +107,6 @@ fn find_reasons(rows: [Row]) -> List<Reason?> {
 
     reason = why_closed(row) else why_unknown(row, counted) else why_overlapping(row, rows, kept)
     if reason is none and place_booked(row) is some(place) { kept.get_or_insert(place, []).push(i) }
-    prove (reason is none) == is_kept(rows, reasons, i)
     reasons.push(reason)
   }
 

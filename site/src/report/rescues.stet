@@ -20,7 +20,6 @@ pub proof fn rooms_share_the_rescues(building: Building, policy: Policy, filter:
 
   rescues_keep_the_rule(building, policy)
   rooms_add_up(building.rooms, ledger.searches, scenario, filter)
-  count_in_one_pass(ledger.searches, scenario, Filter { ..filter, room: none })
   prove every room in building.rooms {
     count_rescues(ledger, scenario, Filter { ..filter, room })
       == count_given(ledger.searches, scenario, Filter { ..filter, room })

@@ -64,8 +64,8 @@ proof fn run_adds_up(
 ) {
   require run_through(slices, opens, to)
   require every slice in slices { slice.is_true_to(diary, date, room) }
-  claim minutes_in(slices, filter, class)
-    == range_list(opens, to).count(minute => minute_matches(diary, date, room, minute, filter, class))
+  claim minutes_in(slices, filter, class) == range_list(opens, to)
+    .count(minute => minute_matches(diary, date, room, minute, filter, class))
 
   if slices.last() is some(last) {
     run_adds_up(slices[..slices.size - 1], last.span.from, diary, date, room, filter, class)
