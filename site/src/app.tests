@@ -1,7 +1,7 @@
 import test_tabs { BrowserTab, css, open_tab, wait }
 import ./file/examples { full_quarter, long_name, outsized }
 import ./model { forever }
-import ./page { attributes, open_with, set_wait, times_shown }
+import ./page { attributes, day_name, open_with, set_wait, times_shown }
 import ./sample/floor
 import ./sample/made_up
 
@@ -23,7 +23,7 @@ test "other weeks keep the slider and the room, and drop what belonged to the ol
   // The Loft is large enough for every search.
   days = made_up.building(2).days
   worst = days.sorted_by(day => -day.searches.size)[0]
-  expect tab.texts(css("#day h2")) == ["{worst.date.text()}, minute by minute"]
+  expect tab.texts(css("#day h2")) == ["{day_name(worst)}, minute by minute"]
   rescued = days.sum(day => model.rescues(day, 5).count(room => room == floor.loft))
   expect tab.texts(css(".gain"))
     == ["{rescued} of {days.sum(day => day.searches.size)} failed searches rescued in the Loft"]

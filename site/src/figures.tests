@@ -7,7 +7,9 @@ import ./file/opening
 import ./file/row { Row }
 import ./file/saving
 import ./model { Choice, forever, size_bands }
-import ./page { expect_figures, expect_heat_map, expect_replay, first_weeks, set_wait, waits }
+import ./page {
+  day_name, expect_figures, expect_heat_map, expect_replay, first_weeks, set_wait, waits,
+}
 import ./rules/building { Building }
 import ./rules/day { Day }
 import ./rules/rooms { Room }
@@ -31,7 +33,7 @@ const choices: List<Choice> = [
 test "every chart answers to the slider, the canceled series and all the filters together" {
   set_time_limit(5m)
   choice = choices[each(0..choices.size)]
-  expect_every_chart(open_tab("/"), first_weeks(), choice, day => day.date.text())
+  expect_every_chart(open_tab("/"), first_weeks(), choice, day_name)
 }
 
 // Made-up weeks that are made irregular. The Cabin and every third date have no counts, there's a

@@ -10,6 +10,9 @@ import ./views/words { failed_searches, duration, percent }
 // The weeks that the page opens with.
 pub fn first_weeks() -> Building { made_up.building(1) }
 
+// What the page should call a day of the made-up weeks.
+pub fn day_name(day: Day) -> Text { "{day.date.weekday.title}, week {day.date.week}" }
+
 pub fn choose_file(tab: BrowserTab, contents: [u8], name: Str = "ours.csv") {
   tab.add_file(name, "text/csv", contents)
   tab.type(css("input[type=file]"), name)

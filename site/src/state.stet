@@ -1,5 +1,5 @@
 // What the person has chosen, and the records that the choices apply to.
-import ./file/opening { Opened }
+import ./file/opening
 import ./file/saving
 import ./report/brush { Brush }
 import ./report/filter { Filter, GroupSize }
@@ -8,19 +8,13 @@ import ./rules/calendar { Date }
 import ./rules/diary { SeriesId }
 import ./rules/release { Wait }
 import ./rules/rooms { Room }
-import ./sample/made_up
+import ./source { OpenFile, Source }
 
-pub data OpenFile { name: Text, records: Opened }
-
-// Without a file, the page shows the weeks that the seed makes up.
-pub var file: OpenFile? = none
+// The seed of the latest made-up weeks.
 var seed = 1
 
-pub live building = if @file is some(file) {
-  file.records.building
-} else {
-  made_up.building(@seed)
-}
+pub var source = Source.from_seed(@seed)
+pub live building = @source.building()
 
 // Why the last file that was chosen wasn't opened.
 pub var refusal: Text? = none
@@ -81,7 +75,7 @@ pub action open_file(chosen: File) {
   name = Files.name(chosen)
   text = (await Files.read_text(chosen)) else return refuse(name, "It can't be read as UTF-8 text.")
   records = opening.open(text) catch fault { return refuse(name, fault.text()) }
-  @file = OpenFile { name, records }
+  @source = :file(OpenFile { name, records })
   clear_filter()
   drop_choices_of_records()
 }
@@ -89,21 +83,17 @@ pub action open_file(chosen: File) {
 fn refuse(name: Str, why: Str) { @refusal = "{name} wasn't opened. {why}" }
 
 pub fn save_file() {
-  rows = match @file {
-    some(file) => file.records.rows.used
-    none => saving.list_rows(@building, made_up.first_monday)
-  }
-
-  Files.download(Files.from_bytes("room-records.csv", "text/csv", saving.write_rows(rows)))
+  text = saving.write_rows(@source.rows_to_save())
+  Files.download(Files.from_bytes("room-records.csv", "text/csv", text))
 }
 
 // Made-up weeks all have the same rooms, so most filters can stay unless this leaves a file.
 pub fn make_up_other_weeks() {
   open_file.stop()
-  if @file is not none { clear_filter() }
-  @file = none
-  @refusal = none
+  if @source is :file(_) { clear_filter() }
   @seed += 1
+  @source = Source.from_seed(@seed)
+  @refusal = none
   drop_choices_of_records()
 }
 

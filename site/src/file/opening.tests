@@ -14,8 +14,8 @@ test "rooms go by seats, days by date, and searches by start time, and then by t
   building =
     open(book_club_and(["room,,,,Alcove,4,,", "count,2027-03-01,8:00,9:00,Alcove,0,,"])).building
   expect building.rooms.map(room => room.title) == ["Attic", "Alcove", "Hall"]
-  expect building.days.map(day => day.date.text())
-    == ["Monday, week 1", "Wednesday, week 1", "Monday, week 2", "Wednesday, week 3"]
+  expect building.days.map(day => (day.date.week, day.date.weekday))
+    == [(1, :monday), (1, :wednesday), (2, :monday), (3, :wednesday)]
   expect building.days.map(day => day.searches.map(search => search.member).join(" "))
     == ["", "Bo, Jr. Cy", "Di", "Fay Gus"]
 }

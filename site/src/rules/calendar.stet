@@ -29,5 +29,3 @@ pub fn Date.from_real(real: time.Date, first_monday: time.Date) -> Date {
 pub fn Date.real(self, first_monday: time.Date) -> time.Date {
   first_monday.plus_days((@week - 1) * 7 + Int(@weekday)) else panic("it came from a real date")
 }
-
-pub fn Date.text(self) -> Text { "{@weekday.title}, week {@week}" }

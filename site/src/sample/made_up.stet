@@ -15,7 +15,7 @@ import ./sensors
 // The weeks have no dates until they're saved.
 pub const first_monday = time.Date { year: 2027, month: 1, day: 4 }
 
-const week_count = 6
+pub const week_count = 6
 const abandoned_count = 7
 
 // How much members want a room in each hour from 8:00, and on each day from Monday.

@@ -3,7 +3,6 @@ import ../figures
 import ../rules/usage { Use }
 import ../state
 import ./calendar_strip { CalendarStrip }
-import ./dates
 import ./explanation { Explanation }
 import ./panel { Panel }
 import ./timeline { Timeline }
@@ -13,7 +12,7 @@ pub view DayPanel() {
   <Panel
     id="day"
     tabindex="-1"
-    title="{dates.long(figures.day.date)}, minute by minute"
+    title="{state.source.long_date(figures.day.date)}, minute by minute"
     hint="Each square is a failed search, and turns green when it's {rescued_in(state.filter.room)}. Pick a day to see its bookings laid over what the sensors counted."
   >
     <CalendarStrip/>

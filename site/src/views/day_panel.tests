@@ -1,6 +1,6 @@
 import test_tabs { css, open_tab, role, wait }
 import ../model { Choice }
-import ../page { attributes, expect_replay, first_weeks, set_wait, times_within }
+import ../page { attributes, day_name, expect_replay, first_weeks, set_wait, times_within }
 import ../rules/diary { Diary }
 import ../rules/calendar
 import ../sample/floor
@@ -20,7 +20,7 @@ fn expected_stretches(diary: Diary) -> List<Text> {
 test "the page opens on the day when the most searches failed" {
   tab = open_tab("/")
   worst = first_weeks().days.sorted_by(day => -day.searches.size)[0]
-  expect tab.texts(css("#day h2")) == ["{worst.date.text()}, minute by minute"]
+  expect tab.texts(css("#day h2")) == ["{day_name(worst)}, minute by minute"]
 }
 
 test "a chosen day shows each room's stretches and bookings" {
@@ -71,7 +71,7 @@ test "the timeline follows the filter until a day is chosen" {
   worst = first_weeks().days
     .filter(day => day.date.weekday == :monday)
     .sorted_by(day => -day.searches.size)[0]
-  expect tab.texts(css("#day h2")) == ["{worst.date.text()}, minute by minute"]
+  expect tab.texts(css("#day h2")) == ["{day_name(worst)}, minute by minute"]
   tab.click("Friday, week 6")
   tab.click("Every Tuesday")
   expect tab.texts(css("#day h2")) == ["Friday, week 6, minute by minute"]
@@ -82,7 +82,7 @@ test "the calendar has a square for each filtered search, and a green one for ea
   tab.click("3–4 people")
   for day in first_weeks().days {
     searches = model.searches([day], Choice { people: (3, 4) })
-    squares = ".calendar [aria-label='{day.date.text()}'] i"
+    squares = ".calendar [aria-label='{day_name(day)}'] i"
     expect tab.count(css(squares)) == searches.size
     expect tab.count(css("{squares}.rescued")) == searches.count(is_rescued => is_rescued)
   }

@@ -1,5 +1,6 @@
 // What became of the file that was chosen.
-import ../state { OpenFile }
+import ../source { OpenFile }
+import ../state
 import ./file_help { FileHelp }
 import ./file_lines { FileLines }
 
@@ -7,9 +8,9 @@ pub view FileReport() {
   <section id="file" aria-label="File of records">
     if state.refusal is some(message) { <p class="alert danger" role="alert">{message}</p> }
     <p class="file-summary" role="status">
-      if state.file is some(file) { <Summary file={file}/> }
+      if state.source is :file(file) { <Summary file={file}/> }
     </p>
-    if state.file is some(file) { <FileLines rows={file.records.rows}/> }
+    if state.source is :file(file) { <FileLines rows={file.records.rows}/> }
     <FileHelp/>
   </section>
 }

@@ -13,16 +13,11 @@ import ./words { failed_searches, duration, percent }
 pub view HeatMap() {
   live most_empty = figures.heat.map(heat => heat.empty_minutes).max() else 0
   live most_searches = figures.heat.map(heat => heat.searches.size).max() else 0
-  live folded = if state.file is none {
-    "All six weeks, folded into one"
-  } else {
-    "The file's {state.building.days.size.with_noun("day", "days")}, folded into one week"
-  }
 
   <Panel
     id="week"
     title="When it happens"
-    hint="{@folded}. Drag across some hours to filter the other charts."
+    hint="{state.source.folded()}. Drag across some hours to filter the other charts."
   >
     <div class="map">
       <Headings/>

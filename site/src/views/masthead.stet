@@ -1,13 +1,12 @@
 import icons { Icon }
 import uploads
 import ../state
-import ./dates
 
 pub view Masthead() {
   <header>
     <hgroup>
       <h1><span class="mark" aria-hidden="true"></span>"Booked but Empty"</h1>
-      <p>"{scope()}, weekdays from 8:00 to 18:00"</p>
+      <p>"{state.source.scope()}, weekdays from 8:00 to 18:00"</p>
     </hgroup>
     <div class="actions">
       <uploads.FileButton
@@ -29,15 +28,4 @@ pub view Masthead() {
       </button>
     </div>
   </header>
-}
-
-fn scope() -> Text {
-  if state.file is none {
-    return "Six made-up weeks in a coworking space's six meeting rooms"
-  }
-
-  (rooms, days) = (state.building.rooms, state.building.days)
-  (first, last) = (dates.short(days[0].date), dates.short(days[days.size - 1].date))
-  period = if days.size == 1 { first } else { "{days.size} days, {first} to {last}" }
-  "{rooms.size.with_noun("room", "rooms")} on {period}"
 }

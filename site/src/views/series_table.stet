@@ -4,7 +4,6 @@ import extra/data_table { column }
 import ../report/standings { Standing }
 import ../rules/series { Meeting, Series, missed_in_a_row }
 import ../state
-import ./dates
 import ./words { duration }
 
 // What the table sorts by. The cells draw the rest from the standing that has this id.
@@ -96,7 +95,7 @@ fn verdict(standing: Standing) -> Text {
 }
 
 view Week(series: Series, meeting: Meeting) {
-  live label = "{series.title}, {dates.short(meeting.date)}: "
+  live label = "{series.title}, {state.source.short_date(meeting.date)}: "
     + (if meeting.was_attended { "attended" } else { "nobody came" })
 
   <button

@@ -1,6 +1,6 @@
 import test_tabs { BrowserTab, css, open_blank_tab, wait }
 import ../model { Choice }
-import ../page as page_helpers { set_wait }
+import ../page as page_helpers { day_name, set_wait }
 import ../rules/building { Building }
 import ../sample/made_up
 import ../sample/floor
@@ -44,7 +44,7 @@ test "on a phone, the timeline goes to the chosen series' first search, and can 
 // The timeline has come to rest with this choice's first minute near the names, or else at its end.
 fn expect_first_minute(tab: BrowserTab, weeks: Building, choice: Choice) {
   title = tab.texts(css("#day h2"))[0]
-  day = weeks.days.first_where(one => title.starts_with(one.date.text())) else panic("it's a day")
+  day = weeks.days.first_where(one => title.starts_with(day_name(one))) else panic("it's a day")
   (minute, (from, to)) = (model.first_minute(day, choice), in_sight(tab))
   expect from <= minute < to and (minute - from <= 30 or to == 1080)
 }

@@ -1,4 +1,5 @@
-// How figures are written.
+// How figures and dates are written.
+import time
 import ../rules/rooms { Room }
 
 pub fn duration(minutes: Int) -> Text {
@@ -33,3 +34,20 @@ pub fn seats(room: Room) -> Text { room.seats.with_noun("seat", "seats") }
 pub fn wait_text(wait: Int?) -> Text {
   if wait is some(minutes) { "after {minutes} min" } else { "never" }
 }
+
+const small_numbers: List<Text> = [
+  "zero", "one", "two", "three", "four", "five", "six", "seven", "eight", "nine",
+]
+
+pub fn spelled(number: Int) -> Text { small_numbers.get(number) else "{number}" }
+
+expect [0, 6, 9, 10].map(spelled) == ["zero", "six", "nine", "10"]
+
+pub fn capitalized(word: Str) -> Text {
+  initial = word.first_bytes(1)
+  initial.upper_ascii() + word[initial.size..]
+}
+
+pub fn full_date(date: time.Date) -> Text { "{date.day} {month_name(date)} {date.year}" }
+
+pub fn month_name(date: time.Date) -> Str { time.month_names[date.month - 1] }

@@ -1,6 +1,6 @@
 import test_tabs { css, open_tab }
-import ../file/examples { book_club, file_of, uneven_days }
-import ../page { choose_file, open_with }
+import ./file/examples { book_club, file_of, uneven_days }
+import ./page { choose_file, open_with }
 
 with test_tabs
 
