@@ -4,7 +4,7 @@ import ../rules/building { Building }
 import ../rules/calendar { Date }
 import ../rules/day { Day, Search }
 import ../rules/diary { Booking, Diary, Headcount, SeriesId }
-import ../rules/hours { Span }
+import ../rules/hours { Span, clock_text, closes, opens }
 import ../rules/rooms { Room, Rooms }
 import ../rules/series { Series }
 import ./reading { read_rows }
@@ -23,7 +23,7 @@ pub fn open(text: Str) -> Opened {
   by_date = dated.group_by(row => period_of(row).date)
   dates = by_date.keys().sorted()
   (some(first), some(last)) = (dates.first(), dates.last()) else fail Refusal {
-    why: "Nothing remains, since the file has no count on a weekday between 8:00 and 18:00.",
+    why: "Nothing remains, since the file has no count on a weekday between {clock_text(opens)} and {clock_text(closes)}.",
   }
 
   rooms = list_rooms(rows.used)

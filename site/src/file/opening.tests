@@ -37,7 +37,8 @@ test "a series is described by the latest booking that's kept, as it's cut" {
 
 test "a file is refused if nothing remains" {
   lines = each("", "room,,,,Hall,2,,", "room,,,,Hall,2,,\ncount,2027-03-06,9:00,10:00,Hall,1,,")
-  expect refusal_of(file_of([lines])).starts_with("Nothing remains")
+  expect refusal_of(file_of([lines]))
+    == "Nothing remains, since the file has no count on a weekday between 8:00 and 18:00."
 }
 
 fn with_rooms(listed: Int, counted: Int) -> Text {

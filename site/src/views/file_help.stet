@@ -1,6 +1,7 @@
 // What a file of records has to hold, and what's done with it.
 import ../file/opening { most_rooms, most_weeks }
 import ../file/row { most_people }
+import ../rules/hours { whole_day }
 
 const example = """
   kind,date,from,to,room,people,who,series
@@ -50,7 +51,7 @@ pub view FileHelp() {
         </p>
         <ol>
           <li>
-            "Weekend rows are left out, and so are those wholly outside 8:00–18:00, and a search "
+            "Weekend rows are left out, and so are those wholly outside {whole_day.text()}, and a search "
             "that's partly outside. Such a booking or count is cut to those hours."
           </li>
           <li>

@@ -3,6 +3,7 @@ import fields
 import extra/data_table { column }
 import ../file/row { Row }
 import ../file/tidying { Reason, Tidied }
+import ../rules/hours { whole_day }
 
 data Line { number: Int, reason: Text, contents: Text }
 Line is fields.Fields
@@ -13,7 +14,8 @@ fn Line.new(row: Row, reason: Str) -> Line {
 
 pub view FileLines(rows: Tidied) {
   live left_out = rows.left_out.map(left => Line(left.row, reason_text(left.reason)))
-  live cut = rows.cut.map(row => Line(row, "It runs outside 8:00–18:00, and the rest is used"))
+  live cut =
+    rows.cut.map(row => Line(row, "It runs outside {whole_day.text()}, and the rest is used"))
 
   if not @left_out.is_empty() {
     <Lines id="left-out" title="Lines left out" lines={@left_out}/>
@@ -40,8 +42,8 @@ view Lines(title: Str, lines: List<Line>, ...details) {
 fn reason_text(reason: Reason) -> Text {
   match reason {
     :weekend => "It's on a weekend"
-    :outside_hours => "It's wholly outside 8:00–18:00"
-    :search_partly_outside => "The search is partly outside 8:00–18:00"
+    :outside_hours => "It's wholly outside {whole_day.text()}"
+    :search_partly_outside => "The search is partly outside {whole_day.text()}"
     :unknown_date => "No room has a count in that date's open hours"
     :unknown_room => "The room has no count in any date's open hours"
     :unknown_room_that_day => "The room has no count in that date's open hours"

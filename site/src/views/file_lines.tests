@@ -18,6 +18,7 @@ test "an untidy file lists each line that's left out or cut, with its reason" {
     "28 The room has no count in any date's open hours booking, 2027-03-03, 9:00, 10:00, Shed, 2, Max",
   ]
   expect tab.texts(css("#cut td.line-number")) == ["24"]
+  expect tab.texts(css("#cut td.reason")) == ["It runs outside 8:00–18:00, and the rest is used"]
   expect tab.texts(css("#cut td.contents")) == ["booking, 2027-03-01, 17:00, 19:00, Hall, 6, Kit"]
 
   choose_file(tab, book_club)

@@ -1,12 +1,13 @@
 import icons { Icon }
 import uploads
+import ../rules/hours { clock_text, closes, opens }
 import ../state
 
 pub view Masthead() {
   <header>
     <hgroup>
       <h1><span class="mark" aria-hidden="true"></span>"Booked but Empty"</h1>
-      <p>"{state.source.scope()}, weekdays from 8:00 to 18:00"</p>
+      <p>"{state.source.scope()}, weekdays from {clock_text(opens)} to {clock_text(closes)}"</p>
     </hgroup>
     <div class="actions">
       <uploads.FileButton
