@@ -134,7 +134,7 @@ function faintWords() {
 """
 
 # Each chart's marks, and how many colors they need to be told apart.
-CHARTS = {".cell": 20, ".use-bar span": 5, ".stretch": 5, ".notches i": 2, "#series .week": 2}
+CHARTS = {".cell": 20, ".use-bar span": 5, ".stretch": 5, ".notches i": 2, "#series .meeting": 2}
 
 failures = []
 

@@ -127,7 +127,7 @@ test "a full quarter gives its figures" {
   expect tab.texts(css(".gain")) == ["390 of 520 failed searches rescued"]
   expect tab.texts(css("#rooms .rescued")) == List.filled_by(12, i => "{i % 2 * 65}")
   expect tab.texts(css("#series .name")) == List.filled_by(6, i => "Daily {i * 2 + 2}")
-  expect tab.texts(css("#series .weeks small")) == List.filled(6, "Never came")
+  expect tab.texts(css("#series .meetings small")) == List.filled(6, "Never came")
   expect tab.texts(css("#series td.turned-away")) == List.filled(6, "65")
   expect tab.texts(css(".summary strong")) == ["6 abandoned series", "390 h", "65 searches"]
   tab.click("Release after 20 min")

@@ -78,9 +78,9 @@ test "those who leave when the booking ends came for it" {
 }
 
 test "a booking of 30 minutes can end with an early arrival, and one of 29 can't" {
-  (start, verdict) = each(("10:30", "Never came"), ("10:31", "In use"))
+  (start, label) = each(("10:30", "Never came"), ("10:31", "In use"))
   tab = open_with(ana_comes_early.replace("03-15,10:00,11:00", "03-15,{start},11:00"))
-  expect attendance(tab) == [verdict]
+  expect attendance(tab) == [label]
 }
 
 test "those who come early needn't have booked" {

@@ -40,7 +40,7 @@ pub fn set_wait(tab: BrowserTab, wait: Int) { tab.type(css("#wait"), notch_for(w
 // What "All series" says of each one's attendance.
 pub fn attendance(tab: BrowserTab) -> List<Text> {
   tab.click("All series")
-  tab.texts(css("#series .weeks small"))
+  tab.texts(css("#series .meetings small"))
 }
 
 // What the timeline shows of the Attic, apart from its vacant time.

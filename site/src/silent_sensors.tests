@@ -40,7 +40,7 @@ test "a silent sensor doesn't make a series abandoned, or rescue a search" {
   expect tab.texts(css("#left-out td.reason"))
     == List.filled(3, "The room has no count in that date's open hours")
   expect tab.is_visible("No series is abandoned.")
-  expect attendance(tab) == ["In use"] and tab.count(css("#series .week")) == 1
+  expect attendance(tab) == ["In use"] and tab.count(css("#series .meeting")) == 1
   expect tab.texts(css(".gain")) == ["0 of 1 failed search rescued"]
 }
 
@@ -82,7 +82,7 @@ test "a count of 0 makes a room known for that day alone" {
   expect times_shown(tab) == ["1.0 h", "0 h", "1.0 h", "40 h", "18 h"]
   expect left_out(tab) == ["6", "7"]
   expect tab.is_visible("Cy, 2 people, 10:20–10:50: rescued in the Attic")
-  expect attendance(tab) == ["In use"] and tab.count(css("#series .week")) == 2
+  expect attendance(tab) == ["In use"] and tab.count(css("#series .meeting")) == 2
 }
 
 test "with a count of 0 on each day, the series is abandoned" {
@@ -100,7 +100,7 @@ test "a series that booked a silent room and a known one on a day goes by the kn
   expect tab.texts(css("#cut td.line-number")) == ["6"]
 
   tab.click("All series")
-  expect tab.count(css("#series .week")) == 1
+  expect tab.count(css("#series .meeting")) == 1
   expect tab.texts(css("#series tbody td")).filter(text => text != "")
     == ["Chess Bo, 6 people", "Hall, Mon 14:00–15:00", "Not used yet", "1.0 h", "1"]
   tab.click("Monday, 1 March 2027")

@@ -28,7 +28,7 @@ test "an untidy file lists each line that's left out or cut, with its reason" {
 test "an untidy file's figures count only what's used" {
   tab = open_with(book_club_and(untidy_lines))
   expect tab.count(css("#rooms .bar-row")) == 2 and tab.count(css(".calendar button")) == 4
-  expect tab.texts(css("#series .weeks small")) == ["Missed the last 3"]
+  expect tab.texts(css("#series .meetings small")) == ["Missed the last 3"]
   expect times_shown(tab) == ["5.1 h", "20 min", "35 min", "5.0 h", "69 h"]
   tab.click("7 or more")
   expect times_shown(tab)[3] == "2.0 h"

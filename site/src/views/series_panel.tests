@@ -24,7 +24,7 @@ test "the abandoned series are listed worst first, with their figures" {
     "{series.room.title}, {series.weekday.short} {from}–{to}"
   })
 
-  expect tab.texts(css("#series .weeks small")) == listed.map(series => {
+  expect tab.texts(css("#series .meetings small")) == listed.map(series => {
     last = model.attendance(weeks.days, series).find_last('x') else return "Never came"
     "Missed the last {5 - last}"
   })
@@ -62,7 +62,7 @@ test "the series can be sorted by their empty time, either way, and ties keep th
   ]
 }
 
-test "every series shows who came each week, and a week leads to its day" {
+test "every series shows who came to each meeting, and a meeting leads to its day" {
   tab = open_tab("/")
   weeks = first_weeks()
   tab.click("All series")
@@ -71,8 +71,8 @@ test "every series shows who came each week, and a week leads to its day" {
   expect tab.texts(css("#series .name")) == in_order.map(series => series.title)
   expect tab.count(css("#series [role=switch]")) == worst_first(weeks).size
   for series in in_order {
-    strip = "#series .weeks:has([aria-label^=\"{series.title},\"])"
-    marks = attributes(tab, strip, ".week", "class")
+    strip = "#series .meetings:has([aria-label^=\"{series.title},\"])"
+    marks = attributes(tab, strip, ".meeting", "class")
       .map(c => if c.contains("missed") { "." } else { "x" })
     expect marks.join("") == model.attendance(weeks.days, series)
   }
@@ -191,7 +191,7 @@ test "a group size lists the series that turned it away, whatever size they book
     == ["See the abandoned repeat reservations that turned away 6 searches ↓"]
 }
 
-test "a week takes the keyboard along to its day" {
+test "a meeting takes the keyboard along to its day" {
   tab = open_tab("/")
   tab.press_in("Podcast taping, week 4: nobody came", "enter")
   expect 0.0 <= tab.bounding_box(css("#day")).y < 50.0
@@ -202,8 +202,8 @@ test "a week takes the keyboard along to its day" {
 test "a series has missed only the meetings since the last that anybody came to" {
   tab = open_tab("/")
   tab.click("Make up other weeks")
-  strip = "#series .weeks:has([aria-label^='Grant writing,'])"
-  expect attributes(tab, strip, ".week", "class").map(class => class.contains("missed"))
+  strip = "#series .meetings:has([aria-label^='Grant writing,'])"
+  expect attributes(tab, strip, ".meeting", "class").map(class => class.contains("missed"))
     == [true, false, true, true, true, true]
   expect tab.texts(css("{strip} small")) == ["Missed the last 4"]
 }

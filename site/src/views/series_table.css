@@ -21,7 +21,7 @@
 .series-table :global(tr:not(:hover)) { --row-background: var(--card); }
 .series-table :global(th) { background: var(--card); }
 
-.weeks {
+.meetings {
   display: inline-flex;
   flex-wrap: wrap;
   align-items: center;
@@ -30,16 +30,16 @@
   vertical-align: middle;
 }
 
-.weeks small {
+.meetings small {
   width: 7.5rem;
   margin-inline-start: 0.5rem;
   color: var(--muted-foreground);
   text-align: start;
 }
 
-.weeks .abandoned { color: var(--waste-text); font-weight: 600; }
+.meetings .abandoned { color: var(--waste-text); font-weight: 600; }
 
-.week {
+.meeting {
   width: 1.15rem;
   height: 1.15rem;
   min-height: 0;
@@ -49,8 +49,8 @@
   forced-color-adjust: none;
 }
 
-.week.missed { border: 3px solid var(--no-show); background: none; }
-.week:hover { outline: 1.5px solid var(--foreground); }
+.meeting.missed { border: 3px solid var(--no-show); background: none; }
+.meeting:hover { outline: 1.5px solid var(--foreground); }
 
 .meter { display: inline-flex; width: 6rem; height: 0.55rem; margin-inline-end: 0.4rem; }
 .meter i { border-radius: 2px; background: var(--failed); forced-color-adjust: none; }
@@ -61,11 +61,11 @@ b { display: inline-block; min-width: 1.8rem; }
 @media (max-width: 1120px) {
   .host { display: block; font-weight: 400; }
   .meter { display: none; }
-  .weeks { width: 8.2rem; }
-  .weeks small { width: 100%; margin: 0; }
+  .meetings { width: 8.2rem; }
+  .meetings small { width: 100%; margin: 0; }
 }
 
-@media screen and (max-width: 768px) { .weeks { width: 100%; } }
+@media screen and (max-width: 768px) { .meetings { width: 100%; } }
 
 /* Below this range the rows become cards, which keep their labels in the padding. */
 @media (min-width: 769px) and (max-width: 1120px) {

@@ -73,15 +73,15 @@ view Title(standing: Standing) {
 }
 
 view Attendance(standing: Standing) {
-  <span class="weeks">
+  <span class="meetings">
     for meeting in standing.meetings key meeting.date {
-      <Week series={standing.series} meeting={meeting}/>
+      <MeetingMark series={standing.series} meeting={meeting}/>
     }
-    <small class.abandoned={standing.is_abandoned}>{verdict(standing)}</small>
+    <small class.abandoned={standing.is_abandoned}>{attendance_text(standing)}</small>
   </span>
 }
 
-fn verdict(standing: Standing) -> Text {
+fn attendance_text(standing: Standing) -> Text {
   claim (result == "In use")
     == (not standing.is_abandoned and standing.meetings.any(meeting => meeting.was_attended))
 
@@ -94,12 +94,12 @@ fn verdict(standing: Standing) -> Text {
   if missed == standing.meetings.size { "Never came" } else { "Missed the last {missed}" }
 }
 
-view Week(series: Series, meeting: Meeting) {
+view MeetingMark(series: Series, meeting: Meeting) {
   live label = "{series.title}, {state.source.short_date(meeting.date)}: "
     + (if meeting.was_attended { "attended" } else { "nobody came" })
 
   <button
-    class="plain week"
+    class="plain meeting"
     class.missed={not meeting.was_attended}
     aria-label={@label}
     data-tip={@label}
