@@ -8,7 +8,13 @@ import ./slices { TimeSlice }
 import ./tally { Tally }
 
 // What no filter changes about a series, so it's worked out only once.
-pub data History { series: Series, meetings: List<Meeting>, rooms: List<Room> }
+pub data History { series: Series, meetings: List<Meeting>, rooms: Set<Room> }
+
+// Without a chosen room, any room will do.
+fn History.meets_in(self, chosen: Room?) -> Bool {
+  room = chosen else return true
+  @rooms.has(room)
+}
 
 pub fn list_histories(building: Building) -> List<History> {
   claim result.size == building.series.size
@@ -26,21 +32,8 @@ pub fn list_histories(building: Building) -> List<History> {
   building.series.map(series => History {
     series,
     meetings: series.meetings(building.days),
-    rooms: find_rooms(building, series),
+    rooms: series.rooms(building.days),
   })
-}
-
-fn find_rooms(building: Building, series: Series) -> List<Room> {
-  claim every room: Room { result.has(room) == series.meets_in(room, building.days) }
-
-  // Most series book few of the days, so those are picked out first.
-  days = building.days.filter(
-    day => day.diaries.any((_, diary) => diary.bookings.any(booking => booking.series == series.id))
-  )
-
-  building.rooms.filter(room => days.any(day => {
-    day.rooms.has(room) and day.diary(room).bookings.any(booking => booking.series == series.id)
-  }))
 }
 
 // The meetings are the series' whole history. The two figures are for the ledger that was given.
@@ -80,7 +73,7 @@ pub fn list_standings(histories: [History], ledger: Ledger, filter: Filter) -> L
 
   // Every series that meets in the chosen room is listed if it turned one of the searches away.
   claim every history in histories {
-    if (filter.room is none or history.rooms.any(room => filter.room == room))
+    if (if filter.room is some(room) { history.rooms.has(room) })
         and ledger.searches.any(failed => failed.turned_away_by.has(history.series.id)) {
       result.any(row => row.series == history.series)
     }
@@ -95,8 +88,7 @@ pub fn list_standings(histories: [History], ledger: Ledger, filter: Filter) -> L
     prove own == ledger.slices.filter(slice => slice.series == series.id)
     tally = Tally.of(own)
     turned_away = blamed.count(failed => failed.turned_away_by.has(series.id))
-    is_to_blame =
-      turned_away > 0 and (filter.room is none or history.rooms.any(room => filter.room == room))
+    is_to_blame = turned_away > 0 and history.meets_in(filter.room)
     if tally.total() == 0 and not is_to_blame { return none }
     Standing {
       series,

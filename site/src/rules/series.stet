@@ -58,12 +58,23 @@ pub spec fn Series.meets_in(self, room: Room, days: [Day]) -> Bool {
   }
 }
 
+pub fn Series.rooms(self, days: [Day]) -> Set<Room> {
+  claim every room: Room { result.has(room) == @meets_in(room, days) }
+
+  Set.of(days.flat_map(day => @rooms_on(day)))
+}
+
+// The rooms that the series booked on this day.
+fn Series.rooms_on(self, day: Day) -> List<Room> {
+  day.rooms.filter(room => day.diary(room).bookings.any(booking => booking.series == @id))
+}
+
 fn Series.find_meeting(self, day: Day) -> List<Meeting> {
   claim result == @meetings_on(day)
 
-  is_booked = day.rooms.any(room => day.diary(room).bookings.any(booking => booking.series == @id))
-  if not is_booked { return [] }
-  was_attended = day.rooms.any(room => {
+  rooms = @rooms_on(day)
+  if rooms.is_empty() { return [] }
+  was_attended = rooms.any(room => {
     diary = day.diary(room)
     diary.bookings.any(booking => booking.series == @id and was_attended(diary, booking))
   })
