@@ -1,7 +1,8 @@
 // Works out the spans that a day's timeline draws.
 import ../rules/diary { Diary, Headcount }
-import ../rules/hours { Span, closes, opens }
+import ../rules/hours { Span, closes, opens, whole_day }
 import ../rules/release { Policy, is_free }
+import ../rules/runs { cut_into_runs }
 import ./searches { FailedSearch }
 
 // The booked time that the policy gives back.
@@ -34,17 +35,8 @@ pub fn freed_spans(diary: Diary, policy: Policy) -> List<Span> {
 
 // The counts that are believed, in the order of the day. No two of them overlap.
 pub fn believed_counts(diary: Diary) -> List<Headcount> {
-  var counts = List<Headcount>()
-  for minute in opens..closes {
-    people = diary.people_at(minute) else continue
-    if edit counts.last() is some(last) and last.span.to == minute and last.people == people {
-      last.span.to = minute + 1
-    } else {
-      counts.push(Headcount { span: Span { from: minute, to: minute + 1 }, people })
-    }
-  }
-
-  counts
+  cut_into_runs(whole_day, minute => diary.people_at(minute))
+    .filter_map(run => Headcount { span: run.span, people: try run.value })
 }
 
 // Puts each search in the first row where it overlaps no other.

@@ -3,8 +3,9 @@ import ../rules/attendance { owner_at }
 import ../rules/calendar { Date }
 import ../rules/day { Day }
 import ../rules/diary { Diary, SeriesId }
-import ../rules/hours { Minute, Span, closes, minutes_open, opens }
+import ../rules/hours { Minute, Span, closes, minutes_open, opens, whole_day }
 import ../rules/rooms { People, Room }
+import ../rules/runs { cut_into_runs }
 import ../rules/usage { Use, use_at }
 
 // `people` is the number booked for, or in unbooked use the number counted.
@@ -66,13 +67,17 @@ pub fn slice_diary(diary: Diary, date: Date, room: Room) -> List<TimeSlice> {
   claim total_length(result) == minutes_open
   claim every slice in result { slice.is_true_to(diary, date, room) }
 
-  var slices = List<TimeSlice>()
-  var from: Minute = opens
-  while from < closes {
-    slice = slice_from(diary, date, room, from)
-    from = slice.span.to
-    slices.push(slice)
-  }
+  slices = cut_into_runs(whole_day, minute => facts_at(diary, minute)).map(run => {
+    facts = run.value
+    TimeSlice {
+      date,
+      room,
+      span: run.span,
+      class: facts.class,
+      people: facts.people,
+      series: facts.series,
+    }
+  })
 
   proof run_has_length(slices, opens, closes)
   slices
@@ -87,21 +92,12 @@ proof fn run_has_length(slices: [TimeSlice], from: Int, to: Int) {
   }
 }
 
-// A slice runs on until the hour ends or something changes. So a sensor that reports every minute
-// makes no more work for the filters than one that reports only changes.
-fn slice_from(diary: Diary, date: Date, room: Room, from: Minute) -> TimeSlice {
-  require from < closes
-  claim result.span.from == from and result.is_true_to(diary, date, room)
+// A slice runs on until one of these changes. So a sensor that reports every minute makes no more
+// work for the filters than one that reports only changes.
+data Facts { hour: Int, class: Use, people: People?, series: SeriesId? }
 
-  (class, people, series) = facts_at(diary, from)
-  var to: Minute = from + 1
-  while to % 60 != 0 and facts_at(diary, to) == (class, people, series) { to += 1 }
-
-  TimeSlice { date, room, span: Span { from, to }, class, people, series }
-}
-
-fn facts_at(diary: Diary, minute: Minute) -> (Use, People?, SeriesId?) {
+fn facts_at(diary: Diary, minute: Minute) -> Facts {
   booking = owner_at(diary, minute)
   people = if booking is some(held) { some(held.people) } else { diary.people_at(minute) }
-  (use_at(diary, minute), people, booking?.series)
+  Facts { hour: minute / 60, class: use_at(diary, minute), people, series: booking?.series }
 }

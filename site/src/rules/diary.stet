@@ -64,7 +64,7 @@ pub fn Diary.book(edit self, booking: Booking) -> Bool {
 pub fn Diary.record(edit self, count: Headcount) {
   @headcounts.push(count)
 
-  // This reaches back through the empty minutes that lead up to the count.
+  // Each of its own minutes is in use, and it's the next use for the empty ones that lead up to it.
   for minute in reverse opens..count.span.to {
     next = max(minute, count.span.from)
     if minute < count.span.from and @next_uses[minute - opens] <= next { break }

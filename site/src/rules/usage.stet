@@ -2,6 +2,7 @@
 import ./attendance { came_before, is_attending, owner_at }
 import ./diary { Booking, Diary }
 import ./hours { Minute, Span, closes, opens }
+import ./runs { cut_into_runs }
 import ./spillover { is_spillover }
 
 pub table Use | title: Str        | meaning: Str {
@@ -69,21 +70,6 @@ pub fn divide(diary: Diary, part: Span) -> List<Stretch> {
     every minute in stretch.span.from..stretch.span.to { use_at(diary, minute) == stretch.class }
   }
 
-  var stretches = List<Stretch>()
-  var from: Minute = part.from
-  while from < part.to {
-    stretch = first_stretch(diary, Span { from, to: part.to })
-    from = stretch.span.to
-    stretches.push(stretch)
-  }
-
-  stretches
-}
-
-fn first_stretch(diary: Diary, part: Span) -> Stretch {
-  class = use_at(diary, part.from)
-  var to: Minute = part.from + 1
-  while to < part.to and use_at(diary, to) == class { to += 1 }
-
-  Stretch { span: Span { from: part.from, to }, class }
+  cut_into_runs(part, minute => use_at(diary, minute))
+    .map(run => Stretch { span: run.span, class: run.value })
 }
