@@ -119,7 +119,7 @@ out, never both, and a cut row counts among the used.
 The file is then refused if nothing remains, or over 12 rooms do, or the dates stretch over more
 than 13 calendar weeks. There's no limit on its rows. A full quarter of 40,000 opens in under a
 second, and a filter or the slider then takes under 0.1 s. With a count for every minute, which is
-476,000 rows, it takes some seconds to open, and a filter can take about half a second.
+476,000 rows, it takes a few seconds to open.
 
 **Opening a file** clears the filters, the canceled series and the chosen day and search, and leaves
 the slider. "Make up other weeks" does the same when it leaves a file.
@@ -242,7 +242,8 @@ site/src.
   such minutes, and with none the five add up to every open minute (`report/totals.stet`).
 - **A cell of the heat map** has just the empty time and the searches that brushing it selects
   (`report/heat.stet`). The timeline's suggested day has something that the filters pick, if any
-  has, and the time to scroll to follows its rule (`report/ledger.stet`).
+  has. The time to scroll to is that day's earliest picked search, or else its earliest picked time
+  (`report/ledger.stet`).
 - **Overruns and early arrivals** are just the minutes that the rules give (`rules/spillover.stet`).
   They alone never make a meeting attended (`rules/attendance.stet`). Their minutes are unbooked use
   and never free, and all other minutes, releases and late groups are as if the room had been empty
