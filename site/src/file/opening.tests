@@ -3,7 +3,7 @@ import ../model
 import ../report/ledger { Ledger }
 import ../report/scenario { Scenario }
 import ../rules/release { Policy }
-import ./examples { book_club, book_club_and, file_of, odd_file }
+import ./examples { book_club_and, file_of, odd_file }
 
 fn refusal_of(text: Str) -> Text {
   _ = open(text) catch refusal { return refusal.text() }

@@ -10,7 +10,7 @@ import ../rules/spillover { is_spillover }
 import ../rules/usage { Use, is_in_class }
 import ./filter { Filter, size_of }
 import ./ledger { Ledger }
-import ./slices { TimeSlice, group_at, run_through, slice_day, slice_days, slice_diary }
+import ./slices { TimeSlice, group_at, run_through, slice_day, slice_diary }
 
 // This minute of the room is in the class, and the filter picks it.
 spec fn minute_matches(

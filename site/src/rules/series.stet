@@ -74,12 +74,12 @@ fn Series.find_meeting(self, day: Day) -> List<Meeting> {
 
   rooms = @rooms_on(day)
   if rooms.is_empty() { return [] }
-  was_attended = rooms.any(room => {
+  came = rooms.any(room => {
     diary = day.diary(room)
     diary.bookings.any(booking => booking.series == @id and was_attended(diary, booking))
   })
 
-  [Meeting { date: day.date, was_attended }]
+  [Meeting { date: day.date, was_attended: came }]
 }
 
 pub fn is_abandoned(meetings: [Meeting]) -> Bool {

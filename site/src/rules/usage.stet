@@ -1,7 +1,7 @@
 // Divides a room's day into five classes of use.
 import ./attendance { came_before, is_attending, owner_at }
 import ./diary { Booking, Diary }
-import ./hours { Minute, Span, closes, opens }
+import ./hours { Minute, Span }
 import ./runs { cut_into_runs }
 import ./spillover { is_spillover }
 
